@@ -1,0 +1,124 @@
+// Unrolls a test's steps into events with exact times. Nothing is rounded here.
+import ./frames { Time }
+import ./pattern { Action, Step }
+
+// One run of an action.
+pub data Event { action: Frozen<Action>, start: Time, end: Time }
+  where end.units == start.units + action.length.units
+
+// The test would last more than 24 hours.
+pub data TooLong {}
+
+// How many microseconds a step takes.
+spec fn exact_length(step: Step) -> Int {
+  match step {
+    :act(action) => action.length.units
+    :sequence(parts) => parts.sum(part => exact_length(part))
+    :together(parts) => longest(parts)
+    :repeat(count, body) => count * exact_length(body)
+  }
+}
+
+spec fn longest(parts: [Step]) -> Int {
+  last = parts.last() else return 0
+  max(longest(parts[..parts.size - 1]), exact_length(last))
+}
+
+// Whether a step that begins at `start` calls for the action at `time`. All the parts of a
+// `together` begin when it does.
+pub spec fn is_due(step: Step, start: Int, action: Action, time: Time) -> Bool {
+  match step {
+    :act(own) => own == action and time.units == start
+    :sequence(parts) => any i in 0..parts.size {
+      is_due(parts[i], start + parts[..i].sum(done => exact_length(done)), action, time)
+    }
+    :together(parts) => any part in parts { is_due(part, start, action, time) }
+    :repeat(count, body) => any run in 0..count {
+      is_due(body, start + run * exact_length(body), action, time)
+    }
+  }
+}
+
+// Whether there's an event for everything that the step calls for.
+pub spec fn has_all(events: [Event], step: Step, start: Int) -> Bool {
+  every action: Action, time: Time {
+    if is_due(step, start, action, time) {
+      any event in events { event.action == action and event.start == time }
+    }
+  }
+}
+
+// Returns the events in the order that they're written, with each repeat written out.
+pub fn events_of(steps: Step) -> List<Event> {
+  claim if succeeds {
+    every event in result { is_due(steps, 0, event.action, event.start) }
+  }
+
+  claim if succeeds { has_all(result, steps, 0) }
+
+  // Measuring first refuses a mistyped count before it fills the memory with events.
+  _ = length_of(steps)
+  var events = List<Event>()
+  _ = add_events(steps, 0, edit events)
+  events
+}
+
+fn length_of(step: Step) -> Time {
+  match step {
+    :act(action) => action.length
+    :sequence(parts) => {
+      var total: Time = 0
+      for part in parts {
+        total = Time.of(total + length_of(part)) else fail TooLong {}
+      }
+
+      total
+    }
+    :together(parts) => parts.map(part => length_of(part)).max() else 0
+    :repeat(count, body) => {
+      total = length_of(body).mul_div(count, 1, :down) else fail TooLong {}
+      Time.of(total) else fail TooLong {}
+    }
+  }
+}
+
+// Adds the events of a step that begins at `start`, and returns when it ends.
+fn add_events(step: Step, start: Time, edit events: List<Event>) -> Time {
+  claim result.units == start.units + exact_length(step)
+  claim (old events).is_prefix_of(events)
+  claim every i in (old events).size..events.size {
+    is_due(step, start.units, events[i].action, events[i].start)
+  }
+
+  claim has_all(events, step, start.units)
+
+  var end = start
+  match step {
+    :act(action) => {
+      end = start + action.length
+      events.push(Event { action, start, end })
+    }
+    :sequence(parts) => for at, part in parts {
+      invariant end.units == start.units + parts[..at].sum(done => exact_length(done))
+      invariant every i in 0..at {
+        has_all(events, parts[i], start.units + parts[..i].sum(done => exact_length(done)))
+      }
+
+      end = add_events(part, end, edit events)
+    }
+    :together(parts) => for at, part in parts {
+      invariant end.units == start.units + longest(parts[..at])
+      invariant every i in 0..at { has_all(events, parts[i], start.units) }
+
+      end = max(end, add_events(part, start, edit events))
+    }
+    :repeat(count, body) => for run in 0..count {
+      invariant end.units == start.units + run * exact_length(body)
+      invariant every i in 0..run { has_all(events, body, start.units + i * exact_length(body)) }
+
+      end = add_events(body, end, edit events)
+    }
+  }
+
+  end
+}

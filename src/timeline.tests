@@ -1,0 +1,33 @@
+import ./frames { Length }
+import ./pattern { Place }
+
+fn pause(line: Int, length: Length) -> Step {
+  place = Place { line, column: 1 }
+  :act(Frozen.of(Action { place, length, tolerance: :percent(5), show: none }))
+}
+
+// Writes each event as line:start.
+fn starts(steps: Step) -> Text {
+  events_of(steps).map(event => "{event.action.place.line}:{frames.brief(event.start)}").join(" ")
+}
+
+test "each step of a sequence begins when the one before ends" {
+  expect starts(:sequence([pause(1, 10), pause(2, 0.5), pause(3, 1)])) == "1:0 2:10 3:10.5"
+}
+
+test "steps together begin at once, and what follows waits for the longest" {
+  group = Step.together([pause(2, 5), :sequence([pause(3, 4), pause(4, 4)]), pause(5, 1)])
+  expect starts(:sequence([pause(1, 10), group, pause(6, 1)])) == "1:0 2:10 3:10 4:14 5:10 6:18"
+}
+
+test "repeats nest" {
+  trial = Step.sequence([:repeat(2, pause(1, 3)), pause(2, 10)])
+  expect starts(:repeat(2, trial)) == "1:0 1:3 2:6 1:16 1:19 2:22"
+}
+
+test "a test may last 24 hours and no longer" {
+  day = Step.repeat(24, pause(1, 3_600_000))
+  expect events_of(day).size == 24
+  expect events_of(:sequence([day, pause(2, 0.001)])) fails TooLong {}
+  expect events_of(:repeat(Int.max_value(), pause(1, each(0.001, 1000)))) fails TooLong {}
+}
