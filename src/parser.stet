@@ -1,0 +1,168 @@
+// Reads a test's text: first its settings and shapes, and then its steps.
+import scan { Scanner }
+import ./frames { Length }
+import ./pattern { Action, Color, Extent, Flicker, Form, Pattern, Place, Point, Shape, Show, Step }
+import ./tolerance { Tolerance }
+import ./words
+
+const default_background = Color { red: 0, green: 0, blue: 0 }
+const default_tolerance = Tolerance.percent(5)
+
+// What comes before the first step.
+type Header {
+  canvas: Extent? = none,
+  background: Color = default_background,
+  duration_tolerance: Tolerance = default_tolerance,
+  flicker_tolerance: Tolerance = default_tolerance,
+  shapes: Map<Text, Shape> = Map(),
+}
+
+type Parser { input: Scanner, lines: scan.LineIndex, header: Header }
+
+// Fails with a scan.ParseError at the first mistake.
+pub fn parse(source: Str) -> Pattern {
+  text = source.trim_prefix("\u{feff}")  // Some editors begin a file with a byte-order mark.
+  var input = scan.new(text, scan.Comments { line: "//" })
+  header = read_header(edit input)
+  canvas = header.canvas
+    else fail input.error("expected `canvas`, such as `canvas 800x600`, before the first step")
+
+  var parser = Parser { input, lines: scan.LineIndex.new(text), header }
+  var steps = List<Step>()
+  while steps.is_empty() or parser.input.skip_to_token() is not none {
+    steps.push(parser.step() catch TooDeep(_) { fail parser.input.error("blocks nest too deeply") })
+  }
+
+  Pattern { canvas, background: parser.header.background, steps: :sequence(steps) }
+}
+
+fn read_header(edit input: Scanner) -> Header {
+  var header = Header {}, given = Set<Text>()
+  loop {
+    at = words.next_offset(edit input)
+    var ahead = input
+    keyword = words.word(edit ahead)
+    if not is_setting(keyword) { return header }
+    input = ahead
+    if keyword != "shape" and not given.add(keyword) {
+      fail input.error_at(at, "this is set twice")
+    }
+
+    if keyword is "duration" | "flicker" { words.expect_keyword(edit input, "tolerance") }
+    match keyword {
+      "canvas" => header.canvas = words.extent(edit input)
+      "background" => header.background = words.color(edit input)
+      "duration" => header.duration_tolerance = words.margin(edit input, "ms")
+      "flicker" => header.flicker_tolerance = words.margin(edit input, "Hz")
+      else => read_shape(edit input, edit header.shapes)
+    }
+  }
+}
+
+fn is_setting(keyword: Str) -> Bool {
+  keyword is "canvas" | "background" | "duration" | "flicker" | "shape"
+}
+
+fn read_shape(edit input: Scanner, edit shapes: Map<Text, Shape>) {
+  name_at = words.next_offset(edit input)
+  name = words.name(edit input)
+  if shapes.has(name) {
+    fail input.error_at(name_at, "there's already a shape named `{name}`")
+  }
+
+  form_at = words.next_offset(edit input)
+  form = Form.from_name(words.word(edit input))
+    else fail input.error_at(form_at, "expected circle, cross, rectangle or triangle")
+  extent = words.extent(edit input)
+  shapes[name] = Shape { form, extent, color: words.color(edit input) }
+}
+
+fn Parser.step(edit self) -> Step {
+  max_depth 1000  // This keeps every walk over the steps within the stack.
+
+  at = words.next_offset(edit @input)
+  match words.word(edit @input) {
+    "show" => :act(Frozen.of(@show(at)))
+    "pause" => {
+      (length, tolerance) = @timed()
+      :act(Frozen.of(Action { place: @place(at), length, tolerance, show: none }))
+    }
+    "sequence" => :sequence(@block())
+    "together" => :together(@block())
+    "repeat" => {
+      count = words.count(edit @input)
+      :repeat(count, :sequence(@block()))
+    }
+    other if is_setting(other) => {
+      fail @input.error_at(at, "settings and shapes have to come before the first step")
+    }
+    else => fail @input.error_at(at, "expected show, pause, sequence, together or repeat")
+  }
+}
+
+fn Parser.block(edit self) -> List<Step> {
+  at = words.next_offset(edit @input)
+  @input.expect_token("\{")
+  var steps = List<Step>()
+  while not @input.eat_token("}") {
+    if @input.is_at_end() { fail @input.error_at(at, "this block is never closed") }
+    steps.push(@step())
+  }
+
+  if steps.is_empty() { fail @input.error_at(at, "this block has no steps") }
+  steps
+}
+
+// Reads what follows the word `show`, which is at the offset `start`.
+fn Parser.show(edit self, start: Size) -> Action {
+  name_at = words.next_offset(edit @input)
+  name = words.name(edit @input)
+  shape =
+    @header.shapes.get(name) else fail @input.error_at(name_at, "there's no shape named `{name}`")
+
+  var timed: (Length, Tolerance)? = none, from = Point { x: 0, y: 0 }, to: Point? = none
+  var flicker: Flicker? = none, given = Set<Text>()
+  loop {
+    at = words.next_offset(edit @input)
+    var ahead = @input
+    keyword = words.word(edit ahead)
+    if keyword is not "for" | "at" | "drift" | "flicker" { break }
+    @input = ahead
+    if not given.add(keyword) {
+      fail @input.error_at(at, "this show already has `{keyword}`")
+    }
+
+    match keyword {
+      "for" => timed = @timed()
+      "at" => from = words.point(edit @input)
+      "drift" => {
+        words.expect_keyword(edit @input, "to")
+        to = words.point(edit @input)
+      }
+      else => {
+        rate = words.rate(edit @input)
+        flicker = Flicker { rate, tolerance: @within("Hz") else @header.flicker_tolerance }
+      }
+    }
+  }
+
+  (length, tolerance) =
+    timed else fail @input.error_at(start, "this show needs a duration, such as `for 250ms`")
+  show = Show { name, shape, from, to: to else from, flicker }
+  Action { place: @place(start), length, tolerance, show }
+}
+
+// Reads a duration, and returns it with the tolerance that applies to it.
+fn Parser.timed(edit self) -> (Length, Tolerance) {
+  length = words.length(edit @input)
+  (length, @within("ms") else @header.duration_tolerance)
+}
+
+fn Parser.within(edit self, unit: Str) -> Tolerance? {
+  if words.eat(edit @input, "within") { words.margin(edit @input, unit) } else { none }
+}
+
+fn Parser.place(self, at: Size) -> Place {
+  position = @lines.position(at)
+  Place { line: position.line, column: position.column }
+}

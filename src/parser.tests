@@ -1,0 +1,86 @@
+const prelude = "canvas 8x6 shape dot circle 2 white\n"
+
+// Returns the first action of a test that has the prelude's canvas and shape.
+fn first_action(text: Str) -> Action {
+  :sequence([:act(action), ..]) = parse(prelude + text).steps else panic("it begins with an action")
+  action
+}
+
+fn outline(step: Step) -> Text {
+  match step {
+    :act(action) => "{action.title()} {frames.brief(action.length)}"
+    :sequence(parts) => "({parts.map(outline).join(", ")})"
+    :together(parts) => "({parts.map(outline).join(" | ")})"
+    :repeat(count, body) => "{count}x{outline(body)}"
+  }
+}
+
+fn mistake(text: Str) -> Text {
+  _ = parse(text) catch e { return "{e.line}:{e.column}: {e.message}" }
+  "none"
+}
+
+test "steps nest, with comments and any line endings" {
+  pattern = parse(
+    "\u{feff}{prelude}background gray // दृष्टि\r\npause 1ms repeat 3 \{\r\n"
+      + "together \{ show dot for 2ms sequence \{ pause 3ms show dot for 4ms } } }"
+  )
+  expect pattern.canvas == Extent { width: 8, height: 6 }
+  expect pattern.background == Color { red: 128, green: 128, blue: 128 }
+  expect outline(pattern.steps) == "(pause 1, 3x((show dot 2 | (pause 3, show dot 4))))"
+}
+
+test "a show's parts come in any order" {
+  action = first_action(
+    each(
+      "show dot at -1,2 for 30ms within 2ms drift to 3,4 flicker 7.5Hz within 1%",
+      "show dot flicker 7.5Hz within 1% drift to 3,4\n for 30ms within 2ms at -1,2",
+    )
+  )
+  white = Color { red: 255, green: 255, blue: 255 }
+  show = Show {
+    name: "dot",
+    shape: Shape { form: :circle, extent: Extent { width: 2, height: 2 }, color: white },
+    from: Point { x: -1, y: 2 },
+    to: Point { x: 3, y: 4 },
+    flicker: Flicker { rate: 7.5, tolerance: :percent(1) },
+  }
+
+  expect action
+    == Action { place: Place { line: 2, column: 1 }, length: 30, tolerance: :absolute(2), show }
+}
+
+test "a shape that doesn't drift stays where it's put" {
+  expect first_action("show dot at 5,6 for 1ms").show?.to == Point { x: 5, y: 6 }
+  expect first_action("show dot for 1ms").show?.to == Point { x: 0, y: 0 }
+}
+
+test "a tolerance is the step's own, or else the test's, or else 5%" {
+  settings = "duration tolerance 3ms flicker tolerance 1Hz "
+  flash = "show dot for 1ms flicker 2Hz"
+  expect first_action(flash).tolerance == :percent(5)
+  expect first_action(flash).show?.flicker?.tolerance == :percent(5)
+  expect first_action(settings + flash).tolerance == :absolute(3)
+  expect first_action(settings + flash).show?.flicker?.tolerance == :absolute(1)
+  expect first_action(settings + "pause 1ms").tolerance == :absolute(3)
+  expect first_action(settings + "pause 1ms within 9%").tolerance == :percent(9)
+}
+
+test "a mistake is reported where it is" {
+  expect mistake("") == "1:1: expected `canvas`, such as `canvas 800x600`, before the first step"
+  expect mistake(prelude) == "2:1: expected show, pause, sequence, together or repeat"
+  expect mistake(prelude + "canvas 1") == "2:1: this is set twice"
+  expect mistake(prelude + "duration 5%") == "2:10: expected `tolerance`"
+  expect mistake(prelude + "shape dot cross 1 red") == "2:7: there's already a shape named `dot`"
+  expect mistake(prelude + "shape a star") == "2:9: expected circle, cross, rectangle or triangle"
+  expect mistake(prelude + "show spot for 1ms") == "2:6: there's no shape named `spot`"
+  expect mistake(prelude + "show dot") == "2:1: this show needs a duration, such as `for 250ms`"
+  expect mistake(prelude + "show dot for 1ms for 2ms") == "2:18: this show already has `for`"
+  expect mistake(prelude + "pause 1ms background red")
+    == "2:11: settings and shapes have to come before the first step"
+  expect mistake(prelude + "repeat 2 \{ }") == "2:10: this block has no steps"
+  expect mistake(prelude + "repeat 2 \{ pause 1ms\n") == "2:10: this block is never closed"
+  expect mistake(prelude + "pause 1ms }")
+    == "2:11: expected show, pause, sequence, together or repeat"
+  expect mistake(prelude + "sequence \{".repeat(2000)).ends_with("blocks nest too deeply")
+}
