@@ -1,4 +1,5 @@
 // How far a duration or a flicker rate may be from what was asked for.
+import ./flicker { Period }
 import ./frames { Frame, Length, Rate, ticks_per_frame }
 
 pub type Thousandths = Decimal(3)
@@ -28,8 +29,15 @@ pub fn Tolerance.allows_duration(self, asked: Length, frames: Frame, refresh: Ra
   @allows(asked.units, frames * ticks_per_frame, refresh.units)
 }
 
+// Whether a cycle of that many frames comes near enough to the rate.
+pub fn Tolerance.allows_rate(self, asked: Rate, period: Period, refresh: Rate) -> Bool {
+  claim result == is_within(self, asked.units, refresh.units, period)
+
+  @allows(asked.units, refresh.units, period)
+}
+
 type Asked = Int where 0 <= it <= 86_400_000_000
-type Denominator = Int where 1 <= it <= 864_000_000
+type Denominator = Int where 1 <= it <= 10_000_001
 
 fn Tolerance.allows(self, asked: Asked, numerator: Int, denominator: Denominator) -> Bool {
   claim result == is_within(self, asked, numerator, denominator)

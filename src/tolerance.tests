@@ -14,3 +14,11 @@ test "a tolerance of nothing asks for the exact duration" {
 test "the largest numbers don't overflow" {
   expect Tolerance.percent(86_400_000).allows_duration(86_400_000, 864_000_000, each(10, 10_000))
 }
+
+test "a flicker rate on the edge of its tolerance is allowed" {
+  // Six frames at 60 Hz make 10 Hz.
+  expect Tolerance.absolute(0.5).allows_rate(each(9.5, 10.5), 6, 60)
+  expect not Tolerance.absolute(0.5).allows_rate(each(9.499, 10.501), 6, 60)
+  expect Tolerance.percent(20).allows_rate(12.5, 6, 60)
+  expect not Tolerance.percent(20).allows_rate(12.501, 6, 60)
+}
