@@ -1,0 +1,121 @@
+// Gives each event its frames on one screen, or says what that screen can't honor.
+import ./flicker { Period }
+import ./frames { Frame, Rate, Span }
+import ./timeline { Event }
+import ./tolerance
+
+// An event with its frames. `period` is none unless it flickers.
+pub data Run { event: Event, span: Span, period: Period? }
+
+pub type Fault =
+  | no_frames          // It's too short to be seen at all, which no tolerance excuses.
+  | duration(Frame)    // It gets this many frames.
+  | rate(Period)       // Its flicker gets this cycle.
+  | never_off(Period)  // It ends before its flicker first turns it off.
+
+pub data Miss { run: Run, fault: Fault }
+
+pub data NotHonored { misses: List<Miss> }
+
+// A test that its screen can honor. The runs are in the order that they're written.
+pub type Schedule { pub readonly refresh: Rate, pub readonly runs: List<Run> }
+  claim every run in @runs { is_honored(run, @refresh) }
+
+  // Rounding never builds up.
+  claim every run in @runs {
+    frames.is_nearest(run.span.first, run.event.start, @refresh)
+      and frames.is_nearest(run.span.end, run.event.end, @refresh)
+  }
+
+  // What starts at the same time starts on the same frame, and what follows leaves no gap.
+  claim every a in @runs, b in @runs {
+    (if a.event.start == b.event.start { a.span.first == b.span.first })
+      and (if a.event.end == b.event.start { a.span.end == b.span.first })
+  }
+
+spec fn is_honored(run: Run, refresh: Rate) -> Bool {
+  has_good_duration(run, refresh) and has_good_rate(run, refresh)
+}
+
+spec fn has_good_duration(run: Run, refresh: Rate) -> Bool {
+  action = run.event.action
+  size = run.span.end - run.span.first
+  size >= 1
+    and tolerance.is_within(
+      action.tolerance,
+      action.length.units,
+      size * 1_000_000_000,
+      refresh.units,
+    )
+}
+
+spec fn has_good_rate(run: Run, refresh: Rate) -> Bool {
+  asked = run.event.action.show?.flicker else return run.period is none
+  period = run.period else return false
+  tolerance.is_within(asked.tolerance, asked.rate.units, refresh.units, period)
+    and run.span.end - run.span.first > (period + 1) / 2
+}
+
+// Fails with every miss, and not just the first.
+pub fn Schedule.new(events: [Event], refresh: Rate) -> Schedule {
+  claim fails == events.any(event => not is_honored(run_of(event, refresh), refresh))
+  claim if fails NotHonored(refusal) {
+    every event in events {
+      is_honored(run_of(event, refresh), refresh)
+        or any miss in refusal.misses { miss.run.event == event }
+    }
+  }
+
+  claim if succeeds {
+    result.refresh == refresh and result.runs == events.map(event => run_of(event, refresh))
+  }
+
+  runs = events.map(event => run_of(event, refresh))
+  misses = misses_of(runs, refresh)
+  if not misses.is_empty() { fail NotHonored { misses } }
+  Schedule { refresh, runs }
+}
+
+fn run_of(event: Event, refresh: Rate) -> Run {
+  claim result.event == event
+
+  period = event.action.show?.flicker.map(asked => flicker.period_of(asked.rate, refresh))
+  Run { event, span: frames.span_of(event.start, event.end, refresh), period }
+}
+
+fn misses_of(runs: [Run], refresh: Rate) -> List<Miss> {
+  claim every run in runs {
+    is_honored(run, refresh) or any miss in result { miss.run == run }
+  }
+
+  claim every miss in result { runs.has(miss.run) and not is_honored(miss.run, refresh) }
+
+  var misses = List<Miss>()
+  for run in runs {
+    if duration_fault(run, refresh) is some(fault) { misses.push(Miss { run, fault }) }
+    if flicker_fault(run, refresh) is some(fault) { misses.push(Miss { run, fault }) }
+  }
+
+  misses
+}
+
+fn duration_fault(run: Run, refresh: Rate) -> Fault? {
+  claim (result is none) == has_good_duration(run, refresh)
+
+  action = run.event.action
+  size = run.span.size()
+  if size == 0 { return :no_frames }
+  if not action.tolerance.allows_duration(action.length, size, refresh) { return :duration(size) }
+  none
+}
+
+fn flicker_fault(run: Run, refresh: Rate) -> Fault? {
+  require (run.period is none) == (run.event.action.show?.flicker is none)
+  claim (result is none) == has_good_rate(run, refresh)
+
+  asked = try run.event.action.show?.flicker
+  period = try run.period
+  if not asked.tolerance.allows_rate(asked.rate, period, refresh) { return :rate(period) }
+  if run.span.size() <= flicker.frames_on(period) { return :never_off(period) }
+  none
+}
