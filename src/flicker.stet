@@ -12,7 +12,9 @@ pub spec fn is_as_near(a: Int, b: Int, rate: Rate, refresh: Rate) -> Bool {
 
 // Returns the period whose rate is nearest to the given one, or the shorter period in a tie.
 pub fn period_of(rate: Rate, refresh: Rate) -> Period {
-  claim every other: Int { if other >= 2 { is_as_near(result, other, rate, refresh) } }
+  claim every other: Int {
+    if other >= 2 { is_as_near(result, other, rate, refresh) }
+  }
 
   short = refresh.units / rate.units
   if short < 2 { return 2 }
