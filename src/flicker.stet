@@ -30,6 +30,11 @@ pub fn frames_on(period: Period) -> Int { (period + 1) / 2 }
 // Whether the shape is on, this many frames after it first appeared.
 pub fn is_on(period: Period, age: Frame) -> Bool { age % period < frames_on(period) }
 
+// Returns how many frames it is from `age` until the shape next goes on or off.
+pub fn frames_to_switch(period: Period, age: Frame) -> Int {
+  (if is_on(period, age) { frames_on(period) } else { period }) - age % period
+}
+
 // Returns the rate of a cycle, to the nearest millihertz. This is only for reports.
 pub fn rate_of(period: Period, refresh: Rate) -> Hz {
   Hz.units((2 * refresh.units + period) / (2 * period))

@@ -1,0 +1,62 @@
+import ./samples { schedule_of }
+
+// Writes each cue as its view and its number of frames. A frame lasts 10 ms.
+fn cues(steps: Str) -> Text {
+  reel_of(schedule_of(steps, 100)).cues
+    .map(cue => {
+      view = match cue.view {
+        :pause => "pause"
+        :blank => "blank"
+        :picture(id) => "{id}"
+      }
+
+      "{view}:{cue.span.size()}"
+    })
+    .join(" ")
+}
+
+// Writes each layer as its width, which is 1 for the shape a, 2 for b and 3 for c, and its place.
+fn pictures(steps: Str) -> List<Text> {
+  reel_of(schedule_of(steps, 100)).pictures.map(picture => {
+    picture.layers.map(layer => "{layer.shape.extent.width}@{layer.at.x},{layer.at.y}").join(" ")
+  })
+}
+
+test "a picture that comes back is the same picture" {
+  steps = "repeat 2 \{ show a for 30ms pause 20ms show b for 10ms }"
+  expect cues(steps) == "0:3 pause:2 1:1 0:3 pause:2 1:1"
+  expect pictures(steps) == ["1@0,0", "2@0,0"]
+}
+
+test "shapes that look the same make one picture and one cue" {
+  expect cues("shape twin circle 1 #ff0000 show a for 10ms show twin for 20ms") == "0:3"
+}
+
+test "what is written later is in front, even if it appears first" {
+  steps = "together \{ sequence \{ pause 10ms show a for 10ms } show b for 30ms }"
+  expect cues(steps) == "0:1 1:1 0:1"
+  expect pictures(steps) == ["2@0,0", "1@0,0 2@0,0"]
+}
+
+test "a flicker's frames off aren't a pause" {
+  expect cues("show a for 90ms flicker 20Hz pause 10ms") == "0:3 blank:2 0:3 blank:1 pause:1"
+}
+
+test "two flickers make a picture for each way that they combine" {
+  steps = "together \{ show a for 40ms flicker 50Hz show b for 40ms flicker 25Hz }"
+  expect cues(steps) == "0:1 1:1 2:1 blank:1"
+  expect pictures(steps) == ["1@0,0 2@0,0", "2@0,0", "1@0,0"]
+}
+
+test "a drift is steady, and the next carries on from it" {
+  steps = "show a for 20ms drift to 10,-5 show a at 10,-5 for 20ms drift to 20,-10"
+  expect pictures(steps) == ["1@0,0", "1@5,-3", "1@10,-5", "1@15,-8"]
+}
+
+test "a slow drift needs a picture only when it has moved a pixel" {
+  expect cues("show a for 1000ms drift to 2,0") == "0:25 1:50 2:25"
+}
+
+test "a pause counts only once every shape is gone" {
+  expect cues("together \{ show a for 20ms pause 50ms } pause 10ms") == "0:2 pause:4"
+}
