@@ -1,0 +1,135 @@
+// The playback list, and the rules that make one safe to play. Picture memory is divided into
+// slots that each hold one picture. What to load, and where, is up to the planner.
+import ./frames { Length, Rate, Span, ticks_per_frame }
+import ./reel { Cue }
+
+pub data Screen {
+  refresh: Rate,
+  memory_bytes: Int,
+  load_time: Length?,  // for one picture. If it's none, a picture takes one frame.
+} where memory_bytes >= 0
+
+pub type PictureBytes = Int where 1 <= it <= 4_000_000_000_000
+
+// A load happens in the pause that it follows. Those at the top happen before the test begins.
+pub type Entry =
+  | load(picture: Size, slot: Size)
+  | show(span: Span, picture: Size, slot: Size)
+  | blank(Span)
+  | pause(Span)
+
+pub type Playlist {
+  pub readonly screen: Screen,
+  pub readonly picture_bytes: PictureBytes,
+  pub readonly entries: List<Entry> = [],
+  pub readonly slots: List<Size> = [],  // the picture in each slot that has been used
+  slot_of: Map<Size, Size> = Map(),
+  spare_ticks: Int? = none,  // the time left for loading, or none before the test begins
+}
+  claim is_playable(@entries, @screen, @picture_bytes)
+  claim @slots.size * @picture_bytes <= @screen.memory_bytes
+  claim every picture, slot in @slot_of { slot < @slots.size and @slots[slot] == picture }
+  claim every slot, picture in @slots { last_loaded(@entries, slot) == picture }
+  claim @spare_ticks == ticks_left(@entries, @screen)
+
+// A picture is shown only from a slot that holds it. A load stays inside the memory, and ends
+// before its pause does.
+pub spec fn is_playable(entries: [Entry], screen: Screen, picture_bytes: Int) -> Bool {
+  last = entries.last() else return true
+  before = entries[..entries.size - 1]
+  is_playable(before, screen, picture_bytes) and match last {
+    :show(_, picture, slot) => last_loaded(before, slot) == picture
+    :load(_, slot) => (slot + 1) * picture_bytes <= screen.memory_bytes
+      and (ticks_left(entries, screen) else 0) >= 0
+    :blank(_) | :pause(_) => true
+  }
+}
+
+spec fn last_loaded(entries: [Entry], slot: Int) -> Size? {
+  last = entries.last() else return none
+  if last is :load(picture, into) and into == slot { return picture }
+  last_loaded(entries[..entries.size - 1], slot)
+}
+
+// How much of the current pause hasn't been spent on loading, or none before the test begins.
+spec fn ticks_left(entries: [Entry], screen: Screen) -> Int? {
+  last = entries.last() else return none
+  match last {
+    :pause(span) => (span.end - span.first) * 1_000_000_000
+    :show(_, _, _) | :blank(_) => 0
+    :load(_, _) => {
+      left = try ticks_left(entries[..entries.size - 1], screen)
+      left
+        - if screen.load_time is some(time) {
+          time.units * screen.refresh.units
+        } else {
+          1_000_000_000
+        }
+    }
+  }
+}
+
+// What someone who watches the entries sees.
+pub spec fn cues_of(entries: [Entry]) -> [Cue] {
+  last = entries.last() else return []
+  before = cues_of(entries[..entries.size - 1])
+  match last {
+    :load(_, _) => before
+    :show(span, picture, _) => before + [Cue { span, view: :picture(picture) }]
+    :blank(span) => before + [Cue { span, view: :blank }]
+    :pause(span) => before + [Cue { span, view: :pause }]
+  }
+}
+
+fn Screen.load_ticks(self) -> Int {
+  if @load_time is some(time) { time.units * @refresh.units } else { ticks_per_frame }
+}
+
+pub fn Playlist.new(screen: Screen, picture_bytes: PictureBytes) -> Playlist {
+  Playlist { screen, picture_bytes }
+}
+
+// How many pictures fit in the memory.
+pub fn Playlist.capacity(self) -> Int { @screen.memory_bytes / @picture_bytes }
+
+pub fn Playlist.is_loaded(self, picture: Size) -> Bool { @slot_of.has(picture) }
+
+pub fn Playlist.has_time_to_load(self) -> Bool {
+  spare = @spare_ticks else return true
+  spare >= @screen.load_ticks()
+}
+
+// Loads a picture in place of another, or else into a slot that hasn't been used.
+pub fn Playlist.load(edit self, picture: Size, replacing: Size?) {
+  require @has_time_to_load()
+  require if replacing is some(other) { @is_loaded(other) } else { @slots.size < @capacity() }
+  claim cues_of(@entries) == cues_of(old @entries)
+
+  var slot = @slots.size
+  if replacing is some(other) {
+    slot = @slot_of.swap_remove(other) else never
+    @slots[slot] = picture
+  } else {
+    @slots.push(picture)
+  }
+
+  @slot_of[picture] = slot
+  @entries.push(:load(picture, slot))
+  @spare_ticks = @spare_ticks.map(spare => spare - @screen.load_ticks())
+}
+
+// Returns false, and adds nothing, if the cue's picture isn't loaded.
+pub fn Playlist.play(edit self, cue: Cue) -> Bool {
+  claim cues_of(@entries)
+    == if result { cues_of(old @entries) + [cue] } else { cues_of(old @entries) }
+
+  entry: Entry = match cue.view {
+    :pause => :pause(cue.span)
+    :blank => :blank(cue.span)
+    :picture(picture) => :show(cue.span, picture, @slot_of.get(picture) else return false)
+  }
+
+  @entries.push(entry)
+  @spare_ticks = if cue.view is :pause { cue.span.size() * ticks_per_frame } else { 0 }
+  true
+}
