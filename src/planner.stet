@@ -1,0 +1,112 @@
+// Decides which pictures to load in each pause.
+//
+// Every pause looks as far ahead as its time and the memory allow. It loads the missing picture
+// that's needed soonest, in place of the one that's needed latest, for as long as that brings a
+// sooner picture in. So a long pause does the work that a later, shorter one has no time for.
+// Pictures are all the same size, so no other choice leaves more of the near future loaded.
+import ./frames { Frame }
+import ./playlist { PictureBytes, Playlist, Screen }
+import ./reel { Reel }
+
+// Both are about the stretch that begins at `first_frame`.
+pub type Shortage =
+  | memory(first_frame: Frame, pictures: Size)  // It has the most pictures, and they don't fit.
+  | time(first_frame: Frame, missing: Size)     // The pauses before it can't load all of them.
+
+// When a picture is next needed. The number of stretches stands for never.
+type Need { stretch: Size, picture: Size }
+
+// The frames between two pauses, whose pictures all have to be loaded before it begins. `after`
+// has each of those pictures once, with its next need after this stretch.
+type Stretch { first_frame: Frame, after: List<Need> = [] }
+
+type Planner {
+  list: Playlist,
+  never_needed: Size,
+  missing: Heap<Need>,  // the pictures to load, soonest first
+
+  // The loaded pictures that have been shown, latest need first. One that hasn't been shown since
+  // it was loaded is never worth replacing, as it's needed no later than any that's missing. An
+  // entry stays after its stretch has played, but is then too soon to be chosen.
+  replaceable: Heap<Need> = Heap(),
+}
+
+pub fn plan(reel: Reel, screen: Screen, picture_bytes: PictureBytes) -> Playlist {
+  claim if succeeds { playlist.cues_of(result.entries) == reel.cues }
+  claim if succeeds {
+    result.screen == screen and result.picture_bytes == picture_bytes
+  }
+
+  (stretches, first_needs) = stretches_of(reel)
+  list = Playlist.new(screen, picture_bytes)
+  largest = stretches.max_by(stretch => (stretch.after.size, -stretch.first_frame))
+    else panic("there's always a stretch, though it may be empty")
+  if largest.after.size > list.capacity() {
+    fail Shortage.memory(largest.first_frame, largest.after.size)
+  }
+
+  missing = Heap.of(first_needs, is_sooner)
+  var planner = Planner { list, never_needed: stretches.size, missing }, current = 0
+  planner.load_ahead()
+  for at, cue in reel.cues {
+    invariant playlist.cues_of(planner.list.entries) == reel.cues[..at]
+
+    stretch = stretches[current]
+    if not planner.list.play(cue) {
+      absent = stretch.after.count(need => not planner.list.is_loaded(need.picture))
+      fail Shortage.time(stretch.first_frame, absent)
+    }
+
+    if cue.view is :pause {
+      for need in stretch.after { planner.replaceable.push(need, is_later) }
+      current += 1
+      planner.load_ahead()
+    }
+  }
+
+  planner.list
+}
+
+fn Planner.load_ahead(edit self) {
+  claim playlist.cues_of(@list.entries) == playlist.cues_of(old @list.entries)
+
+  while @list.has_time_to_load() and @missing.peek() is some(wanted) {
+    var replacing: Size? = none
+    if @list.slots.size >= @list.capacity() {
+      latest = @replaceable.peek() else return
+      if latest.stretch <= wanted.stretch { return }
+      @replaceable.pop(is_later)
+      if latest.stretch < @never_needed { @missing.push(latest, is_sooner) }
+      replacing = latest.picture
+    }
+
+    @missing.pop(is_sooner)
+    @list.load(wanted.picture, replacing)
+  }
+}
+
+// Returns the stretches, and the first need of each picture.
+fn stretches_of(reel: Reel) -> (List<Stretch>, List<Need>) {
+  var stretches: List<Stretch> = [Stretch { first_frame: 0 }]
+  var first_needs = List<Need>(), last_uses = Map<Size, (Size, Size)>()
+  never_needed = reel.cues.count(cue => cue.view is :pause) + 1
+  for cue in reel.cues {
+    if cue.view is :pause { stretches.push(Stretch { first_frame: cue.span.end }) }
+    :picture(picture) = cue.view else continue
+    current = stretches.size - 1
+    match last_uses.get(picture) {
+      none => first_needs.push(Need { stretch: current, picture })
+      some((stretch, _)) if stretch == current => continue
+      some((stretch, index)) => stretches[stretch].after[index].stretch = current
+    }
+
+    last_uses[picture] = (current, stretches[current].after.size)
+    stretches[current].after.push(Need { stretch: never_needed, picture })
+  }
+
+  (stretches, first_needs)
+}
+
+fn is_sooner(a: Need, b: Need) -> Bool { (a.stretch, a.picture) < (b.stretch, b.picture) }
+
+fn is_later(a: Need, b: Need) -> Bool { is_sooner(b, a) }
