@@ -1,15 +1,18 @@
-// vtframes TEST --refresh HZ
+// vtframes TEST --refresh HZ --memory SIZE
 //
 // Compiles a visual test for one screen. This is the only module that touches files.
 import cli
 import io
 import scan
-import ./frames { Rate }
+import settings
+import ./compiler
+import ./frames { Length, Rate }
 import ./listing
 import ./parser
 import ./pattern { Place }
+import ./playlist { Screen }
 import ./refusals { Message }
-import ./schedule { Schedule }
+import ./schedule
 import ./timeline
 
 const exit_refused: u8 = 1
@@ -19,10 +22,31 @@ const exit_output_lost: u8 = 3
 // Compiles a visual test into whole frames and a plan for loading its pictures.
 data Options {
   test_file: cli.File,
-  refresh: Rate,  // the screen's refresh rate, such as 60 or 59.94
+  refresh: Rate,       // the screen's refresh rate, such as 60 or 59.94
+  memory: Memory,      // its picture memory, such as 64MB or 256MiB
+  load_time: Length?,  // how long one picture takes to load, if that isn't one frame
 }
 
-Options is cli.Cli { test_file as "TEST", refresh as "--refresh HZ" }
+Options is cli.Cli {
+  test_file as "TEST",
+  refresh as "--refresh HZ",
+  memory as "--memory SIZE",
+  load_time as "--load-time MS"
+}
+
+type Memory { bytes: Int }
+
+Memory is Shown, FromText {
+  misfit = "has to be a size, such as 64MB or 256MiB"
+  fn text(self) -> Text { "{@bytes}" }
+  fn read(text: Str) -> Memory? {
+    Memory { bytes: try settings.SizeBase.decimal.parse_size(text) }
+  }
+}
+
+fn Options.screen(self) -> Screen {
+  Screen { refresh: @refresh, memory_bytes: @memory.bytes, load_time: @load_time }
+}
 
 // Prints each message as FILE:LINE:COLUMN: TEXT, which editors can follow.
 fn report(exit_code: u8, file: cli.File, messages: [Message]) -> u8 {
@@ -34,16 +58,11 @@ fn report(exit_code: u8, file: cli.File, messages: [Message]) -> u8 {
   exit_code
 }
 
-fn compile(source: Str, options: Options) -> Text {
-  events = timeline.events_of(parser.parse(source).steps)
-  listing.text_of(Schedule.new(events, options.refresh))
-}
-
 fn main() -> u8 {
   options = cli.read<Options>("vtframes") catch e { return cli.report(e) }
   file = options.test_file
   source = io.read_text(file.path()) catch e { return io.report(exit_bad_input, "vtframes: {e}") }
-  output = compile(source, options) catch failure {
+  compiled = compiler.compile(parser.parse(source), options.screen()) catch failure {
     return match failure {
       scan.ParseError(e) => {
         place = Place { line: e.line, column: e.column }
@@ -55,10 +74,13 @@ fn main() -> u8 {
       schedule.NotHonored(e) => {
         report(exit_refused, file, refusals.of_misses(e.misses, options.refresh))
       }
+      compiler.NotLoadable(e) => {
+        report(exit_refused, file, [refusals.of_shortage(e, options.screen())])
+      }
     }
   }
 
-  io.with_stdout(add => add(output)) catch e {
+  io.with_stdout(add => add(listing.text_of(compiled))) catch e {
     return io.report(exit_output_lost, "vtframes: the list wasn't written: {e}")
   }
 

@@ -11,15 +11,65 @@ fn refused(exit_code: u8, lines: [Str]) -> CommandResult {
   CommandResult { exit_code, stderr: lines.join("\n") + "\n" }
 }
 
-test "requested and actual timing are side by side" with scenarios {
-  with_steps("show a for 510ms flicker 7Hz\npause 100ms", () => {
-    expect run_command("t.vt --refresh 60").stdout.contains("""
-      TIMING (ms)
-                    first          requested   actual  requested    actual          requested  actual  frames
-      line  event   frame  frames      start    start   duration  duration   error         Hz      Hz  on+off
-         2  show a      0      31      0.000    0.000    510.000   516.667  +6.667      7.000   6.667     5+4
-         3  pause      31       6    510.000  516.667    100.000   100.000       -
-      """)
+const sample = """
+  show a for 210ms flicker 7Hz
+  pause 100ms
+  together \{
+    show b at -3,0 for 33ms drift to 3,2
+    show c for 16.667ms
+  }
+  """
+
+test "the list has the timing, the pictures and the order of play" with scenarios {
+  expected = """
+    screen    60 Hz, 16.667 ms a frame
+    canvas    10x10 on #000000
+    length    21 frames: requested 343.000 ms, actual 350.000 ms
+    pictures  3, each taking 400 bytes and 50 ms to load
+    memory    800 of 1,024 bytes, in 2 slots
+
+    TIMING (ms)
+                  first          requested   actual  requested    actual          requested  actual  frames
+    line  event   frame  frames      start    start   duration  duration   error         Hz      Hz  on+off
+       2  show a      0      13      0.000    0.000    210.000   216.667  +6.667      7.000   6.667     5+4
+       3  pause      13       6    210.000  216.667    100.000   100.000       -
+       5  show b     19       2    310.000  316.667     33.000    33.333  +0.333
+       6  show c     19       1    310.000  316.667     16.667    16.667       -
+
+    PICTURES (back to front)
+    picture  shapes
+          0  circle 1x1 #ff0000 at 0,0
+          1  circle 2x2 #ff0000 at -3,0; circle 3x3 #ff0000 at 0,0
+          2  circle 2x2 #ff0000 at 0,1
+
+    PLAYBACK
+    frame  frames  do
+                   load picture 0 into slot 0
+                   load picture 1 into slot 1
+        0       5  show picture 0 from slot 0
+        5       4  blank
+        9       4  show picture 0 from slot 0
+       13       6  pause
+                   load picture 2 into slot 0
+       19       1  show picture 1 from slot 1
+       20       1  show picture 2 from slot 0
+
+    """
+  with_steps(sample, () => {
+    expect run_command("t.vt --refresh 60 --memory 1KiB --load-time 50")
+      == CommandResult { stdout: expected }
+  })
+}
+
+test "a screen with too little memory or too slow a load is refused" with scenarios {
+  with_steps(sample, () => {
+    expect run_command("t.vt --refresh 60 --memory 799") == refused(1, [
+      "t.vt:5:3: too little memory: from here (frame 19) to the next pause, the test shows 2 pictures in 800 bytes, and the screen has 799",
+    ])
+    expect run_command("t.vt --refresh 60 --memory 800 --load-time 101") == refused(1, [
+      "t.vt:5:3: too little time to load: the pauses before here (frame 19) leave 1 picture unloaded, so they have to be longer, or the memory larger",
+    ])
+    expect run_command("t.vt --refresh 60 --memory 1200 --load-time 101").exit_code == 0
   })
 }
 
@@ -31,7 +81,7 @@ test "every miss is told, once for all the repeats that share it" with scenarios
     pause 5ms
     """
   with_steps(steps, () => {
-    expect run_command("t.vt --refresh 60") == refused(1, [
+    expect run_command("t.vt --refresh 60 --memory 1MB") == refused(1, [
       "t.vt:2:12: show a: 110 ms would last 116.667 ms (7 frames), which isn't within 5% (3 times, first at 0 ms)",
       "t.vt:2:12: show a: 110 ms would last 100 ms (6 frames), which isn't within 5% (2 times, first at 110 ms)",
       "t.vt:3:1: show b: flicker of 25 Hz would be 30 Hz (2 frames a cycle), which isn't within 0.5 Hz (at 550 ms)",
@@ -43,23 +93,30 @@ test "every miss is told, once for all the repeats that share it" with scenarios
 
 test "a test that can't be read exits with 2" with scenarios {
   with_steps("show d for 1ms", () => {
-    expect run_command("t.vt --refresh 60") == refused(2, ["t.vt:2:6: there's no shape named `d`"])
-    expect run_command("x --refresh 60") == refused(2, [`vtframes: "x": no such file or folder`])
+    expect run_command("t.vt --refresh 60 --memory 1MB")
+      == refused(2, ["t.vt:2:6: there's no shape named `d`"])
+    expect run_command("x --refresh 60 --memory 1MB")
+      == refused(2, [`vtframes: "x": no such file or folder`])
     write_file("long.vt", "canvas 1 repeat 86401 \{ pause 1000ms }")
-    expect run_command("long.vt --refresh 60") == refused(2, ["long.vt: it lasts over 24 hours"])
+    expect run_command("long.vt --refresh 60 --memory 1MB")
+      == refused(2, ["long.vt: it lasts over 24 hours"])
   })
 }
 
 test "a screen that makes no sense exits with 2" with scenarios {
   with_steps("pause 1000ms", () => {
-    expect run_command("t.vt --refresh {each("0", "-60", "10001", "59.9401", "x")}").exit_code == 2
-    expect run_command("t.vt").exit_code == 2
+    expect run_command(
+      "t.vt --refresh {each("0", "-60", "10001", "59.9401", "x")} --memory 1MB"
+    ).exit_code == 2
+    expect run_command("t.vt --refresh 60 --memory {each("-1", "lots", "0.5")}").exit_code == 2
+    expect run_command("t.vt --refresh 60 --memory 1MB --load-time 0").exit_code == 2
+    expect run_command(each("t.vt --refresh 60", "t.vt --memory 1MB")).exit_code == 2
   })
 }
 
 test "a reader that goes away ends the tool with 141" with scenarios {
   with_steps("pause 1000ms", () => {
-    process = start_command("t.vt --refresh 60")
+    process = start_command("t.vt --refresh 60 --memory 1MB")
     process.close_output()
     expect process.wait_for_exit(1m) == 141
   })

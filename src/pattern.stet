@@ -44,3 +44,7 @@ pub data Pattern { canvas: Extent, background: Color, steps: Step }
 pub fn Action.title(self) -> Text {
   if @show is some(show) { "show {show.name}" } else { "pause" }
 }
+
+pub fn Extent.text(self) -> Text { "{@width}x{@height}" }
+
+pub fn Color.text(self) -> Text { "#{@red.hex(2)}{@green.hex(2)}{@blue.hex(2)}" }

@@ -26,7 +26,7 @@ type Sprite { depth: Size, show: read Show, span: Span, period: Period? }
 
 pub fn reel_of(schedule: Schedule) -> Reel {
   sprites = sprites_of(schedule)
-  end = schedule.runs.map(run => run.span.end).max() else 0
+  end = schedule.frame_count()
   var ids = Map<Picture, Size>(), cues = List<Cue>()
   var in_play = List<Sprite>(), entered = 0, frame: Frame = 0
   while frame < end {

@@ -1,7 +1,9 @@
 // Says why a screen can't play a test.
+import ./compiler { NotLoadable }
 import ./flicker { Period }
 import ./frames { Frame, Rate, Time, brief }
 import ./pattern { Action, Flicker, Place }
+import ./playlist { Screen }
 import ./schedule { Fault, Miss }
 import ./tolerance { Tolerance }
 
@@ -23,6 +25,22 @@ pub fn of_misses(misses: [Miss], refresh: Rate) -> List<Message> {
   groups.values()
     .sorted_by(group => (group.action.place.line, group.action.place.column))
     .map(group => Message { place: group.action.place, text: group.describe(refresh) })
+}
+
+pub fn of_shortage(refusal: NotLoadable, screen: Screen) -> Message {
+  text = match refusal.shortage {
+    :memory(frame, count) => {
+      needed = "{i128(count) * refusal.picture_bytes}".with_commas()
+      "too little memory: from here (frame {frame}) to the next pause, the test shows "
+        + "{count.with_noun("picture", "pictures")} in {needed} bytes, "
+        + "and the screen has {screen.memory_bytes.with_commas()}"
+    }
+    :time(frame, count) => "too little time to load: the pauses before here (frame {frame}) leave "
+      + "{count.with_noun("picture", "pictures")} unloaded, so they have to be longer, "
+      + "or the memory larger"
+  }
+
+  Message { place: refusal.place, text }
 }
 
 fn Group.describe(self, refresh: Rate) -> Text {

@@ -1,6 +1,6 @@
 // Gives each event its frames on one screen, or says what that screen can't honor.
 import ./flicker { Period }
-import ./frames { Frame, Rate, Span }
+import ./frames { Frame, Rate, Span, Time }
 import ./timeline { Event }
 import ./tolerance
 
@@ -75,6 +75,11 @@ pub fn Schedule.new(events: [Event], refresh: Rate) -> Schedule {
   if not misses.is_empty() { fail NotHonored { misses } }
   Schedule { refresh, runs }
 }
+
+// When the test was asked to end.
+pub fn Schedule.end(self) -> Time { @runs.map(run => run.event.end).max() else 0 }
+
+pub fn Schedule.frame_count(self) -> Frame { frames.frame_at(@end(), @refresh) }
 
 fn run_of(event: Event, refresh: Rate) -> Run {
   claim result.event == event

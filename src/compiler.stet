@@ -1,0 +1,66 @@
+// Takes a test through every stage, from its steps to its playback list.
+import ./pattern { Color, Extent, Pattern, Place }
+import ./planner { Shortage }
+import ./playlist { PictureBytes, Playlist, Screen }
+import ./reel { Picture }
+import ./schedule { Schedule }
+import ./timeline
+
+const bytes_per_pixel = 4
+
+pub data Compiled {
+  canvas: Extent,
+  background: Color,
+  schedule: Schedule,
+  pictures: List<Picture>,
+  list: Playlist,
+}
+
+// The pictures can't be loaded. `place` is that of the show that begins the stretch at fault.
+pub data NotLoadable { shortage: Shortage, place: Place, picture_bytes: PictureBytes }
+
+// Fails with timeline.TooLong, schedule.NotHonored or NotLoadable.
+pub fn compile(pattern: Pattern, screen: Screen) -> Compiled {
+  // The rules that a Schedule and a Playlist keep are about this test and this screen.
+  claim if succeeds {
+    result.schedule.refresh == screen.refresh
+      and result.list.screen == screen
+      and result.list.picture_bytes == 4 * pattern.canvas.width * pattern.canvas.height
+  }
+
+  claim if succeeds {
+    every run in result.schedule.runs {
+      timeline.is_due(pattern.steps, 0, run.event.action, run.event.start)
+    }
+  }
+
+  claim if succeeds {
+    timeline.has_all(result.schedule.runs.map(run => run.event), pattern.steps, 0)
+  }
+
+  timed = Schedule.new(timeline.events_of(pattern.steps), screen.refresh)
+  film = reel.reel_of(timed)
+  picture_bytes = bytes_per_pixel * pattern.canvas.width * pattern.canvas.height
+  list = planner.plan(film, screen, picture_bytes) catch shortage {
+    fail NotLoadable { shortage, place: place_of(shortage, timed), picture_bytes }
+  }
+
+  Compiled {
+    canvas: pattern.canvas,
+    background: pattern.background,
+    schedule: timed,
+    pictures: film.pictures,
+    list,
+  }
+}
+
+fn place_of(shortage: Shortage, timed: Schedule) -> Place {
+  frame = match shortage {
+    :memory(first, _) | :time(first, _) => first
+  }
+
+  opener = timed.runs.first_where(
+    run => run.span.first == frame and run.event.action.show is not none
+  ) else panic("a stretch with pictures begins with a show")
+  opener.event.action.place
+}
