@@ -6,6 +6,7 @@ import io
 import scan
 import settings
 import ./compiler
+import ./export
 import ./frames { Length, Rate }
 import ./listing
 import ./parser
@@ -25,6 +26,7 @@ data Options {
   refresh: Rate,       // the screen's refresh rate, such as 60 or 59.94
   memory: Memory,      // its picture memory, such as 64MB or 256MiB
   load_time: Length?,  // how long one picture takes to load, if that isn't one frame
+  json: Bool,          // write the list as JSON, for a player to read
 }
 
 Options is cli.Cli {
@@ -80,7 +82,8 @@ fn main() -> u8 {
     }
   }
 
-  io.with_stdout(add => add(listing.text_of(compiled))) catch e {
+  output = if options.json { export.json_of(compiled) } else { listing.text_of(compiled) }
+  io.with_stdout(add => add(output)) catch e {
     return io.report(exit_output_lost, "vtframes: the list wasn't written: {e}")
   }
 
