@@ -2,6 +2,7 @@
 //
 // Compiles a visual test for one screen. This is the only module that touches files.
 import cli
+import error
 import io
 import scan
 import settings
@@ -27,13 +28,15 @@ data Options {
   memory: Memory,      // its picture memory, such as 64MB or 256MiB
   load_time: Length?,  // how long one picture takes to load, if that isn't one frame
   json: Bool,          // write the list as JSON, for a player to read
+  out: cli.File?,      // save the list in this file, and don't print it
 }
 
 Options is cli.Cli {
   test_file as "TEST",
   refresh as "--refresh HZ",
   memory as "--memory SIZE",
-  load_time as "--load-time MS"
+  load_time as "--load-time MS",
+  out as "-o --out FILE"
 }
 
 type Memory { bytes: Int }
@@ -60,10 +63,22 @@ fn report(exit_code: u8, file: cli.File, messages: [Message]) -> u8 {
   exit_code
 }
 
+fn read_test(options: Options) -> Text {
+  path = options.test_file.path()
+  if options.out is some(out) and io.is_same_file(path, out.path()) {
+    fail error.other("--out would overwrite the test")
+  }
+
+  io.read_text(path)
+}
+
 fn main() -> u8 {
+  // Nothing is written for a test that doesn't compile.
+  claim before io.save_or_print(_, _) { compiler.compile returned _ }
+
   options = cli.read<Options>("vtframes") catch e { return cli.report(e) }
   file = options.test_file
-  source = io.read_text(file.path()) catch e { return io.report(exit_bad_input, "vtframes: {e}") }
+  source = read_test(options) catch e { return io.report(exit_bad_input, "vtframes: {e}") }
   compiled = compiler.compile(parser.parse(source), options.screen()) catch failure {
     return match failure {
       scan.ParseError(e) => {
@@ -83,7 +98,7 @@ fn main() -> u8 {
   }
 
   output = if options.json { export.json_of(compiled) } else { listing.text_of(compiled) }
-  io.with_stdout(add => add(output)) catch e {
+  io.save_or_print(options.out?.path(), add => add(output)) catch e {
     return io.report(exit_output_lost, "vtframes: the list wasn't written: {e}")
   }
 

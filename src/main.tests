@@ -1,5 +1,7 @@
 // These tests run the real main on a simulated machine.
-import server/scenarios { CommandResult, run_command, start_command, write_file }
+import server/scenarios {
+  CommandResult, check_all_or_nothing, read_file, run_command, start_command, write_file,
+}
 import ./samples
 
 // Runs a scene on a machine where t.vt has these steps, beginning on its line 2.
@@ -132,6 +134,32 @@ test "a screen that makes no sense exits with 2" with scenarios {
     expect run_command("t.vt --refresh 60 --memory {each("-1", "lots", "0.5")}").exit_code == 2
     expect run_command("t.vt --refresh 60 --memory 1MB --load-time 0").exit_code == 2
     expect run_command(each("t.vt --refresh 60", "t.vt --memory 1MB")).exit_code == 2
+  })
+}
+
+test "--out saves the list, and a refusal leaves the file alone" with scenarios {
+  with_steps("show a for 50ms", () => {
+    printed = run_command("t.vt --refresh 60 --memory 1MB").stdout
+    expect run_command("t.vt --refresh 60 --memory 1MB -o list") == CommandResult {}
+    expect read_file("list") == printed
+    expect run_command("t.vt --refresh 75 --memory 1MB -o list").exit_code == 1
+    expect read_file("list") == printed
+  })
+}
+
+test "--out never overwrites the test, and exits with 3 if it can't be written" with scenarios {
+  with_steps("show a for 50ms", () => {
+    expect run_command("t.vt --refresh 60 --memory 1MB -o ./t.vt")
+      == refused(2, ["vtframes: --out would overwrite the test"])
+    expect read_file("t.vt") == samples.header + "show a for 50ms"
+    expect run_command("t.vt --refresh 60 --memory 1MB -o missing/list").exit_code == 3
+  })
+}
+
+test "whatever fails, a saved list is the old one or the whole new one" with scenarios {
+  with_steps("show a for 50ms", () => {
+    write_file("list", "the old list")
+    check_all_or_nothing("t.vt --refresh 60 --memory 1MB -o list")
   })
 }
 
