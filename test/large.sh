@@ -1,0 +1,26 @@
+#!/bin/sh
+# Runs the longest test that there can be, 24 hours of trials, through the built program.
+set -eu
+
+cat > day.vt <<'END'
+canvas 800x600
+shape dot circle 10 red
+shape cross cross 5 white
+repeat 86400 {
+  show cross for 105ms within 15ms
+  together {
+    show dot for 395ms drift to 90,0
+    show cross for 395ms flicker 10Hz
+  }
+  pause 500ms
+}
+END
+
+# The 25 pictures of a trial fit, but those of all the trials don't, so pauses have to load.
+"$PROGRAM" day.vt --refresh 59.94 --memory 48MB --out list
+grep -qF '5,178,816 frames: requested 86400000.000 ms, actual 86400000.000 ms' list
+grep -qF '48,000,000 of 48,000,000 bytes, in 25 slots' list
+tail -n 1 list | grep -qE '^ *5178786 +30 +pause$'
+
+"$PROGRAM" day.vt --refresh 59.94 --memory 48MB --json --out list
+tail -c 60 list | grep -qF '{"do":"pause","first_frame":5178786,"frames":30}]}'
