@@ -1,9 +1,10 @@
 # Notes
 
 ## Open questions
-- **Should every repeat of a stimulus get the same number of frames?** It can't always, if rounding
-  is never to accumulate. Each start and end goes to the frame nearest its exact time, so 25 ms at
-  60 Hz is two frames in one repeat and one in the next. Every repeat is held to the tolerance.
+- **Should every repeat of a stimulus get the same number of frames?** Something has to vary if
+  rounding is never to accumulate. By default each start and end goes to its nearest frame, so 25 ms
+  at 60 Hz is two frames in one repeat and one in the next. With `rounding steady` the pauses vary
+  instead. Either way, every repeat is held to its tolerance. Steady may be the better default.
 - **How fast does a screen load a picture?** The spec doesn't say. We assume one picture for each
   frame of a pause, unless the user gives a load time.
 - **May a flicker's cycle have an odd number of frames?** We allow it, and the extra frame is on. So
@@ -13,7 +14,7 @@
 ## Rules that must always hold
 1. Events that I declare together begin on the same frame.
 2. Rounding never builds up. However many repeats came before it, an event starts and ends within
-   half a frame of when I asked.
+   half a frame of when I asked, or one frame with `rounding steady`.
 3. If a duration or a flicker rate misses its tolerance, I get no playback list, and I'm told of
    every one that missed.
 4. Each frame shows the shapes that I described for it, and the timing that I'm told is the timing

@@ -1,4 +1,5 @@
 // Takes a test through every stage, from its steps to its playback list.
+import ./grid { Grid }
 import ./pattern { Color, Extent, Pattern, Place }
 import ./planner { Shortage }
 import ./playlist { PictureBytes, Playlist, Screen }
@@ -38,7 +39,12 @@ pub fn compile(pattern: Pattern, screen: Screen) -> Compiled {
     timeline.has_all(result.schedule.runs.map(run => run.event), pattern.steps, 0)
   }
 
-  timed = Schedule.new(timeline.events_of(pattern.steps), screen.refresh)
+  claim if succeeds and pattern.rounding is :nearest {
+    every run in result.schedule.runs { schedule.is_on_nearest_frames(run, screen.refresh) }
+  }
+
+  events = timeline.events_of(pattern.steps)
+  timed = Schedule.new(events, Grid.new(events, screen.refresh, pattern.rounding))
   film = reel.reel_of(timed)
   picture_bytes = bytes_per_pixel * pattern.canvas.width * pattern.canvas.height
   list = planner.plan(film, screen, picture_bytes) catch shortage {

@@ -9,7 +9,7 @@ import ./schedule
 // `width` is 0 for a pause, and `hz` is 0 for a steady shape.
 type Act { width: Int, ms: Int, slack_ms: Int, x: Int, to_x: Int, hz: Int, slack_percent: Int }
 type Node = act(Act) | sequence(List<Node>) | together(List<Node>) | repeat(Int, Node)
-type Timed { act: Act, start_ms: Int, first: Int, end: Int, period: Int }
+type Timed { act: Act, start_ms: Int, first: Int = 0, end: Int = 0, period: Int = 0 }
 type Outcome = played | mistimed | not_loadable
 
 const picture_bytes = 400
@@ -52,23 +52,52 @@ fn source_of(node: Node) -> Text {
 }
 
 // Returns when the node ends.
-fn unroll(node: Node, start_ms: Int, refresh: Int, edit all: List<Timed>) -> Int {
+fn unroll(node: Node, start_ms: Int, edit all: List<Timed>) -> Int {
   var end_ms = start_ms
   match node {
     :act(act) => {
       end_ms += act.ms
-      first = nearest(start_ms * refresh, 1000)
-      end = nearest(end_ms * refresh, 1000)
-      all.push(Timed { act, start_ms, first, end, period: best_period(act.hz, refresh) })
+      all.push(Timed { act, start_ms })
     }
-    :sequence(parts) => for part in parts { end_ms = unroll(part, end_ms, refresh, edit all) }
-    :together(parts) => for part in parts {
-      end_ms = max(end_ms, unroll(part, start_ms, refresh, edit all))
-    }
-    :repeat(count, body) => for _ in 0..count { end_ms = unroll(body, end_ms, refresh, edit all) }
+    :sequence(parts) => for part in parts { end_ms = unroll(part, end_ms, edit all) }
+    :together(parts) => for part in parts { end_ms = max(end_ms, unroll(part, start_ms, edit all)) }
+    :repeat(count, body) => for _ in 0..count { end_ms = unroll(body, end_ms, edit all) }
   }
 
   end_ms
+}
+
+// A trial begins with a show that comes at least two frames after the end of every earlier one.
+fn frame_of(ms: Int, shows: [Timed], refresh: Int) -> Int {
+  trials = shows.filter(
+    show => show.start_ms <= ms and shows.all(other => {
+      other.start_ms >= show.start_ms
+        or (show.start_ms - other.start_ms - other.act.ms) * refresh >= 2000
+    })
+  )
+  anchor = trials.map(show => show.start_ms).max() else 0
+  nearest(anchor * refresh, 1000) + nearest((ms - anchor) * refresh, 1000)
+}
+
+fn assign_frames(edit all: List<Timed>, is_steady: Bool, refresh: Int) {
+  shows = all.filter(timed => is_steady and timed.act.width > 0)
+  for edit timed in all {
+    timed.first = frame_of(timed.start_ms, shows, refresh)
+    timed.end = frame_of(timed.start_ms + timed.act.ms, shows, refresh)
+    timed.period = best_period(timed.act.hz, refresh)
+  }
+}
+
+// Whatever the rounding, shapes that were written one after the other are never seen together.
+fn expect_order_kept(rows: [Row]) {
+  shows = rows.filter(row => row.shape is not none)
+  for a in shows {
+    for b in shows {
+      if a.start_ms.requested + a.duration_ms.requested <= b.start_ms.requested {
+        expect a.first_frame + a.frames <= b.first_frame
+      }
+    }
+  }
 }
 
 fn nearest(numerator: Int, denominator: Int) -> Int {
@@ -91,11 +120,11 @@ fn Timed.is_off(self, frame: Int) -> Bool {
 
 fn Timed.miss_count(self, refresh: Int) -> Int {
   size = @end - @first
-  is_mistimed = size == 0 or (size * 1000 - @act.ms * refresh).abs() > @act.slack_ms * refresh
+  is_mistimed = size <= 0 or (size * 1000 - @act.ms * refresh).abs() > @act.slack_ms * refresh
   cycles = @act.hz * @period
   is_misflickered = @act.hz > 0
     and (100 * (refresh - cycles).abs() > @act.slack_percent * cycles
-      or not List.filled_by(size, age => @is_off(@first + age)).has(true))
+      or not List.filled_by(max(size, 0), age => @is_off(@first + age)).has(true))
   [is_mistimed, is_misflickered].count(is_miss => is_miss)
 }
 
@@ -164,13 +193,16 @@ fn compare_with_model(seed: Int) -> Outcome {
   refresh = [50, 60, 75, 144][rng.below(4)]
   memory_bytes = rng.below(12 * picture_bytes)
   load_ms = 1 + rng.below(120)
-  frame_count = nearest(unroll(node, 0, refresh, edit all) * refresh, 1000)
+  rounding = ["nearest", "steady"][rng.below(2)]
+  _ = unroll(node, 0, edit all)
+  assign_frames(edit all, rounding == "steady", refresh)
+  frame_count = all.map(timed => timed.end).max() else 0
   miss_count = all.sum(timed => timed.miss_count(refresh))
 
   shapes = [1, 2, 3].map(width => "shape s{width} cross {width}x9 blue\n").join("")
   screen = Screen { refresh: Hz(refresh), memory_bytes, load_time: frames.Ms(load_ms) }
   compiled = compiler.compile(
-    parser.parse("canvas 20x5\n{shapes}{source_of(node)}"),
+    parser.parse("canvas 20x5 rounding {rounding}\n{shapes}{source_of(node)}"),
     screen,
   ) catch failure {
     match failure {
@@ -191,6 +223,7 @@ fn compare_with_model(seed: Int) -> Outcome {
   expect miss_count == 0 and document.frames == frame_count
   expect play(document, refresh, memory_bytes, load_ms) == expected
   expect_timing(document.timing, all, refresh)
+  expect_order_kept(document.timing)
 
   distinct = Set.of(expected.filter_map(figures => figures).filter(figures => figures.size > 0))
   expect document.pictures == distinct.keys()
@@ -198,6 +231,6 @@ fn compare_with_model(seed: Int) -> Outcome {
 }
 
 test "every frame, every timing and every miss agrees with the model" {
-  outcomes = List.filled_by(3000, compare_with_model)
-  for outcome in Outcome.all { expect outcomes.count(found => found == outcome) >= 300 }
+  outcomes = List.filled_by(6000, compare_with_model)
+  for outcome in Outcome.all { expect outcomes.count(found => found == outcome) >= 600 }
 }

@@ -9,8 +9,9 @@ pub type Time = Ms where 0 <= it <= 86_400_000
 pub type Length = Ms where 0 < it <= 86_400_000
 pub type Rate = Hz where 0 < it <= 10_000
 
-// A frame's number, from 0, or a count of frames. The bound is 24 hours at the highest rate.
-pub type Frame = Int where 0 <= it <= 864_000_000
+// A frame's number, from 0, or a count of frames. The bound is 24 hours at the highest rate, and
+// one more for rounding.
+pub type Frame = Int where 0 <= it <= 864_000_001
 
 // The frames from `first` up to `end`, which isn't one of them.
 pub data Span { first: Frame, end: Frame } where first <= end
@@ -26,24 +27,16 @@ pub spec fn is_nearest(frame: Int, time: Time, refresh: Rate) -> Bool {
   2 * (frame * 1_000_000_000 - time.units * refresh.units).abs() <= 1_000_000_000
 }
 
+// Whether the frame begins within one frame of the time.
+pub spec fn is_near(frame: Int, time: Time, refresh: Rate) -> Bool {
+  (frame * 1_000_000_000 - time.units * refresh.units).abs() <= 1_000_000_000
+}
+
 // Returns the frame that begins nearest to the time, or the later one in a tie.
 pub fn frame_at(time: Time, refresh: Rate) -> Frame {
   claim is_nearest(result, time, refresh)
 
   (time.units * refresh.units + ticks_per_frame / 2) / ticks_per_frame
-}
-
-// Rounds both ends by themselves, and never the length between them. So the error of one event
-// isn't handed on to the next, and events that meet in time meet on a frame.
-pub fn span_of(start: Time, end: Time, refresh: Rate) -> Span {
-  require start <= end
-  claim result.first == frame_at(start, refresh) and result.end == frame_at(end, refresh)
-
-  // A length is never off by as much as a frame, so one that's a whole number of frames is exact.
-  claim (result.size() * ticks_per_frame - (end.units - start.units) * refresh.units).abs()
-    < ticks_per_frame
-
-  Span { first: frame_at(start, refresh), end: frame_at(end, refresh) }
 }
 
 // Returns how long the frames last, to the nearest microsecond. This is only for reports.

@@ -10,11 +10,6 @@ test "an hour at 59.94 Hz is 216 frames short of one at 60 Hz" {
   expect frame_at(3_600_000, 59.94) == 215_784
 }
 
-test "a frame and a half is two frames and one by turns" {
-  expect span_of(0, 25, 60) == Span { first: 0, end: 2 }
-  expect span_of(25, 50, 60) == Span { first: 2, end: 3 }
-}
-
 test "frames are reported to the microsecond" {
   expect brief(duration_of(1, 60)) == "16.667"
   expect brief(duration_of(6, 60)) == "100"

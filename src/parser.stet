@@ -1,7 +1,9 @@
 // Reads a test's text: first its settings and shapes, and then its steps.
 import scan { Scanner }
 import ./frames { Length }
-import ./pattern { Action, Color, Extent, Flicker, Form, Pattern, Place, Point, Shape, Show, Step }
+import ./pattern {
+  Action, Color, Extent, Flicker, Form, Pattern, Place, Point, Rounding, Shape, Show, Step,
+}
 import ./tolerance { Tolerance }
 import ./words
 
@@ -12,6 +14,7 @@ const default_tolerance = Tolerance.percent(5)
 type Header {
   canvas: Extent? = none,
   background: Color = default_background,
+  rounding: Rounding = :nearest,
   duration_tolerance: Tolerance = default_tolerance,
   flicker_tolerance: Tolerance = default_tolerance,
   shapes: Map<Text, Shape> = Map(),
@@ -33,7 +36,12 @@ pub fn parse(source: Str) -> Pattern {
     steps.push(parser.step() catch TooDeep(_) { fail parser.input.error("blocks nest too deeply") })
   }
 
-  Pattern { canvas, background: parser.header.background, steps: :sequence(steps) }
+  Pattern {
+    canvas,
+    background: header.background,
+    rounding: header.rounding,
+    steps: :sequence(steps),
+  }
 }
 
 fn read_header(edit input: Scanner) -> Header {
@@ -52,6 +60,7 @@ fn read_header(edit input: Scanner) -> Header {
     match keyword {
       "canvas" => header.canvas = words.extent(edit input)
       "background" => header.background = words.color(edit input)
+      "rounding" => header.rounding = read_rounding(edit input)
       "duration" => header.duration_tolerance = words.margin(edit input, "ms")
       "flicker" => header.flicker_tolerance = words.margin(edit input, "Hz")
       else => read_shape(edit input, edit header.shapes)
@@ -60,7 +69,13 @@ fn read_header(edit input: Scanner) -> Header {
 }
 
 fn is_setting(keyword: Str) -> Bool {
-  keyword is "canvas" | "background" | "duration" | "flicker" | "shape"
+  keyword is "canvas" | "background" | "rounding" | "duration" | "flicker" | "shape"
+}
+
+fn read_rounding(edit input: Scanner) -> Rounding {
+  at = words.next_offset(edit input)
+  Rounding.from_name(words.word(edit input))
+    else fail input.error_at(at, "expected nearest or steady")
 }
 
 fn read_shape(edit input: Scanner, edit shapes: Map<Text, Shape>) {

@@ -70,6 +70,7 @@ test "a mistake is reported where it is" {
   expect mistake("") == "1:1: expected `canvas`, such as `canvas 800x600`, before the first step"
   expect mistake(prelude) == "2:1: expected show, pause, sequence, together or repeat"
   expect mistake(prelude + "canvas 1") == "2:1: this is set twice"
+  expect mistake(prelude + "rounding up") == "2:10: expected nearest or steady"
   expect mistake(prelude + "duration 5%") == "2:10: expected `tolerance`"
   expect mistake(prelude + "shape dot cross 1 red") == "2:7: there's already a shape named `dot`"
   expect mistake(prelude + "shape a star") == "2:9: expected circle, cross, rectangle or triangle"

@@ -39,7 +39,11 @@ pub type Step =
   | together(List<Step>)
   | repeat(Count, Step)
 
-pub data Pattern { canvas: Extent, background: Color, steps: Step }
+pub type Rounding =
+  | nearest  // Every time goes to its nearest frame.
+  | steady   // Equal trials get equal frames, and pauses take up the difference.
+
+pub data Pattern { canvas: Extent, background: Color, rounding: Rounding, steps: Step }
 
 pub fn Action.title(self) -> Text {
   if @show is some(show) { "show {show.name}" } else { "pause" }

@@ -1,5 +1,6 @@
 // Short ways for tests to write a visual test.
 import ./frames { Rate }
+import ./grid { Grid }
 import ./parser
 import ./schedule { Schedule }
 import ./timeline
@@ -8,5 +9,7 @@ import ./timeline
 pub const header = "canvas 10 shape a circle 1 red shape b circle 2 red shape c circle 3 red\n"
 
 pub fn schedule_of(steps: Str, refresh: Rate = 60) -> Schedule {
-  Schedule.new(timeline.events_of(parser.parse(header + steps).steps), refresh)
+  pattern = parser.parse(header + steps)
+  events = timeline.events_of(pattern.steps)
+  Schedule.new(events, Grid.new(events, refresh, pattern.rounding))
 }

@@ -1,6 +1,7 @@
 // Gives each event its frames on one screen, or says what that screen can't honor.
 import ./flicker { Period }
 import ./frames { Frame, Rate, Span, Time }
+import ./grid { Grid }
 import ./timeline { Event }
 import ./tolerance
 
@@ -23,8 +24,8 @@ pub type Schedule { pub readonly refresh: Rate, pub readonly runs: List<Run> }
 
   // Rounding never builds up.
   claim every run in @runs {
-    frames.is_nearest(run.span.first, run.event.start, @refresh)
-      and frames.is_nearest(run.span.end, run.event.end, @refresh)
+    frames.is_near(run.span.first, run.event.start, @refresh)
+      and frames.is_near(run.span.end, run.event.end, @refresh)
   }
 
   // What starts at the same time starts on the same frame, and what follows leaves no gap.
@@ -32,6 +33,11 @@ pub type Schedule { pub readonly refresh: Rate, pub readonly runs: List<Run> }
     (if a.event.start == b.event.start { a.span.first == b.span.first })
       and (if a.event.end == b.event.start { a.span.end == b.span.first })
   }
+
+pub spec fn is_on_nearest_frames(run: Run, refresh: Rate) -> Bool {
+  frames.is_nearest(run.span.first, run.event.start, refresh)
+    and frames.is_nearest(run.span.end, run.event.end, refresh)
+}
 
 spec fn is_honored(run: Run, refresh: Rate) -> Bool {
   has_good_duration(run, refresh) and has_good_rate(run, refresh)
@@ -57,35 +63,46 @@ spec fn has_good_rate(run: Run, refresh: Rate) -> Bool {
 }
 
 // Fails with every miss, and not just the first.
-pub fn Schedule.new(events: [Event], refresh: Rate) -> Schedule {
-  claim fails == events.any(event => not is_honored(run_of(event, refresh), refresh))
+pub fn Schedule.new(events: [Event], grid: Grid) -> Schedule {
+  claim fails == events.any(event => not is_honored(run_of(event, grid), grid.refresh))
   claim if fails NotHonored(refusal) {
     every event in events {
-      is_honored(run_of(event, refresh), refresh)
+      is_honored(run_of(event, grid), grid.refresh)
         or any miss in refusal.misses { miss.run.event == event }
     }
   }
 
   claim if succeeds {
-    result.refresh == refresh and result.runs == events.map(event => run_of(event, refresh))
+    result.refresh == grid.refresh and result.runs == events.map(event => run_of(event, grid))
   }
 
-  runs = events.map(event => run_of(event, refresh))
-  misses = misses_of(runs, refresh)
+  claim if succeeds and grid.trial_starts.is_empty() {
+    every run in result.runs { is_on_nearest_frames(run, grid.refresh) }
+  }
+
+  runs = events.map(event => run_of(event, grid))
+  misses = misses_of(runs, grid.refresh)
   if not misses.is_empty() { fail NotHonored { misses } }
-  Schedule { refresh, runs }
+  Schedule { refresh: grid.refresh, runs }
 }
 
 // When the test was asked to end.
 pub fn Schedule.end(self) -> Time { @runs.map(run => run.event.end).max() else 0 }
 
-pub fn Schedule.frame_count(self) -> Frame { frames.frame_at(@end(), @refresh) }
+pub fn Schedule.frame_count(self) -> Frame { @runs.map(run => run.span.end).max() else 0 }
 
-fn run_of(event: Event, refresh: Rate) -> Run {
+// Rounds both ends by themselves, and never the length between them. So the error of one event
+// isn't handed on to the next, and events that meet in time meet on a frame.
+fn run_of(event: Event, grid: Grid) -> Run {
   claim result.event == event
 
-  period = event.action.show?.flicker.map(asked => flicker.period_of(asked.rate, refresh))
-  Run { event, span: frames.span_of(event.start, event.end, refresh), period }
+  period = event.action.show?.flicker.map(asked => flicker.period_of(asked.rate, grid.refresh))
+  first = grid.frame_of(event.start)
+
+  // A very short pause can be left with less than nothing by the trial before it. It then has no
+  // frames, which is a fault.
+  end = max(first, grid.frame_of(event.end))
+  Run { event, span: Span { first, end }, period }
 }
 
 fn misses_of(runs: [Run], refresh: Rate) -> List<Miss> {

@@ -34,3 +34,38 @@ test "no tolerance lets an event vanish, or a flicker stay on" {
   expect faults("show a for 50ms flicker 10Hz within 1000%") == [:never_off(6)]
   expect faults("show a for 66.667ms flicker 10Hz") == []
 }
+
+test "a frame and a half is two frames and one by turns" {
+  expect spans("repeat 2 \{ show a for 25ms within 10ms }") == [(0, 2), (2, 3)]
+}
+
+test "a whole number of frames is exact wherever it begins" (delay: u8) {
+  last = spans("pause {100 + Int(delay)}ms within 20ms show a for 50ms within 0ms")[1]
+  expect last.1 - last.0 == 3
+}
+
+test "steady rounding gives every flash its six frames at 59.94 Hz" {
+  trials = "repeat 1000 \{ show a for 100ms pause 500ms }"
+  expect schedule_of(trials, 59.94) fails NotHonored { .. }
+  steady = spans("rounding steady {trials}", 59.94)
+  expect steady.chunks(2).all(trial => trial[0].1 - trial[0].0 == 6)
+  expect steady[1998].0 == 35_928  // That's 599.4 s, at 59.94 Hz.
+}
+
+test "steady rounding holds a pause to its tolerance too" {
+  expect faults("rounding steady repeat 2 \{ show a for 25ms within 10ms pause 100ms }") == []
+  expect faults("rounding steady repeat 3 \{ show a for 25ms within 10ms pause 100ms }")
+    == [:duration(5)]
+}
+
+test "steady rounding doesn't let shapes overlap across a gap of under two frames" {
+  steps = "rounding steady duration tolerance 20ms pause 25ms "
+    + "together \{ show a for 25ms sequence \{ pause 26ms show b for 50ms } }"
+  expect spans(steps) == [(0, 2), (2, 4), (2, 4), (4, 7)]
+}
+
+test "a pause that steady rounding squeezes out is refused" {
+  steps = "rounding steady duration tolerance 20ms pause 25ms show a for 25ms "
+    + "pause 100ms pause 1ms show b for 50ms"
+  expect faults(steps) == [:no_frames]
+}

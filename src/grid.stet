@@ -1,0 +1,50 @@
+// Decides which frame each time of a test goes to.
+//
+// A time is rounded in two parts: its anchor, and the time since then. With `rounding nearest` the
+// only anchor is the start of the test. With `rounding steady` each trial's start is one too, so
+// that equal trials get equal frames, and the pauses between them take up the difference.
+import ./frames { Frame, Rate, Time, frame_at, ticks_per_frame }
+import ./pattern { Rounding }
+import ./timeline { Event }
+
+// A trial can end a frame late, and the next begin half a frame early. A pause of this many frames
+// keeps them apart, and a shorter one is just part of its trial.
+const frames_between_trials = 2
+
+pub type Grid { pub readonly refresh: Rate, pub readonly trial_starts: List<Time> }
+
+pub fn Grid.new(events: [Event], refresh: Rate, rounding: Rounding) -> Grid {
+  claim result.refresh == refresh
+  claim if rounding is :nearest { result.trial_starts.is_empty() }
+
+  match rounding {
+    :nearest => Grid { refresh, trial_starts: [] }
+    :steady => Grid { refresh, trial_starts: trial_starts(events, refresh) }
+  }
+}
+
+// Returns the starts in order.
+fn trial_starts(events: [Event], refresh: Rate) -> List<Time> {
+  var shows = events.filter(event => event.action.show is not none)
+  shows.sort_by_int(show => show.start.units)
+  var starts = List<Time>(), busy_until: Time = 0
+  for show in shows {
+    gap = (show.start.units - busy_until.units) * refresh.units
+    if starts.is_empty() or gap >= frames_between_trials * ticks_per_frame {
+      starts.push(show.start)
+    }
+
+    busy_until = max(busy_until, show.end)
+  }
+
+  starts
+}
+
+pub fn Grid.frame_of(self, time: Time) -> Frame {
+  claim frames.is_near(result, time, @refresh)
+  claim if @trial_starts.is_empty() { frames.is_nearest(result, time, @refresh) }
+
+  begun = @trial_starts.partition_point(start => start <= time)
+  anchor: Time = if begun == 0 { 0 } else { @trial_starts[begun - 1] }
+  frame_at(anchor, @refresh) + frame_at(time - anchor, @refresh)
+}
