@@ -23,3 +23,27 @@
    pause that's long enough.
 6. The loaded pictures never take more memory than the screen has.
 7. A test isn't refused for memory or loading time if some plan could play it.
+
+## Other rules
+- A value exactly on the edge of its tolerance passes. Exact values are compared, so one frame at
+  60 Hz isn't within 0 ms of 16.667 ms.
+- A time halfway between two frames goes to the later. A rate halfway between two cycles goes to the
+  faster, and none is faster than half the refresh rate.
+- No tolerance excuses a show or a pause that gets no frames, or a flicker that never goes off.
+- A flicker's cycles keep their actual rate from the show's first frame, and the last may be cut off.
+- A drift is in whole pixels, and would reach its goal on the frame after its last. So a drift that
+  begins there carries on without a stutter.
+- A shape may be partly or wholly off the canvas.
+- Two pictures are the same if they have the same forms, sizes, colors and places in the same order.
+  Names don't count, and a hidden shape does. The background alone takes no memory.
+- Nothing loads while any shape is in play, even a fixation cross or one that has flickered off. So
+  all the pictures between two pauses have to fit in memory at once.
+- Loading before the test has no time limit. A load can't be split between two pauses.
+- All the timing misses are reported at once, with one message for the repeats that miss alike.
+  Loading is judged only after that. Too little memory is reported for the stretch that needs the
+  most, and too little time for the first that isn't ready. Reading stops at the first mistake.
+- A refusal leaves the `--out` file as it was, and `--out` may not be the test itself.
+- Times and rates have at most three decimal places. So that arithmetic is exact, a test lasts at
+  most 24 hours, rates go up to 10,000 Hz, and sizes and places to a million pixels. Steps nest up
+  to 1,000 deep.
+- `MB` and `M` are powers of 1,000, `MiB` is a power of 1,024, and a plain number is bytes.

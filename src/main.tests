@@ -96,6 +96,17 @@ test "a screen with too little memory or too slow a load is refused" with scenar
   })
 }
 
+const example: [u8] = embed "../examples/motion.vt"
+
+test "the example compiles for the usual screens, and not at 40 Hz" with scenarios {
+  with_steps("", () => {
+    write_file("motion.vt", example)
+    refresh = each("50", "59.94", "60", "75", "120", "144")
+    expect run_command("motion.vt --refresh {refresh} --memory 64MB").exit_code == 0
+    expect run_command("motion.vt --refresh 40 --memory 64MB").exit_code == 1
+  })
+}
+
 test "every miss is told, once for all the repeats that share it" with scenarios {
   steps = """
     repeat 5 \{ show a for 110ms }
