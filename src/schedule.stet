@@ -34,6 +34,13 @@ pub type Schedule { pub readonly refresh: Rate, pub readonly runs: List<Run> }
       and (if a.event.end == b.event.start { a.span.end == b.span.first })
   }
 
+  // A flicker has the cycle whose rate is nearest.
+  claim every run in @runs {
+    if run.event.action.show?.flicker is some(asked) {
+      run.period == flicker.period_of(asked.rate, @refresh)
+    }
+  }
+
 pub spec fn is_on_nearest_frames(run: Run, refresh: Rate) -> Bool {
   frames.is_nearest(run.span.first, run.event.start, refresh)
     and frames.is_nearest(run.span.end, run.event.end, refresh)
