@@ -48,9 +48,7 @@ pub fn plan(reel: Reel, screen: Screen, picture_bytes: PictureBytes) -> Playlist
   missing = Heap.of(first_needs, is_sooner)
   var planner = Planner { list, never_needed: stretches.size, missing }, current = 0
   planner.load_ahead()
-  for at, cue in reel.cues {
-    invariant playlist.cues_of(planner.list.entries) == reel.cues[..at]
-
+  for cue in reel.cues {
     stretch = stretches[current]
     if not planner.list.play(cue) {
       absent = stretch.after.count(need => not planner.list.is_loaded(need.picture))

@@ -107,6 +107,7 @@ fn add_events(step: Step, start: Time, edit events: List<Event>) -> Time {
       end = add_events(part, end, edit events)
     }
     :together(parts) => for at, part in parts {
+      // Every part begins at `start`, and the group ends with the longest so far.
       invariant end.units == start.units + longest(parts[..at])
       invariant every i in 0..at { has_all(events, parts[i], start.units) }
 
