@@ -2,6 +2,7 @@
 import server/scenarios {
   CommandResult, check_all_or_nothing, read_file, run_command, start_command, write_file,
 }
+import ./model { Outcome }
 import ./samples
 
 // Runs a scene on a machine where t.vt has these steps, beginning on its line 2.
@@ -180,4 +181,9 @@ test "a reader that goes away ends the tool with 141" with scenarios {
     process.close_output()
     expect process.wait_for_exit(1m) == 141
   })
+}
+
+test "every frame, every timing and every miss agrees with the model" {
+  outcomes = List.filled_by(6000, model.compare)
+  for outcome in Outcome.all { expect outcomes.count(found => found == outcome) >= 600 }
 }

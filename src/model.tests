@@ -1,16 +1,21 @@
 // Compares the whole compiler, from a test's text to its JSON, with a slow model that works one
 // frame at a time. The model calls nothing of the compiler's. Its times are whole milliseconds, and
 // its rates are whole hertz.
+import json
 import random { Rng }
+import ./compiler
+import ./export { Document, Figure, json_of }
+import ./frames { Hz }
 import ./parser
 import ./playlist { Screen }
 import ./schedule
+import ./timing { Row }
 
 // `width` is 0 for a pause, and `hz` is 0 for a steady shape.
 type Act { width: Int, ms: Int, slack_ms: Int, x: Int, to_x: Int, hz: Int, slack_percent: Int }
 type Node = act(Act) | sequence(List<Node>) | together(List<Node>) | repeat(Int, Node)
 type Timed { act: Act, start_ms: Int, first: Int = 0, end: Int = 0, period: Int = 0 }
-type Outcome = played | mistimed | not_loadable
+pub type Outcome = played | mistimed | not_loadable
 
 const picture_bytes = 400
 
@@ -187,7 +192,7 @@ fn expect_timing(rows: [Row], all: [Timed], refresh: Int) {
   }
 }
 
-fn compare_with_model(seed: Int) -> Outcome {
+pub fn compare(seed: Int) -> Outcome {
   var rng = random.new(u64(seed)), all = List<Timed>()
   node = Node.sequence(List.filled_by(1 + rng.below(4), _ => random_node(edit rng, 2)))
   refresh = [50, 60, 75, 144][rng.below(4)]
@@ -228,9 +233,4 @@ fn compare_with_model(seed: Int) -> Outcome {
   distinct = Set.of(expected.filter_map(figures => figures).filter(figures => figures.size > 0))
   expect document.pictures == distinct.keys()
   :played
-}
-
-test "every frame, every timing and every miss agrees with the model" {
-  outcomes = List.filled_by(6000, compare_with_model)
-  for outcome in Outcome.all { expect outcomes.count(found => found == outcome) >= 600 }
 }
