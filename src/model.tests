@@ -1,8 +1,8 @@
 // Compares the whole compiler, from a test's text to its JSON, with a slow model that works one
-// frame at a time. The model calls nothing of the compiler's. Its times are whole milliseconds, and
-// its rates are whole hertz.
+// frame at a time. The model calls nothing of the compiler's. Its times are in microseconds, and
+// its rates in millihertz, so a time multiplied by a rate is in billionths of a frame.
 import json
-import random { Rng }
+import ./cases { Act, Case, Node, Slack, picture_bytes }
 import ./compiler
 import ./export { Document, Figure, json_of }
 import ./frames { Hz }
@@ -11,85 +11,45 @@ import ./playlist { Screen }
 import ./schedule
 import ./timing { Row }
 
-// `width` is 0 for a pause, and `hz` is 0 for a steady shape.
-type Act { width: Int, ms: Int, slack_ms: Int, x: Int, to_x: Int, hz: Int, slack_percent: Int }
-type Node = act(Act) | sequence(List<Node>) | together(List<Node>) | repeat(Int, Node)
-type Timed { act: Act, start_ms: Int, first: Int = 0, end: Int = 0, period: Int = 0 }
+type Timed { act: Act, start: Int, first: Int = 0, end: Int = 0, period: Int = 0 }
 pub type Outcome = played | mistimed | not_loadable
 
-const picture_bytes = 400
-
-fn random_node(edit rng: Rng, depth: Int) -> Node {
-  match if depth == 0 { 0 } else { rng.below(5) } {
-    0 | 1 => :act(random_act(edit rng))
-    2 => :sequence(List.filled_by(2 + rng.below(2), _ => random_node(edit rng, depth - 1)))
-    3 => :together(List.filled_by(2 + rng.below(2), _ => random_node(edit rng, depth - 1)))
-    else => :repeat(1 + rng.below(3), random_node(edit rng, depth - 1))
-  }
-}
-
-fn random_act(edit rng: Rng) -> Act {
-  width = rng.below(4)
-  x = rng.below(2)
-  Act {
-    width,
-    ms: 5 + rng.below(200),
-    slack_ms: 4 + rng.below(40),
-    x,
-    to_x: if rng.below(4) == 0 { rng.below(9) - 4 } else { x },
-    hz: if width > 0 and rng.below(4) == 0 { 5 + rng.below(35) } else { 0 },
-    slack_percent: rng.below(50),
-  }
-}
-
-fn source_of(node: Node) -> Text {
-  match node {
-    :act(act) => {
-      lasting = "{act.ms}ms within {act.slack_ms}ms"
-      if act.width == 0 { return "pause {lasting}" }
-      flicker = if act.hz > 0 { "flicker {act.hz}Hz within {act.slack_percent}%" } else { "" }
-      "show s{act.width} for {lasting} at {act.x},{-act.x} drift to {act.to_x},{-act.to_x} {flicker}"
-    }
-    :sequence(parts) => "sequence \{\n{parts.map(source_of).join("\n")}\n}"
-    :together(parts) => "together \{\n{parts.map(source_of).join("\n")}\n}"
-    :repeat(count, body) => "repeat {count} \{\n{source_of(body)}\n}"
-  }
-}
+const billion = 1_000_000_000
 
 // Returns when the node ends.
-fn unroll(node: Node, start_ms: Int, edit all: List<Timed>) -> Int {
-  var end_ms = start_ms
+fn unroll(node: Node, start: Int, edit all: List<Timed>) -> Int {
+  var end = start
   match node {
     :act(act) => {
-      end_ms += act.ms
-      all.push(Timed { act, start_ms })
+      end += act.length
+      all.push(Timed { act, start })
     }
-    :sequence(parts) => for part in parts { end_ms = unroll(part, end_ms, edit all) }
-    :together(parts) => for part in parts { end_ms = max(end_ms, unroll(part, start_ms, edit all)) }
-    :repeat(count, body) => for _ in 0..count { end_ms = unroll(body, end_ms, edit all) }
+    :sequence(parts) => for part in parts { end = unroll(part, end, edit all) }
+    :together(parts) => for part in parts { end = max(end, unroll(part, start, edit all)) }
+    :repeat(count, body) => for _ in 0..count { end = unroll(body, end, edit all) }
   }
 
-  end_ms
+  end
 }
 
 // A trial begins with a show that comes at least two frames after the end of every earlier one.
-fn frame_of(ms: Int, shows: [Timed], refresh: Int) -> Int {
+fn frame_of(time: Int, shows: [Timed], refresh: Int) -> Int {
   trials = shows.filter(
-    show => show.start_ms <= ms and shows.all(other => {
-      other.start_ms >= show.start_ms
-        or (show.start_ms - other.start_ms - other.act.ms) * refresh >= 2000
+    show => show.start <= time and shows.all(other => {
+      other.start >= show.start
+        or (show.start - other.start - other.act.length) * refresh >= 2 * billion
     })
   )
-  anchor = trials.map(show => show.start_ms).max() else 0
-  nearest(anchor * refresh, 1000) + nearest((ms - anchor) * refresh, 1000)
+  anchor = trials.map(show => show.start).max() else 0
+  nearest(anchor * refresh, billion) + nearest((time - anchor) * refresh, billion)
 }
 
 fn assign_frames(edit all: List<Timed>, is_steady: Bool, refresh: Int) {
   shows = all.filter(timed => is_steady and timed.act.width > 0)
   for edit timed in all {
-    timed.first = frame_of(timed.start_ms, shows, refresh)
-    timed.end = frame_of(timed.start_ms + timed.act.ms, shows, refresh)
-    timed.period = best_period(timed.act.hz, refresh)
+    timed.first = frame_of(timed.start, shows, refresh)
+    timed.end = frame_of(timed.start + timed.act.length, shows, refresh)
+    timed.period = best_period(timed.act.rate, refresh)
   }
 }
 
@@ -109,11 +69,13 @@ fn nearest(numerator: Int, denominator: Int) -> Int {
   numerator.mul_div(1, denominator, :half_up) else panic("the numbers are small")
 }
 
-fn best_period(hz: Int, refresh: Int) -> Int {
-  if hz == 0 { return 0 }
+fn best_period(rate: Int, refresh: Int) -> Int {
+  if rate == 0 { return 0 }
   var best = 2
-  for period in 3..=refresh {
-    if (refresh - hz * period).abs() * best < (refresh - hz * best).abs() * period { best = period }
+  for period in 3..=refresh / 1000 {
+    if (refresh - rate * period).abs() * best < (refresh - rate * best).abs() * period {
+      best = period
+    }
   }
 
   best
@@ -123,12 +85,20 @@ fn Timed.is_off(self, frame: Int) -> Bool {
   @period > 0 and 2 * ((frame - @first) % @period) >= @period
 }
 
+// Whether `actual / scale` is too far from what was asked for.
+fn is_too_far(actual: Int, scale: Int, asked: Int, slack: Slack) -> Bool {
+  error = (actual - asked * scale).abs()
+  match slack {
+    :amount(amount) => error > amount * scale
+    :percent(share) => error * 100_000 > share * asked * scale
+  }
+}
+
 fn Timed.miss_count(self, refresh: Int) -> Int {
   size = @end - @first
-  is_mistimed = size <= 0 or (size * 1000 - @act.ms * refresh).abs() > @act.slack_ms * refresh
-  cycles = @act.hz * @period
-  is_misflickered = @act.hz > 0
-    and (100 * (refresh - cycles).abs() > @act.slack_percent * cycles
+  is_mistimed = size <= 0 or is_too_far(size * billion, refresh, @act.length, @act.slack)
+  is_misflickered = @act.rate > 0
+    and (is_too_far(refresh, @period, @act.rate, @act.rate_slack)
       or not List.filled_by(max(size, 0), age => @is_off(@first + age)).has(true))
   [is_mistimed, is_misflickered].count(is_miss => is_miss)
 }
@@ -144,16 +114,21 @@ fn expected_in(frame: Int, all: [Timed]) -> List<Figure>? {
   })
 }
 
+fn loads_within(frames: Int, case: Case) -> Int {
+  time = case.load_time else return frames
+  frames * billion / (time * case.refresh)
+}
+
 // Plays the list as a player would, and returns what is in each frame.
-fn play(document: Document, refresh: Int, memory_bytes: Int, load_ms: Int) -> List<List<Figure>?> {
+fn play(document: Document, case: Case) -> List<List<Figure>?> {
   var seen = List<List<Figure>?>(), slots = Map<Size?, Size?>()
   var pause_frames = 0, loads = 0
   for step in document.playback {
     if step.verb is :load {
       loads += 1
       slots[step.slot] = step.picture
-      expect slots.size * picture_bytes <= memory_bytes
-      expect seen.is_empty() or loads * load_ms * refresh <= pause_frames * 1000
+      expect slots.size * picture_bytes <= case.memory_bytes
+      expect seen.is_empty() or loads <= loads_within(pause_frames, case)
       continue
     }
 
@@ -177,39 +152,33 @@ fn play(document: Document, refresh: Int, memory_bytes: Int, load_ms: Int) -> Li
 
 fn expect_timing(rows: [Row], all: [Timed], refresh: Int) {
   expect rows.size == all.size
-  for at, timed in all.sorted_by(each_one => each_one.start_ms) {
+  for at, timed in all.sorted_by(each_one => each_one.start) {
     row = rows[at]
     expect row.first_frame == timed.first and row.frames == timed.end - timed.first
-    expect row.start_ms.requested.units == timed.start_ms * 1000
-    expect row.start_ms.actual.units == nearest(timed.first * 1_000_000, refresh)
-    expect row.duration_ms.requested.units == timed.act.ms * 1000
-    expect row.duration_ms.actual.units == nearest(row.frames * 1_000_000, refresh)
+    expect row.start_ms.requested.units == timed.start
+    expect row.start_ms.actual.units == nearest(timed.first * billion, refresh)
+    expect row.duration_ms.requested.units == timed.act.length
+    expect row.duration_ms.actual.units == nearest(row.frames * billion, refresh)
     expect (row.flicker is none) == (timed.period == 0)
     if row.flicker is some(flicker) {
-      expect flicker.rate_hz.requested.units == timed.act.hz * 1000
-      expect flicker.rate_hz.actual.units == nearest(refresh * 1000, timed.period)
+      expect flicker.rate_hz.requested.units == timed.act.rate
+      expect flicker.rate_hz.actual.units == nearest(refresh, timed.period)
     }
   }
 }
 
 pub fn compare(seed: Int) -> Outcome {
-  var rng = random.new(u64(seed)), all = List<Timed>()
-  node = Node.sequence(List.filled_by(1 + rng.below(4), _ => random_node(edit rng, 2)))
-  refresh = [50, 60, 75, 144][rng.below(4)]
-  memory_bytes = rng.below(12 * picture_bytes)
-  load_ms = 1 + rng.below(120)
-  rounding = ["nearest", "steady"][rng.below(2)]
-  _ = unroll(node, 0, edit all)
-  assign_frames(edit all, rounding == "steady", refresh)
+  case = cases.draw(seed)
+  refresh = case.refresh
+  var all = List<Timed>()
+  _ = unroll(case.steps, 0, edit all)
+  assign_frames(edit all, case.is_steady, refresh)
   frame_count = all.map(timed => timed.end).max() else 0
   miss_count = all.sum(timed => timed.miss_count(refresh))
 
-  shapes = [1, 2, 3].map(width => "shape s{width} cross {width}x9 blue\n").join("")
-  screen = Screen { refresh: Hz(refresh), memory_bytes, load_time: frames.Ms(load_ms) }
-  compiled = compiler.compile(
-    parser.parse("canvas 20x5 rounding {rounding}\n{shapes}{source_of(node)}"),
-    screen,
-  ) catch failure {
+  load_time = case.load_time.map(time => frames.Length(frames.Ms.units(time)))
+  screen = Screen { refresh: Hz.units(refresh), memory_bytes: case.memory_bytes, load_time }
+  compiled = compiler.compile(parser.parse(case.source), screen) catch failure {
     match failure {
       schedule.NotHonored(refusal) => {
         expect refusal.misses.size == miss_count
@@ -226,7 +195,7 @@ pub fn compare(seed: Int) -> Outcome {
   document = json.decode<Document>(json_of(compiled))
   expected = List.filled_by(frame_count, frame => expected_in(frame, all))
   expect miss_count == 0 and document.frames == frame_count
-  expect play(document, refresh, memory_bytes, load_ms) == expected
+  expect play(document, case) == expected
   expect_timing(document.timing, all, refresh)
   expect_order_kept(document.timing)
 
