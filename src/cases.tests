@@ -7,6 +7,8 @@ pub type Slack = amount(Int) | percent(Int)
 
 // `width` is 0 for a pause, and `rate` is 0 for a steady shape.
 pub data Act {
+  line: Int,
+  column: Int,
   width: Int,
   length: Int,
   slack: Slack,
@@ -73,7 +75,19 @@ pub fn Slack.text(self, unit: Str) -> Text {
   }
 }
 
-fn Author.write(edit self, text: Str) { @source.add("{text}\n") }
+pub fn Case.options(self) -> Text {
+  load_time = if @load_time is some(time) { " --load-time {short(time)}" } else { "" }
+  "--refresh {short(@refresh)} --memory {@memory_bytes}{load_time}"
+}
+
+pub fn Act.title(self) -> Text {
+  if @width == 0 { "pause" } else { "show s{@width}" }
+}
+
+// Steps often share a line.
+fn Author.write(edit self, text: Str) {
+  @source.add(text + if @one_in(3) { "\n" } else { " " })
+}
 
 fn Author.one_in(edit self, count: Int) -> Bool { @rng.below(count) == 0 }
 
@@ -107,11 +121,24 @@ fn Author.block(edit self, heading: Str, count: Int, depth: Int) -> List<Node> {
 }
 
 fn Author.act(edit self) -> Act {
+  line = @source.count("\n") + 1
+  column = @source.size - (@source.find_last('\n') else -1)
   width = @rng.below(4)
   length = @number(5, 204)
   @write(if width == 0 { "pause {short(length)}ms" } else { "show s{width} for {short(length)}ms" })
   slack = @own_slack(44, "ms") else @slack
-  var act = Act { width, length, slack, x: 0, to_x: 0, rate: 0, rate_slack: @rate_slack }
+  var act = Act {
+    line,
+    column,
+    width,
+    length,
+    slack,
+    x: 0,
+    to_x: 0,
+    rate: 0,
+    rate_slack: @rate_slack,
+  }
+
   if width == 0 { return act }
   act.x = @rng.below(2)
   act.to_x = if @one_in(4) { @rng.between(-4, 4) } else { act.x }

@@ -126,6 +126,16 @@ test "every miss is told, once for all the repeats that share it" with scenarios
   })
 }
 
+test "steps on one line that miss alike are each told" with scenarios {
+  with_steps("pause 40ms pause 10ms pause 40ms", () => {
+    expect run_command("t.vt --refresh 60 --memory 1MB") == refused(1, [
+      "t.vt:2:1: pause: 40 ms would last 33.333 ms (2 frames), which isn't within 5% (at 0 ms)",
+      "t.vt:2:12: pause: 10 ms would last 16.667 ms (1 frame), which isn't within 5% (at 40 ms)",
+      "t.vt:2:23: pause: 40 ms would last 33.333 ms (2 frames), which isn't within 5% (at 50 ms)",
+    ])
+  })
+}
+
 test "a test that can't be read exits with 2" with scenarios {
   with_steps("show d for 1ms", () => {
     expect run_command("t.vt --refresh 60 --memory 1MB")
@@ -183,7 +193,9 @@ test "a reader that goes away ends the tool with 141" with scenarios {
   })
 }
 
-test "every frame, every timing and every miss agrees with the model" {
-  outcomes = List.filled_by(6000, model.compare)
-  for outcome in Outcome.all { expect outcomes.count(found => found == outcome) >= 600 }
+test "every frame, every timing and every miss agrees with the model" with scenarios {
+  with_steps("", () => {
+    outcomes = List.filled_by(6000, model.compare)
+    for outcome in Outcome.all { expect outcomes.count(found => found == outcome) >= 600 }
+  })
 }

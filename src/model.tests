@@ -1,14 +1,10 @@
-// Compares the whole compiler, from a test's text to its JSON, with a slow model that works one
-// frame at a time. The model calls nothing of the compiler's. Its times are in microseconds, and
-// its rates in millihertz, so a time multiplied by a rate is in billionths of a frame.
+// Compares the whole command, from a test's text to what it prints, with a slow model that works
+// one frame at a time. The model calls nothing of the compiler's. Its times are in microseconds,
+// and its rates in millihertz, so a time multiplied by a rate is in billionths of a frame.
 import json
-import ./cases { Act, Case, Node, Slack, picture_bytes }
-import ./compiler
-import ./export { Document, Figure, json_of }
-import ./frames { Hz }
-import ./parser
-import ./playlist { Screen }
-import ./schedule
+import server/scenarios { CommandResult, run_command, write_file }
+import ./cases { Act, Case, Node, Slack, picture_bytes, short }
+import ./export { Document, Figure }
 import ./timing { Row }
 
 type Timed { act: Act, start: Int, first: Int = 0, end: Int = 0, period: Int = 0 }
@@ -94,13 +90,57 @@ fn is_too_far(actual: Int, scale: Int, asked: Int, slack: Slack) -> Bool {
   }
 }
 
-fn Timed.miss_count(self, refresh: Int) -> Int {
+fn counted(count: Int, noun: Str) -> Text { "{count} {noun}{if count == 1 { "" } else { "s" }}" }
+
+fn Timed.duration_problem(self, refresh: Int) -> Text? {
   size = @end - @first
-  is_mistimed = size <= 0 or is_too_far(size * billion, refresh, @act.length, @act.slack)
-  is_misflickered = @act.rate > 0
-    and (is_too_far(refresh, @period, @act.rate, @act.rate_slack)
-      or not List.filled_by(max(size, 0), age => @is_off(@first + age)).has(true))
-  [is_mistimed, is_misflickered].count(is_miss => is_miss)
+  asked = "{short(@act.length)} ms"
+  if size <= 0 {
+    return "{asked} gets no frames, as a frame lasts {short(nearest(billion, refresh))} ms"
+  }
+
+  if not is_too_far(size * billion, refresh, @act.length, @act.slack) { return none }
+  "{asked} would last {short(nearest(size * billion, refresh))} ms ({counted(size, "frame")}), "
+    + "which isn't within {@act.slack.text("ms")}"
+}
+
+fn Timed.flicker_problem(self, refresh: Int) -> Text? {
+  if @act.rate == 0 { return none }
+  asked = "flicker of {short(@act.rate)} Hz"
+  if is_too_far(refresh, @period, @act.rate, @act.rate_slack) {
+    return "{asked} would be {short(nearest(refresh, @period))} Hz ({@period} frames a cycle), "
+      + "which isn't within {@act.rate_slack.text("Hz")}"
+  }
+
+  for frame in @first..@end {
+    if @is_off(frame) { return none }
+  }
+
+  "it ends before its {asked} turns it off, which takes more than {counted(@frames_on(), "frame")}"
+}
+
+fn Timed.frames_on(self) -> Int {
+  List.filled_by(@period, age => @is_off(@first + age)).count(is_off => not is_off)
+}
+
+fn Timed.problems(self, refresh: Int) -> List<Text> {
+  [@duration_problem(refresh), @flicker_problem(refresh)].filter_map(problem => problem)
+}
+
+// Returns a line for each problem of each step, in the order that the steps are written.
+fn expected_misses(all: [Timed], refresh: Int) -> Text {
+  var lines = ""
+  for act in Set.of(all.map(timed => timed.act)) {
+    runs = all.filter(timed => timed.act == act)
+    for problem in Set.of(runs.flat_map(run => run.problems(refresh))) {
+      starts = runs.filter(run => run.problems(refresh).has(problem)).map(run => run.start).sorted()
+      how_often = if starts.size == 1 { "at" } else { "{starts.size} times, first at" }
+      lines.add("t.vt:{act.line}:{act.column}: {act.title()}: {problem} ")
+      lines.add("({how_often} {short(starts[0])} ms)\n")
+    }
+  }
+
+  lines
 }
 
 // Returns the figures in a frame, or none in a pause.
@@ -167,6 +207,7 @@ fn expect_timing(rows: [Row], all: [Timed], refresh: Int) {
   }
 }
 
+// Call this inside a scenario.
 pub fn compare(seed: Int) -> Outcome {
   case = cases.draw(seed)
   refresh = case.refresh
@@ -174,27 +215,19 @@ pub fn compare(seed: Int) -> Outcome {
   _ = unroll(case.steps, 0, edit all)
   assign_frames(edit all, case.is_steady, refresh)
   frame_count = all.map(timed => timed.end).max() else 0
-  miss_count = all.sum(timed => timed.miss_count(refresh))
-
-  load_time = case.load_time.map(time => frames.Length(frames.Ms.units(time)))
-  screen = Screen { refresh: Hz.units(refresh), memory_bytes: case.memory_bytes, load_time }
-  compiled = compiler.compile(parser.parse(case.source), screen) catch failure {
-    match failure {
-      schedule.NotHonored(refusal) => {
-        expect refusal.misses.size == miss_count
-        return :mistimed
-      }
-      compiler.NotLoadable(_) => {
-        expect miss_count == 0
-        return :not_loadable
-      }
-      else => panic("the test is well formed and short")
-    }
+  write_file("t.vt", case.source)
+  answer = run_command("t.vt {case.options()} --json")
+  misses = expected_misses(all, refresh)
+  if not misses.is_empty() {
+    expect answer == CommandResult { exit_code: 1, stderr: misses }
+    return :mistimed
   }
 
-  document = json.decode<Document>(json_of(compiled))
+  if answer.exit_code == 1 and answer.stderr.contains(": too little ") { return :not_loadable }
+  expect answer.exit_code == 0 and answer.stderr == ""
+  document = json.decode<Document>(answer.stdout)
   expected = List.filled_by(frame_count, frame => expected_in(frame, all))
-  expect miss_count == 0 and document.frames == frame_count
+  expect document.frames == frame_count
   expect play(document, case) == expected
   expect_timing(document.timing, all, refresh)
   expect_order_kept(document.timing)

@@ -1,5 +1,6 @@
 #!/bin/sh
-# Runs the longest test that there can be, 24 hours of trials, through the built program.
+# Runs the longest test that there can be, 24 hours of trials, through the built program, and
+# then a test with a great many misses.
 set -eu
 
 cat > day.vt <<'END'
@@ -24,3 +25,12 @@ tail -n 1 list | grep -qE '^ *5178786 +30 +pause$'
 
 "$PROGRAM" day.vt --refresh 59.94 --memory 48MB --json --out list
 tail -c 60 list | grep -qF '{"do":"pause","first_frame":5178786,"frames":30}]}'
+
+# However many steps miss, each is told. At 50 Hz, each of these pauses is 10 ms out.
+{ echo 'canvas 1'; seq 100000 | sed 's/.*/pause 30ms/'; } > misses.vt
+code=0
+"$PROGRAM" misses.vt --refresh 50 --memory 0 > list 2> told || code=$?
+test "$code" = 1
+test ! -s list
+seq 2 100001 > lines
+cut -d: -f2 told | cmp - lines
