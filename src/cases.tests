@@ -5,16 +5,18 @@ import random { Rng }
 // Both are in thousandths.
 pub type Slack = amount(Int) | percent(Int)
 
-// `width` is 0 for a pause, and `rate` is 0 for a steady shape.
+pub data Look { name: Text, form: Text, width: Int, height: Int, color: Text }
+
+// `look` is none for a pause, and `rate` is 0 for a steady shape.
 pub data Act {
   line: Int,
   column: Int,
-  width: Int,
+  look: Look?,
   length: Int,
   slack: Slack,
-  x: Int,
-  to_x: Int,
-  rate: Int,
+  from: (Int, Int) = (0, 0),
+  to: (Int, Int) = (0, 0),
+  rate: Int = 0,
   rate_slack: Slack,
 }
 
@@ -22,6 +24,9 @@ pub type Node = act(Act) | sequence(List<Node>) | together(List<Node>) | repeat(
 
 pub data Case {
   source: Text,
+  width: Int,
+  height: Int,
+  background: Text,
   steps: Node,
   is_steady: Bool,
   refresh: Int,
@@ -29,10 +34,8 @@ pub data Case {
   load_time: Int?,
 }
 
-pub const picture_bytes = 400
-
 // It writes the source as it draws the steps. The slacks are for steps that give none of their own.
-type Author { rng: Rng, source: Text = "", slack: Slack, rate_slack: Slack }
+type Author { rng: Rng, source: Text = "", looks: List<Look> = [], slack: Slack, rate_slack: Slack }
 
 pub fn draw(seed: Int) -> Case {
   var author = Author {
@@ -42,7 +45,12 @@ pub fn draw(seed: Int) -> Case {
   }
 
   is_steady = author.one_in(2)
-  author.write("canvas 20x5 rounding {if is_steady { "steady" } else { "nearest" }}")
+  if is_steady { author.write("rounding steady") }
+  if not is_steady and author.one_in(2) { author.write("rounding nearest") }
+  (width, height) = (author.rng.between(1, 2000), author.rng.between(1, 2000))
+  author.write("canvas {width}x{height}")
+  background: Text = if author.one_in(4) { "#000000" } else { author.color() }
+  if background != "#000000" { author.write("background {background}") }
   if not author.one_in(8) {
     author.slack = author.slack_up_to(44)
     author.rate_slack = author.slack_up_to(10)
@@ -50,14 +58,25 @@ pub fn draw(seed: Int) -> Case {
     author.write("flicker tolerance {author.rate_slack.text("Hz")}")
   }
 
-  for width in 1..=3 { author.write("shape s{width} cross {width}x9 blue") }
+  for name in ["a", "b", "c"] { author.add_shape(name) }
   count = author.rng.between(1, 4)
   steps = Node.sequence(List.filled_by(count, _ => author.step(2)))
   usual = [50_000, 59_940, 60_000, 75_000, 119_880, 144_000][author.rng.below(6)]
   refresh = if author.one_in(4) { author.number(24, 240) } else { usual }
-  memory_bytes = author.rng.below(12 * picture_bytes)
+  memory_bytes =
+    author.rng.below(12) * 4 * width * height + author.rng.below(2) * (4 * width * height - 1)
   load_time: Int? = if author.one_in(4) { none } else { author.number(1, 120) }
-  Case { source: author.source, steps, is_steady, refresh, memory_bytes, load_time }
+  Case {
+    source: author.source,
+    width,
+    height,
+    background,
+    steps,
+    is_steady,
+    refresh,
+    memory_bytes,
+    load_time,
+  }
 }
 
 // Writes 7500 as 7.500.
@@ -75,13 +94,15 @@ pub fn Slack.text(self, unit: Str) -> Text {
   }
 }
 
+pub fn Case.picture_bytes(self) -> Int { 4 * @width * @height }
+
 pub fn Case.options(self) -> Text {
   load_time = if @load_time is some(time) { " --load-time {short(time)}" } else { "" }
   "--refresh {short(@refresh)} --memory {@memory_bytes}{load_time}"
 }
 
 pub fn Act.title(self) -> Text {
-  if @width == 0 { "pause" } else { "show s{@width}" }
+  if @look is some(look) { "show {look.name}" } else { "pause" }
 }
 
 // Steps often share a line.
@@ -99,6 +120,24 @@ fn Author.number(edit self, low: Int, high: Int) -> Int {
 
 fn Author.slack_up_to(edit self, most: Int) -> Slack {
   if @one_in(2) { :percent(@number(0, 60)) } else { :amount(@number(0, most)) }
+}
+
+fn Author.color(edit self) -> Text { "#{@rng.below(1 << 24).hex(6)}" }
+
+// A shape sometimes looks just like the one before, under another name.
+fn Author.add_shape(edit self, name: Str) {
+  form = ["circle", "cross", "rectangle", "triangle"][@rng.below(4)]
+  var look = Look {
+    name,
+    form,
+    width: @rng.between(1, 9),
+    height: @rng.between(1, 9),
+    color: @color(),
+  }
+
+  if @one_in(6) and @looks.last() is some(twin) { look = Look { ..twin, name } }
+  @write("shape {name} {look.form} {look.width}x{look.height} {look.color}")
+  @looks.push(look)
 }
 
 fn Author.step(edit self, depth: Int) -> Node {
@@ -123,26 +162,25 @@ fn Author.block(edit self, heading: Str, count: Int, depth: Int) -> List<Node> {
 fn Author.act(edit self) -> Act {
   line = @source.count("\n") + 1
   column = @source.size - (@source.find_last('\n') else -1)
-  width = @rng.below(4)
+  choice = @rng.below(4)
+  look: Look? = @looks.get(choice)
   length = @number(5, 204)
-  @write(if width == 0 { "pause {short(length)}ms" } else { "show s{width} for {short(length)}ms" })
+  @write(if look is some(shown) { "show {shown.name} for" } else { "pause" })
+  @write("{short(length)}ms")
   slack = @own_slack(44, "ms") else @slack
-  var act = Act {
-    line,
-    column,
-    width,
-    length,
-    slack,
-    x: 0,
-    to_x: 0,
-    rate: 0,
-    rate_slack: @rate_slack,
+  var act = Act { line, column, look, length, slack, rate_slack: @rate_slack }
+  if look is none { return act }
+  if @one_in(2) {
+    act.from = (@rng.below(2), -@rng.below(2))
+    @write("at {act.from.0},{act.from.1}")
   }
 
-  if width == 0 { return act }
-  act.x = @rng.below(2)
-  act.to_x = if @one_in(4) { @rng.between(-4, 4) } else { act.x }
-  @write("at {act.x},{-act.x} drift to {act.to_x},{-act.to_x}")
+  act.to = act.from
+  if @one_in(4) {
+    act.to = (@rng.between(-4, 4), @rng.between(-2, 2))
+    @write("drift to {act.to.0},{act.to.1}")
+  }
+
   if @one_in(4) {
     act.rate = @number(5, 39)
     @write("flicker {short(act.rate)}Hz")

@@ -66,7 +66,7 @@ test "the list has the timing, the pictures and the order of play" with scenario
 
 test "the same list as JSON" with scenarios {
   expected = [
-    `{"refresh_hz":60.000,"width":10,"height":10,"background":"#000000","frames":9,`,
+    `{"refresh_hz":60.000,"width":20,"height":5,"background":"#0a0b0c","frames":9,`,
     `"picture_bytes":400,"slots":1,"timing":[`,
     `{"line":2,"shape":"b","first_frame":0,"frames":3,`,
     `"start_ms":{"requested":0.000,"actual":0.000},`,
@@ -74,12 +74,14 @@ test "the same list as JSON" with scenarios {
     `"flicker":{"rate_hz":{"requested":20.500,"actual":20.000},"frames_on":2,"frames_off":1}},`,
     `{"line":3,"first_frame":3,"frames":6,"start_ms":{"requested":51.000,"actual":50.000},`,
     `"duration_ms":{"requested":100.000,"actual":100.000}}],`,
-    `"pictures":[[{"form":"circle","width":2,"height":2,"color":"#ff0000","x":4,"y":-5}]],`,
+    `"pictures":[[{"form":"circle","width":2,"height":3,"color":"#ff0000","x":4,"y":-5}]],`,
     `"playback":[{"do":"load","picture":0,"slot":0},`,
     `{"do":"show","first_frame":0,"frames":2,"picture":0,"slot":0},`,
     `{"do":"blank","first_frame":2,"frames":1},{"do":"pause","first_frame":3,"frames":6}]}`,
   ]
-  with_steps("show b at 4,-5 for 51ms flicker 20.5Hz\npause 100ms", () => {
+  with_steps("", () => {
+    header = "canvas 20x5 background #0a0b0c shape b circle 2x3 red"
+    write_file("t.vt", "{header}\nshow b at 4,-5 for 51ms flicker 20.5Hz\npause 100ms")
     expect run_command("t.vt --refresh 60 --memory 1MB --json")
       == CommandResult { stdout: expected.join("") + "\n" }
   })

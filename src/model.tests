@@ -3,9 +3,11 @@
 // and its rates in millihertz, so a time multiplied by a rate is in billionths of a frame.
 import json
 import server/scenarios { CommandResult, run_command, write_file }
-import ./cases { Act, Case, Node, Slack, picture_bytes, short }
+import ./cases { Act, Case, Node, Slack, short }
 import ./export { Document, Figure }
-import ./timing { Row }
+import ./frames { Hz, Ms }
+import ./pattern { Form }
+import ./timing { Compared, FlickerTiming, Row }
 
 type Timed { act: Act, start: Int, first: Int = 0, end: Int = 0, period: Int = 0 }
 pub type Outcome = played | mistimed | not_loadable
@@ -41,7 +43,7 @@ fn frame_of(time: Int, shows: [Timed], refresh: Int) -> Int {
 }
 
 fn assign_frames(edit all: List<Timed>, is_steady: Bool, refresh: Int) {
-  shows = all.filter(timed => is_steady and timed.act.width > 0)
+  shows = all.filter(timed => is_steady and timed.act.look is not none)
   for edit timed in all {
     timed.first = frame_of(timed.start, shows, refresh)
     timed.end = frame_of(timed.start + timed.act.length, shows, refresh)
@@ -145,13 +147,22 @@ fn expected_misses(all: [Timed], refresh: Int) -> Text {
 
 // Returns the figures in a frame, or none in a pause.
 fn expected_in(frame: Int, all: [Timed]) -> List<Figure>? {
-  in_play = all.filter(timed => timed.act.width > 0 and timed.first <= frame < timed.end)
+  in_play = all.filter(timed => timed.act.look is not none and timed.first <= frame < timed.end)
   if in_play.is_empty() { return none }
-  in_play.filter(timed => not timed.is_off(frame)).map(timed => {
-    act = timed.act
-    x = act.x + nearest((act.to_x - act.x) * (frame - timed.first), timed.end - timed.first)
-    Figure { form: :cross, width: act.width, height: 9, color: "#0000ff", x, y: -x }
-  })
+  in_play.filter(timed => not timed.is_off(frame)).map(timed => timed.figure_in(frame))
+}
+
+fn Timed.figure_in(self, frame: Int) -> Figure {
+  look = @act.look else panic("only a show is in play")
+  (age, size) = (frame - @first, @end - @first)
+  Figure {
+    form: Form.from_name(look.form) else panic("the forms are spelled as in a test"),
+    width: look.width,
+    height: look.height,
+    color: look.color,
+    x: @act.from.0 + nearest((@act.to.0 - @act.from.0) * age, size),
+    y: @act.from.1 + nearest((@act.to.1 - @act.from.1) * age, size),
+  }
 }
 
 fn loads_within(frames: Int, case: Case) -> Int {
@@ -167,13 +178,14 @@ fn play(document: Document, case: Case) -> List<List<Figure>?> {
     if step.verb is :load {
       loads += 1
       slots[step.slot] = step.picture
-      expect slots.size * picture_bytes <= case.memory_bytes
+      expect step.slot is some(slot) and slot < document.slots
       expect seen.is_empty() or loads <= loads_within(pause_frames, case)
       continue
     }
 
     expect step.first_frame == seen.size
     count = step.frames else panic("only a load has no frames")
+    expect count > 0 and (step.verb is :show) == (step.picture is not none)
     var figures: List<Figure>? = none
     if step.verb is :blank { figures = [] }
     if step.picture is some(picture) {
@@ -186,24 +198,38 @@ fn play(document: Document, case: Case) -> List<List<Figure>?> {
     loads = 0
   }
 
-  expect slots.size == document.slots
+  expect slots.size == document.slots and slots.size * case.picture_bytes() <= case.memory_bytes
   seen
 }
 
-fn expect_timing(rows: [Row], all: [Timed], refresh: Int) {
-  expect rows.size == all.size
-  for at, timed in all.sorted_by(each_one => each_one.start) {
-    row = rows[at]
-    expect row.first_frame == timed.first and row.frames == timed.end - timed.first
-    expect row.start_ms.requested.units == timed.start
-    expect row.start_ms.actual.units == nearest(timed.first * billion, refresh)
-    expect row.duration_ms.requested.units == timed.act.length
-    expect row.duration_ms.actual.units == nearest(row.frames * billion, refresh)
-    expect (row.flicker is none) == (timed.period == 0)
-    if row.flicker is some(flicker) {
-      expect flicker.rate_hz.requested.units == timed.act.rate
-      expect flicker.rate_hz.actual.units == nearest(refresh, timed.period)
+fn Timed.row(self, refresh: Int) -> Row {
+  var flicker: FlickerTiming? = none
+  if @period > 0 {
+    flicker = FlickerTiming {
+      rate_hz: Compared<Hz> {
+        requested: Hz.units(@act.rate),
+        actual: Hz.units(nearest(refresh, @period)),
+      },
+      frames_on: @frames_on(),
+      frames_off: @period - @frames_on(),
     }
+  }
+
+  Row {
+    line: @act.line,
+    shape: @act.look?.name,
+    first_frame: @first,
+    frames: @end - @first,
+    start_ms: compared(@start, @first, refresh),
+    duration_ms: compared(@act.length, @end - @first, refresh),
+    flicker,
+  }
+}
+
+fn compared(time: Int, frame_count: Int, refresh: Int) -> Compared<Ms> {
+  Compared<Ms> {
+    requested: Ms.units(time),
+    actual: Ms.units(nearest(frame_count * billion, refresh)),
   }
 }
 
@@ -227,12 +253,23 @@ pub fn compare(seed: Int) -> Outcome {
   expect answer.exit_code == 0 and answer.stderr == ""
   document = json.decode<Document>(answer.stdout)
   expected = List.filled_by(frame_count, frame => expected_in(frame, all))
-  expect document.frames == frame_count
   expect play(document, case) == expected
-  expect_timing(document.timing, all, refresh)
   expect_order_kept(document.timing)
 
+  // Many plans would do, so the slots and the playback are judged by playing them.
   distinct = Set.of(expected.filter_map(figures => figures).filter(figures => figures.size > 0))
-  expect document.pictures == distinct.keys()
+  expect document == Document {
+    refresh_hz: Hz.units(refresh),
+    width: case.width,
+    height: case.height,
+    background: case.background,
+    frames: frame_count,
+    picture_bytes: case.picture_bytes(),
+    slots: document.slots,
+    timing: all.sorted_by(timed => timed.start).map(timed => timed.row(refresh)),
+    pictures: distinct.keys(),
+    playback: document.playback,
+  }
+
   :played
 }
