@@ -35,10 +35,22 @@ pub data Case {
 }
 
 // It writes the source as it draws the steps. The slacks are for steps that give none of their own.
-type Author { rng: Rng, source: Text = "", looks: List<Look> = [], slack: Slack, rate_slack: Slack }
+type Author {
+  kind: Kind,
+  rng: Rng,
+  source: Text = "",
+  looks: List<Look> = [],
+  slack: Slack,
+  rate_slack: Slack,
+}
 
-pub fn draw(seed: Int) -> Case {
+pub type Kind =
+  | anything
+  | trials  // Loose timing, little memory and many pauses, so that it's loading that decides.
+
+pub fn draw(kind: Kind, seed: Int) -> Case {
   var author = Author {
+    kind,
     rng: random.new(u64(seed)),
     slack: :percent(5000),
     rate_slack: :percent(5000),
@@ -59,12 +71,16 @@ pub fn draw(seed: Int) -> Case {
   }
 
   for name in ["a", "b", "c"] { author.add_shape(name) }
-  count = author.rng.between(1, 4)
-  steps = Node.sequence(List.filled_by(count, _ => author.step(2)))
+  steps = Node.sequence(match kind {
+    :anything => List.filled_by(author.rng.between(1, 4), _ => author.step(2))
+    :trials => List.filled_by(author.rng.between(3, 8), _ => author.trial())
+  })
+
   usual = [50_000, 59_940, 60_000, 75_000, 119_880, 144_000][author.rng.below(6)]
   refresh = if author.one_in(4) { author.number(24, 240) } else { usual }
-  memory_bytes =
-    author.rng.below(12) * 4 * width * height + author.rng.below(2) * (4 * width * height - 1)
+  slots = if kind is :trials { author.rng.between(2, 6) } else { author.rng.below(12) }
+  picture_bytes = 4 * width * height
+  memory_bytes = slots * picture_bytes + author.rng.below(2) * (picture_bytes - 1)
   load_time: Int? = if author.one_in(4) { none } else { author.number(1, 120) }
   Case {
     source: author.source,
@@ -142,7 +158,7 @@ fn Author.add_shape(edit self, name: Str) {
 
 fn Author.step(edit self, depth: Int) -> Node {
   match if depth == 0 { 0 } else { @rng.below(5) } {
-    0 | 1 => :act(@act())
+    0 | 1 => :act(@act(is_pause: @one_in(4)))
     2 => :sequence(@block("sequence", @rng.between(2, 3), depth))
     3 => :together(@block("together", @rng.between(2, 3), depth))
     else => {
@@ -152,6 +168,12 @@ fn Author.step(edit self, depth: Int) -> Node {
   }
 }
 
+fn Author.trial(edit self) -> Node {
+  var parts = List.filled_by(@rng.between(1, 3), _ => Node.act(@act(is_pause: false)))
+  parts.push(:act(@act(is_pause: true)))
+  :sequence(parts)
+}
+
 fn Author.block(edit self, heading: Str, count: Int, depth: Int) -> List<Node> {
   @write("{heading} \{")
   parts = List.filled_by(count, _ => @step(depth - 1))
@@ -159,12 +181,11 @@ fn Author.block(edit self, heading: Str, count: Int, depth: Int) -> List<Node> {
   parts
 }
 
-fn Author.act(edit self) -> Act {
+fn Author.act(edit self, is_pause: Bool) -> Act {
   line = @source.count("\n") + 1
   column = @source.size - (@source.find_last('\n') else -1)
-  choice = @rng.below(4)
-  look: Look? = @looks.get(choice)
-  length = @number(5, 204)
+  look = if is_pause { none } else { @rng.choice(@looks) }
+  length = @number(if @kind is :trials { 40 } else { 5 }, 204)
   @write(if look is some(shown) { "show {shown.name} for" } else { "pause" })
   @write("{short(length)}ms")
   slack = @own_slack(44, "ms") else @slack
@@ -176,7 +197,7 @@ fn Author.act(edit self) -> Act {
   }
 
   act.to = act.from
-  if @one_in(4) {
+  if @one_in(if @kind is :trials { 16 } else { 4 }) {
     act.to = (@rng.between(-4, 4), @rng.between(-2, 2))
     @write("drift to {act.to.0},{act.to.1}")
   }
@@ -191,8 +212,8 @@ fn Author.act(edit self) -> Act {
 }
 
 fn Author.own_slack(edit self, most: Int, unit: Str) -> Slack? {
-  if @one_in(2) { return none }
-  slack = @slack_up_to(most)
+  if @kind is :anything and @one_in(2) { return none }
+  slack: Slack = if @kind is :trials { :percent(100_000) } else { @slack_up_to(most) }
   @write("within {slack.text(unit)}")
   slack
 }

@@ -2,6 +2,7 @@
 import server/scenarios {
   CommandResult, check_all_or_nothing, read_file, run_command, start_command, write_file,
 }
+import ./cases { Kind }
 import ./model { Outcome }
 import ./samples
 
@@ -195,9 +196,25 @@ test "a reader that goes away ends the tool with 141" with scenarios {
   })
 }
 
+// Returns how many random cases ended in each way.
+fn tally_of_model(kind: Kind, count: Size) -> Map<Outcome, Int> {
+  var tally = Map.of(Outcome.all, outcome => (outcome, 0))
+  for seed in 0..count { tally.increment(model.compare(kind, seed)) }
+  tally
+}
+
 test "every frame, every timing and every miss agrees with the model" with scenarios {
   with_steps("", () => {
-    outcomes = List.filled_by(6000, model.compare)
-    for outcome in Outcome.all { expect outcomes.count(found => found == outcome) >= 600 }
+    tally = tally_of_model(:anything, 6000)
+    expect [Outcome.played, :mistimed, :too_little_memory].all(outcome => tally[outcome] >= 600)
+  })
+}
+
+test "every refusal for memory or loading time agrees with the model" with scenarios {
+  with_steps("", () => {
+    tally = tally_of_model(:trials, 4000)
+    expect [Outcome.played, :too_little_memory, :too_little_time].all(
+      outcome => tally[outcome] >= 200
+    )
   })
 }

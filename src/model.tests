@@ -3,14 +3,14 @@
 // and its rates in millihertz, so a time multiplied by a rate is in billionths of a frame.
 import json
 import server/scenarios { CommandResult, run_command, write_file }
-import ./cases { Act, Case, Node, Slack, short }
+import ./cases { Act, Case, Kind, Node, Slack, short }
 import ./export { Document, Figure }
 import ./frames { Hz, Ms }
 import ./pattern { Form }
 import ./timing { Compared, FlickerTiming, Row }
 
 type Timed { act: Act, start: Int, first: Int = 0, end: Int = 0, period: Int = 0 }
-pub type Outcome = played | mistimed | not_loadable
+pub type Outcome = played | mistimed | too_little_memory | too_little_time
 
 const billion = 1_000_000_000
 
@@ -165,6 +165,85 @@ fn Timed.figure_in(self, frame: Int) -> Figure {
   }
 }
 
+// The frames between two pauses. `loads` is how many pictures the pause before it has time for.
+type Stretch { first: Int, loads: Int, pictures: Set<List<Figure>> = Set() }
+
+fn stretches_in(frames: [List<Figure>?], case: Case) -> List<Stretch> {
+  var stretches = List<Stretch>(), paused = 0
+  for frame, seen in frames {
+    if seen is some(figures) {
+      if frame == 0 or paused > 0 {
+        stretches.push(Stretch { first: frame, loads: loads_within(paused, case) })
+      }
+
+      if not figures.is_empty() { stretches[stretches.size - 1].pictures.add(figures) }
+    }
+
+    paused = if seen is none { paused + 1 } else { 0 }
+  }
+
+  stretches
+}
+
+// Whether any plan plays the stretches, if the last pause had time for `extra` more loads. It works
+// backward, and keeps every set of pictures that could be left for earlier pauses to load.
+fn can_play(stretches: [Stretch], capacity: Int, extra: Int = 0) -> Bool {
+  pictures = Set.of(stretches.flat_map(stretch => stretch.pictures.keys())).keys()
+  var choices: Set<List<Int>> = Set.of([List<Int>()])
+  for at, stretch in reverse stretches {
+    ids = stretch.pictures.map(picture => pictures.find(picture) else panic("they're all listed"))
+    held = choices.map(later => Set.of(later + ids).keys().sorted())
+    choices = Set.of(held.filter(choice => choice.size <= capacity))
+    for _ in 0..min(capacity, stretch.loads + if at == stretches.size - 1 { extra } else { 0 }) {
+      choices = Set.of(choices.keys().flat_map(with_one_loaded))
+    }
+  }
+
+  // Whatever is left is loaded before the test.
+  not choices.is_empty()
+}
+
+fn with_one_loaded(choice: List<Int>) -> List<List<Int>> {
+  if choice.is_empty() { return [choice] }
+  choice.map(loaded => choice.filter(other => other != loaded))
+}
+
+fn Stretch.message(self, all: [Timed], text: Str) -> Text {
+  opener = all.first_where(timed => timed.act.look is not none and timed.first == @first)
+    else panic("a stretch begins with a show")
+  "t.vt:{opener.act.line}:{opener.act.column}: {text}\n"
+}
+
+fn memory_shortage(stretches: [Stretch], all: [Timed], case: Case) -> Text? {
+  most = try stretches.map(stretch => stretch.pictures.size).max()
+  bytes = most * case.picture_bytes()
+  if bytes <= case.memory_bytes { return none }
+  largest = try stretches.first_where(stretch => stretch.pictures.size == most)
+  largest.message(
+    all,
+    "too little memory: from here (frame {largest.first}) to the next pause, the test shows "
+      + "{counted(most, "picture")} in {bytes.with_commas()} bytes, "
+      + "and the screen has {case.memory_bytes.with_commas()}",
+  )
+}
+
+// Names the first stretch that no plan is ready for, and the fewest pictures that any plan lacks.
+fn time_shortage(stretches: [Stretch], all: [Timed], case: Case) -> Text? {
+  capacity = case.memory_bytes / case.picture_bytes()
+  for at, stretch in stretches {
+    var lacking = 0
+    while not can_play(stretches[..at + 1], capacity, lacking) { lacking += 1 }
+    if lacking == 0 { continue }
+    return stretch.message(
+      all,
+      "too little time to load: the pauses before here (frame {stretch.first}) leave "
+        + "{counted(lacking, "picture")} unloaded, so they have to be longer, or the memory larger",
+    )
+  }
+
+  none
+}
+
 fn loads_within(frames: Int, case: Case) -> Int {
   time = case.load_time else return frames
   frames * billion / (time * case.refresh)
@@ -234,8 +313,8 @@ fn compared(time: Int, frame_count: Int, refresh: Int) -> Compared<Ms> {
 }
 
 // Call this inside a scenario.
-pub fn compare(seed: Int) -> Outcome {
-  case = cases.draw(seed)
+pub fn compare(kind: Kind, seed: Int) -> Outcome {
+  case = cases.draw(kind, seed)
   refresh = case.refresh
   var all = List<Timed>()
   _ = unroll(case.steps, 0, edit all)
@@ -249,10 +328,20 @@ pub fn compare(seed: Int) -> Outcome {
     return :mistimed
   }
 
-  if answer.exit_code == 1 and answer.stderr.contains(": too little ") { return :not_loadable }
+  expected = List.filled_by(frame_count, frame => expected_in(frame, all))
+  stretches = stretches_in(expected, case)
+  if memory_shortage(stretches, all, case) is some(message) {
+    expect answer == CommandResult { exit_code: 1, stderr: message }
+    return :too_little_memory
+  }
+
+  if time_shortage(stretches, all, case) is some(message) {
+    expect answer == CommandResult { exit_code: 1, stderr: message }
+    return :too_little_time
+  }
+
   expect answer.exit_code == 0 and answer.stderr == ""
   document = json.decode<Document>(answer.stdout)
-  expected = List.filled_by(frame_count, frame => expected_in(frame, all))
   expect play(document, case) == expected
   expect_order_kept(document.timing)
 
