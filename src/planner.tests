@@ -1,14 +1,19 @@
 import random
-import ./frames { Span }
+import ./frames { Length, Rate, Span }
 import ./reel { Cue, View }
 
-// In a script, a letter is a frame of that picture, and a digit is a pause of that many frames,
-// which has time for as many loads.
+// In a script, a letter is a frame of that picture, `-` is a blank frame, and a digit is a pause of
+// that many frames. Without a load time, it has time for as many loads.
 fn reel_from(script: Str) -> Reel {
   var cues = List<Cue>(), first: Frame = 0
   for c in script.bytes {
     size = c.to_digit(10) else 1
-    view: View = if c.is_digit() { :pause } else { :picture(c - 'a') }
+    view: View = match c {
+      '0'..='9' => :pause
+      '-' => :blank
+      else => :picture(c - 'a')
+    }
+
     cues.push(Cue { span: Span { first, end: first + size }, view })
     first += size
   }
@@ -16,8 +21,20 @@ fn reel_from(script: Str) -> Reel {
   Reel { pictures: [], cues }
 }
 
-fn plan_script(script: Str, capacity: Size) -> Playlist {
-  plan(reel_from(script), Screen { refresh: 60, memory_bytes: capacity, load_time: none }, 1)
+// Each is a refresh rate and a load time, with how many loads fit in a pause of 0 to 3 frames.
+table Speed    | refresh: Rate | load_time: Length? | loads: [Int; 4] {
+  unstated     | 60            | none               | [0, 1, 2, 3]
+  half_a_frame | 50            | 10                 | [0, 2, 4, 6]
+  exact_fit    | 60            | 25                 | [0, 0, 1, 2]
+  just_over    | 60            | 25.001             | [0, 0, 1, 1]
+  just_under   | 59.94         | 16.683             | [0, 1, 2, 3]
+  over_a_frame | 59.94         | 16.684             | [0, 0, 1, 2]
+  too_slow     | 60            | 51                 | [0, 0, 0, 0]
+}
+
+fn plan_script(script: Str, capacity: Size, speed: Speed = :unstated) -> Playlist {
+  screen = Screen { refresh: speed.refresh, memory_bytes: capacity, load_time: speed.load_time }
+  plan(reel_from(script), screen, 1)
 }
 
 // Returns the script with a capital letter for each load.
@@ -59,17 +76,27 @@ test "too little time names the first stretch that isn't ready" {
   expect planned("abc1def", 3) fails Shortage.time(4, 2)
 }
 
+test "a blank frame neither ends a stretch nor gives time to load" {
+  expect planned("a--b", 1) fails Shortage.memory(0, 2)
+  expect planned("ab1--cd", 2) fails Shortage.time(3, 1)
+  expect planned("ab1--1cd", 2) == "ABab1C--1Dcd"
+}
+
 // A set of the five pictures a to e, as bits.
-type Pictures = u8 where 1 <= it < 32
-type Loads = Int where 0 <= it <= 3
+type Pictures = u8 where it < 32
+type PauseFrames = Int where 0 <= it <= 3
 type Capacity = Int where 1 <= it <= 5
 
+// A stretch and the pause after it. Each bit of `blanks` puts a blank frame in one of six places.
+type Trial { needed: Pictures, blanks: u8, pause: PauseFrames }
+
 // Tries everything that the memory could hold in each stretch.
-fn is_possible(stretches: [(Pictures, Loads)], capacity: Capacity) -> Bool {
+fn is_possible(trials: [Trial], capacity: Capacity, speed: Speed) -> Bool {
   fitting = List.filled_by(32, bits => u8(bits)).filter(held => held.count_ones() <= capacity)
   var possible = copy fitting
-  for (needed, loads) in stretches {
-    ready = possible.filter(held => (held & needed) == needed)
+  for trial in trials {
+    loads = speed.loads[trial.pause]
+    ready = possible.filter(held => (held & trial.needed) == trial.needed)
     if ready.is_empty() { return false }
     possible = fitting.filter(next => ready.any(held => (next & ~held).count_ones() <= loads))
   }
@@ -77,44 +104,48 @@ fn is_possible(stretches: [(Pictures, Loads)], capacity: Capacity) -> Bool {
   true
 }
 
-fn expect_plan_if_possible(stretches: [(Pictures, Loads)], capacity: Capacity) {
+fn expect_plan_if_possible(trials: [Trial], capacity: Capacity, speed: Speed) {
   var script = ""
-  for (needed, loads) in stretches {
-    for bit in 0..5 {
-      if ((needed >> bit) & 1) == 1 { script.push_char(Char(u8(bit) + 'a')) }
+  for trial in trials {
+    for bit in 0..=5 {
+      if ((trial.blanks >> bit) & 1) == 1 { script.add("-") }
+      if ((trial.needed >> bit) & 1) == 1 { script.push_char(Char(u8(bit) + 'a')) }
     }
 
-    script.add("{loads}")
+    script.add("{trial.pause}")
   }
 
   is_planned = {
-    _ = plan_script(script, capacity)
+    _ = plan_script(script, capacity, speed)
     true
   } catch _ {
     false
   }
 
-  expect (script, is_planned) == (script, is_possible(stretches, capacity))
+  expect (script, speed, is_planned) == (script, speed, is_possible(trials, capacity, speed))
 }
 
 test "a test is refused only if no plan could play it" (
-  stretches: List<(Pictures, Loads)>,
+  trials: List<Trial>,
   capacity: Capacity,
+  speed: Speed,
 ) {
-  expect_plan_if_possible(stretches, capacity)
+  expect_plan_if_possible(trials, capacity, speed)
 }
 
 // Generated lists mostly have a stretch that's too large, which hides the planner's choices.
 test "the same holds where every stretch fits, and time is short" {
   var rng = random.new(1)
+  speed = each(Speed.all)
+  longest_pause = speed.loads.count(loads => loads <= 2) - 1  // It has time for two loads at most.
   for _ in 0..3000 {
     capacity = 2 + rng.below(3)
-    stretches: List<(Pictures, Loads)> = List.filled_by(8, _ => {
+    trials = List.filled_by(8, _ => {
       var needed: u8 = 0
       for _ in 0..=rng.below(capacity) { needed |= u8(1) << rng.below(5) }
-      (needed, rng.below(3))
+      Trial { needed, blanks: u8(rng.below(64)), pause: rng.below(longest_pause + 1) }
     })
 
-    expect_plan_if_possible(stretches, capacity)
+    expect_plan_if_possible(trials, capacity, speed)
   }
 }
