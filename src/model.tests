@@ -6,6 +6,7 @@ import server/scenarios { CommandResult, run_command, write_file }
 import ./cases { Act, Case, Kind, Node, Slack, short }
 import ./export { Document, Figure }
 import ./frames { Hz, Ms }
+import ./model_text { Totals, counted }
 import ./pattern { Form }
 import ./timing { Compared, FlickerTiming, Row }
 
@@ -91,8 +92,6 @@ fn is_too_far(actual: Int, scale: Int, asked: Int, slack: Slack) -> Bool {
     :percent(share) => error * 100_000 > share * asked * scale
   }
 }
-
-fn counted(count: Int, noun: Str) -> Text { "{count} {noun}{if count == 1 { "" } else { "s" }}" }
 
 fn Timed.duration_problem(self, refresh: Int) -> Text? {
   size = @end - @first
@@ -317,7 +316,7 @@ pub fn compare(kind: Kind, seed: Int) -> Outcome {
   case = cases.draw(kind, seed)
   refresh = case.refresh
   var all = List<Timed>()
-  _ = unroll(case.steps, 0, edit all)
+  end = unroll(case.steps, 0, edit all)
   assign_frames(edit all, case.is_steady, refresh)
   frame_count = all.map(timed => timed.end).max() else 0
   write_file("t.vt", case.source)
@@ -360,5 +359,14 @@ pub fn compare(kind: Kind, seed: Int) -> Outcome {
     playback: document.playback,
   }
 
+  totals = Totals {
+    frame: nearest(billion, refresh),
+    requested: end,
+    actual: nearest(frame_count * billion, refresh),
+  }
+
+  listed = run_command("t.vt {case.options()}")
+  expect listed.exit_code == 0 and listed.stderr == ""
+  expect model_text.squeezed(listed.stdout) == model_text.expected_lines(document, case, totals)
   :played
 }
