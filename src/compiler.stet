@@ -4,8 +4,8 @@ import ./pattern { Color, Extent, Pattern, Place }
 import ./planner { Shortage }
 import ./playlist { PictureBytes, Playlist, Screen }
 import ./reel { Picture }
-import ./schedule { Schedule }
-import ./timeline
+import ./schedule { NotHonored, Schedule }
+import ./timeline { TooLong }
 
 const bytes_per_pixel = 4
 
@@ -41,6 +41,18 @@ pub fn compile(pattern: Pattern, screen: Screen) -> Compiled {
 
   claim if succeeds and pattern.rounding is :nearest {
     every run in result.schedule.runs { schedule.is_on_nearest_frames(run, screen.refresh) }
+  }
+
+  claim (fails TooLong(_)) == (timeline.exact_length(pattern.steps) > 86_400_000_000)
+
+  // Timing is refused exactly when something misses, and the refusal has all of the misses.
+  claim if timeline.events_of(pattern.steps) returns all
+      and Grid.new(all, screen.refresh, pattern.rounding) returns rounding {
+    if fails NotHonored(refusal) {
+      refusal.misses == schedule.misses_on(rounding, all) and not refusal.misses.is_empty()
+    } else {
+      schedule.misses_on(rounding, all).is_empty()
+    }
   }
 
   events = timeline.events_of(pattern.steps)

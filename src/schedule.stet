@@ -69,6 +69,30 @@ spec fn has_good_rate(run: Run, refresh: Rate) -> Bool {
     and run.span.end - run.span.first > (period + 1) / 2
 }
 
+// What a run's author has to be told: first about its duration, and then about its flicker.
+spec fn misses_in(run: Run, refresh: Rate) -> [Miss] {
+  duration_misses(run, refresh) + flicker_misses(run, refresh)
+}
+
+spec fn duration_misses(run: Run, refresh: Rate) -> [Miss] {
+  if has_good_duration(run, refresh) { return [] }
+  size = run.span.end - run.span.first
+  [Miss { run, fault: if size == 0 { :no_frames } else { :duration(size) } }]
+}
+
+spec fn flicker_misses(run: Run, refresh: Rate) -> [Miss] {
+  if has_good_rate(run, refresh) { return [] }
+  asked = run.event.action.show?.flicker else return []
+  period = run.period else return []
+  is_rate_good = tolerance.is_within(asked.tolerance, asked.rate.units, refresh.units, period)
+  [Miss { run, fault: if is_rate_good { :never_off(period) } else { :rate(period) } }]
+}
+
+// Every miss of every event, once each.
+pub spec fn misses_on(grid: Grid, events: [Event]) -> [Miss] {
+  events.map(event => run_of(event, grid)).flat_map(run => misses_in(run, grid.refresh))
+}
+
 // Fails with every miss, and not just the first.
 pub fn Schedule.new(events: [Event], grid: Grid) -> Schedule {
   claim fails == events.any(event => not is_honored(run_of(event, grid), grid.refresh))
@@ -78,6 +102,9 @@ pub fn Schedule.new(events: [Event], grid: Grid) -> Schedule {
         or any miss in refusal.misses { miss.run.event == event }
     }
   }
+
+  claim fails == not misses_on(grid, events).is_empty()
+  claim if fails NotHonored(refusal) { refusal.misses == misses_on(grid, events) }
 
   claim if succeeds {
     result.refresh == grid.refresh and result.runs == events.map(event => run_of(event, grid))
@@ -118,6 +145,7 @@ fn misses_of(runs: [Run], refresh: Rate) -> List<Miss> {
   }
 
   claim every miss in result { runs.has(miss.run) and not is_honored(miss.run, refresh) }
+  claim result == runs.flat_map(run => misses_in(run, refresh))
 
   var misses = List<Miss>()
   for run in runs {
@@ -130,6 +158,7 @@ fn misses_of(runs: [Run], refresh: Rate) -> List<Miss> {
 
 fn duration_fault(run: Run, refresh: Rate) -> Fault? {
   claim (result is none) == has_good_duration(run, refresh)
+  claim if result is some(fault) { duration_misses(run, refresh) == [Miss { run, fault }] }
 
   action = run.event.action
   size = run.span.size()
@@ -141,6 +170,7 @@ fn duration_fault(run: Run, refresh: Rate) -> Fault? {
 fn flicker_fault(run: Run, refresh: Rate) -> Fault? {
   require (run.period is none) == (run.event.action.show?.flicker is none)
   claim (result is none) == has_good_rate(run, refresh)
+  claim if result is some(fault) { flicker_misses(run, refresh) == [Miss { run, fault }] }
 
   asked = try run.event.action.show?.flicker
   period = try run.period

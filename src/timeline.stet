@@ -10,7 +10,9 @@ pub data Event { action: Frozen<Action>, start: Time, end: Time }
 pub data TooLong {}
 
 // How many microseconds a step takes.
-spec fn exact_length(step: Step) -> Int {
+pub spec fn exact_length(step: Step) -> Int {
+  claim result >= 0
+
   match step {
     :act(action) => action.length.units
     :sequence(parts) => parts.sum(part => exact_length(part))
@@ -20,6 +22,8 @@ spec fn exact_length(step: Step) -> Int {
 }
 
 spec fn longest(parts: [Step]) -> Int {
+  claim result >= 0
+
   last = parts.last() else return 0
   max(longest(parts[..parts.size - 1]), exact_length(last))
 }
@@ -55,6 +59,7 @@ pub fn events_of(steps: Step) -> List<Event> {
   }
 
   claim if succeeds { has_all(result, steps, 0) }
+  claim fails == (exact_length(steps) > 86_400_000_000)
 
   // Measuring first refuses a mistyped count before it fills the memory with events.
   _ = length_of(steps)
@@ -64,6 +69,9 @@ pub fn events_of(steps: Step) -> List<Event> {
 }
 
 fn length_of(step: Step) -> Time {
+  claim fails == (exact_length(step) > 86_400_000_000)
+  claim if succeeds { result.units == exact_length(step) }
+
   match step {
     :act(action) => action.length
     :sequence(parts) => {
