@@ -53,14 +53,20 @@ fn Options.screen(self) -> Screen {
   Screen { refresh: @refresh, memory_bytes: @memory.bytes, load_time: @load_time }
 }
 
-// Prints each message as FILE:LINE:COLUMN: TEXT, which editors can follow.
 fn report(exit_code: u8, file: cli.File, messages: [Message]) -> u8 {
-  for message in messages {
-    place = if message.place is some(at) { ":{at.line}:{at.column}" } else { "" }
-    io.print_error("{file.text()}{place}: {message.text}")
+  claim result == exit_code
+  claim every message in messages {
+    any io.print_error(line) returned _ { line == line_of(file, message) }
   }
 
+  for message in messages { io.print_error(line_of(file, message)) }
   exit_code
+}
+
+// Writes a message as FILE:LINE:COLUMN: TEXT, which editors can follow.
+fn line_of(file: cli.File, message: Message) -> Text {
+  place = if message.place is some(at) { ":{at.line}:{at.column}" } else { "" }
+  "{file.text()}{place}: {message.text}"
 }
 
 fn read_test(options: Options) -> Text {
@@ -75,6 +81,15 @@ fn read_test(options: Options) -> Text {
 fn main() -> u8 {
   // Nothing is written for a test that doesn't compile.
   claim before io.save_or_print(_, _) { compiler.compile returned _ }
+
+  // Every miss is told.
+  claim after compiler.compile(_, screen) failed schedule.NotHonored(refusal) {
+    any report(_, _, messages) returned _ {
+      messages == refusals.of_misses(refusal.misses, screen.refresh)
+    }
+  }
+
+  claim if compiler.compile failed schedule.NotHonored(_) { result == 1 }
 
   options = cli.read<Options>("vtframes") catch e { return cli.report(e) }
   file = options.test_file

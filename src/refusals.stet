@@ -12,19 +12,57 @@ pub data Message { place: Place?, text: Text }
 // The runs of one action that miss in the same way.
 type Group { action: Frozen<Action>, fault: Fault, first_start: Time, count: Int = 0 }
 
+spec fn Group.includes(self, miss: Miss) -> Bool {
+  miss.run.event.action.place == @action.place and miss.fault == @fault
+}
+
+// Whether the group describes the first of its misses, and counts them all.
+spec fn Group.sums_up(self, misses: [Miss]) -> Bool {
+  at = misses.find_where(miss => @includes(miss)) else return false
+  @action == misses[at].run.event.action
+    and @first_start == misses[at].run.event.start
+    and @count == misses.count(miss => @includes(miss))
+}
+
 // Returns a message for each way that each action misses, in the order that they're written.
 pub fn of_misses(misses: [Miss], refresh: Rate) -> List<Message> {
+  claim every miss in misses {
+    any message in result { message.place == miss.run.event.action.place }
+  }
+
+  // Each group has a message of its own.
+  claim result.size == groups_of(misses).size
+    and every at, group in groups_of(misses) { result[at] == group.message(refresh) }
+
+  groups_of(misses).map(group => group.message(refresh))
+}
+
+fn groups_of(misses: [Miss]) -> List<Group> {
+  claim every miss in misses {
+    any group in result { group.includes(miss) }
+  }
+
+  claim every group in result { group.sums_up(misses) }
+
+  // So no miss is in two groups.
+  claim result.sum(group => group.count) == misses.size
+
   var groups = Map<(Place, Fault), Group>()
-  for miss in misses {
+  for at, miss in misses {
+    invariant every key, group in groups {
+      key == (group.action.place, group.fault) and group.sums_up(misses[..at])
+    }
+
+    invariant every done in misses[..at] { groups.has((done.run.event.action.place, done.fault)) }
+    invariant groups.values().sum(group => group.count) == at
+
     event = miss.run.event
     first = Group { action: event.action, fault: miss.fault, first_start: event.start }
     edit group = groups.get_or_insert((event.action.place, miss.fault), first)
     group.count += 1
   }
 
-  groups.values()
-    .sorted_by(group => (group.action.place.line, group.action.place.column))
-    .map(group => Message { place: group.action.place, text: group.describe(refresh) })
+  groups.values().sorted_by(group => (group.action.place.line, group.action.place.column))
 }
 
 pub fn of_shortage(refusal: NotLoadable, screen: Screen) -> Message {
@@ -41,6 +79,10 @@ pub fn of_shortage(refusal: NotLoadable, screen: Screen) -> Message {
   }
 
   Message { place: refusal.place, text }
+}
+
+fn Group.message(self, refresh: Rate) -> Message {
+  Message { place: @action.place, text: @describe(refresh) }
 }
 
 fn Group.describe(self, refresh: Rate) -> Text {
