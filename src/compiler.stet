@@ -43,6 +43,19 @@ pub fn compile(pattern: Pattern, screen: Screen) -> Compiled {
     every run in result.schedule.runs { schedule.is_on_nearest_frames(run, screen.refresh) }
   }
 
+  // The list has every frame of the schedule once, in order, and each shows what's due in it.
+  claim if succeeds {
+    reel.plays(playlist.cues_of(result.list.entries), result.pictures, result.schedule)
+  }
+
+  claim if succeeds {
+    every i in 0..result.pictures.size, j in 0..i { result.pictures[i] != result.pictures[j] }
+  }
+
+  claim if succeeds {
+    result.canvas == pattern.canvas and result.background == pattern.background
+  }
+
   claim (fails TooLong(_)) == (timeline.exact_length(pattern.steps) > 86_400_000_000)
 
   // Timing is refused exactly when something misses, and the refusal has all of the misses.

@@ -1,8 +1,10 @@
 // Works out what is on the screen in each frame, and finds the distinct pictures.
+part proofs/reel
+
 import ./flicker { Period }
 import ./frames { Frame, Span }
 import ./pattern { Coordinate, Point, Shape, Show }
-import ./schedule { Schedule }
+import ./schedule { Run, Schedule }
 
 pub data Layer { shape: Shape, at: Point }
 
@@ -24,22 +26,106 @@ pub data Reel { pictures: List<Picture>, cues: List<Cue> }
 // One run of a show. Those with a higher `depth` were written later, and are drawn in front.
 type Sprite { depth: Size, show: read Show, span: Span, period: Period? }
 
+// Whether the cues play the schedule: they cover its frames, and each frame shows what's due in it.
+pub spec fn plays(cues: [Cue], pictures: [Picture], schedule: Schedule) -> Bool {
+  covers(cues, schedule.frame_count())
+    and every cue in cues { is_right(cue, pictures, schedule.runs) }
+}
+
+// Whether the cues take the frames from 0 up to `end` in order, with no gap and no overlap.
+pub spec fn covers(cues: [Cue], end: Int) -> Bool {
+  end == (cues.last()?.span.end else 0) and every i in 0..cues.size {
+    cues[i].span.first == (if i == 0 { 0 } else { cues[i - 1].span.end })
+      and cues[i].span.first < cues[i].span.end
+  }
+}
+
+spec fn is_right(cue: Cue, pictures: [Picture], runs: [Run]) -> Bool {
+  every frame in cue.span.first..cue.span.end {
+    is_view_of(cue.view, pictures, runs.any(run => is_in_play(run, frame)), layers_due(runs, frame))
+  }
+}
+
+spec fn is_view_of(view: View, pictures: [Picture], is_busy: Bool, layers: [Layer]) -> Bool {
+  match view {
+    :pause => not is_busy
+    :blank => is_busy and layers.is_empty()
+    :picture(id) => id < pictures.size and pictures[id].layers == layers and not layers.is_empty()
+  }
+}
+
+spec fn is_in_play(run: Run, frame: Int) -> Bool {
+  run.event.action.show is not none and run.span.first <= frame < run.span.end
+}
+
+// The runs are in the order that they're written, so later ones are in front.
+spec fn layers_due(runs: [Run], frame: Int) -> [Layer] {
+  runs.filter_map(run => layer_due(try run.event.action.show, run.span, run.period, frame))
+}
+
+spec fn layer_due(show: Show, span: Span, period: Period?, frame: Int) -> Layer? {
+  (age, size) = (frame - span.first, span.end - span.first)
+  if age < 0 or age >= size { return none }
+  if period is some(cycle) and 2 * (age % cycle) >= cycle { return none }
+  x = drifted(show.from.x, show.to.x, age, size)
+  y = drifted(show.from.y, show.to.y, age, size)
+  Layer { shape: show.shape, at: Point { x, y } }
+}
+
 pub fn reel_of(schedule: Schedule) -> Reel {
+  claim plays(result.cues, result.pictures, schedule)
+
+  // No picture is listed twice.
+  claim every i in 0..result.pictures.size, j in 0..i { result.pictures[i] != result.pictures[j] }
+
+  spec runs = schedule.runs
   sprites = sprites_of(schedule)
   end = schedule.frame_count()
   var ids = Map<Picture, Size>(), cues = List<Cue>()
   var in_play = List<Sprite>(), entered = 0, frame: Frame = 0
   while frame < end {
+    invariant frame <= end and covers(cues, frame)
+    invariant is_numbered(ids)
+    invariant every cue in cues { is_right(cue, ids.keys(), runs) }
+    invariant 0 <= entered <= sprites.size
+    invariant every i in 0..entered { sprites[i].span.first < frame }
+    invariant every i in entered..sprites.size { sprites[i].span.first >= frame }
+    invariant holds_entered(in_play, sprites, entered, frame)
+
     in_play.retain(sprite => sprite.span.end > frame)
     while sprites.get(entered) is some(sprite) and sprite.span.first == frame {
+      invariant 0 <= entered <= sprites.size
+      invariant every i in 0..entered { sprites[i].span.first <= frame }
+      invariant every i in entered..sprites.size { sprites[i].span.first >= frame }
+      invariant holds_entered(in_play, sprites, entered, frame)
+      invariant every other in in_play { other.span.end > frame }
+
       in_play.insert(in_play.partition_point(other => other.depth < sprite.depth), sprite)
       entered += 1
     }
 
     var next = sprites.get(entered)?.span.first else end
-    for sprite in in_play { next = min(next, sprite.next_change(frame)) }
+    prove every i in entered..sprites.size { sprites[i].span.first >= next }
+    prove every sprite in in_play { sprite.span.first <= frame < sprite.span.end }
+    for at, sprite in in_play {
+      invariant frame < next <= end
+      invariant every i in entered..sprites.size { sprites[i].span.first >= next }
+      invariant every other in in_play[..at] { next <= other.next_change(frame) }
+
+      next = min(next, sprite.next_change(frame))
+    }
+
+    spec known = ids.keys()
     view = view_of(in_play, frame, edit ids)
-    add_cue(edit cues, Cue { span: Span { first: frame, end: next }, view })
+    cue = Cue { span: Span { first: frame, end: next }, view }
+    proof cue_is_right(cue, ids.keys(), in_play, sprites, entered, runs)
+    prove every old_cue in cues { is_right(old_cue, ids.keys(), runs) } by {
+      stays_right(old_cue, known, ids.keys(), runs)
+    }
+
+    spec before = cues
+    add_cue(edit cues, cue)
+    proof added_cue_is_right(before, cue, cues, ids.keys(), runs)
     frame = next
   }
 
@@ -48,27 +134,50 @@ pub fn reel_of(schedule: Schedule) -> Reel {
 
 // Returns the sprites in the order that they appear.
 fn sprites_of(schedule: Schedule) -> List<Sprite> {
+  claim are_sprites_of(result, schedule.runs)
+  claim every i in 0..result.size, j in 0..i { result[j].span.first <= result[i].span.first }
+
   var sprites = List<Sprite>()
   for depth, run in schedule.runs {
+    invariant every sprite in sprites {
+      sprite.depth < depth and is_sprite_of(sprite, schedule.runs)
+    }
+
+    invariant every i in 0..depth {
+      schedule.runs[i].event.action.show is none or any sprite in sprites { sprite.depth == i }
+    }
+
+    invariant is_back_to_front(sprites)
+
     if run.event.action.show is some(show) {
       sprites.push(Sprite { depth, show, span: run.span, period: run.period })
     }
   }
 
+  spec written = sprites
   sprites.sort_by_int(sprite => sprite.span.first)
+  proof permutation_all_pairs(written, sprites, (a, b) => a.depth != b.depth)
   sprites
 }
 
 // Gives a picture the next id if it's new.
 fn view_of(in_play: [Sprite], frame: Frame, edit ids: Map<Picture, Size>) -> View {
+  proved require is_numbered(ids)
+  proved require every sprite in in_play { sprite.span.first <= frame < sprite.span.end }
+  claim is_numbered(ids) and (old ids).keys().is_prefix_of(ids.keys())
+  claim is_view_of(result, ids.keys(), not in_play.is_empty(), layers_of(in_play, frame))
+
   if in_play.is_empty() { return :pause }
   layers = in_play.filter_map(sprite => sprite.layer_at(frame))
+  prove identical(layers, layers_of(in_play, frame)) by { drawn_layers_are_due(in_play, frame) }
   if layers.is_empty() { return :blank }
   next_id = ids.size
   :picture(ids.get_or_insert(Picture { layers }, next_id))
 }
 
 fn add_cue(edit cues: List<Cue>, cue: Cue) {
+  claim is_added(old cues, cue, cues)
+
   if edit cues.last() is some(last) and last.view == cue.view {
     last.span = Span { first: last.span.first, end: cue.span.end }
   } else {
@@ -77,6 +186,10 @@ fn add_cue(edit cues: List<Cue>, cue: Cue) {
 }
 
 fn Sprite.layer_at(self, frame: Frame) -> Layer? {
+  proved require @span.first <= frame < @span.end
+  claim result == @due(frame)
+  claim never panics
+
   age = frame - @span.first
   if @period is some(period) and not flicker.is_on(period, age) { return none }
   x = drifted(@show.from.x, @show.to.x, age, @span.size())
@@ -98,6 +211,10 @@ fn drifted(from: Coordinate, to: Coordinate, age: Frame, size: Frame) -> Coordin
 
 // Returns the first later frame in which the sprite may look different, or be gone.
 fn Sprite.next_change(self, frame: Frame) -> Frame {
+  proved require @span.first <= frame < @span.end
+  claim frame < result <= @span.end
+  claim every later in frame..result { @due(later) == @due(frame) }
+
   if @show.from != @show.to { return frame + 1 }
   period = @period else return @span.end
   min(frame + flicker.frames_to_switch(period, frame - @span.first), @span.end)
