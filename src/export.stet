@@ -36,9 +36,57 @@ pub data Instruction {
 pub Document is Json
 pub Instruction is Json { verb as "do" }
 
-pub fn json_of(compiled: Compiled) -> Text { json.encode(document_of(compiled)) + "\n" }
+spec fn describes(document: Document, compiled: Compiled) -> Bool {
+  document.refresh_hz == compiled.schedule.refresh
+    and document.width == compiled.canvas.width
+    and document.height == compiled.canvas.height
+    and document.frames == compiled.schedule.frame_count()
+    and document.picture_bytes == compiled.list.picture_bytes
+    and document.slots == compiled.list.slots.size
+    and document.pictures.size == compiled.pictures.size
+    and (every id, figures in document.pictures { draws(figures, compiled.pictures[id].layers) })
+    and document.playback.size == compiled.list.entries.size
+    and every at, step in document.playback { means(step, compiled.list.entries[at]) }
+}
+
+spec fn draws(figures: [Figure], layers: [Layer]) -> Bool {
+  figures.size == layers.size and every at, figure in figures {
+    shape = layers[at].shape
+    figure.form == shape.form
+      and figure.width == shape.extent.width
+      and figure.height == shape.extent.height
+      and figure.color == shape.color.text()
+      and figure.x == layers[at].at.x
+      and figure.y == layers[at].at.y
+  }
+}
+
+// Whether a player that follows the instruction does what the entry says.
+spec fn means(step: Instruction, entry: Entry) -> Bool {
+  match entry {
+    :load(picture, slot) => step.verb is :load and step.picture == picture and step.slot == slot
+    :show(span, picture, slot) =>
+      step.verb is :show and lasts(step, span) and step.picture == picture and step.slot == slot
+    :blank(span) => step.verb is :blank and lasts(step, span)
+    :pause(span) => step.verb is :pause and lasts(step, span)
+  }
+}
+
+spec fn lasts(step: Instruction, span: Span) -> Bool {
+  step.first_frame == span.first and step.frames is some(count) and span.first + count == span.end
+}
+
+pub fn json_of(compiled: Compiled) -> Text {
+  claim json.means(result, document_of(compiled))
+
+  json.encode(document_of(compiled)) + "\n"
+}
 
 fn document_of(compiled: Compiled) -> Document {
+  claim describes(result, compiled)
+  claim result.background == compiled.background.text()
+  claim result.timing == timing.rows_of(compiled.schedule)
+
   Document {
     refresh_hz: compiled.schedule.refresh,
     width: compiled.canvas.width,

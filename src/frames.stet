@@ -39,9 +39,14 @@ pub fn frame_at(time: Time, refresh: Rate) -> Frame {
   (time.units * refresh.units + ticks_per_frame / 2) / ticks_per_frame
 }
 
+// Whether that many frames last this long, to within half a microsecond.
+pub spec fn is_duration_of(time: Ms, frames: Int, refresh: Rate) -> Bool {
+  2 * (time.units * refresh.units - frames * 1_000_000_000).abs() <= refresh.units
+}
+
 // Returns how long the frames last, to the nearest microsecond. This is only for reports.
 pub fn duration_of(frames: Frame, refresh: Rate) -> Ms {
-  claim 2 * (result.units * refresh.units - frames * ticks_per_frame).abs() <= refresh.units
+  claim is_duration_of(result, frames, refresh)
 
   Ms.units((2 * frames * ticks_per_frame + refresh.units) / (2 * refresh.units))
 }

@@ -17,8 +17,46 @@ pub data Compared<T> { requested: T, actual: T }
 
 pub data FlickerTiming { rate_hz: Compared<Hz>, frames_on: Int, frames_off: Int }
 
+// Whether the row has what was asked of the run, and the frames that it gets.
+spec fn reports(row: Row, run: Run, refresh: Rate) -> Bool {
+  action = run.event.action
+  row.line == action.place.line
+    and row.shape == action.show?.name
+    and row.first_frame == run.span.first
+    and row.first_frame + row.frames == run.span.end
+    and row.start_ms.requested == run.event.start
+    and frames.is_duration_of(row.start_ms.actual, row.first_frame, refresh)
+    and row.duration_ms.requested == action.length
+    and frames.is_duration_of(row.duration_ms.actual, row.frames, refresh)
+    and reports_flicker(row.flicker, run, refresh)
+}
+
+spec fn reports_flicker(told: FlickerTiming?, run: Run, refresh: Rate) -> Bool {
+  asked = run.event.action.show?.flicker else return told is none
+  period = run.period else return false
+  told is some(cycle)
+    and cycle.rate_hz.requested == asked.rate
+    and 2 * (cycle.rate_hz.actual.units * period - refresh.units).abs() <= period
+    and cycle.frames_on + cycle.frames_off == period
+    and cycle.frames_on - cycle.frames_off == period % 2
+}
+
 // Returns the rows in the order that their events start.
 pub fn rows_of(schedule: Schedule) -> List<Row> {
+  // Each run has one row, which is true of it.
+  claim is_permutation(result, schedule.runs.map(run => row_of(run, schedule.refresh)))
+  claim every run in schedule.runs {
+    any row in result { reports(row, run, schedule.refresh) }
+  }
+
+  claim every row in result {
+    any run in schedule.runs { reports(row, run, schedule.refresh) }
+  }
+
+  claim every i in 1..result.size {
+    result[i - 1].start_ms.requested <= result[i].start_ms.requested
+  }
+
   var rows = schedule.runs.map(run => row_of(run, schedule.refresh))
   rows.sort_by_int(row => row.start_ms.requested.units)
   rows
