@@ -68,6 +68,13 @@ pub fn compile(pattern: Pattern, screen: Screen) -> Compiled {
     }
   }
 
+  // Memory is blamed only if no list could play these frames: see playlist.playable_lists_fit.
+  claim if fails NotLoadable(refusal) and refusal.shortage is :memory(_, _) {
+    any reel.reel_of(_) returned film {
+      playlist.overflows(film.cues, screen, 4 * pattern.canvas.width * pattern.canvas.height)
+    }
+  }
+
   events = timeline.events_of(pattern.steps)
   timed = Schedule.new(events, Grid.new(events, screen.refresh, pattern.rounding))
   film = reel.reel_of(timed)

@@ -37,6 +37,8 @@ pub fn plan(reel: Reel, screen: Screen, picture_bytes: PictureBytes) -> Playlist
     result.screen == screen and result.picture_bytes == picture_bytes
   }
 
+  claim (fails Shortage.memory(_, _)) == playlist.overflows(reel.cues, screen, picture_bytes)
+
   (stretches, first_needs) = stretches_of(reel)
   list = Playlist.new(screen, picture_bytes)
   largest = stretches.max_by(stretch => (stretch.after.size, -stretch.first_frame))
@@ -85,10 +87,42 @@ fn Planner.load_ahead(edit self) {
 
 // Returns the stretches, and the first need of each picture.
 fn stretches_of(reel: Reel) -> (List<Stretch>, List<Need>) {
+  claim every stretch in result.0 {
+    any end in 0..=reel.cues.size {
+      stretch.after.size == playlist.since_pause(reel.cues[..end]).size
+    }
+  }
+
+  claim every end in 0..=reel.cues.size {
+    any stretch in result.0 {
+      stretch.after.size >= playlist.since_pause(reel.cues[..end]).size
+    }
+  }
+
   var stretches: List<Stretch> = [Stretch { first_frame: 0 }]
   var first_needs = List<Need>(), last_uses = Map<Size, (Size, Size)>()
   never_needed = reel.cues.count(cue => cue.view is :pause) + 1
-  for cue in reel.cues {
+  for at, cue in reel.cues {
+    invariant stretches.size >= 1
+    invariant stretches[stretches.size - 1].after.size == playlist.since_pause(reel.cues[..at]).size
+    invariant every _, use in last_uses { use.0 < stretches.size }
+    invariant every shown: Size {
+      playlist.since_pause(reel.cues[..at]).has(shown)
+        == (last_uses.get(shown) is some(use) and use.0 == stretches.size - 1)
+    }
+
+    invariant every stretch in stretches {
+      any end in 0..=at {
+        stretch.after.size == playlist.since_pause(reel.cues[..end]).size
+      }
+    }
+
+    invariant every end in 0..=at {
+      any stretch in stretches {
+        stretch.after.size >= playlist.since_pause(reel.cues[..end]).size
+      }
+    }
+
     if cue.view is :pause { stretches.push(Stretch { first_frame: cue.span.end }) }
     :picture(picture) = cue.view else continue
     current = stretches.size - 1

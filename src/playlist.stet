@@ -1,5 +1,7 @@
 // The playback list, and the rules that make one safe to play. Picture memory is divided into
 // slots that each hold one picture. What to load, and where, is up to the planner.
+part proofs/playlist
+
 import ./frames { Length, Rate, Span, ticks_per_frame }
 import ./reel { Cue }
 
@@ -78,6 +80,41 @@ pub spec fn cues_of(entries: [Entry]) -> [Cue] {
     :show(span, picture, _) => before + [Cue { span, view: :picture(picture) }]
     :blank(span) => before + [Cue { span, view: :blank }]
     :pause(span) => before + [Cue { span, view: :pause }]
+  }
+}
+
+// The distinct pictures that have been shown since the last pause.
+pub spec fn since_pause(cues: [Cue]) -> [Size] {
+  claim every i in 0..result.size, j in 0..i { result[i] != result[j] }
+
+  last = cues.last() else return []
+  before = since_pause(cues[..cues.size - 1])
+  match last.view {
+    :pause => []
+    :blank => before
+    :picture(picture) => if before.has(picture) { before } else { before + [picture] }
+  }
+}
+
+// Whether the pictures between two pauses are more than the memory holds.
+pub spec fn overflows(cues: [Cue], screen: Screen, picture_bytes: Int) -> Bool {
+  any end in 0..=cues.size {
+    since_pause(cues[..end]).size * picture_bytes > screen.memory_bytes
+  }
+}
+
+// So no list at all, however it was planned, can play cues that overflow.
+pub proof fn playable_lists_fit(entries: [Entry], screen: Screen, picture_bytes: PictureBytes) {
+  require is_playable(entries, screen, picture_bytes)
+  claim not overflows(cues_of(entries), screen, picture_bytes)
+  decreases entries.size
+
+  if entries.is_empty() { return }
+  earlier = entries[..entries.size - 1]
+  playable_lists_fit(earlier, screen, picture_bytes)
+  shown_pictures_fit(entries, screen, picture_bytes)
+  prove every end in 0..=cues_of(earlier).size {
+    cues_of(entries)[..end] == cues_of(earlier)[..end]
   }
 }
 
