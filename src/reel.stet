@@ -72,6 +72,50 @@ spec fn layer_due(show: Show, span: Span, period: Period?, frame: Int) -> Layer?
   Layer { shape: show.shape, at: Point { x, y } }
 }
 
+spec fn is_seen(shape: Shape, frame: Int, cues: [Cue], pictures: [Picture]) -> Bool {
+  any cue in cues {
+    cue.span.first <= frame < cue.span.end
+      and cue.view is :picture(id)
+      and id < pictures.size
+      and any layer in pictures[id].layers { layer.shape == shape }
+  }
+}
+
+// A stimulus never drops a frame, and one that flickers is at least seen when it begins.
+pub proof fn no_frame_is_dropped(
+  cues: [Cue],
+  pictures: [Picture],
+  schedule: Schedule,
+  run: Run,
+  frame: Int,
+) {
+  require plays(cues, pictures, schedule), schedule.runs.has(run)
+  require run.span.first <= frame < run.span.end, run.period is none or frame == run.span.first
+  claim if run.event.action.show is some(show) { is_seen(show.shape, frame, cues, pictures) }
+
+  frame_is_covered(cues, schedule.frame_count(), frame)
+  if run.event.action.show is some(show)
+      and layer_due(show, run.span, run.period, frame) is some(layer) {
+    prove layers_due(schedule.runs, frame).has(layer)
+  }
+}
+
+// Nothing is seen early or late, or without having been asked for.
+pub proof fn nothing_strays(
+  cues: [Cue],
+  pictures: [Picture],
+  schedule: Schedule,
+  shape: Shape,
+  frame: Int,
+) {
+  require plays(cues, pictures, schedule), is_seen(shape, frame, cues, pictures)
+  claim any run in schedule.runs {
+    run.event.action.show?.shape == shape and run.span.first <= frame < run.span.end
+  }
+
+  prove any layer in layers_due(schedule.runs, frame) { layer.shape == shape }
+}
+
 pub fn reel_of(schedule: Schedule) -> Reel {
   claim plays(result.cues, result.pictures, schedule)
 

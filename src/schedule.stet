@@ -123,7 +123,12 @@ pub fn Schedule.new(events: [Event], grid: Grid) -> Schedule {
 // When the test was asked to end.
 pub fn Schedule.end(self) -> Time { @runs.map(run => run.event.end).max() else 0 }
 
-pub fn Schedule.frame_count(self) -> Frame { @runs.map(run => run.span.end).max() else 0 }
+pub fn Schedule.frame_count(self) -> Frame {
+  claim every run in @runs { run.span.end <= result }
+  claim result == 0 or any run in @runs { run.span.end == result }
+
+  @runs.map(run => run.span.end).max() else 0
+}
 
 // Rounds both ends by themselves, and never the length between them. So the error of one event
 // isn't handed on to the next, and events that meet in time meet on a frame.

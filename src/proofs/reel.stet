@@ -147,3 +147,13 @@ proof fn cue_is_right(
     prove runs.any(run => is_in_play(run, frame)) == not in_play.is_empty()
   }
 }
+
+proof fn frame_is_covered(cues: [Cue], end: Int, frame: Int) {
+  require covers(cues, end), 0 <= frame < end
+  claim any cue in cues { cue.span.first <= frame < cue.span.end }
+  decreases cues.size
+
+  if cues.last() is some(last) and frame < last.span.first {
+    frame_is_covered(cues[..cues.size - 1], last.span.first, frame)
+  }
+}
