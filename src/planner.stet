@@ -103,7 +103,6 @@ fn stretches_of(reel: Reel) -> (List<Stretch>, List<Need>) {
   var first_needs = List<Need>(), last_uses = Map<Size, (Size, Size)>()
   never_needed = reel.cues.count(cue => cue.view is :pause) + 1
   for at, cue in reel.cues {
-    invariant stretches.size >= 1
     invariant stretches[stretches.size - 1].after.size == playlist.since_pause(reel.cues[..at]).size
     invariant every _, use in last_uses { use.0 < stretches.size }
     invariant every shown: Size {
@@ -114,12 +113,6 @@ fn stretches_of(reel: Reel) -> (List<Stretch>, List<Need>) {
     invariant every stretch in stretches {
       any end in 0..=at {
         stretch.after.size == playlist.since_pause(reel.cues[..end]).size
-      }
-    }
-
-    invariant every end in 0..=at {
-      any stretch in stretches {
-        stretch.after.size >= playlist.since_pause(reel.cues[..end]).size
       }
     }
 

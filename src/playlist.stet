@@ -113,9 +113,6 @@ pub proof fn playable_lists_fit(entries: [Entry], screen: Screen, picture_bytes:
   earlier = entries[..entries.size - 1]
   playable_lists_fit(earlier, screen, picture_bytes)
   shown_pictures_fit(entries, screen, picture_bytes)
-  prove every end in 0..=cues_of(earlier).size {
-    cues_of(entries)[..end] == cues_of(earlier)[..end]
-  }
 }
 
 fn Screen.load_ticks(self) -> Int {

@@ -128,19 +128,15 @@ pub fn reel_of(schedule: Schedule) -> Reel {
   var ids = Map<Picture, Size>(), cues = List<Cue>()
   var in_play = List<Sprite>(), entered = 0, frame: Frame = 0
   while frame < end {
-    invariant frame <= end and covers(cues, frame)
-    invariant is_numbered(ids)
-    invariant every cue in cues { is_right(cue, ids.keys(), runs) }
-    invariant 0 <= entered <= sprites.size
-    invariant every i in 0..entered { sprites[i].span.first < frame }
+    // The cues so far play every frame before this one.
+    invariant covers(cues, frame) and every cue in cues { is_right(cue, ids.keys(), runs) }
+
     invariant every i in entered..sprites.size { sprites[i].span.first >= frame }
     invariant holds_entered(in_play, sprites, entered, frame)
 
     in_play.retain(sprite => sprite.span.end > frame)
     while sprites.get(entered) is some(sprite) and sprite.span.first == frame {
-      invariant 0 <= entered <= sprites.size
       invariant every i in 0..entered { sprites[i].span.first <= frame }
-      invariant every i in entered..sprites.size { sprites[i].span.first >= frame }
       invariant holds_entered(in_play, sprites, entered, frame)
       invariant every other in in_play { other.span.end > frame }
 
@@ -149,11 +145,8 @@ pub fn reel_of(schedule: Schedule) -> Reel {
     }
 
     var next = sprites.get(entered)?.span.first else end
-    prove every i in entered..sprites.size { sprites[i].span.first >= next }
-    prove every sprite in in_play { sprite.span.first <= frame < sprite.span.end }
     for at, sprite in in_play {
       invariant frame < next <= end
-      invariant every i in entered..sprites.size { sprites[i].span.first >= next }
       invariant every other in in_play[..at] { next <= other.next_change(frame) }
 
       next = min(next, sprite.next_change(frame))
@@ -187,20 +180,12 @@ fn sprites_of(schedule: Schedule) -> List<Sprite> {
       sprite.depth < depth and is_sprite_of(sprite, schedule.runs)
     }
 
-    invariant every i in 0..depth {
-      schedule.runs[i].event.action.show is none or any sprite in sprites { sprite.depth == i }
-    }
-
-    invariant is_back_to_front(sprites)
-
     if run.event.action.show is some(show) {
       sprites.push(Sprite { depth, show, span: run.span, period: run.period })
     }
   }
 
-  spec written = sprites
   sprites.sort_by_int(sprite => sprite.span.first)
-  proof permutation_all_pairs(written, sprites, (a, b) => a.depth != b.depth)
   sprites
 }
 

@@ -140,11 +140,8 @@ proof fn cue_is_right(
   prove every frame in cue.span.first..cue.span.end {
     is_view_of(cue.view, pictures, runs.any(run => is_in_play(run, frame)), layers_due(runs, frame))
   } by {
-    prove are_in_play(in_play, runs, frame)
     layers_are_due(in_play, runs, frame)
-    prove every sprite in in_play { sprite.due(frame) == sprite.due(cue.span.first) }
     same_layers(in_play, frame, cue.span.first)
-    prove runs.any(run => is_in_play(run, frame)) == not in_play.is_empty()
   }
 }
 
