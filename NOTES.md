@@ -30,9 +30,11 @@
 - A time halfway between two frames goes to the later. A rate halfway between two cycles goes to the
   faster, and none is faster than half the refresh rate.
 - No tolerance excuses a show or a pause that gets no frames, or a flicker that never goes off.
+- A flicker that misses its rate is told just that, even if it would also never go off.
 - A flicker's cycles keep their actual rate from the show's first frame, and the last may be cut off.
 - A drift is in whole pixels, and would reach its goal on the frame after its last. So a drift that
-  begins there carries on without a stutter.
+  begins there carries on without a stutter. Halfway between two pixels, it takes the one nearer its
+  goal.
 - A shape may be partly or wholly off the canvas.
 - Two pictures are the same if they have the same forms, sizes, colors and places in the same order.
   Names don't count, and a hidden shape does. The background alone takes no memory.

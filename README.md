@@ -107,15 +107,34 @@ For every test, once it has been read, and every screen:
   With `rounding steady`, that's one frame.
 - A flicker gets the cycle of whole frames whose rate is nearest.
 - Timing is refused exactly when an event gets no frames, misses a tolerance, or flickers without
-  ever going off. The refusal holds every such event, and no list is written.
+  ever going off. Then no list is written, and it exits with 1. Every miss is counted in one message,
+  which has its step's line and column, and every message is printed.
+- A test is called too long exactly when it lasts over 24 hours.
+- The playback list takes every frame once and in order. Each frame has just the shapes whose events
+  are on it and haven't flickered off, within half a pixel of where they should be. It's a pause
+  only if no shape is in play. So a stimulus never drops a frame, or strays outside its own.
+- No picture is listed twice.
+- Each event has one timing row, which has the frames and the flicker cycle that play.
 - In the playback list, a picture is shown only from a slot that holds it, and the slots fit in the
   memory. Each load is before the test, or in a pause that has time for it.
+- A test is refused for memory only if no playback list at all could play its frames.
+- The JSON of a compiled test has that canvas, timing, pictures and playback.
+
+The proofs are about runs that finish. They don't rule out a panic, or a test with so many events
+that the compiler runs out of memory.
 
 ## What's only tested
 
-- Reading the test and the options, and writing the list and the messages.
-- That each frame has the right shapes, that no picture is listed twice, and that steady rounding
-  gives equal trials equal frames. Thousands of random tests are compared, from their text to their
-  JSON, with a model that works frame by frame.
-- That a test is refused for memory or loading time only if no plan could play its frames. Small
-  cases are compared with a search of every plan.
+- Reading the test and the options, which includes giving each step its own line and column.
+- The text list, the wording of the messages, how a color is spelled, the JSON's field names, and
+  handing the list to the output.
+- That an event isn't scheduled twice, and that shapes written later are in front.
+- Where `rounding steady` begins each trial, so that equal trials get equal frames.
+- That a test is refused for loading time only if no plan could play its frames, and which stretch
+  and how many pictures a refusal for memory or time names.
+
+Ten thousand random tests and screens go through the whole command, with rates like 59.94 Hz and
+7.5 Hz among them. A model that works frame by frame, and searches every plan, decides whether each
+should compile. It checks the JSON, the text and the refusals word for word, and plays each list.
+The planner is also compared with a second search, at load times on both sides of an exact fit.
+Scripts run a 24-hour test, and one with 100,000 misses, through the built program.
