@@ -30,6 +30,13 @@ test "steps nest, with comments and any line endings" {
   expect outline(pattern.steps) == "(pause 1, 3x((show dot 2 | (pause 3, show dot 4))))"
 }
 
+test "a comment ends with its line, however that ends" {
+  end = each("\n", "\r\n", "\r", "\u{2028}", "\u{2029}")
+  steps = "show dot for 1ms // the cue{end}pause 2ms{end}"
+  expect outline(parse(prelude + steps).steps) == "(show dot 1, pause 2)"
+  expect mistake("{prelude}{steps}  oops").starts_with("4:3: ")
+}
+
 test "a show's parts come in any order" {
   action = first_action(
     each(
