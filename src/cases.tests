@@ -39,6 +39,8 @@ type Author {
   kind: Kind,
   rng: Rng,
   source: Text = "",
+  line: Int = 1,
+  line_start: Size = 0,
   looks: List<Look> = [],
   slack: Slack,
   rate_slack: Slack,
@@ -121,9 +123,21 @@ pub fn Act.title(self) -> Text {
   if @look is some(look) { "show {look.name}" } else { "pause" }
 }
 
-// Steps often share a line.
+// Steps often share a line. How the words are laid out never changes what they mean.
 fn Author.write(edit self, text: Str) {
-  @source.add(text + if @one_in(3) { "\n" } else { " " })
+  @source.add(text + [" ", " ", "\t", "  "][@rng.below(4)])
+  while @one_in(3) { @end_line() }
+}
+
+const comments: List<Text> = ["", "", "//", "// pause 1ms } ", "// दृष्टि // show a"]
+const line_ends: List<Text> = ["\n", "\r\n", "\r", "\u{2028}", "\u{2029}"]
+
+fn Author.end_line(edit self) {
+  // The space keeps one line's CR apart from the next one's LF.
+  if @source.ends_with("\r") { @source.add(" ") }
+  @source.add(comments[@rng.below(comments.size)] + line_ends[@rng.below(line_ends.size)])
+  @line += 1
+  @line_start = @source.size
 }
 
 fn Author.one_in(edit self, count: Int) -> Bool { @rng.below(count) == 0 }
@@ -182,8 +196,7 @@ fn Author.block(edit self, heading: Str, count: Int, depth: Int) -> List<Node> {
 }
 
 fn Author.act(edit self, is_pause: Bool) -> Act {
-  line = @source.count("\n") + 1
-  column = @source.size - (@source.find_last('\n') else -1)
+  (line, column) = (@line, @source.size - @line_start + 1)
   look = if is_pause { none } else { @rng.choice(@looks) }
   length = @number(if @kind is :trials { 40 } else { 5 }, 204)
   @write(if look is some(shown) { "show {shown.name} for" } else { "pause" })
