@@ -49,3 +49,4 @@
   most 24 hours, rates go up to 10,000 Hz, and sizes and places to a million pixels. Steps nest up
   to 1,000 deep.
 - `MB` and `M` are powers of 1,000, `MiB` is a power of 1,024, and a plain number is bytes.
+- A line ends with LF, CR LF, a lone CR, or Unicode's line or paragraph separator.

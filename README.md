@@ -23,6 +23,7 @@ It exits with 1 if the screen can't honor the test, 2 for a mistake in the test 
 ## Writing a test
 
 This is examples/motion.vt. Settings and shapes come first, and then steps, which play in order.
+A comment runs from `//` to the end of its line.
 
 ```
 // Which way did it move? A cross to look at, then a bar that drifts above a flickering disc.

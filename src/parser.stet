@@ -24,7 +24,7 @@ type Parser { input: Scanner, lines: scan.LineIndex, header: Header }
 
 // Fails with a scan.ParseError at the first mistake.
 pub fn parse(source: Str) -> Pattern {
-  text = source.trim_prefix("\u{feff}")  // Some editors begin a file with a byte-order mark.
+  text = plain_text(source)
   var input = scan.new(text, scan.Comments { line: "//" })
   header = read_header(edit input)
   canvas = header.canvas
@@ -42,6 +42,14 @@ pub fn parse(source: Str) -> Pattern {
     rounding: header.rounding,
     steps: :sequence(steps),
   }
+}
+
+// Editors differ in how they end a line, and some begin a file with a byte-order mark. A Scanner
+// ends a comment, and counts a line, only at LF.
+fn plain_text(source: Str) -> Text {
+  var text: Text = source.trim_prefix("\u{feff}")
+  for line_end in ["\r\n", "\r", "\u{2028}", "\u{2029}"] { text = text.replace(line_end, "\n") }
+  text
 }
 
 fn read_header(edit input: Scanner) -> Header {
