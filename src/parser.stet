@@ -20,7 +20,14 @@ type Header {
   shapes: Map<Text, Shape> = Map(),
 }
 
-type Parser { input: Scanner, lines: scan.LineIndex, header: Header }
+type Parser {
+  input: Scanner,
+  header: Header,
+
+  // Where the latest action begins, from which the next one's place is counted.
+  last_offset: Size = 0,
+  last_place: Place = Place { line: 1, column: 1 },
+}
 
 // Fails with a scan.ParseError at the first mistake.
 pub fn parse(source: Str) -> Pattern {
@@ -30,7 +37,7 @@ pub fn parse(source: Str) -> Pattern {
   canvas = header.canvas
     else fail input.error("expected `canvas`, such as `canvas 800x600`, before the first step")
 
-  var parser = Parser { input, lines: scan.LineIndex.new(text), header }
+  var parser = Parser { input, header }
   var steps = List<Step>()
   while steps.is_empty() or parser.input.skip_to_token() is not none {
     steps.push(parser.step() catch TooDeep(_) { fail parser.input.error("blocks nest too deeply") })
@@ -185,7 +192,12 @@ fn Parser.within(edit self, unit: Str) -> Tolerance? {
   if words.eat(edit @input, "within") { words.margin(edit @input, unit) } else { none }
 }
 
-fn Parser.place(self, at: Size) -> Place {
-  position = @lines.position(at)
-  Place { line: position.line, column: position.column }
+// Counts only from the action before, since one line may hold a great many.
+fn Parser.place(edit self, at: Size) -> Place {
+  between = @input.text[@last_offset..at]
+  moved = scan.position(between, between.size)
+  column = if moved.line == 1 { @last_place.column + moved.column - 1 } else { moved.column }
+  @last_place = Place { line: @last_place.line + moved.line - 1, column }
+  @last_offset = at
+  @last_place
 }
