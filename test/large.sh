@@ -34,3 +34,12 @@ test "$code" = 1
 test ! -s list
 seq 2 100001 > lines
 cut -d: -f2 told | cmp - lines
+
+# A mistyped count of very short steps fits in 24 hours. The short time limit is there to stop a
+# compiler that unrolls them before it takes all of the machine's memory.
+echo 'canvas 1 repeat 1000000000 { pause 0.05ms }' > typo.vt
+code=0
+timeout 5 "$PROGRAM" typo.vt --refresh 60 --memory 0 > list 2> told || code=$?
+test "$code" = 2
+test ! -s list
+test "$(cat told)" = 'typo.vt: it has over 10,000,000 events, counting every repeat'
