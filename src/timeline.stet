@@ -9,6 +9,9 @@ pub data Event { action: Frozen<Action>, start: Time, end: Time }
 // The test would last more than 24 hours.
 pub data TooLong {}
 
+// The test would have over ten million events. They're all held in memory, with a row for each.
+pub data TooManyEvents {}
+
 // How many microseconds a step takes.
 pub spec fn exact_length(step: Step) -> Int {
   claim result >= 0
@@ -26,6 +29,17 @@ spec fn longest(parts: [Step]) -> Int {
 
   last = parts.last() else return 0
   max(longest(parts[..parts.size - 1]), exact_length(last))
+}
+
+// How many events a step calls for.
+pub spec fn exact_count(step: Step) -> Int {
+  claim result >= 0
+
+  match step {
+    :act(_) => 1
+    :sequence(parts) | :together(parts) => parts.sum(part => exact_count(part))
+    :repeat(count, body) => count * exact_count(body)
+  }
 }
 
 // Whether a step that begins at `start` calls for the action at `time`. All the parts of a
@@ -59,7 +73,9 @@ pub fn events_of(steps: Step) -> List<Event> {
   }
 
   claim if succeeds { has_all(result, steps, 0) }
-  claim fails == (exact_length(steps) > 86_400_000_000)
+  claim if succeeds { result.size == exact_count(steps) }
+  claim (fails TooLong(_)) == (exact_length(steps) > 86_400_000_000)
+  claim fails == (exact_length(steps) > 86_400_000_000 or exact_count(steps) > 10_000_000)
 
   // Measuring first refuses a mistyped count before it fills the memory with events.
   _ = length_of(steps)
@@ -92,6 +108,8 @@ fn length_of(step: Step) -> Time {
 
 // Adds the events of a step that begins at `start`, and returns when it ends.
 fn add_events(step: Step, start: Time, edit events: List<Event>) -> Time {
+  proved require events.size + exact_count(step) <= 10_000_000
+  claim events.size == (old events).size + exact_count(step)
   claim result.units == start.units + exact_length(step)
   claim (old events).is_prefix_of(events)
   claim every i in (old events).size..events.size {
@@ -107,6 +125,7 @@ fn add_events(step: Step, start: Time, edit events: List<Event>) -> Time {
       events.push(Event { action, start, end })
     }
     :sequence(parts) => for at, part in parts {
+      invariant events.size == (old events).size + parts[..at].sum(done => exact_count(done))
       invariant end.units == start.units + parts[..at].sum(done => exact_length(done))
       invariant every i in 0..at {
         has_all(events, parts[i], start.units + parts[..i].sum(done => exact_length(done)))
@@ -118,10 +137,12 @@ fn add_events(step: Step, start: Time, edit events: List<Event>) -> Time {
       // Every part begins at `start`, and the group ends with the longest so far.
       invariant end.units == start.units + longest(parts[..at])
       invariant every i in 0..at { has_all(events, parts[i], start.units) }
+      invariant events.size == (old events).size + parts[..at].sum(done => exact_count(done))
 
       end = max(end, add_events(part, start, edit events))
     }
     :repeat(count, body) => for run in 0..count {
+      invariant events.size == (old events).size + run * exact_count(body)
       invariant end.units == start.units + run * exact_length(body)
       invariant every i in 0..run { has_all(events, body, start.units + i * exact_length(body)) }
 
