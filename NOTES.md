@@ -48,5 +48,7 @@
 - Times and rates have at most three decimal places. So that arithmetic is exact, a test lasts at
   most 24 hours, rates go up to 10,000 Hz, and sizes and places to a million pixels. Steps nest up
   to 1,000 deep.
+- A test has at most ten million shows and pauses, counting every repeat, since they're all held in
+  memory. That's more than one for every frame of 24 hours at 100 Hz.
 - `MB` and `M` are powers of 1,000, `MiB` is a power of 1,024, and a plain number is bytes.
 - A line ends with LF, CR LF, a lone CR, or Unicode's line or paragraph separator.

@@ -110,7 +110,8 @@ For every test, once it has been read, and every screen:
 - Timing is refused exactly when an event gets no frames, misses a tolerance, or flickers without
   ever going off. Then no list is written, and it exits with 1. Every miss is counted in one message,
   which has its step's line and column, and every message is printed.
-- A test is called too long exactly when it lasts over 24 hours.
+- A test is called too long exactly when it lasts over 24 hours. Otherwise it's refused for its size
+  exactly when it has over ten million events, and no more than that are ever unrolled.
 - The playback list takes every frame once and in order. Each frame has just the shapes whose events
   are on it and haven't flickered off, within half a pixel of where they should be. It's a pause
   only if no shape is in play. So a stimulus never drops a frame, or strays outside its own.
@@ -121,8 +122,8 @@ For every test, once it has been read, and every screen:
 - A test is refused for memory only if no playback list at all could play its frames.
 - The JSON of a compiled test has that canvas, timing, pictures and playback.
 
-The proofs are about runs that finish. They don't rule out a panic, or a test with so many events
-that the compiler runs out of memory.
+The proofs are about runs that finish. They don't rule out a panic, or a list so large that the
+compiler runs out of memory.
 
 ## What's only tested
 

@@ -5,7 +5,7 @@ import ./planner { Shortage }
 import ./playlist { PictureBytes, Playlist, Screen }
 import ./reel { Picture }
 import ./schedule { NotHonored, Schedule }
-import ./timeline { TooLong }
+import ./timeline { TooLong, TooManyEvents }
 
 const bytes_per_pixel = 4
 
@@ -20,7 +20,7 @@ pub data Compiled {
 // The pictures can't be loaded. `place` is that of the show that begins the stretch at fault.
 pub data NotLoadable { shortage: Shortage, place: Place, picture_bytes: PictureBytes }
 
-// Fails with timeline.TooLong, schedule.NotHonored or NotLoadable.
+// Fails with timeline.TooLong, timeline.TooManyEvents, schedule.NotHonored or NotLoadable.
 pub fn compile(pattern: Pattern, screen: Screen) -> Compiled {
   // The rules that a Schedule and a Playlist keep are about this test and this screen.
   claim if succeeds {
@@ -37,6 +37,10 @@ pub fn compile(pattern: Pattern, screen: Screen) -> Compiled {
 
   claim if succeeds {
     timeline.has_all(result.schedule.runs.map(run => run.event), pattern.steps, 0)
+  }
+
+  claim if succeeds {
+    result.schedule.runs.size == timeline.exact_count(pattern.steps)
   }
 
   claim if succeeds and pattern.rounding is :nearest {
@@ -57,6 +61,9 @@ pub fn compile(pattern: Pattern, screen: Screen) -> Compiled {
   }
 
   claim (fails TooLong(_)) == (timeline.exact_length(pattern.steps) > 86_400_000_000)
+  claim if timeline.exact_length(pattern.steps) <= 86_400_000_000 {
+    (fails TooManyEvents(_)) == (timeline.exact_count(pattern.steps) > 10_000_000)
+  }
 
   // Timing is refused exactly when something misses, and the refusal has all of the misses.
   claim if timeline.events_of(pattern.steps) returns all

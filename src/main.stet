@@ -103,6 +103,10 @@ fn main() -> u8 {
       timeline.TooLong(_) => {
         report(exit_bad_input, file, [Message { place: none, text: "it lasts over 24 hours" }])
       }
+      timeline.TooManyEvents(_) => {
+        text = "it has over 10,000,000 events, counting every repeat"
+        report(exit_bad_input, file, [Message { place: none, text }])
+      }
       schedule.NotHonored(e) => {
         report(exit_refused, file, refusals.of_misses(e.misses, options.refresh))
       }

@@ -12,6 +12,8 @@ pub data TooLong {}
 // The test would have over ten million events. They're all held in memory, with a row for each.
 pub data TooManyEvents {}
 
+type EventCount = Int where 0 <= it <= 10_000_000
+
 // How many microseconds a step takes.
 pub spec fn exact_length(step: Step) -> Int {
   claim result >= 0
@@ -79,6 +81,7 @@ pub fn events_of(steps: Step) -> List<Event> {
 
   // Measuring first refuses a mistyped count before it fills the memory with events.
   _ = length_of(steps)
+  _ = count_of(steps)
   var events = List<Event>()
   _ = add_events(steps, 0, edit events)
   events
@@ -102,6 +105,27 @@ fn length_of(step: Step) -> Time {
     :repeat(count, body) => {
       total = length_of(body).mul_div(count, 1, :down) else fail TooLong {}
       Time.of(total) else fail TooLong {}
+    }
+  }
+}
+
+fn count_of(step: Step) -> EventCount {
+  claim fails == (exact_count(step) > 10_000_000)
+  claim if succeeds { result == exact_count(step) }
+
+  match step {
+    :act(_) => 1
+    :sequence(parts) | :together(parts) => {
+      var total: EventCount = 0
+      for part in parts {
+        total = EventCount.of(total + count_of(part)) else fail TooManyEvents {}
+      }
+
+      total
+    }
+    :repeat(count, body) => {
+      total = count.checked_mul(count_of(body)) else fail TooManyEvents {}
+      EventCount.of(total) else fail TooManyEvents {}
     }
   }
 }
@@ -131,6 +155,7 @@ fn add_events(step: Step, start: Time, edit events: List<Event>) -> Time {
         has_all(events, parts[i], start.units + parts[..i].sum(done => exact_length(done)))
       }
 
+      proof count_so_far_fits(parts, at)
       end = add_events(part, end, edit events)
     }
     :together(parts) => for at, part in parts {
@@ -139,6 +164,7 @@ fn add_events(step: Step, start: Time, edit events: List<Event>) -> Time {
       invariant every i in 0..at { has_all(events, parts[i], start.units) }
       invariant events.size == (old events).size + parts[..at].sum(done => exact_count(done))
 
+      proof count_so_far_fits(parts, at)
       end = max(end, add_events(part, start, edit events))
     }
     :repeat(count, body) => for run in 0..count {
@@ -151,4 +177,12 @@ fn add_events(step: Step, start: Time, edit events: List<Event>) -> Time {
   }
 
   end
+}
+
+proof fn count_so_far_fits(parts: [Step], at: Size) {
+  require at < parts.size
+  claim parts[..at].sum(done => exact_count(done)) + exact_count(parts[at])
+    <= parts.sum(part => exact_count(part))
+
+  sum_join(parts[..at + 1], parts[at + 1..], part => exact_count(part))
 }

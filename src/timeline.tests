@@ -31,3 +31,10 @@ test "a test may last 24 hours and no longer" {
   expect events_of(:sequence([day, pause(2, 0.001)])) fails TooLong {}
   expect events_of(:repeat(Int.max_value(), pause(1, each(0.001, 1000)))) fails TooLong {}
 }
+
+test "a test may have ten million events and no more" {
+  half = Step.repeat(5000, :repeat(1000, pause(1, 0.001)))
+  most = each(Step.sequence([half, half]), Step.together([half, half]), Step.repeat(2, half))
+  expect count_of(most) == 10_000_000
+  expect events_of(:together([most, pause(2, 1)])) fails TooManyEvents {}
+}

@@ -1,6 +1,6 @@
 #!/bin/sh
-# Runs the longest test that there can be, 24 hours of trials, through the built program, and
-# then a test with a great many misses.
+# Runs tests at the limits through the built program: 24 hours of trials, a great many misses, and
+# the most events that there can be.
 set -eu
 
 cat > day.vt <<'END'
@@ -34,6 +34,11 @@ test "$code" = 1
 test ! -s list
 seq 2 100001 > lines
 cut -d: -f2 told | cmp - lines
+
+echo 'canvas 1 repeat 10000000 { pause 1ms }' > most.vt
+"$PROGRAM" most.vt --refresh 1000 --memory 0 --json | tail -c 300 > list
+grep -qF '"first_frame":9999999,"frames":1,' list
+grep -qF '{"do":"pause","first_frame":0,"frames":10000000}]}' list
 
 # A mistyped count of very short steps fits in 24 hours. The short time limit is there to stop a
 # compiler that unrolls them before it takes all of the machine's memory.
