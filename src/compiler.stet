@@ -75,6 +75,17 @@ pub fn compile(pattern: Pattern, screen: Screen) -> Compiled {
     }
   }
 
+  // A test is never refused over an event that it doesn't have, or one that was badly rounded.
+  claim if fails NotHonored(refusal) {
+    every miss in refusal.misses {
+      timeline.is_due(pattern.steps, 0, miss.run.event.action, miss.run.event.start)
+        and schedule.is_true_miss(miss.run, screen.refresh)
+        and if pattern.rounding is :nearest {
+          schedule.is_on_nearest_frames(miss.run, screen.refresh)
+        }
+    }
+  }
+
   // Memory is blamed only if no list could play these frames: see playlist.playable_lists_fit.
   claim if fails NotLoadable(refusal) and refusal.shortage is :memory(_, _) {
     any reel.reel_of(_) returned film {

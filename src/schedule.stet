@@ -46,6 +46,21 @@ pub spec fn is_on_nearest_frames(run: Run, refresh: Rate) -> Bool {
     and frames.is_nearest(run.span.end, run.event.end, refresh)
 }
 
+// Whether the run has the frames and the cycle that it should, and misses even so.
+pub spec fn is_true_miss(run: Run, refresh: Rate) -> Bool {
+  is_well_rounded(run, refresh) and not is_honored(run, refresh)
+}
+
+spec fn is_well_rounded(run: Run, refresh: Rate) -> Bool {
+  frames.is_near(run.span.first, run.event.start, refresh)
+    and frames.is_near(run.span.end, run.event.end, refresh)
+    and if run.event.action.show?.flicker is some(asked) {
+      run.period == flicker.period_of(asked.rate, refresh)
+    } else {
+      run.period is none
+    }
+}
+
 spec fn is_honored(run: Run, refresh: Rate) -> Bool {
   has_good_duration(run, refresh) and has_good_rate(run, refresh)
 }
@@ -105,6 +120,13 @@ pub fn Schedule.new(events: [Event], grid: Grid) -> Schedule {
 
   claim fails == not misses_on(grid, events).is_empty()
   claim if fails NotHonored(refusal) { refusal.misses == misses_on(grid, events) }
+  claim if fails NotHonored(refusal) {
+    every miss in refusal.misses {
+      events.has(miss.run.event)
+        and is_true_miss(miss.run, grid.refresh)
+        and if grid.trial_starts.is_empty() { is_on_nearest_frames(miss.run, grid.refresh) }
+    }
+  }
 
   claim if succeeds {
     result.refresh == grid.refresh and result.runs == events.map(event => run_of(event, grid))
@@ -134,6 +156,8 @@ pub fn Schedule.frame_count(self) -> Frame {
 // isn't handed on to the next, and events that meet in time meet on a frame.
 fn run_of(event: Event, grid: Grid) -> Run {
   claim result.event == event
+  claim is_well_rounded(result, grid.refresh)
+  claim if grid.trial_starts.is_empty() { is_on_nearest_frames(result, grid.refresh) }
 
   period = event.action.show?.flicker.map(asked => flicker.period_of(asked.rate, grid.refresh))
   first = grid.frame_of(event.start)
