@@ -81,6 +81,12 @@ fn read_test(options: Options) -> Text {
 fn main() -> u8 {
   // Nothing is written for a test that doesn't compile.
   claim before io.save_or_print(_, _) { compiler.compile returned _ }
+  claim never uses Stdout except [io.save_or_print, cli.read, cli.report]
+  claim never uses files except [files.read, io.save_or_print]
+
+  // Once a test has been read, 0 means that its list was written.
+  claim if parser.parse called { (result == 0) == (io.save_or_print returned _) }
+  claim after compiler.compile(_, _) returned _ { io.save_or_print called }
 
   // Every miss is told.
   claim after compiler.compile(_, screen) failed schedule.NotHonored(refusal) {
@@ -90,6 +96,7 @@ fn main() -> u8 {
   }
 
   claim if compiler.compile failed schedule.NotHonored(_) { result == 1 }
+  claim if compiler.compile failed compiler.NotLoadable(_) { result == 1 }
 
   options = cli.read<Options>("vtframes") catch e { return cli.report(e) }
   file = options.test_file
