@@ -84,6 +84,10 @@ pub fn json_of(compiled: Compiled) -> Text {
 
 fn document_of(compiled: Compiled) -> Document {
   claim describes(result, compiled)
+  claim every step in result.playback {
+    if step.verb is :load { step.slot is some(slot) and slot < result.slots }
+  }
+
   claim result.background == compiled.background.text()
   claim result.timing == timing.rows_of(compiled.schedule)
 

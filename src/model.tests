@@ -252,10 +252,14 @@ fn loads_within(frames: Int, case: Case) -> Int {
 fn play(document: Document, case: Case) -> List<List<Figure>?> {
   var seen = List<List<Figure>?>(), slots = Map<Size?, Size?>()
   var pause_frames = 0, loads = 0
+
+  // The slots whose pictures have yet to be shown. A load that's never used only wastes time.
+  var unshown = Set<Size?>()
   for step in document.playback {
     if step.verb is :load {
       loads += 1
       slots[step.slot] = step.picture
+      expect unshown.add(step.slot)
       expect step.slot is some(slot) and slot < document.slots
       expect seen.is_empty() or loads <= loads_within(pause_frames, case)
       continue
@@ -269,6 +273,7 @@ fn play(document: Document, case: Case) -> List<List<Figure>?> {
     if step.picture is some(picture) {
       expect slots.get(step.slot) == some(step.picture)
       figures = document.pictures[picture]
+      _ = unshown.swap_remove(step.slot)
     }
 
     for _ in 0..count { seen.push(figures) }
@@ -276,6 +281,7 @@ fn play(document: Document, case: Case) -> List<List<Figure>?> {
     loads = 0
   }
 
+  expect unshown.is_empty()
   expect slots.size == document.slots and slots.size * case.picture_bytes() <= case.memory_bytes
   seen
 }

@@ -32,6 +32,9 @@ pub type Playlist {
   claim @slots.size * @picture_bytes <= @screen.memory_bytes
   claim every picture, slot in @slot_of { slot < @slots.size and @slots[slot] == picture }
   claim every slot, picture in @slots { last_loaded(@entries, slot) == picture }
+  claim every entry in @entries {
+    if entry is :load(_, slot) { slot < @slots.size }
+  }
   claim @spare_ticks == ticks_left(@entries, @screen)
 
 // A picture is shown only from a slot that holds it. A load stays inside the memory, and ends
