@@ -218,3 +218,8 @@ test "every refusal for memory or loading time agrees with the model" with scena
     )
   })
 }
+
+// Unlike the two above, this tries new cases for as long as `stet test --for` runs.
+test "any seed's case agrees with the model" (kind: Kind, seed: u32) with scenarios {
+  with_steps("", () => { _ = model.compare(kind, seed) })
+}
