@@ -4,12 +4,27 @@
 - **Should every repeat of a stimulus get the same number of frames?** Something has to vary if
   rounding is never to accumulate. By default each start and end goes to its nearest frame, so 25 ms
   at 60 Hz is two frames in one repeat and one in the next. With `rounding steady` the pauses vary
-  instead. Either way, every repeat is held to its tolerance. Steady may be the better default.
+  instead. Either way, every repeat is held to its tolerance. Steady may be the better default:
+  at 59.94 Hz, `repeat 1000 { show a for 100ms pause 500ms }` compiles only with it, and the refusal
+  doesn't say so.
 - **How fast does a screen load a picture?** The spec doesn't say. We assume one picture for each
   frame of a pause, unless the user gives a load time.
 - **May a flicker's cycle have an odd number of frames?** We allow it, and the extra frame is on. So
   12 Hz at 60 Hz is 3 frames on and 2 off, which is brighter than half and half. The list says so.
 - **What is the tolerance if a test gives none?** We take 5%, for durations and for flicker rates.
+- **May pictures load while a fixation cross is up?** We say no, so a cross that stays up for a whole
+  session makes all of its pictures have to fit at once, whatever pauses are written beside it. A
+  player that can load behind a still picture could use those pauses.
+- **Should a stimulus that can't be seen as written be refused?** A drift that gets one frame never
+  moves, and a shape may be wholly off the canvas. Both compile with no warning, though a flicker
+  that never goes off is refused.
+- **Are pictures with the same pixels one picture?** We compare shapes, and not pixels. So a dot that
+  drifts in from off the canvas takes a slot for each place where it can't be seen, and that can get
+  a test refused for memory. Leaving out shapes that are off the canvas would avoid it.
+- **How large may a test be?** The spec gives no limit, and we refuse over ten million events. The
+  list itself has none, since one would refuse tests that can be played. A whole day of flicker at
+  240 Hz takes 5 GB to compile, and so would about 11,000 overlapping shapes that end one by one.
+  Anything much larger runs the compiler out of memory.
 
 ## Rules that must always hold
 1. Events that I declare together begin on the same frame.

@@ -18,7 +18,7 @@ It doesn't draw or play anything itself.
 | `-o`, `--out FILE` | Save the list, and don't print it. |
 
 It exits with 1 if the screen can't honor the test, 2 for a mistake in the test or the options, and
-3 if the list can't be written.
+3 if the list can't be written. If the reader of a pipe goes away, that's 141.
 
 ## Writing a test
 
@@ -55,7 +55,7 @@ repeat 10 {
 | `duration tolerance 10ms` | How far a show or a pause may be from its duration, in `ms` or `%`. The default is 5%. |
 | `flicker tolerance 0.5Hz` | The same for flicker rates, in `Hz` or `%`. The default is 5%. |
 | `rounding nearest` | The default. Every start and end goes to its nearest frame, so a stimulus may get a frame more in one repeat than in another. |
-| `rounding steady` | Each trial is rounded from its own first frame, so equal trials get equal frames, and the pauses vary. A trial is what lies between pauses of two frames or more. |
+| `rounding steady` | Each trial is rounded from its own first frame, so equal trials get equal frames, and the pauses vary. A trial is what lies between pauses that ask for two frames or more, so 33.333ms is just too short at 60 Hz. |
 | `shape NAME FORM SIZE COLOR` | A circle, cross, rectangle or triangle that fills a box of `20x200` pixels, or `120` each way. |
 
 | Step | Meaning |
@@ -103,27 +103,33 @@ examples/motion.vt:15:5: show disc: flicker of 7.5 Hz would be 8 Hz (5 frames a 
 For every test, once it has been read, and every screen:
 
 - Each event that the steps call for is scheduled for its exact time, and none for any other time.
-  Events that start at the same time, as those declared together do, start on the same frame.
+  There are just as many as they call for. Events that start at the same time, as those declared
+  together do, start on the same frame.
 - Every event starts and ends within half a frame of its time, however many repeats came before.
   With `rounding steady`, that's one frame.
 - A flicker gets the cycle of whole frames whose rate is nearest.
 - Timing is refused exactly when an event gets no frames, misses a tolerance, or flickers without
-  ever going off. Then no list is written, and it exits with 1. Every miss is counted in one message,
-  which has its step's line and column, and every message is printed.
+  ever going off. A refusal is judged by frames and cycles that keep the two rules above. Every miss
+  is counted in one message, which has its step's line and column, and every message is printed.
+- A test that's refused for timing, memory or loading time writes no list, and exits with 1. A test
+  exits with 0 exactly when its output was written.
 - A test is called too long exactly when it lasts over 24 hours. Otherwise it's refused for its size
   exactly when it has over ten million events, and no more than that are ever unrolled.
 - The playback list takes every frame once and in order. Each frame has just the shapes whose events
   are on it and haven't flickered off, within half a pixel of where they should be. It's a pause
   only if no shape is in play. So a stimulus never drops a frame, or strays outside its own.
-- No picture is listed twice.
+- No two pictures have the same shapes in the same places and order.
 - Each event has one timing row, which has the frames and the flicker cycle that play.
 - In the playback list, a picture is shown only from a slot that holds it, and the slots fit in the
-  memory. Each load is before the test, or in a pause that has time for it.
-- A test is refused for memory only if no playback list at all could play its frames.
+  memory. Each load is before the test, or in a pause that has time for it. It's into one of the
+  slots that the JSON counts.
+- A test is refused for memory only if no playback list at all could play its frames. That
+  counts pictures by their shapes, even where two would have the same pixels.
 - The JSON of a compiled test has that canvas, timing, pictures and playback.
 
 The proofs are about runs that finish. They don't rule out a panic, or a list so large that the
-compiler runs out of memory.
+compiler runs out of memory. It takes about 700 bytes for each event and 230 for each change of
+picture, and more for pictures with many shapes.
 
 ## What's only tested
 
@@ -131,12 +137,15 @@ compiler runs out of memory.
 - The text list, the wording of the messages, how a color is spelled, the JSON's field names, and
   handing the list to the output.
 - That an event isn't scheduled twice, and that shapes written later are in front.
+- That every load is of a picture that's then shown.
 - Where `rounding steady` begins each trial, so that equal trials get equal frames.
 - That a test is refused for loading time only if no plan could play its frames, and which stretch
   and how many pictures a refusal for memory or time names.
 
 Ten thousand random tests and screens go through the whole command, with rates like 59.94 Hz and
-7.5 Hz among them. A model that works frame by frame, and searches every plan, decides whether each
-should compile. It checks the JSON, the text and the refusals word for word, and plays each list.
+7.5 Hz among them, and with comments and every kind of line ending. A model that works frame by
+frame, and searches every plan, decides whether each should compile. It checks the JSON, the text
+and the refusals word for word, and plays each list.
 The planner is also compared with a second search, at load times on both sides of an exact fit.
-Scripts run a 24-hour test, and one with 100,000 misses, through the built program.
+Scripts run a 24-hour test, one with 100,000 misses and one with ten million events through the
+built program, and time tests that are large in other ways.
