@@ -160,6 +160,7 @@ pub fn reel_of(schedule: Schedule) -> Reel {
       stays_right(old_cue, known, ids.keys(), runs)
     }
 
+    // The cues stay right whether this one is added or joined to the last.
     spec before = cues
     add_cue(edit cues, cue)
     proof added_cue_is_right(before, cue, cues, ids.keys(), runs)

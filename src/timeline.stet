@@ -183,6 +183,4 @@ proof fn count_so_far_fits(parts: [Step], at: Size) {
   require at < parts.size
   claim parts[..at].sum(done => exact_count(done)) + exact_count(parts[at])
     <= parts.sum(part => exact_count(part))
-
-  sum_join(parts[..at + 1], parts[at + 1..], part => exact_count(part))
 }
