@@ -111,8 +111,8 @@ For every test, once it has been read, and every screen:
 - Timing is refused exactly when an event gets no frames, misses a tolerance, or flickers without
   ever going off. A refusal is judged by frames and cycles that keep the two rules above. Every miss
   is counted in one message, which has its step's line and column, and every message is printed.
-- A test that's refused for timing, memory or loading time writes no list, and exits with 1. A test
-  exits with 0 exactly when its output was written.
+- A test that's refused for timing, memory or loading time writes no list, and exits with 1. The exit
+  code is 0 exactly when the output was written.
 - A test is called too long exactly when it lasts over 24 hours. Otherwise it's refused for its size
   exactly when it has over ten million events, and no more than that are ever unrolled.
 - The playback list takes every frame once and in order. Each frame has just the shapes whose events
