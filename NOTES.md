@@ -1,30 +1,12 @@
 # Notes
 
 ## Open questions
-- **Should every repeat of a stimulus get the same number of frames?** Something has to vary if
-  rounding is never to accumulate. By default each start and end goes to its nearest frame, so 25 ms
-  at 60 Hz is two frames in one repeat and one in the next. With `rounding steady` the pauses vary
-  instead. Either way, every repeat is held to its tolerance. Steady may be the better default:
-  at 59.94 Hz, `repeat 1000 { show a for 100ms pause 500ms }` compiles only with it, and the refusal
-  doesn't say so.
-- **How fast does a screen load a picture?** The spec doesn't say. We assume one picture for each
-  frame of a pause, unless the user gives a load time.
-- **May a flicker's cycle have an odd number of frames?** We allow it, and the extra frame is on. So
-  12 Hz at 60 Hz is 3 frames on and 2 off, which is brighter than half and half. The list says so.
-- **What is the tolerance if a test gives none?** We take 5%, for durations and for flicker rates.
-- **May pictures load while a fixation cross is up?** We say no, so a cross that stays up for a whole
-  session makes all of its pictures have to fit at once, whatever pauses are written beside it. A
-  player that can load behind a still picture could use those pauses.
 - **Should a stimulus that can't be seen as written be refused?** A drift that gets one frame never
   moves, and a shape may be wholly off the canvas. Both compile with no warning, though a flicker
   that never goes off is refused.
 - **Are pictures with the same pixels one picture?** We compare shapes, and not pixels. So a dot that
   drifts in from off the canvas takes a slot for each place where it can't be seen, and that can get
   a test refused for memory. Leaving out shapes that are off the canvas would avoid it.
-- **How large may a test be?** The spec gives no limit, and we refuse over ten million events. The
-  list itself has none, since one would refuse tests that can be played. A whole day of flicker at
-  240 Hz takes 5 GB to compile, and so would about 11,000 overlapping shapes that end one by one.
-  Anything much larger runs the compiler out of memory.
 
 ## Rules that must always hold
 1. Events that I declare together begin on the same frame.
@@ -42,10 +24,14 @@
 ## Other rules
 - A value exactly on the edge of its tolerance passes. Exact values are compared, so one frame at
   60 Hz isn't within 0 ms of 16.667 ms.
+- `rounding nearest` is the default, so 25 ms at 60 Hz is two frames in one repeat and one in the
+  next. With either rounding, every repeat is held to its tolerance, which is 5% unless one is given.
 - A time halfway between two frames goes to the later. A rate halfway between two cycles goes to the
   faster, and none is faster than half the refresh rate.
 - No tolerance excuses a show or a pause that gets no frames, or a flicker that never goes off.
 - A flicker that misses its rate is told just that, even if it would also never go off.
+- A flicker's cycle may have an odd number of frames, and the extra one is on. So 12 Hz at 60 Hz is
+  3 frames on and 2 off.
 - A flicker's cycles keep their actual rate from the show's first frame, and the last may be cut off.
 - A drift is in whole pixels, and would reach its goal on the frame after its last. So a drift that
   begins there carries on without a stutter. Halfway between two pixels, it takes the one nearer its
@@ -53,9 +39,11 @@
 - A shape may be partly or wholly off the canvas.
 - Two pictures are the same if they have the same forms, sizes, colors and places in the same order.
   Names don't count, and a hidden shape does. The background alone takes no memory.
-- Nothing loads while any shape is in play, even a fixation cross or one that has flickered off. So
-  all the pictures between two pauses have to fit in memory at once.
-- Loading before the test has no time limit. A load can't be split between two pauses.
+- Nothing loads while any shape is in play, even one that has flickered off. For now that goes for a
+  fixation cross too, whatever pauses are written beside it. So all the pictures between two pauses
+  have to fit in memory at once.
+- A picture loads in one frame, unless a load time is given. Loading before the test has no time
+  limit. A load can't be split between two pauses.
 - All the timing misses are reported at once, with one message for the repeats that miss alike.
   Loading is judged only after that. Too little memory is reported for the stretch that needs the
   most, and too little time for the first that isn't ready. Reading stops at the first mistake.
@@ -65,5 +53,7 @@
   to 1,000 deep.
 - A test has at most ten million shows and pauses, counting every repeat, since they're all held in
   memory. That's more than one for every frame of 24 hours at 100 Hz.
+- The playback list has no limit, since one would refuse tests that can be played. So a very large
+  list can run the compiler out of memory.
 - `MB` and `M` are powers of 1,000, `MiB` is a power of 1,024, and a plain number is bytes.
 - A line ends with LF, CR LF, a lone CR, or Unicode's line or paragraph separator.
