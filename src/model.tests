@@ -124,8 +124,19 @@ fn Timed.frames_on(self) -> Int {
   List.filled_by(@period, age => @is_off(@first + age)).count(is_off => not is_off)
 }
 
+fn Timed.drift_problem(self) -> Text? {
+  var frames_on = 0
+  for frame in @first..@end {
+    if not @is_off(frame) { frames_on += 1 }
+  }
+
+  if @act.from == @act.to or frames_on != 1 { return none }
+  "it's on for only one frame, so its drift never moves"
+}
+
 fn Timed.problems(self, refresh: Int) -> List<Text> {
-  [@duration_problem(refresh), @flicker_problem(refresh)].filter_map(problem => problem)
+  problems = [@duration_problem(refresh), @flicker_problem(refresh), @drift_problem()]
+  problems.filter_map(problem => problem)
 }
 
 // Returns a line for each problem of each step, in the order that the steps are written.

@@ -41,6 +41,21 @@ pub type Schedule { pub readonly refresh: Rate, pub readonly runs: List<Run> }
     }
   }
 
+  // It takes two frames to see something move.
+  claim every run in @runs {
+    if drifts(run) {
+      any later in 0..run.span.size(), age in 0..later { is_on(run, age) and is_on(run, later) }
+    }
+  }
+
+spec fn drifts(run: Run) -> Bool { run.event.action.show is some(show) and show.from != show.to }
+
+// Whether the run hasn't flickered off, this many frames after its first.
+spec fn is_on(run: Run, age: Int) -> Bool {
+  period = run.period else return true
+  2 * (age % period) < period
+}
+
 pub spec fn is_on_nearest_frames(run: Run, refresh: Rate) -> Bool {
   frames.is_nearest(run.span.first, run.event.start, refresh)
     and frames.is_nearest(run.span.end, run.event.end, refresh)
