@@ -1,9 +1,8 @@
 # Notes
 
 ## Open questions
-- **Should a stimulus that can't be seen as written be refused?** A drift that gets one frame never
-  moves, and a shape may be wholly off the canvas. Both compile with no warning, though a flicker
-  that never goes off is refused.
+- **Should a stimulus that can't be seen as written be refused?** A shape may be wholly off the
+  canvas, and compiles with no warning.
 - **Are pictures with the same pixels one picture?** We compare shapes, and not pixels. So a dot that
   drifts in from off the canvas takes a slot for each place where it can't be seen, and that can get
   a test refused for memory. Leaving out shapes that are off the canvas would avoid it.
@@ -20,6 +19,7 @@
    pause that's long enough.
 6. The loaded pictures never take more memory than the screen has.
 7. A test isn't refused for memory or loading time if some plan could play it.
+8. A drift that compiles is on for at least two frames.
 
 ## Other rules
 - A value exactly on the edge of its tolerance passes. Exact values are compared, so one frame at
@@ -28,7 +28,9 @@
   next. With either rounding, every repeat is held to its tolerance, which is 5% unless one is given.
 - A time halfway between two frames goes to the later. A rate halfway between two cycles goes to the
   faster, and none is faster than half the refresh rate.
-- No tolerance excuses a show or a pause that gets no frames, or a flicker that never goes off.
+- No tolerance excuses a show or a pause that gets no frames, a flicker that never goes off, or a
+  drift that's on for only one frame. A drift with no frames is told just that, and one that ends
+  where it starts isn't a drift.
 - A flicker that misses its rate is told just that, even if it would also never go off.
 - A flicker's cycle may have an odd number of frames, and the extra one is on. So 12 Hz at 60 Hz is
   3 frames on and 2 off.

@@ -62,7 +62,7 @@ repeat 10 {
 |-|-|
 | `show NAME for 500ms` | Shows a shape in the center. It may also have any of the next three. |
 | … `at X,Y` | Puts its center that many pixels right of and below the canvas's. |
-| … `drift to X,Y` | Moves it there at a steady speed. |
+| … `drift to X,Y` | Moves it there at a steady speed. It has to be on for at least two frames. |
 | … `flicker 7.5Hz` | Turns it on and off, beginning with on. Every cycle has the same whole number of frames. |
 | `pause 750ms` | Shows nothing. Pictures load while no shape is in play. |
 | `together { … }` | Begins its steps at once, and lasts as long as the longest. Later ones are in front. |
@@ -108,9 +108,10 @@ For every test, once it has been read, and every screen:
 - Every event starts and ends within half a frame of its time, however many repeats came before.
   With `rounding steady`, that's one frame.
 - A flicker gets the cycle of whole frames whose rate is nearest.
-- Timing is refused exactly when an event gets no frames, misses a tolerance, or flickers without
-  ever going off. A refusal is judged by frames and cycles that keep the two rules above. Every miss
-  is counted in one message, which has its step's line and column, and every message is printed.
+- Timing is refused exactly when an event gets no frames, misses a tolerance, flickers without ever
+  going off, or drifts and is on for only one frame. So a drift that compiles is on for at least two.
+  A refusal is judged by frames and cycles that keep the two rules above. Every miss is counted in
+  one message, which has its step's line and column, and every message is printed.
 - A test that's refused for timing, memory or loading time writes no list, and exits with 1. The exit
   code is 0 exactly when the output was written.
 - A test is called too long exactly when it lasts over 24 hours. Otherwise it's refused for its size

@@ -92,6 +92,7 @@ fn Group.describe(self, refresh: Rate) -> Text {
     :rate(period) => wrong_rate(@asked_flicker(), period, refresh)
     :never_off(period) => "it ends before its flicker of {brief(@asked_flicker().rate)} Hz turns "
       + "it off, which takes more than {flicker.frames_on(period).with_noun("frame", "frames")}"
+    :never_moves => "it's on for only one frame, so its drift never moves"
   }
 
   runs = if @count == 1 { "at" } else { "{@count} times, first at" }

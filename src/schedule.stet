@@ -13,6 +13,7 @@ pub type Fault =
   | duration(Frame)    // It gets this many frames.
   | rate(Period)       // Its flicker gets this cycle.
   | never_off(Period)  // It ends before its flicker first turns it off.
+  | never_moves        // It drifts, but is on for only one frame.
 
 pub data Miss { run: Run, fault: Fault }
 
@@ -77,7 +78,7 @@ spec fn is_well_rounded(run: Run, refresh: Rate) -> Bool {
 }
 
 spec fn is_honored(run: Run, refresh: Rate) -> Bool {
-  has_good_duration(run, refresh) and has_good_rate(run, refresh)
+  has_good_duration(run, refresh) and has_good_rate(run, refresh) and not is_still_drift(run)
 }
 
 spec fn has_good_duration(run: Run, refresh: Rate) -> Bool {
@@ -99,9 +100,14 @@ spec fn has_good_rate(run: Run, refresh: Rate) -> Bool {
     and run.span.end - run.span.first > (period + 1) / 2
 }
 
-// What a run's author has to be told: first about its duration, and then about its flicker.
+// Whether the run drifts, and is on in its first frame and in no other.
+spec fn is_still_drift(run: Run) -> Bool {
+  drifts(run) and run.span.size() >= 1 and every age in 1..run.span.size() { not is_on(run, age) }
+}
+
+// What a run's author has to be told: about its duration, its flicker and its drift, in that order.
 spec fn misses_in(run: Run, refresh: Rate) -> [Miss] {
-  duration_misses(run, refresh) + flicker_misses(run, refresh)
+  duration_misses(run, refresh) + flicker_misses(run, refresh) + drift_misses(run)
 }
 
 spec fn duration_misses(run: Run, refresh: Rate) -> [Miss] {
@@ -116,6 +122,10 @@ spec fn flicker_misses(run: Run, refresh: Rate) -> [Miss] {
   period = run.period else return []
   is_rate_good = tolerance.is_within(asked.tolerance, asked.rate.units, refresh.units, period)
   [Miss { run, fault: if is_rate_good { :never_off(period) } else { :rate(period) } }]
+}
+
+spec fn drift_misses(run: Run) -> [Miss] {
+  if is_still_drift(run) { [Miss { run, fault: :never_moves }] } else { [] }
 }
 
 // Every miss of every event, once each.
@@ -195,6 +205,7 @@ fn misses_of(runs: [Run], refresh: Rate) -> List<Miss> {
   for run in runs {
     if duration_fault(run, refresh) is some(fault) { misses.push(Miss { run, fault }) }
     if flicker_fault(run, refresh) is some(fault) { misses.push(Miss { run, fault }) }
+    if drift_fault(run) is some(fault) { misses.push(Miss { run, fault }) }
   }
 
   misses
@@ -221,4 +232,16 @@ fn flicker_fault(run: Run, refresh: Rate) -> Fault? {
   if not asked.tolerance.allows_rate(asked.rate, period, refresh) { return :rate(period) }
   if run.span.size() <= flicker.frames_on(period) { return :never_off(period) }
   none
+}
+
+fn drift_fault(run: Run) -> Fault? {
+  claim (result is none) == not is_still_drift(run)
+  claim if result is some(fault) { drift_misses(run) == [Miss { run, fault }] }
+
+  show = try run.event.action.show
+
+  // Only the fastest flicker is off in its second frame, and it's on again in its third.
+  next_on = if run.period == 2 { 2 } else { 1 }
+  prove is_on(run, next_on)
+  if show.from != show.to and 1 <= run.span.size() <= next_on { :never_moves } else { none }
 }

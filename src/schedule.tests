@@ -35,6 +35,15 @@ test "no tolerance lets an event vanish, or a flicker stay on" {
   expect faults("show a for 66.667ms flicker 10Hz") == []
 }
 
+test "a drift has to be on for two frames, whatever its tolerance" {
+  expect faults("show a for 16.667ms within 1000% drift to 1,0") == [:never_moves]
+  expect faults("show a for 33.333ms drift to 1,0 flicker 30Hz") == [:never_moves]
+  expect faults("show a for 50ms drift to 1,0 flicker 30Hz") == []
+  expect faults("show a for 50ms drift to 1,0 flicker 20Hz") == []
+  expect faults("show a at 1,0 for 16.667ms drift to 1,0") == []
+  expect faults("show a for 5ms drift to 1,0") == [:no_frames]
+}
+
 test "a frame and a half is two frames and one by turns" {
   expect spans("repeat 2 \{ show a for 25ms within 10ms }") == [(0, 2), (2, 3)]
 }
