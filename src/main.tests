@@ -193,6 +193,13 @@ test "a test that can't be read exits with 2" with scenarios {
   })
 }
 
+test "a show that is off the canvas is a mistake in the test" with scenarios {
+  with_dot("show dot at 409,0 for 100ms\nshow dot at 410,0 for 100ms", () => {
+    expect run_command("t.vt --refresh 60 --memory 24MB")
+      == refused(2, ["t.vt:4:1: this show is wholly off the canvas, which is 800x600"])
+  })
+}
+
 test "a screen that makes no sense exits with 2" with scenarios {
   with_steps("pause 1000ms", () => {
     expect run_command(

@@ -62,6 +62,22 @@ test "a shape that doesn't drift stays where it's put" {
   expect first_action("show dot for 1ms").show?.to == Point { x: 0, y: 0 }
 }
 
+// The dot touches the canvas from outside at 5 to either side, and at 4 above or below.
+test "a show may not stay beyond one edge" {
+  place = each("5,0", "-5,0", "0,4", "0,-4", "4000,0", "5,0 drift to 9,-9", "-9,-4 drift to 9,-4")
+  expect mistake(prelude + "pause 1ms show dot at {place} for 1ms oops")
+    == "2:11: this show is wholly off the canvas, which is 8x6"
+}
+
+test "a show may be partly off the canvas, or drift from beyond one edge to another" {
+  place = each("4,3", "-4,-3", "5,0 drift to 4,0", "-5,0 drift to 5,0", "9,0 drift to 0,9")
+  expect mistake(prelude + "show dot at {place} for 1ms") == "none"
+}
+
+test "half a pixel on the canvas is enough" {
+  expect mistake("canvas 9x6 shape a cross 2x3 red show a at 5,4 for 1ms") == "none"
+}
+
 test "a tolerance is the step's own, or else the test's, or else 5%" {
   settings = "duration tolerance 3ms flicker tolerance 1Hz "
   flash = "show dot for 1ms flicker 2Hz"
