@@ -46,9 +46,14 @@ type Author {
   rate_slack: Slack,
 }
 
-pub type Kind =
-  | anything
-  | trials  // Loose timing, little memory and many pauses, so that it's loading that decides.
+// One show in `drift_odds` drifts.
+pub table Kind | drift_odds: Int {
+  anything     | 4
+  // Loose timing, little memory and many pauses, so that it's loading that decides.
+  trials       | 16
+  // Loose timing and a tiny canvas, with shapes on it, across its edges and beyond them.
+  edges        | 2
+}
 
 pub fn draw(kind: Kind, seed: Int) -> Case {
   var author = Author {
@@ -61,7 +66,8 @@ pub fn draw(kind: Kind, seed: Int) -> Case {
   is_steady = author.one_in(2)
   if is_steady { author.write("rounding steady") }
   if not is_steady and author.one_in(2) { author.write("rounding nearest") }
-  (width, height) = (author.rng.between(1, 2000), author.rng.between(1, 2000))
+  widest = if kind is :edges { 16 } else { 2000 }
+  (width, height) = (author.rng.between(1, widest), author.rng.between(1, widest))
   author.write("canvas {width}x{height}")
   background: Text = if author.one_in(4) { "#000000" } else { author.color() }
   if background != "#000000" { author.write("background {background}") }
@@ -76,6 +82,7 @@ pub fn draw(kind: Kind, seed: Int) -> Case {
   steps = Node.sequence(match kind {
     :anything => List.filled_by(author.rng.between(1, 4), _ => author.step(2))
     :trials => List.filled_by(author.rng.between(3, 8), _ => author.trial())
+    :edges => List.filled_by(author.rng.between(1, 3), _ => author.step(1))
   })
 
   usual = [50_000, 59_940, 60_000, 75_000, 119_880, 144_000][author.rng.below(6)]
@@ -205,13 +212,13 @@ fn Author.act(edit self, is_pause: Bool) -> Act {
   var act = Act { line, column, look, length, slack, rate_slack: @rate_slack }
   if look is none { return act }
   if @one_in(2) {
-    act.from = (@rng.below(2), -@rng.below(2))
+    act.from = if @kind is :edges { @far_point() } else { (@rng.below(2), -@rng.below(2)) }
     @write("at {act.from.0},{act.from.1}")
   }
 
   act.to = act.from
-  if @one_in(if @kind is :trials { 16 } else { 4 }) {
-    act.to = (@rng.between(-4, 4), @rng.between(-2, 2))
+  if @one_in(@kind.drift_odds) {
+    act.to = if @kind is :edges { @far_point() } else { (@rng.between(-4, 4), @rng.between(-2, 2)) }
     @write("drift to {act.to.0},{act.to.1}")
   }
 
@@ -224,9 +231,11 @@ fn Author.act(edit self, is_pause: Bool) -> Act {
   act
 }
 
+fn Author.far_point(edit self) -> (Int, Int) { (@rng.between(-10, 10), @rng.between(-10, 10)) }
+
 fn Author.own_slack(edit self, most: Int, unit: Str) -> Slack? {
   if @kind is :anything and @one_in(2) { return none }
-  slack: Slack = if @kind is :trials { :percent(100_000) } else { @slack_up_to(most) }
+  slack: Slack = if @kind is :anything { @slack_up_to(most) } else { :percent(100_000) }
   @write("within {slack.text(unit)}")
   slack
 }

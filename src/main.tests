@@ -268,7 +268,14 @@ test "every refusal for memory or loading time agrees with the model" with scena
   })
 }
 
-// Unlike the two above, this tries new cases for as long as `stet test --for` runs.
+test "whatever is at or beyond the canvas's edges agrees with the model" with scenarios {
+  with_steps("", () => {
+    tally = tally_of_model(:edges, 3000)
+    expect [Outcome.played, :off_canvas, :too_little_memory].all(outcome => tally[outcome] >= 300)
+  })
+}
+
+// Unlike the three above, this tries new cases for as long as `stet test --for` runs.
 test "any seed's case agrees with the model" (kind: Kind, seed: u32) with scenarios {
   with_steps("", () => { _ = model.compare(kind, seed) })
 }

@@ -3,7 +3,7 @@
 // and its rates in millihertz, so a time multiplied by a rate is in billionths of a frame.
 import json
 import server/scenarios { CommandResult, run_command, write_file }
-import ./cases { Act, Case, Kind, Node, Slack, short }
+import ./cases { Act, Case, Kind, Look, Node, Slack, short }
 import ./export { Document, Figure }
 import ./frames { Hz, Ms }
 import ./model_text { Totals, counted }
@@ -11,7 +11,7 @@ import ./pattern { Form }
 import ./timing { Compared, FlickerTiming, Row }
 
 type Timed { act: Act, start: Int, first: Int = 0, end: Int = 0, period: Int = 0 }
-pub type Outcome = played | mistimed | too_little_memory | too_little_time
+pub type Outcome = played | off_canvas | mistimed | too_little_memory | too_little_time
 
 const billion = 1_000_000_000
 
@@ -29,6 +29,19 @@ fn unroll(node: Node, start: Int, edit all: List<Timed>) -> Int {
   }
 
   end
+}
+
+// Whether a box is wholly beyond the left, right, top and bottom edges. It counts in half pixels.
+fn edges_passed(look: Look, at: (Int, Int), case: Case) -> List<Bool> {
+  (left, top) = (2 * at.0 - look.width, 2 * at.1 - look.height)
+  (right, bottom) = (left + 2 * look.width, top + 2 * look.height)
+  [right <= -case.width, left >= case.width, bottom <= -case.height, top >= case.height]
+}
+
+fn is_off_canvas(act: Act, case: Case) -> Bool {
+  look = act.look else return false
+  (at_start, at_goal) = (edges_passed(look, act.from, case), edges_passed(look, act.to, case))
+  [0, 1, 2, 3].any(edge => at_start[edge] and at_goal[edge])
 }
 
 // A trial begins with a show that comes at least two frames after the end of every earlier one.
@@ -338,6 +351,13 @@ pub fn compare(kind: Kind, seed: Int) -> Outcome {
   frame_count = all.map(timed => timed.end).max() else 0
   write_file("t.vt", case.source)
   answer = run_command("t.vt {case.options()} --json")
+  if all.first_where(timed => is_off_canvas(timed.act, case))?.act is some(act) {
+    text = "this show is wholly off the canvas, which is {case.width}x{case.height}"
+    stderr = "t.vt:{act.line}:{act.column}: {text}\n"
+    expect answer == CommandResult { exit_code: 2, stderr }
+    return :off_canvas
+  }
+
   misses = expected_misses(all, refresh)
   if not misses.is_empty() {
     expect answer == CommandResult { exit_code: 1, stderr: misses }
