@@ -1,8 +1,6 @@
 # Notes
 
 ## Open questions
-- **Should a stimulus that can't be seen as written be refused?** A shape may be wholly off the
-  canvas, and compiles with no warning.
 - **Are pictures with the same pixels one picture?** We compare shapes, and not pixels. So a dot that
   drifts in from off the canvas takes a slot for each place where it can't be seen, and that can get
   a test refused for memory. Leaving out shapes that are off the canvas would avoid it.
@@ -38,7 +36,8 @@
 - A drift is in whole pixels, and would reach its goal on the frame after its last. So a drift that
   begins there carries on without a stutter. Halfway between two pixels, it takes the one nearer its
   goal.
-- A shape may be partly or wholly off the canvas.
+- A shape is on the canvas if as little as half a pixel of its box is. Only the box counts, so that
+  goes for a circle just outside a corner too.
 - Two pictures are the same if they have the same forms, sizes, colors and places in the same order.
   Names don't count, and a hidden shape does. The background alone takes no memory.
 - Nothing loads while any shape is in play, even one that has flickered off. For now that goes for a

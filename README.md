@@ -71,6 +71,11 @@ repeat 10 {
 
 Any duration or rate may be followed by a tolerance of its own, as in `for 50ms within 0ms`.
 
+A show whose box is wholly beyond one edge of the canvas is a mistake in the test, even if it
+touches that edge. On a canvas of 800x600, `circle 20` is allowed at `409,0` and not at `410,0`. A
+drift is a mistake only if its start and its goal are both beyond the same edge. So one that misses
+a corner, or jumps the canvas between two frames, isn't caught, though nothing of it is seen.
+
 ## Reading the list
 
 After a summary, TIMING has a row for each event, PICTURES says what to draw, and PLAYBACK says

@@ -81,14 +81,14 @@ test "the same list as JSON" with scenarios {
     `"flicker":{"rate_hz":{"requested":20.500,"actual":20.000},"frames_on":2,"frames_off":1}},`,
     `{"line":3,"first_frame":3,"frames":6,"start_ms":{"requested":51.000,"actual":50.000},`,
     `"duration_ms":{"requested":100.000,"actual":100.000}}],`,
-    `"pictures":[[{"form":"circle","width":2,"height":3,"color":"#ff0000","x":4,"y":-5}]],`,
+    `"pictures":[[{"form":"circle","width":2,"height":3,"color":"#ff0000","x":4,"y":-3}]],`,
     `"playback":[{"do":"load","picture":0,"slot":0},`,
     `{"do":"show","first_frame":0,"frames":2,"picture":0,"slot":0},`,
     `{"do":"blank","first_frame":2,"frames":1},{"do":"pause","first_frame":3,"frames":6}]}`,
   ]
   with_steps("", () => {
     header = "canvas 20x5 background #0a0b0c shape b circle 2x3 red"
-    write_file("t.vt", "{header}\nshow b at 4,-5 for 51ms flicker 20.5Hz\npause 100ms")
+    write_file("t.vt", "{header}\nshow b at 4,-3 for 51ms flicker 20.5Hz\npause 100ms")
     expect run_command("t.vt --refresh 60 --memory 1MB --json")
       == CommandResult { stdout: expected.join("") + "\n" }
   })

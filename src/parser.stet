@@ -23,6 +23,7 @@ type Header {
 type Parser {
   input: Scanner,
   header: Header,
+  canvas: Extent,
 
   // Where the latest action begins, from which the next one's place is counted.
   last_offset: Size = 0,
@@ -37,7 +38,7 @@ pub fn parse(source: Str) -> Pattern {
   canvas = header.canvas
     else fail input.error("expected `canvas`, such as `canvas 800x600`, before the first step")
 
-  var parser = Parser { input, header }
+  var parser = Parser { input, header, canvas }
   var steps = List<Step>()
   while steps.is_empty() or parser.input.skip_to_token() is not none {
     steps.push(parser.step() catch TooDeep(_) { fail parser.input.error("blocks nest too deeply") })
@@ -179,6 +180,10 @@ fn Parser.show(edit self, start: Size) -> Action {
   (length, tolerance) =
     timed else fail @input.error_at(start, "this show needs a duration, such as `for 250ms`")
   show = Show { name, shape, from, to: to else from, flicker }
+  if shape.stays_off(show.from, show.to, @canvas) {
+    fail @input.error_at(start, "this show is wholly off the canvas, which is {@canvas.text()}")
+  }
+
   Action { place: @place(start), length, tolerance, show }
 }
 

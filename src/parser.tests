@@ -58,7 +58,7 @@ test "a show's parts come in any order" {
 }
 
 test "a shape that doesn't drift stays where it's put" {
-  expect first_action("show dot at 5,6 for 1ms").show?.to == Point { x: 5, y: 6 }
+  expect first_action("show dot at 4,3 for 1ms").show?.to == Point { x: 4, y: 3 }
   expect first_action("show dot for 1ms").show?.to == Point { x: 0, y: 0 }
 }
 

@@ -49,6 +49,35 @@ pub fn Action.title(self) -> Text {
   if @show is some(show) { "show {show.name}" } else { "pause" }
 }
 
+// Whether the shape's box and the canvas share any area. It counts in half pixels.
+pub spec fn overlaps(shape: Shape, at: Point, canvas: Extent) -> Bool {
+  box = shape.extent
+  max(2 * at.x - box.width, -canvas.width) < min(2 * at.x + box.width, canvas.width)
+    and max(2 * at.y - box.height, -canvas.height) < min(2 * at.y + box.height, canvas.height)
+}
+
+// Whether the shape's box is wholly beyond one edge of the canvas, the same at both points. A box
+// that only touches the edge from outside is beyond it.
+pub fn Shape.stays_off(self, from: Point, to: Point, canvas: Extent) -> Bool {
+  claim if from == to { result == not overlaps(self, from, canvas) }
+
+  // Nothing is called off the canvas if it could be seen on its way.
+  claim every at: Point {
+    if result and is_between(at.x, from.x, to.x) and is_between(at.y, from.y, to.y) {
+      not overlaps(self, at, canvas)
+    }
+  }
+
+  stays_beyond(from.x, to.x, @extent.width, canvas.width)
+    or stays_beyond(from.y, to.y, @extent.height, canvas.height)
+}
+
+spec fn is_between(value: Int, a: Int, b: Int) -> Bool { min(a, b) <= value <= max(a, b) }
+
+fn stays_beyond(from: Coordinate, to: Coordinate, box: Pixels, canvas: Pixels) -> Bool {
+  2 * min(from, to) >= canvas + box or 2 * max(from, to) <= -(canvas + box)
+}
+
 pub fn Extent.text(self) -> Text { "{@width}x{@height}" }
 
 pub fn Color.text(self) -> Text { "#{@red.hex(2)}{@green.hex(2)}{@blue.hex(2)}" }

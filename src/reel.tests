@@ -49,8 +49,8 @@ test "two flickers make a picture for each way that they combine" {
 }
 
 test "a drift is steady, and the next carries on from it" {
-  steps = "show a for 20ms drift to 10,-5 show a at 10,-5 for 20ms drift to 20,-10"
-  expect pictures(steps) == ["1@0,0", "1@5,-3", "1@10,-5", "1@15,-8"]
+  steps = "show a at -4,5 for 20ms drift to 0,0 show a for 20ms drift to 4,-5"
+  expect pictures(steps) == ["1@-4,5", "1@-2,2", "1@0,0", "1@2,-3"]
 }
 
 test "a slow drift needs a picture only when it has moved a pixel" {

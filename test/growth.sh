@@ -32,7 +32,8 @@ deep_blocks() { many 'repeat 1 {' | head -n 999; many 'pause 20ms'; many '}' | h
 # Each is the name of a test, and how many frames it has.
 for case in shapes:1 comments:1 layers:1 pictures:1000000 steady_trials:1500000 deep_blocks:500000
 do
-  { echo 'canvas 1 shape a circle 1 red'; "${case%:*}"; } > test.vt
+  # The shape is wide enough to reach the canvas from each of its places.
+  { echo 'canvas 1 shape a circle 1000000x1 red'; "${case%:*}"; } > test.vt
   expect 0 "\"frames\":${case#*:},\"picture_bytes\"" "$case"
 
   # A comment would take the rest of the line with it.
