@@ -106,6 +106,32 @@ test "a screen with too little memory or too slow a load is refused" with scenar
   })
 }
 
+test "a shape takes no memory while it's off the canvas" with scenarios {
+  expected = [
+    `{"refresh_hz":60.000,"width":100,"height":100,"background":"#000000","frames":6,`,
+    `"picture_bytes":40000,"slots":3,"timing":[{"line":3,"shape":"dot","first_frame":0,`,
+    `"frames":6,"start_ms":{"requested":0.000,"actual":0.000},`,
+    `"duration_ms":{"requested":100.000,"actual":100.000}}],"pictures":[`,
+    `[{"form":"circle","width":20,"height":20,"color":"#ffffff","x":-30,"y":0}],`,
+    `[{"form":"circle","width":20,"height":20,"color":"#ffffff","x":0,"y":0}],`,
+    `[{"form":"circle","width":20,"height":20,"color":"#ffffff","x":30,"y":0}]],`,
+    `"playback":[{"do":"load","picture":0,"slot":0},{"do":"load","picture":1,"slot":1},`,
+    `{"do":"load","picture":2,"slot":2},{"do":"blank","first_frame":0,"frames":3},`,
+    `{"do":"show","first_frame":3,"frames":1,"picture":0,"slot":0},`,
+    `{"do":"show","first_frame":4,"frames":1,"picture":1,"slot":1},`,
+    `{"do":"show","first_frame":5,"frames":1,"picture":2,"slot":2}]}`,
+  ]
+  with_dot("show dot at -600,0 for 500ms drift to 600,0", () => {
+    expect run_command("t.vt --refresh 60 --memory 48MB -o list.txt") == CommandResult {}
+    expect read_file("list.txt") is some(list) and list.contains("pictures  21, ")
+
+    header = "canvas 100x100\nshape dot circle 20 white"
+    write_file("t.vt", "{header}\nshow dot at -120,0 for 100ms drift to 60,0")
+    expect run_command("t.vt --refresh 60 --memory 120000 --json")
+      == CommandResult { stdout: expected.join("") + "\n" }
+  })
+}
+
 const example: [u8] = embed "../examples/motion.vt"
 
 test "the example compiles for the usual screens, and not at 40 Hz" with scenarios {

@@ -57,6 +57,22 @@ test "a slow drift needs a picture only when it has moved a pixel" {
   expect cues("show a for 1000ms drift to 2,0") == "0:25 1:50 2:25"
 }
 
+test "frames off the canvas are blank, and join the blanks beside them" {
+  expect cues("show a at -8,0 for 80ms drift to 8,0 flicker 25Hz") == "blank:4 0:1 1:1 blank:2"
+  expect cues("show a for 20ms drift to 0,20 show b at 20,0 for 20ms drift to -20,0")
+    == "0:1 blank:2 1:1"
+}
+
+test "a drift that jumps the canvas is blank throughout" {
+  expect cues("show a at -10,0 for 20ms drift to 30,0 pause 10ms") == "blank:2 pause:1"
+}
+
+test "a shape that leaves the canvas leaves the picture to the others" {
+  steps = "together \{ show a for 40ms drift to 0,-40 show b for 50ms }"
+  expect cues(steps) == "0:1 1:4"
+  expect pictures(steps) == ["1@0,0 2@0,0", "2@0,0"]
+}
+
 test "a pause counts only once every shape is gone" {
   expect cues("together \{ show a for 20ms pause 50ms } pause 10ms") == "0:2 pause:4"
 }
