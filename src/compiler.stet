@@ -1,6 +1,6 @@
 // Takes a test through every stage, from its steps to its playback list.
 import ./grid { Grid }
-import ./pattern { Color, Extent, Pattern, Place }
+import ./pattern { Color, Extent, Pattern, Place, overlaps }
 import ./planner { Shortage }
 import ./playlist { PictureBytes, Playlist, Screen }
 import ./reel { Picture }
@@ -54,6 +54,13 @@ pub fn compile(pattern: Pattern, screen: Screen) -> Compiled {
 
   claim if succeeds {
     every i in 0..result.pictures.size, j in 0..i { result.pictures[i] != result.pictures[j] }
+  }
+
+  // No memory is spent on what can't be seen.
+  claim if succeeds {
+    every picture in result.pictures, layer in picture.layers {
+      overlaps(layer.shape, layer.at, pattern.canvas)
+    }
   }
 
   claim if succeeds {

@@ -169,22 +169,26 @@ fn expected_misses(all: [Timed], refresh: Int) -> Text {
 }
 
 // Returns the figures in a frame, or none in a pause.
-fn expected_in(frame: Int, all: [Timed]) -> List<Figure>? {
+fn expected_in(frame: Int, all: [Timed], case: Case) -> List<Figure>? {
   in_play = all.filter(timed => timed.act.look is not none and timed.first <= frame < timed.end)
   if in_play.is_empty() { return none }
-  in_play.filter(timed => not timed.is_off(frame)).map(timed => timed.figure_in(frame))
+  in_play.filter(timed => not timed.is_off(frame)).filter_map(timed => timed.figure_in(frame, case))
 }
 
-fn Timed.figure_in(self, frame: Int) -> Figure {
+// Returns none if it's off the canvas.
+fn Timed.figure_in(self, frame: Int, case: Case) -> Figure? {
   look = @act.look else panic("only a show is in play")
   (age, size) = (frame - @first, @end - @first)
+  x = @act.from.0 + nearest((@act.to.0 - @act.from.0) * age, size)
+  y = @act.from.1 + nearest((@act.to.1 - @act.from.1) * age, size)
+  if edges_passed(look, (x, y), case).has(true) { return none }
   Figure {
     form: Form.from_name(look.form) else panic("the forms are spelled as in a test"),
     width: look.width,
     height: look.height,
     color: look.color,
-    x: @act.from.0 + nearest((@act.to.0 - @act.from.0) * age, size),
-    y: @act.from.1 + nearest((@act.to.1 - @act.from.1) * age, size),
+    x,
+    y,
   }
 }
 
@@ -364,7 +368,7 @@ pub fn compare(kind: Kind, seed: Int) -> Outcome {
     return :mistimed
   }
 
-  expected = List.filled_by(frame_count, frame => expected_in(frame, all))
+  expected = List.filled_by(frame_count, frame => expected_in(frame, all, case))
   stretches = stretches_in(expected, case)
   if memory_shortage(stretches, all, case) is some(message) {
     expect answer == CommandResult { exit_code: 1, stderr: message }
