@@ -1,9 +1,12 @@
 # Notes
 
 ## Open questions
-- **Are pictures with the same pixels one picture?** We compare shapes, and not pixels. So a dot that
-  drifts in from off the canvas takes a slot for each place where it can't be seen, and that can get
-  a test refused for memory. Leaving out shapes that are off the canvas would avoid it.
+- **Should a drift be refused whenever nothing of it is seen to move?** We refuse just what was asked
+  for, and these still compile with no warning:
+  - One that's never on the canvas while it's on. Besides missing a corner or jumping the canvas, it
+    may end just short of a goal that's barely inside an edge, or cross while it has flickered off.
+  - One that's on the canvas for only one of its frames.
+  - One that's on for several frames, but flickers off for good before it has moved half a pixel.
 
 ## Rules that must always hold
 1. Events that I declare together begin on the same frame.
@@ -11,13 +14,14 @@
    half a frame of when I asked, or one frame with `rounding steady`.
 3. If a duration or a flicker rate misses its tolerance, I get no playback list, and I'm told of
    every one that missed.
-4. Each frame shows the shapes that I described for it, and the timing that I'm told is the timing
-   that plays.
+4. Each frame shows the shapes that I described for it, if they're on the canvas, and the timing that
+   I'm told is the timing that plays.
 5. Every picture is loaded before it's shown, and loading happens only before the test or in a
    pause that's long enough.
 6. The loaded pictures never take more memory than the screen has.
 7. A test isn't refused for memory or loading time if some plan could play it.
 8. A drift that compiles is on for at least two frames.
+9. No picture has a shape whose box is wholly off the canvas.
 
 ## Other rules
 - A value exactly on the edge of its tolerance passes. Exact values are compared, so one frame at
@@ -39,7 +43,8 @@
 - A shape is on the canvas if as little as half a pixel of its box is. Only the box counts, so that
   goes for a circle just outside a corner too.
 - Two pictures are the same if they have the same forms, sizes, colors and places in the same order.
-  Names don't count, and a hidden shape does. The background alone takes no memory.
+  Names and pixels don't count, and a shape that's hidden behind another does. The background alone
+  takes no memory.
 - Nothing loads while any shape is in play, even one that has flickered off. For now that goes for a
   fixation cross too, whatever pauses are written beside it. So all the pictures between two pauses
   have to fit in memory at once.

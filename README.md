@@ -76,6 +76,10 @@ touches that edge. On a canvas of 800x600, `circle 20` is allowed at `409,0` and
 drift is a mistake only if its start and its goal are both beyond the same edge. So one that misses
 a corner, or jumps the canvas between two frames, isn't caught, though nothing of it is seen.
 
+On each frame where a drifting shape is wholly beyond an edge, it's left out of the picture, and so
+takes no memory. It's still in play, so a frame with nothing left is a blank and not a pause. Such
+frames are in its timing row, and count among the two that a drift has to be on for.
+
 ## Reading the list
 
 After a summary, TIMING has a row for each event, PICTURES says what to draw, and PLAYBACK says
@@ -122,9 +126,11 @@ For every test, once it has been read, and every screen:
 - A test is called too long exactly when it lasts over 24 hours. Otherwise it's refused for its size
   exactly when it has over ten million events, and no more than that are ever unrolled.
 - The playback list takes every frame once and in order. Each frame has just the shapes whose events
-  are on it and haven't flickered off, within half a pixel of where they should be. It's a pause
-  only if no shape is in play. So a stimulus never drops a frame, or strays outside its own.
-- No two pictures have the same shapes in the same places and order.
+  are on it, and that haven't flickered off or left the canvas, within half a pixel of where they
+  should be. It's a pause only if no shape is in play. So a stimulus on the canvas never drops a
+  frame, and none strays outside its own.
+- No picture has a shape whose box is wholly off the canvas, and no two have the same shapes in the
+  same places and order.
 - Each event has one timing row, which has the frames and the flicker cycle that play.
 - In the playback list, a picture is shown only from a slot that holds it, and the slots fit in the
   memory. Each load is before the test, or in a pause that has time for it. It's into one of the
@@ -139,7 +145,8 @@ picture, and more for pictures with many shapes.
 
 ## What's only tested
 
-- Reading the test and the options, which includes giving each step its own line and column.
+- Reading the test and the options, which includes giving each step its own line and column, and
+  refusing a show that's off the canvas.
 - The text list, the wording of the messages, how a color is spelled, the JSON's field names, and
   handing the list to the output.
 - That an event isn't scheduled twice, and that shapes written later are in front.

@@ -49,7 +49,12 @@ pub fn compile(pattern: Pattern, screen: Screen) -> Compiled {
 
   // The list has every frame of the schedule once, in order, and each shows what's due in it.
   claim if succeeds {
-    reel.plays(playlist.cues_of(result.list.entries), result.pictures, result.schedule)
+    reel.plays(
+      playlist.cues_of(result.list.entries),
+      result.pictures,
+      result.schedule,
+      pattern.canvas,
+    )
   }
 
   claim if succeeds {
@@ -95,14 +100,14 @@ pub fn compile(pattern: Pattern, screen: Screen) -> Compiled {
 
   // Memory is blamed only if no list could play these frames: see playlist.playable_lists_fit.
   claim if fails NotLoadable(refusal) and refusal.shortage is :memory(_, _) {
-    any reel.reel_of(_) returned film {
+    any reel.reel_of(_, _) returned film {
       playlist.overflows(film.cues, screen, 4 * pattern.canvas.width * pattern.canvas.height)
     }
   }
 
   events = timeline.events_of(pattern.steps)
   timed = Schedule.new(events, Grid.new(events, screen.refresh, pattern.rounding))
-  film = reel.reel_of(timed)
+  film = reel.reel_of(timed, pattern.canvas)
   picture_bytes = bytes_per_pixel * pattern.canvas.width * pattern.canvas.height
   list = planner.plan(film, screen, picture_bytes) catch shortage {
     fail NotLoadable { shortage, place: place_of(shortage, timed), picture_bytes }

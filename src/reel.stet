@@ -3,7 +3,7 @@ part proofs/reel
 
 import ./flicker { Period }
 import ./frames { Frame, Span }
-import ./pattern { Coordinate, Point, Shape, Show }
+import ./pattern { Coordinate, Extent, Point, Shape, Show, overlaps }
 import ./schedule { Run, Schedule }
 
 pub data Layer { shape: Shape, at: Point }
@@ -14,7 +14,7 @@ pub data Picture { layers: List<Layer> }
 // The background alone isn't a picture, since a player only has to clear the screen.
 pub type View =
   | pause          // No shape is in play, so there's time to load.
-  | blank          // Shapes are in play, but all have flickered off.
+  | blank          // Shapes are in play, but each has flickered off or is off the canvas.
   | picture(Size)  // an index in the reel's pictures
 
 pub data Cue { span: Span, view: View }
@@ -27,9 +27,9 @@ pub data Reel { pictures: List<Picture>, cues: List<Cue> }
 type Sprite { depth: Size, show: read Show, span: Span, period: Period? }
 
 // Whether the cues play the schedule: they cover its frames, and each frame shows what's due in it.
-pub spec fn plays(cues: [Cue], pictures: [Picture], schedule: Schedule) -> Bool {
+pub spec fn plays(cues: [Cue], pictures: [Picture], schedule: Schedule, canvas: Extent) -> Bool {
   covers(cues, schedule.frame_count())
-    and every cue in cues { is_right(cue, pictures, schedule.runs) }
+    and every cue in cues { is_right(cue, pictures, schedule.runs, canvas) }
 }
 
 // Whether the cues take the frames from 0 up to `end` in order, with no gap and no overlap.
@@ -40,9 +40,10 @@ pub spec fn covers(cues: [Cue], end: Int) -> Bool {
   }
 }
 
-spec fn is_right(cue: Cue, pictures: [Picture], runs: [Run]) -> Bool {
+spec fn is_right(cue: Cue, pictures: [Picture], runs: [Run], canvas: Extent) -> Bool {
   every frame in cue.span.first..cue.span.end {
-    is_view_of(cue.view, pictures, runs.any(run => is_in_play(run, frame)), layers_due(runs, frame))
+    is_busy = runs.any(run => is_in_play(run, frame))
+    is_view_of(cue.view, pictures, is_busy, on_canvas(layers_due(runs, frame), canvas))
   }
 }
 
@@ -52,6 +53,14 @@ spec fn is_view_of(view: View, pictures: [Picture], is_busy: Bool, layers: [Laye
     :blank => is_busy and layers.is_empty()
     :picture(id) => id < pictures.size and pictures[id].layers == layers and not layers.is_empty()
   }
+}
+
+spec fn on_canvas(layers: [Layer], canvas: Extent) -> [Layer] {
+  layers.filter(layer => overlaps(layer.shape, layer.at, canvas))
+}
+
+pub spec fn are_on_canvas(pictures: [Picture], canvas: Extent) -> Bool {
+  every picture in pictures, layer in picture.layers { overlaps(layer.shape, layer.at, canvas) }
 }
 
 spec fn is_in_play(run: Run, frame: Int) -> Bool {
@@ -81,22 +90,29 @@ spec fn is_seen(shape: Shape, frame: Int, cues: [Cue], pictures: [Picture]) -> B
   }
 }
 
-// A stimulus never drops a frame, and one that flickers is at least seen when it begins.
+// While it's on the canvas, a stimulus never drops a frame, and one that flickers is at least seen
+// when it begins.
 pub proof fn no_frame_is_dropped(
   cues: [Cue],
   pictures: [Picture],
   schedule: Schedule,
+  canvas: Extent,
   run: Run,
   frame: Int,
 ) {
-  require plays(cues, pictures, schedule), schedule.runs.has(run)
+  require plays(cues, pictures, schedule, canvas), schedule.runs.has(run)
   require run.span.first <= frame < run.span.end, run.period is none or frame == run.span.first
-  claim if run.event.action.show is some(show) { is_seen(show.shape, frame, cues, pictures) }
+  claim if run.event.action.show is some(show) {
+    layer_due(show, run.span, run.period, frame) is some(layer)
+      and if overlaps(show.shape, layer.at, canvas) { is_seen(show.shape, frame, cues, pictures) }
+  }
 
   frame_is_covered(cues, schedule.frame_count(), frame)
   if run.event.action.show is some(show)
       and layer_due(show, run.span, run.period, frame) is some(layer) {
-    prove layers_due(schedule.runs, frame).has(layer)
+    due = layers_due(schedule.runs, frame)
+    prove due.has(layer)
+    prove if overlaps(show.shape, layer.at, canvas) { on_canvas(due, canvas).has(layer) }
   }
 }
 
@@ -105,10 +121,11 @@ pub proof fn nothing_strays(
   cues: [Cue],
   pictures: [Picture],
   schedule: Schedule,
+  canvas: Extent,
   shape: Shape,
   frame: Int,
 ) {
-  require plays(cues, pictures, schedule), is_seen(shape, frame, cues, pictures)
+  require plays(cues, pictures, schedule, canvas), is_seen(shape, frame, cues, pictures)
   claim any run in schedule.runs {
     run.event.action.show?.shape == shape and run.span.first <= frame < run.span.end
   }
@@ -116,8 +133,9 @@ pub proof fn nothing_strays(
   prove any layer in layers_due(schedule.runs, frame) { layer.shape == shape }
 }
 
-pub fn reel_of(schedule: Schedule) -> Reel {
-  claim plays(result.cues, result.pictures, schedule)
+pub fn reel_of(schedule: Schedule, canvas: Extent) -> Reel {
+  claim plays(result.cues, result.pictures, schedule, canvas)
+  claim are_on_canvas(result.pictures, canvas)
 
   // No picture is listed twice.
   claim every i in 0..result.pictures.size, j in 0..i { result.pictures[i] != result.pictures[j] }
@@ -129,7 +147,8 @@ pub fn reel_of(schedule: Schedule) -> Reel {
   var in_play = List<Sprite>(), entered = 0, frame: Frame = 0
   while frame < end {
     // The cues so far play every frame before this one.
-    invariant covers(cues, frame) and every cue in cues { is_right(cue, ids.keys(), runs) }
+    invariant covers(cues, frame) and every cue in cues { is_right(cue, ids.keys(), runs, canvas) }
+    invariant are_on_canvas(ids.keys(), canvas)
 
     invariant every i in entered..sprites.size { sprites[i].span.first >= frame }
     invariant holds_entered(in_play, sprites, entered, frame)
@@ -153,17 +172,17 @@ pub fn reel_of(schedule: Schedule) -> Reel {
     }
 
     spec known = ids.keys()
-    view = view_of(in_play, frame, edit ids)
+    view = view_of(in_play, frame, canvas, edit ids)
     cue = Cue { span: Span { first: frame, end: next }, view }
-    proof cue_is_right(cue, ids.keys(), in_play, sprites, entered, runs)
-    prove every old_cue in cues { is_right(old_cue, ids.keys(), runs) } by {
-      stays_right(old_cue, known, ids.keys(), runs)
+    proof cue_is_right(cue, ids.keys(), in_play, sprites, entered, runs, canvas)
+    prove every old_cue in cues { is_right(old_cue, ids.keys(), runs, canvas) } by {
+      stays_right(old_cue, known, ids.keys(), runs, canvas)
     }
 
     // The cues stay right whether this one is added or joined to the last.
     spec before = cues
     add_cue(edit cues, cue)
-    proof added_cue_is_right(before, cue, cues, ids.keys(), runs)
+    proof added_cue_is_right(before, cue, cues, ids.keys(), runs, canvas)
     frame = next
   }
 
@@ -191,15 +210,22 @@ fn sprites_of(schedule: Schedule) -> List<Sprite> {
 }
 
 // Gives a picture the next id if it's new.
-fn view_of(in_play: [Sprite], frame: Frame, edit ids: Map<Picture, Size>) -> View {
+fn view_of(in_play: [Sprite], frame: Frame, canvas: Extent, edit ids: Map<Picture, Size>) -> View {
   proved require is_numbered(ids)
   proved require every sprite in in_play { sprite.span.first <= frame < sprite.span.end }
   claim is_numbered(ids) and (old ids).keys().is_prefix_of(ids.keys())
-  claim is_view_of(result, ids.keys(), not in_play.is_empty(), layers_of(in_play, frame))
+  claim if are_on_canvas((old ids).keys(), canvas) { are_on_canvas(ids.keys(), canvas) }
+  claim is_view_of(
+    result,
+    ids.keys(),
+    not in_play.is_empty(),
+    on_canvas(layers_of(in_play, frame), canvas),
+  )
 
   if in_play.is_empty() { return :pause }
-  layers = in_play.filter_map(sprite => sprite.layer_at(frame))
+  var layers = in_play.filter_map(sprite => sprite.layer_at(frame))
   prove identical(layers, layers_of(in_play, frame)) by { drawn_layers_are_due(in_play, frame) }
+  layers.retain(layer => not layer.shape.stays_off(layer.at, layer.at, canvas))
   if layers.is_empty() { return :blank }
   next_id = ids.size
   :picture(ids.get_or_insert(Picture { layers }, next_id))

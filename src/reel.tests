@@ -1,8 +1,13 @@
 import ./samples { schedule_of }
 
-// Writes each cue as its view and its number of frames. A frame lasts 10 ms.
+// A frame lasts 10 ms.
+fn reel_from(steps: Str) -> Reel {
+  reel_of(schedule_of(steps, 100), Extent { width: 10, height: 10 })
+}
+
+// Writes each cue as its view and its number of frames.
 fn cues(steps: Str) -> Text {
-  reel_of(schedule_of(steps, 100)).cues
+  reel_from(steps).cues
     .map(cue => {
       view = match cue.view {
         :pause => "pause"
@@ -17,7 +22,7 @@ fn cues(steps: Str) -> Text {
 
 // Writes each layer as its width, which is 1 for the shape a, 2 for b and 3 for c, and its place.
 fn pictures(steps: Str) -> List<Text> {
-  reel_of(schedule_of(steps, 100)).pictures.map(picture => {
+  reel_from(steps).pictures.map(picture => {
     picture.layers.map(layer => "{layer.shape.extent.width}@{layer.at.x},{layer.at.y}").join(" ")
   })
 }

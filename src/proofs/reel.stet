@@ -63,18 +63,20 @@ proof fn added_cue_is_right(
   after: [Cue],
   pictures: [Picture],
   runs: [Run],
+  canvas: Extent,
 ) {
   require is_added(before, cue, after),
     covers(before, cue.span.first),
     cue.span.first < cue.span.end
-  require is_right(cue, pictures, runs), every other in before { is_right(other, pictures, runs) }
+  require is_right(cue, pictures, runs, canvas),
+    every other in before { is_right(other, pictures, runs, canvas) }
   claim covers(after, cue.span.end)
-  claim every other in after { is_right(other, pictures, runs) }
+  claim every other in after { is_right(other, pictures, runs, canvas) }
 }
 
-proof fn stays_right(cue: Cue, pictures: [Picture], more: [Picture], runs: [Run]) {
-  require is_right(cue, pictures, runs), pictures.is_prefix_of(more)
-  claim is_right(cue, more, runs)
+proof fn stays_right(cue: Cue, pictures: [Picture], more: [Picture], runs: [Run], canvas: Extent) {
+  require is_right(cue, pictures, runs, canvas), pictures.is_prefix_of(more)
+  claim is_right(cue, more, runs, canvas)
 }
 
 // Whether the sprites are just those of the runs that are in play in the frame.
@@ -126,6 +128,7 @@ proof fn cue_is_right(
   sprites: [Sprite],
   entered: Int,
   runs: [Run],
+  canvas: Extent,
 ) {
   require are_sprites_of(sprites, runs), holds_entered(in_play, sprites, entered, cue.span.first)
   require every i in entered..sprites.size { sprites[i].span.first >= cue.span.end }
@@ -134,11 +137,17 @@ proof fn cue_is_right(
       and cue.span.end <= sprite.next_change(cue.span.first)
   }
 
-  require is_view_of(cue.view, pictures, not in_play.is_empty(), layers_of(in_play, cue.span.first))
-  claim is_right(cue, pictures, runs)
+  require is_view_of(
+    cue.view,
+    pictures,
+    not in_play.is_empty(),
+    on_canvas(layers_of(in_play, cue.span.first), canvas),
+  )
+  claim is_right(cue, pictures, runs, canvas)
 
   prove every frame in cue.span.first..cue.span.end {
-    is_view_of(cue.view, pictures, runs.any(run => is_in_play(run, frame)), layers_due(runs, frame))
+    is_busy = runs.any(run => is_in_play(run, frame))
+    is_view_of(cue.view, pictures, is_busy, on_canvas(layers_due(runs, frame), canvas))
   } by {
     layers_are_due(in_play, runs, frame)
     same_layers(in_play, frame, cue.span.first)
