@@ -207,6 +207,28 @@ test "a drift that never moves is counted, and told beside its step's other miss
   })
 }
 
+test "a refusal for timing ends by saying if steady rounding would have no miss" with scenarios {
+  flashes = "repeat 1000 \{ show dot for 100ms pause 500ms }"
+  miss = "show dot: 100 ms would last 83.417 ms (5 frames), which isn't within 5% (8 times, first at 75000 ms)"
+  with_dot(flashes, () => {
+    hint = `with "rounding steady", no timing would miss`
+    expect run_command("t.vt --refresh 59.94 --memory 24MB")
+      == refused(1, ["t.vt:3:15: {miss}", "t.vt: {hint}"])
+
+    // It's only about timing, so it's given even where the memory would then be too small.
+    header = "canvas 800x600 shape dot circle 20 white rounding nearest"
+    write_file("other.vt", "{header}\n{flashes}")
+    expect run_command("other.vt --refresh 59.94 --memory 0")
+      == refused(1, ["other.vt:2:15: {miss}", "other.vt: {hint}"])
+
+    write_file("other.vt", "{header}\n{flashes}\npause 1ms")
+    expect run_command("other.vt --refresh 59.94 --memory 24MB") == refused(1, [
+      "other.vt:2:15: {miss}",
+      "other.vt:3:1: pause: 1 ms gets no frames, as a frame lasts 16.683 ms (at 600000 ms)",
+    ])
+  })
+}
+
 test "a test that can't be read exits with 2" with scenarios {
   with_steps("show d for 1ms", () => {
     expect run_command("t.vt --refresh 60 --memory 1MB")
