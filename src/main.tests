@@ -304,6 +304,7 @@ test "every frame, every timing and every miss agrees with the model" with scena
   with_steps("", () => {
     tally = tally_of_model(:anything, 6000)
     expect [Outcome.played, :mistimed, :too_little_memory].all(outcome => tally[outcome] >= 600)
+    expect tally[:mistimed_unless_steady] >= 20
   })
 }
 

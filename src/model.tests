@@ -11,7 +11,14 @@ import ./pattern { Form }
 import ./timing { Compared, FlickerTiming, Row }
 
 type Timed { act: Act, start: Int, first: Int = 0, end: Int = 0, period: Int = 0 }
-pub type Outcome = played | off_canvas | mistimed | too_little_memory | too_little_time
+
+pub type Outcome =
+  | played
+  | off_canvas
+  | mistimed
+  | mistimed_unless_steady
+  | too_little_memory
+  | too_little_time
 
 const billion = 1_000_000_000
 
@@ -364,8 +371,16 @@ pub fn compare(kind: Kind, seed: Int) -> Outcome {
 
   misses = expected_misses(all, refresh)
   if not misses.is_empty() {
-    expect answer == CommandResult { exit_code: 1, stderr: misses }
-    return :mistimed
+    assign_frames(edit all, is_steady: true, refresh: refresh)
+    is_steady_good = expected_misses(all, refresh).is_empty()
+    hint = if is_steady_good {
+      "t.vt: with \"rounding steady\", no timing would miss\n"
+    } else {
+      ""
+    }
+
+    expect answer == CommandResult { exit_code: 1, stderr: misses + hint }
+    return if is_steady_good { :mistimed_unless_steady } else { :mistimed }
   }
 
   expected = List.filled_by(frame_count, frame => expected_in(frame, all, case))
