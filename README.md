@@ -107,6 +107,10 @@ At 50 Hz the same test compiles, as its tolerances allow. At 40 Hz it's refused:
 examples/motion.vt:15:5: show disc: flicker of 7.5 Hz would be 8 Hz (5 frames a cycle), which isn't within 5% (10 times, first at 500 ms)
 ```
 
+If a test with nearest rounding is refused for timing, and steady rounding would have no miss, a
+last line says so: `t.vt: with "rounding steady", no timing would miss`. That's only about timing,
+so the test may still be refused for memory or loading time.
+
 ## What's proved
 
 For every test, once it has been read, and every screen:
@@ -121,6 +125,8 @@ For every test, once it has been read, and every screen:
   going off, or drifts and is on for only one frame. So a drift that compiles is on for at least two.
   A refusal is judged by frames and cycles that keep the two rules above. Every miss is counted in
   one message, which has its step's line and column, and every message is printed.
+- Steady rounding is suggested exactly when a test with nearest rounding is refused for timing, and
+  would have no miss with it.
 - A test that's refused for timing, memory or loading time writes no list, and exits with 1. The exit
   code is 0 exactly when the output was written.
 - A test is called too long exactly when it lasts over 24 hours. Otherwise it's refused for its size

@@ -4,7 +4,7 @@ import ./pattern { Color, Extent, Pattern, Place, overlaps }
 import ./planner { Shortage }
 import ./playlist { PictureBytes, Playlist, Screen }
 import ./reel { Picture }
-import ./schedule { NotHonored, Schedule }
+import ./schedule { Miss, Schedule }
 import ./timeline { TooLong, TooManyEvents }
 
 const bytes_per_pixel = 4
@@ -17,10 +17,13 @@ pub data Compiled {
   list: Playlist,
 }
 
+// The timing misses. `is_fixed_by_steady` says that with `rounding steady` none of it would.
+pub data Mistimed { misses: List<Miss>, is_fixed_by_steady: Bool }
+
 // The pictures can't be loaded. `place` is that of the show that begins the stretch at fault.
 pub data NotLoadable { shortage: Shortage, place: Place, picture_bytes: PictureBytes }
 
-// Fails with timeline.TooLong, timeline.TooManyEvents, schedule.NotHonored or NotLoadable.
+// Fails with timeline.TooLong, timeline.TooManyEvents, Mistimed or NotLoadable.
 pub fn compile(pattern: Pattern, screen: Screen) -> Compiled {
   // The rules that a Schedule and a Playlist keep are about this test and this screen.
   claim if succeeds {
@@ -80,15 +83,23 @@ pub fn compile(pattern: Pattern, screen: Screen) -> Compiled {
   // Timing is refused exactly when something misses, and the refusal has all of the misses.
   claim if timeline.events_of(pattern.steps) returns all
       and Grid.new(all, screen.refresh, pattern.rounding) returns rounding {
-    if fails NotHonored(refusal) {
+    if fails Mistimed(refusal) {
       refusal.misses == schedule.misses_on(rounding, all) and not refusal.misses.is_empty()
     } else {
       schedule.misses_on(rounding, all).is_empty()
     }
   }
 
+  // Steady rounding is offered exactly when the test doesn't have it, and it would have no miss.
+  claim if fails Mistimed(refusal)
+      and timeline.events_of(pattern.steps) returns all
+      and Grid.new(all, screen.refresh, :steady) returns steady {
+    refusal.is_fixed_by_steady
+      == (pattern.rounding is :nearest and schedule.misses_on(steady, all).is_empty())
+  }
+
   // A test is never refused over an event that it doesn't have, or one that was badly rounded.
-  claim if fails NotHonored(refusal) {
+  claim if fails Mistimed(refusal) {
     every miss in refusal.misses {
       timeline.is_due(pattern.steps, 0, miss.run.event.action, miss.run.event.start)
         and schedule.is_true_miss(miss.run, screen.refresh)
@@ -106,7 +117,12 @@ pub fn compile(pattern: Pattern, screen: Screen) -> Compiled {
   }
 
   events = timeline.events_of(pattern.steps)
-  timed = Schedule.new(events, Grid.new(events, screen.refresh, pattern.rounding))
+  timed = Schedule.new(events, Grid.new(events, screen.refresh, pattern.rounding)) catch refusal {
+    is_fixed_by_steady = pattern.rounding is :nearest
+      and schedule.has_no_misses(events, Grid.new(events, screen.refresh, :steady))
+    fail Mistimed { misses: refusal.misses, is_fixed_by_steady }
+  }
+
   film = reel.reel_of(timed, pattern.canvas)
   picture_bytes = bytes_per_pixel * pattern.canvas.width * pattern.canvas.height
   list = planner.plan(film, screen, picture_bytes) catch shortage {

@@ -14,7 +14,6 @@ import ./parser
 import ./pattern { Place }
 import ./playlist { Screen }
 import ./refusals { Message }
-import ./schedule
 import ./timeline
 
 const exit_refused: u8 = 1
@@ -89,13 +88,13 @@ fn main() -> u8 {
   claim after compiler.compile(_, _) returned _ { io.save_or_print called }
 
   // Every miss is told.
-  claim after compiler.compile(_, screen) failed schedule.NotHonored(refusal) {
+  claim after compiler.compile(_, screen) failed compiler.Mistimed(refusal) {
     any report(_, _, messages) returned _ {
-      messages == refusals.of_misses(refusal.misses, screen.refresh)
+      messages == refusals.of_timing(refusal, screen.refresh)
     }
   }
 
-  claim if compiler.compile failed schedule.NotHonored(_) { result == 1 }
+  claim if compiler.compile failed compiler.Mistimed(_) { result == 1 }
   claim if compiler.compile failed compiler.NotLoadable(_) { result == 1 }
 
   options = cli.read<Options>("vtframes") catch e { return cli.report(e) }
@@ -114,8 +113,8 @@ fn main() -> u8 {
         text = "it has over 10,000,000 events, counting every repeat"
         report(exit_bad_input, file, [Message { place: none, text }])
       }
-      schedule.NotHonored(e) => {
-        report(exit_refused, file, refusals.of_misses(e.misses, options.refresh))
+      compiler.Mistimed(e) => {
+        report(exit_refused, file, refusals.of_timing(e, options.refresh))
       }
       compiler.NotLoadable(e) => {
         report(exit_refused, file, [refusals.of_shortage(e, options.screen())])

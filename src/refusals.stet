@@ -1,5 +1,5 @@
 // Says why a screen can't play a test.
-import ./compiler { NotLoadable }
+import ./compiler { Mistimed, NotLoadable }
 import ./flicker { Period }
 import ./frames { Frame, Rate, Time, brief }
 import ./pattern { Action, Flicker, Place }
@@ -24,8 +24,20 @@ spec fn Group.sums_up(self, misses: [Miss]) -> Bool {
     and @count == misses.count(miss => @includes(miss))
 }
 
+const steady_hint = Message { place: none, text: `with "rounding steady", no timing would miss` }
+
+pub fn of_timing(refusal: Mistimed, refresh: Rate) -> List<Message> {
+  claim result
+    == of_misses(refusal.misses, refresh)
+      + if refusal.is_fixed_by_steady { [steady_hint] } else { [] }
+
+  var messages = of_misses(refusal.misses, refresh)
+  if refusal.is_fixed_by_steady { messages.push(steady_hint) }
+  messages
+}
+
 // Returns a message for each way that each action misses, in the order that they're written.
-pub fn of_misses(misses: [Miss], refresh: Rate) -> List<Message> {
+fn of_misses(misses: [Miss], refresh: Rate) -> List<Message> {
   claim every miss in misses {
     any message in result { message.place == miss.run.event.action.place }
   }

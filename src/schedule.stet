@@ -167,6 +167,13 @@ pub fn Schedule.new(events: [Event], grid: Grid) -> Schedule {
   Schedule { refresh: grid.refresh, runs }
 }
 
+// Whether a schedule could be made. It keeps no runs, and stops at the first miss.
+pub fn has_no_misses(events: [Event], grid: Grid) -> Bool {
+  claim result == misses_on(grid, events).is_empty()
+
+  events.all(event => misses_of([run_of(event, grid)], grid.refresh).is_empty())
+}
+
 // When the test was asked to end.
 pub fn Schedule.end(self) -> Time { @runs.map(run => run.event.end).max() else 0 }
 
