@@ -106,6 +106,33 @@ test "a screen with too little memory or too slow a load is refused" with scenar
   })
 }
 
+test "one pause may replace well over a hundred pictures" with scenarios {
+  steps = """
+    show dot at -300,-100 for 1000ms drift to 300,-100
+    pause 1000ms
+    show dot at -300,100 for 1000ms drift to 300,100
+    """
+  with_dot(steps, () => {
+    expect run_command("t.vt --refresh 144 --memory 280MB -o list.txt") == CommandResult {}
+  })
+}
+
+test "a probe is loaded before fifty quick flashes, if there's no time between them"
+    with scenarios {
+  steps = """
+    shape cue cross 24 white
+    shape probe triangle 40 red
+    show cue for 500ms
+    pause 1000ms
+    repeat 50 \{ show dot for 50ms pause 50ms }
+    show probe for 500ms
+    """
+  with_dot(steps, () => {
+    expect run_command("t.vt --refresh 60 --memory 4MB --load-time 100 -o list.txt")
+      == CommandResult {}
+  })
+}
+
 test "a shape takes no memory while it's off the canvas" with scenarios {
   expected = [
     `{"refresh_hz":60.000,"width":100,"height":100,"background":"#000000","frames":6,`,

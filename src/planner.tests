@@ -1,4 +1,4 @@
-import random
+import random { Rng }
 import ./frames { Length, Rate, Span }
 import ./reel { Cue, View }
 
@@ -148,4 +148,80 @@ test "the same holds where every stretch fits, and time is short" {
 
     expect_plan_if_possible(trials, capacity, speed)
   }
+}
+
+// No search reaches the size of a real test. So this makes up a plan first, and writes the cues
+// that it plays, with no more time in any pause than the plan uses. A load takes two frames.
+type Rehearsal {
+  rng: Rng,
+  cues: List<Cue> = [],
+  unshown: List<Size>,     // loaded, and yet to be shown
+  shown: List<Size> = [],  // loaded, and free to be replaced
+  replaced: List<Size> = [],
+  picture_count: Size,
+}
+
+fn Rehearsal.add(edit self, view: View, size: Int) {
+  first = @cues.last()?.span.end else 0
+  @cues.push(Cue { span: Span { first, end: first + size }, view })
+}
+
+fn Rehearsal.show_unshown(edit self, count: Int) {
+  for _ in 0..count {
+    picture = @unshown.swap_remove(@rng.below(@unshown.size))
+    @add(:picture(picture), 1)
+    @shown.push(picture)
+  }
+}
+
+// Unless it reloads, every load is of a new picture, and then no plan can afford to waste one.
+fn Rehearsal.pause(edit self, loads: Int, reloads: Bool) {
+  for _ in 0..loads {
+    if reloads and not @replaced.is_empty() and @rng.below(2) == 0 {
+      @unshown.push(@replaced.swap_remove(@rng.below(@replaced.size)))
+    } else {
+      @unshown.push(@picture_count)
+      @picture_count += 1
+    }
+
+    @replaced.push(@shown.swap_remove(@rng.below(@shown.size)))
+  }
+
+  @add(:pause, 2 * loads + 1)
+}
+
+// A block's trials are alike: a few that each change up to everything, or hundreds of quick ones.
+fn Rehearsal.block(edit self, capacity: Size, reloads: Bool) {
+  is_quick = @rng.below(2) == 0
+  most_new = if is_quick { @rng.below(3) } else { capacity }
+  most_loads = if is_quick { @rng.below(3) } else { capacity }
+  for _ in 0..@rng.between(1, if is_quick { 400 } else { 4 }) {
+    @add(if @rng.choice(@shown) is some(picture) { :picture(picture) } else { :blank }, 1)
+    @show_unshown(min(@rng.between(0, most_new), @unshown.size))
+    @pause(min(@rng.between(0, most_loads), @shown.size), reloads)
+  }
+}
+
+fn expect_rehearsal_planned(seed: Int, reloads: Bool) {
+  var rng = random.new(u64(seed))
+  capacity = rng.between(1, [4, 40, 900][rng.below(3)])
+  var rehearsal = Rehearsal {
+    rng,
+    unshown: List.filled_by(capacity, id => id),
+    picture_count: capacity,
+  }
+
+  for _ in 0..8 { rehearsal.block(capacity, reloads) }
+  rehearsal.show_unshown(rehearsal.unshown.size)
+
+  screen = Screen { refresh: 100, memory_bytes: capacity, load_time: 20 }
+  expect plan(Reel { pictures: [], cues: rehearsal.cues }, screen, 1) succeeds
+}
+
+test "hundreds of pictures and pauses are planned, with no time to spare" {
+  expect_rehearsal_planned(each(0..150), reloads: each(false, true))
+}
+
+test "any seed's rehearsal is planned" (seed: u32, reloads: Bool) {
+  expect_rehearsal_planned(seed, reloads)
 }
