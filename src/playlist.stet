@@ -64,14 +64,15 @@ spec fn ticks_left(entries: [Entry], screen: Screen) -> Int? {
     :show(_, _, _) | :blank(_) => 0
     :load(_, _) => {
       left = try ticks_left(entries[..entries.size - 1], screen)
-      left
-        - if screen.load_time is some(time) {
-          time.units * screen.refresh.units
-        } else {
-          1_000_000_000
-        }
+      left - ticks_per_load(screen)
     }
   }
+}
+
+spec fn ticks_per_load(screen: Screen) -> Int {
+  claim result >= 1
+
+  if screen.load_time is some(time) { time.units * screen.refresh.units } else { 1_000_000_000 }
 }
 
 // What someone who watches the entries sees.
@@ -116,6 +117,62 @@ pub proof fn playable_lists_fit(entries: [Entry], screen: Screen, picture_bytes:
   earlier = entries[..entries.size - 1]
   playable_lists_fit(earlier, screen, picture_bytes)
   shown_pictures_fit(entries, screen, picture_bytes)
+}
+
+// A stretch is what lies between two pauses. They count from 0, so this is the last one's number.
+pub spec fn pauses_in(cues: [Cue]) -> Int { cues.count(cue => cue.view is :pause) }
+
+// The distinct pictures of the stretches from `first` to `last`.
+pub spec fn pictures_in(cues: [Cue], first: Int, last: Int) -> [Size] {
+  claim every i in 0..result.size, j in 0..i { result[i] != result[j] }
+
+  cue = cues.last() else return []
+  earlier = cues[..cues.size - 1]
+  before = pictures_in(earlier, first, last)
+  :picture(picture) = cue.view else return before
+  if first <= pauses_in(earlier) <= last and not before.has(picture) {
+    before + [picture]
+  } else {
+    before
+  }
+}
+
+// How many loads there's time for in the pauses between those stretches.
+pub spec fn loads_between(cues: [Cue], first: Int, last: Int, screen: Screen) -> Int {
+  claim result >= 0
+
+  cue = cues.last() else return 0
+  earlier = cues[..cues.size - 1]
+  is_between = cue.view is :pause and first <= pauses_in(earlier) < last
+  loads_between(earlier, first, last, screen)
+    + if is_between { loads_in(cue.span, screen) } else { 0 }
+}
+
+pub spec fn loads_in(pause: Span, screen: Screen) -> Int {
+  (pause.end - pause.first) * 1_000_000_000 / ticks_per_load(screen)
+}
+
+// Whether some stretches in a row have more pictures than the memory holds at their start and
+// their pauses can load.
+pub spec fn overruns(cues: [Cue], screen: Screen, picture_bytes: PictureBytes) -> Bool {
+  any last in 0..=pauses_in(cues), first in 0..=last {
+    pictures_in(cues, first, last).size
+      > screen.memory_bytes / picture_bytes + loads_between(cues, first, last, screen)
+  }
+}
+
+// So no list at all, however it was planned, can play cues that overrun.
+pub proof fn playable_lists_keep_up(entries: [Entry], screen: Screen, picture_bytes: PictureBytes) {
+  require is_playable(entries, screen, picture_bytes)
+  claim not overruns(cues_of(entries), screen, picture_bytes)
+
+  cues = cues_of(entries)
+  prove every last in 0..=pauses_in(cues), first in 0..=last {
+    pictures_in(cues, first, last).size
+      <= screen.memory_bytes / picture_bytes + loads_between(cues, first, last, screen)
+  } by {
+    each_takes_a_load(entries, screen, picture_bytes, pictures_in(cues, first, last), first, last)
+  }
 }
 
 fn Screen.load_ticks(self) -> Int {

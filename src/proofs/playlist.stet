@@ -1,4 +1,5 @@
-// Why the pictures between two pauses are all in memory at once, in any list that can be played.
+// Why, in any list that can be played, the pictures between two pauses are all in memory at once,
+// and each picture beyond those that the memory holds takes a load.
 part of playlist
 
 // Returns a slot that holds the picture, among the first `count`, or else -1.
@@ -64,4 +65,106 @@ proof fn shown_pictures_fit(entries: [Entry], screen: Screen, picture_bytes: Pic
   }
 
   pigeonhole_in_range(shown, picture => slot_holding(entries, picture, capacity), 0, capacity)
+}
+
+spec fn is_held(entries: [Entry], picture: Size, capacity: Int) -> Bool {
+  any slot in 0..capacity { last_loaded(entries, slot) == picture }
+}
+
+proof fn held_pictures_fit(entries: [Entry], pictures: [Size], capacity: Int) {
+  require capacity >= 0, pictures.all_distinct(picture => picture)
+  require every picture in pictures { is_held(entries, picture, capacity) }
+  claim pictures.size <= capacity
+
+  pigeonhole_in_range(pictures, picture => slot_holding(entries, picture, capacity), 0, capacity)
+}
+
+proof fn last_stretch_is_since_pause(cues: [Cue], first: Int, last: Int, picture: Size) {
+  require pictures_in(cues, first, last).has(picture), pauses_in(cues) <= first
+  claim pauses_in(cues) == first and since_pause(cues).has(picture)
+  decreases cues.size
+
+  if not cues.is_empty() and pictures_in(cues[..cues.size - 1], first, last).has(picture) {
+    last_stretch_is_since_pause(cues[..cues.size - 1], first, last, picture)
+  }
+}
+
+// How many more loads the current pause has time for.
+spec fn loads_left(entries: [Entry], screen: Screen) -> Int {
+  (ticks_left(entries, screen) else 0) / ticks_per_load(screen)
+}
+
+proof fn ticks_are_left(entries: [Entry], screen: Screen, picture_bytes: PictureBytes) {
+  require is_playable(entries, screen, picture_bytes)
+  claim if ticks_left(entries, screen) is some(left) {
+    left >= 0
+  } else {
+    cues_of(entries).is_empty()
+  }
+
+  decreases entries.size
+
+  if not entries.is_empty() {
+    ticks_are_left(entries[..entries.size - 1], screen, picture_bytes)
+  }
+}
+
+// The pictures have each been shown in the stretches from `first` to `last`, or are in memory
+// before those end. Undoing a load loses at most one of them, and the rest were in memory together
+// in the first stretch.
+proof fn each_takes_a_load(
+  entries: [Entry],
+  screen: Screen,
+  picture_bytes: PictureBytes,
+  pictures: [Size],
+  first: Int,
+  last: Int,
+) {
+  spec cues = cues_of(entries)
+  spec capacity = screen.memory_bytes / picture_bytes
+
+  require is_playable(entries, screen, picture_bytes), 0 <= first <= last
+  require pictures.all_distinct(picture => picture)
+  require every picture in pictures {
+    pictures_in(cues, first, last).has(picture)
+      or (pauses_in(cues) <= last and is_held(entries, picture, capacity))
+  }
+
+  claim pictures.size
+      + (if first < pauses_in(cues) <= last { loads_left(entries, screen) } else { 0 })
+    <= capacity + loads_between(cues, first, last, screen)
+
+  decreases entries.size
+
+  if pauses_in(cues) <= first {
+    prove every picture in pictures { is_held(entries, picture, capacity) } by {
+      if pictures_in(cues, first, last).has(picture) {
+        last_stretch_is_since_pause(cues, first, last, picture)
+        shown_picture_stays(entries, screen, picture_bytes, picture)
+      }
+    }
+
+    held_pictures_fit(entries, pictures, capacity)
+    return
+  }
+
+  entry = entries.last() else return
+  earlier = entries[..entries.size - 1]
+  ticks_are_left(earlier, screen, picture_bytes)
+  prove loads_left(earlier, screen) >= 0
+  prove every slot: Int {
+    (entry is :load(_, into) and into == slot)
+      or last_loaded(entries, slot) == last_loaded(earlier, slot)
+  }
+
+  if entry is :show(_, _, slot) { loaded_slot_fits(earlier, screen, picture_bytes, slot) }
+  if entry is :load(_, _) {
+    prove loads_left(entries, screen) == loads_left(earlier, screen) - 1
+  }
+
+  if entry is :load(loaded, _) and pauses_in(cues) <= last and pictures.find(loaded) is some(at) {
+    each_takes_a_load(earlier, screen, picture_bytes, pictures.without(at), first, last)
+  } else {
+    each_takes_a_load(earlier, screen, picture_bytes, pictures, first, last)
+  }
 }
