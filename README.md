@@ -141,8 +141,8 @@ For every test, once it has been read, and every screen:
 - In the playback list, a picture is shown only from a slot that holds it, and the slots fit in the
   memory. Each load is before the test, or in a pause that has time for it. It's into one of the
   slots that the JSON counts.
-- A test is refused for memory only if no playback list at all could play its frames. That
-  counts pictures by their shapes, even where two would have the same pixels.
+- A test is refused for memory or loading time only if no playback list at all could play its
+  frames. That counts pictures by their shapes, even where two would have the same pixels.
 - The JSON of a compiled test has that canvas, timing, pictures and playback.
 
 The proofs are about runs that finish. They don't rule out a panic, or a list so large that the
@@ -158,13 +158,13 @@ picture, and more for pictures with many shapes.
 - That an event isn't scheduled twice, and that shapes written later are in front.
 - That every load is of a picture that's then shown.
 - Where `rounding steady` begins each trial, so that equal trials get equal frames.
-- That a test is refused for loading time only if no plan could play its frames, and which stretch
-  and how many pictures a refusal for memory or time names.
+- Which stretch and how many pictures a refusal for memory or time names.
 
-Ten thousand random tests and screens go through the whole command, with rates like 59.94 Hz and
-7.5 Hz among them, and with comments and every kind of line ending. A model that works frame by
-frame, and searches every plan, decides whether each should compile. It checks the JSON, the text
-and the refusals word for word, and plays each list.
-The planner is also compared with a second search, at load times on both sides of an exact fit.
+Thirteen thousand random tests and screens go through the whole command, with rates like 59.94 Hz and
+7.5 Hz among them, and with comments, every kind of line ending, and shapes on both sides of each
+edge of the canvas. A model that works frame by frame, and searches every plan, decides whether each
+should compile. It checks the JSON, the text and the refusals word for word, and plays each list.
+The planner is also compared with a second search, at load times on both sides of an exact fit, and
+has to plan tests with hundreds of pictures and pauses that leave no time to spare.
 Scripts run a 24-hour test, one with 100,000 misses and one with ten million events through the
 built program, and time tests that are large in other ways.

@@ -116,6 +116,13 @@ pub fn compile(pattern: Pattern, screen: Screen) -> Compiled {
     }
   }
 
+  // Nor is loading time: see playlist.playable_lists_keep_up.
+  claim if fails NotLoadable(refusal) and refusal.shortage is :time(_, _) {
+    any reel.reel_of(_, _) returned film {
+      playlist.overruns(film.cues, screen, 4 * pattern.canvas.width * pattern.canvas.height)
+    }
+  }
+
   events = timeline.events_of(pattern.steps)
   timed = Schedule.new(events, Grid.new(events, screen.refresh, pattern.rounding)) catch refusal {
     is_fixed_by_steady = pattern.rounding is :nearest

@@ -4,9 +4,11 @@
 // that's needed soonest, in place of the one that's needed latest, for as long as that brings a
 // sooner picture in. So a long pause does the work that a later, shorter one has no time for.
 // Pictures are all the same size, so no other choice leaves more of the near future loaded.
+part proofs/planner
+
 import ./frames { Frame }
-import ./playlist { PictureBytes, Playlist, Screen }
-import ./reel { Reel }
+import ./playlist { PictureBytes, Playlist, Screen, loads_between, pauses_in, pictures_in }
+import ./reel { Cue, Reel }
 
 // Both are about the stretch that begins at `first_frame`.
 pub type Shortage =
@@ -21,7 +23,9 @@ type Need { stretch: Size, picture: Size }
 type Stretch { first_frame: Frame, after: List<Need> = [] }
 
 type Planner {
+  cues: ProofOnly<List<Cue>>,
   list: Playlist,
+  current: Size = 0,  // the stretch that's playing, or next to play
   never_needed: Size,
   missing: Heap<Need>,  // the pictures to load, soonest first
 
@@ -30,6 +34,7 @@ type Planner {
   // entry stays after its stretch has played, but is then too soon to be chosen.
   replaceable: Heap<Need> = Heap(),
 }
+  claim is_heap(@missing.items(), is_sooner) and is_heap(@replaceable.items(), is_later)
 
 pub fn plan(reel: Reel, screen: Screen, picture_bytes: PictureBytes) -> Playlist {
   claim if succeeds { playlist.cues_of(result.entries) == reel.cues }
@@ -38,6 +43,7 @@ pub fn plan(reel: Reel, screen: Screen, picture_bytes: PictureBytes) -> Playlist
   }
 
   claim (fails Shortage.memory(_, _)) == playlist.overflows(reel.cues, screen, picture_bytes)
+  claim if fails Shortage.time(_, _) { playlist.overruns(reel.cues, screen, picture_bytes) }
 
   (stretches, first_needs) = stretches_of(reel)
   list = Playlist.new(screen, picture_bytes)
@@ -48,18 +54,23 @@ pub fn plan(reel: Reel, screen: Screen, picture_bytes: PictureBytes) -> Playlist
   }
 
   missing = Heap.of(first_needs, is_sooner)
-  var planner = Planner { list, never_needed: stretches.size, missing }, current = 0
+  var planner = Planner { cues: proof_only(reel.cues), list, never_needed: stretches.size, missing }
   planner.load_ahead()
-  for cue in reel.cues {
-    stretch = stretches[current]
+  for at, cue in reel.cues {
+    invariant planner.current == pauses_in(reel.cues[..at]) and planner.is_on_course(0)
+
+    stretch = stretches[planner.current]
+    spec before = planner
+    proof cue_is_in_stretch(reel.cues, at)
+    proof on_course_is_ready(planner)
     if not planner.list.play(cue) {
       absent = stretch.after.count(need => not planner.list.is_loaded(need.picture))
       fail Shortage.time(stretch.first_frame, absent)
     }
 
     if cue.view is :pause {
-      for need in stretch.after { planner.replaceable.push(need, is_later) }
-      current += 1
+      planner.finish(stretch)
+      proof pause_keeps_course(before, planner, at, stretch.after)
       planner.load_ahead()
     }
   }
@@ -67,10 +78,25 @@ pub fn plan(reel: Reel, screen: Screen, picture_bytes: PictureBytes) -> Playlist
   planner.list
 }
 
+// Moves on from a stretch that has played, whose pictures may now be replaced.
+fn Planner.finish(edit self, stretch: Stretch) {
+  claim @current == old @current + 1
+  claim is_permutation(@replaceable.items(), (old @replaceable).items() + stretch.after)
+
+  for need in stretch.after { @replaceable.push(need, is_later) }
+  @current += 1
+}
+
 fn Planner.load_ahead(edit self) {
+  proved require @is_on_course(@list.spare_loads())
+  claim @is_on_course(0)
   claim playlist.cues_of(@list.entries) == playlist.cues_of(old @list.entries)
 
   while @list.has_time_to_load() and @missing.peek() is some(wanted) {
+    invariant @is_on_course(@list.spare_loads())
+
+    spec before = self
+    proof best_is_on_course(self, wanted)
     var replacing: Size? = none
     if @list.slots.size >= @list.capacity() {
       latest = @replaceable.peek() else return
@@ -82,6 +108,7 @@ fn Planner.load_ahead(edit self) {
 
     @missing.pop(is_sooner)
     @list.load(wanted.picture, replacing)
+    proof load_keeps_course(before, self, wanted)
   }
 }
 
@@ -99,6 +126,9 @@ fn stretches_of(reel: Reel) -> (List<Stretch>, List<Need>) {
     }
   }
 
+  claim result.0.size == pauses_in(reel.cues) + 1
+  claim are_needs_of(result.0, result.1, reel.cues, result.0.size)
+
   var stretches: List<Stretch> = [Stretch { first_frame: 0 }]
   var first_needs = List<Need>(), last_uses = Map<Size, (Size, Size)>()
   never_needed = reel.cues.count(cue => cue.view is :pause) + 1
@@ -115,6 +145,10 @@ fn stretches_of(reel: Reel) -> (List<Stretch>, List<Need>) {
         stretch.after.size == playlist.since_pause(reel.cues[..end]).size
       }
     }
+
+    invariant stretches.size == pauses_in(reel.cues[..at]) + 1 <= never_needed
+    invariant are_needs_of(stretches, first_needs, reel.cues[..at], never_needed)
+    invariant are_last_uses(last_uses, stretches, reel.cues[..at], never_needed)
 
     if cue.view is :pause { stretches.push(Stretch { first_frame: cue.span.end }) }
     :picture(picture) = cue.view else continue

@@ -31,6 +31,7 @@ pub type Playlist {
   claim is_playable(@entries, @screen, @picture_bytes)
   claim @slots.size * @picture_bytes <= @screen.memory_bytes
   claim every picture, slot in @slot_of { slot < @slots.size and @slots[slot] == picture }
+  claim every slot, picture in @slots { @slot_of.get(picture) == slot }
   claim every slot, picture in @slots { last_loaded(@entries, slot) == picture }
   claim every entry in @entries {
     if entry is :load(_, slot) { slot < @slots.size }
@@ -188,16 +189,25 @@ pub fn Playlist.capacity(self) -> Int { @screen.memory_bytes / @picture_bytes }
 
 pub fn Playlist.is_loaded(self, picture: Size) -> Bool { @slot_of.has(picture) }
 
+// How many more loads there's time for, or none before the test begins.
+pub spec fn Playlist.spare_loads(self) -> Int? { (try @spare_ticks) / ticks_per_load(@screen) }
+
 pub fn Playlist.has_time_to_load(self) -> Bool {
+  claim result == ((@spare_loads() else 1) >= 1)
+
   spare = @spare_ticks else return true
   spare >= @screen.load_ticks()
 }
 
 // Loads a picture in place of another, or else into a slot that hasn't been used.
 pub fn Playlist.load(edit self, picture: Size, replacing: Size?) {
-  require @has_time_to_load()
+  require @has_time_to_load(), not @is_loaded(picture)
   require if replacing is some(other) { @is_loaded(other) } else { @slots.size < @capacity() }
   claim cues_of(@entries) == cues_of(old @entries)
+  claim @spare_loads() == (old self).spare_loads().map(spare => spare - 1)
+  claim every other: Size {
+    @is_loaded(other) == (other == picture or ((old self).is_loaded(other) and replacing != other))
+  }
 
   var slot = @slots.size
   if replacing is some(other) {
@@ -216,6 +226,8 @@ pub fn Playlist.load(edit self, picture: Size, replacing: Size?) {
 pub fn Playlist.play(edit self, cue: Cue) -> Bool {
   claim cues_of(@entries)
     == if result { cues_of(old @entries) + [cue] } else { cues_of(old @entries) }
+  claim result == if cue.view is :picture(picture) { @is_loaded(picture) } else { true }
+  claim if cue.view is :pause { @spare_loads() == loads_in(cue.span, @screen) }
 
   entry: Entry = match cue.view {
     :pause => :pause(cue.span)
