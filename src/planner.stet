@@ -57,6 +57,7 @@ pub fn plan(reel: Reel, screen: Screen, picture_bytes: PictureBytes) -> Playlist
   var planner = Planner { cues: proof_only(reel.cues), list, never_needed: stretches.size, missing }
   planner.load_ahead()
   for at, cue in reel.cues {
+    // If any plan could play the cues, what has been loaded so far still can.
     invariant planner.current == pauses_in(reel.cues[..at]) and planner.is_on_course(0)
 
     stretch = stretches[planner.current]

@@ -148,7 +148,6 @@ pub fn reel_of(schedule: Schedule, canvas: Extent) -> Reel {
   while frame < end {
     // The cues so far play every frame before this one.
     invariant covers(cues, frame) and every cue in cues { is_right(cue, ids.keys(), runs, canvas) }
-    invariant are_on_canvas(ids.keys(), canvas)
 
     invariant every i in entered..sprites.size { sprites[i].span.first >= frame }
     invariant holds_entered(in_play, sprites, entered, frame)

@@ -107,12 +107,9 @@ proof fn pause_comes_first(cues: [Cue], at: Size, last: Int, screen: Screen) {
 
   earlier = cues[..cues.size - 1]
   if at < earlier.size {
-    prove earlier[..at] == cues[..at]
-    cue_is_in_stretch(earlier, at)
     pause_comes_first(earlier, at, last, screen)
   } else {
     no_loads_within(earlier, current, last, screen)
-    no_loads_within(earlier, current + 1, last, screen)
   }
 }
 
@@ -186,7 +183,6 @@ proof fn on_course_is_ready(planner: Planner) {
 
   if planner.is_hopeless() { return }
   no_loads_within(planner.cues, planner.current, planner.current, planner.list.screen)
-  prove planner.lacking(planner.current) == 0
   prove every picture: Size {
     planner.missing.items().count_of(Need { stretch: planner.current, picture }) == 0
   }
@@ -239,7 +235,6 @@ proof fn lacking_and_held_fit(missing: [Need], held: [Size], shown: [Size], last
 
   if missing.last() is some(need) {
     rest = missing[..missing.size - 1]
-    prove not rest.has(need)
     lacking_and_held_fit(
       rest,
       if need.stretch <= last { held + [need.picture] } else { held },
@@ -260,11 +255,7 @@ proof fn nothing_to_gain(planner: Planner, wanted: Need, last: Int) {
   claim planner.lacking(last) <= planner.loads_until(last)
 
   missing = planner.missing.items()
-  prove is_minimum(wanted, missing, is_sooner)
   if last < wanted.stretch { return }
-  prove if planner.replaceable.peek() is some(latest) {
-    is_minimum(latest, planner.replaceable.items(), is_later)
-  }
 
   shown = pictures_in(planner.cues, planner.current, last)
   prove every picture in planner.list.slots { shown.has(picture) } by {
@@ -274,6 +265,8 @@ proof fn nothing_to_gain(planner: Planner, wanted: Need, last: Int) {
   }
 
   prove every need in missing { missing.count_of(need) == 1 }
+
+  // The missing pictures are shown in those stretches too, besides all those that are loaded.
   prove every need in missing { need.stretch > last or shown.has(need.picture) } by {
     needed_pictures_are_shown(planner.cues, planner.current, last, need.picture)
   }

@@ -151,11 +151,6 @@ proof fn each_takes_a_load(
   entry = entries.last() else return
   earlier = entries[..entries.size - 1]
   ticks_are_left(earlier, screen, picture_bytes)
-  prove loads_left(earlier, screen) >= 0
-  prove every slot: Int {
-    (entry is :load(_, into) and into == slot)
-      or last_loaded(entries, slot) == last_loaded(earlier, slot)
-  }
 
   if entry is :show(_, _, slot) { loaded_slot_fits(earlier, screen, picture_bytes, slot) }
   if entry is :load(_, _) {
