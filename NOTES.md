@@ -31,8 +31,8 @@
 - A time halfway between two frames goes to the later. A rate halfway between two cycles goes to the
   faster, and none is faster than half the refresh rate.
 - No tolerance excuses a show or a pause that gets no frames, a flicker that never goes off, or a
-  drift that's on for only one frame. A drift with no frames is told just that, and one that ends
-  where it starts isn't a drift.
+  drift that's on for only one frame. A drift with no frames isn't also told that it never moves,
+  and one that ends where it starts isn't a drift.
 - A flicker that misses its rate is told just that, even if it would also never go off.
 - A flicker's cycle may have an odd number of frames, and the extra one is on. So 12 Hz at 60 Hz is
   3 frames on and 2 off.

@@ -125,8 +125,8 @@ For every test, once it has been read, and every screen:
   going off, or drifts and is on for only one frame. So a drift that compiles is on for at least two.
   A refusal is judged by frames and cycles that keep the two rules above. Every miss is counted in
   one message, which has its step's line and column, and every message is printed.
-- Steady rounding is suggested exactly when a test with nearest rounding is refused for timing, and
-  would have no miss with it.
+- A refusal for timing suggests steady rounding exactly when the test has nearest rounding, and would
+  have no miss with steady.
 - A test that's refused for timing, memory or loading time writes no list, and exits with 1. The exit
   code is 0 exactly when the output was written.
 - A test is called too long exactly when it lasts over 24 hours. Otherwise it's refused for its size

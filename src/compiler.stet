@@ -64,7 +64,7 @@ pub fn compile(pattern: Pattern, screen: Screen) -> Compiled {
     every i in 0..result.pictures.size, j in 0..i { result.pictures[i] != result.pictures[j] }
   }
 
-  // No memory is spent on what can't be seen.
+  // No memory is spent on a shape that's off the canvas.
   claim if succeeds {
     every picture in result.pictures, layer in picture.layers {
       overlaps(layer.shape, layer.at, pattern.canvas)
