@@ -1,12 +1,9 @@
 # Notes
 
 ## Open questions
-- **Should a drift be refused whenever nothing of it is seen to move?** We refuse just what was asked
-  for, and these still compile with no warning:
-  - One that's never on the canvas while it's on. Besides missing a corner or jumping the canvas, it
-    may end just short of a goal that's barely inside an edge, or cross while it has flickered off.
-  - One that's on the canvas for only one of its frames.
-  - One that's on for several frames, but flickers off for good before it has moved half a pixel.
+- **Should the message for an unknown step name `hold`?** It still says "expected show, pause,
+  sequence, together or repeat", since a test with no hold has to get exactly the answer that it got
+  before.
 
 ## Rules that must always hold
 1. Events that I declare together begin on the same frame.
@@ -19,9 +16,12 @@
 5. Every picture is loaded before it's shown, and loading happens only before the test or in a
    pause that's long enough.
 6. The loaded pictures never take more memory than the screen has.
-7. A test isn't refused for memory or loading time if some plan could play it.
+7. A test isn't refused for memory or loading time if some plan could play it, with holds or without.
 8. A drift that compiles is on for at least two frames.
 9. No picture has a shape whose box is wholly off the canvas.
+10. A held shape is in the picture on every frame of its block, pauses included.
+11. Nothing is ever loaded into the slot whose picture is on the screen.
+12. Putting steps in a hold never changes their frames or their misses.
 
 ## Other rules
 - A value exactly on the edge of its tolerance passes. Exact values are compared, so one frame at
@@ -45,19 +45,28 @@
 - Two pictures are the same if they have the same forms, sizes, colors and places in the same order.
   Names and pixels don't count, and a shape that's hidden behind another does. The background alone
   takes no memory.
-- Nothing loads while any shape is in play, even one that has flickered off. For now that goes for a
-  fixation cross too, whatever pauses are written beside it. So all the pictures between two pauses
-  have to fit in memory at once.
+- A hold's start and end are rounded like any other times, and it has no tolerance. `rounding steady`
+  ignores it when it finds the trials. So if it begins or ends just before a trial that's beside it,
+  it may do so on that trial's second frame, as a pause may. Its block's frames are its own, even if
+  one of the block's shorter pauses is rounded a frame past them.
+- Nothing loads while any show is in play, even one that has flickered off or left the canvas. A frame
+  with only held shapes in play is a pause.
+- Pause frames in a row are one pause for as long as the picture stays the same, even from one hold
+  to the next. That picture is loaded before the pause begins, and stays until it ends. So the
+  pictures between two pauses have to fit in memory together with those of both pauses.
 - A picture loads in one frame, unless a load time is given. Loading before the test has no time
   limit. A load can't be split between two pauses.
 - All the timing misses are reported at once, with one message for the repeats that miss alike.
   Loading is judged only after that. Too little memory is reported for the stretch that needs the
   most, and too little time for the first that isn't ready. Reading stops at the first mistake.
+- A refusal for memory or loading time names the frame on which the pause before its stretch ends. It
+  points to a show that begins there, or else a hold that begins there, or else one that ends there.
+  Among several, it's the one that's written first.
 - A refusal leaves the `--out` file as it was, and `--out` may not be the test itself.
 - Times and rates have at most three decimal places. So that arithmetic is exact, a test lasts at
   most 24 hours, rates go up to 10,000 Hz, and sizes and places to a million pixels. Steps nest up
   to 1,000 deep.
-- A test has at most ten million shows and pauses, counting every repeat, since they're all held in
+- A test has at most ten million shows, pauses and holds, counting every repeat, since they're all in
   memory. That's more than one for every frame of 24 hours at 100 Hz.
 - The playback list has no limit, since one would refuse tests that can be played. So a very large
   list can run the compiler out of memory.
