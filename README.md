@@ -73,8 +73,9 @@ Any duration or rate may be followed by a tolerance of its own, as in `for 50ms 
 
 A show whose box is wholly beyond one edge of the canvas is a mistake in the test, even if it
 touches that edge. On a canvas of 800x600, `circle 20` is allowed at `409,0` and not at `410,0`. A
-drift is a mistake only if its start and its goal are both beyond the same edge. So one that misses
-a corner, or jumps the canvas between two frames, isn't caught, though nothing of it is seen.
+drift is a mistake only if its start and its goal are both beyond the same edge. Any other drift
+that's on for two frames is allowed even if no movement is seen, as when it misses a corner, jumps
+the canvas, is on it for only one frame, or flickers off before it has moved a pixel.
 
 On each frame where a drifting shape is wholly beyond an edge, it's left out of the picture, and so
 takes no memory. It's still in play, so a frame with nothing left is a blank and not a pause. Such
