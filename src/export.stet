@@ -68,7 +68,9 @@ spec fn means(step: Instruction, entry: Entry) -> Bool {
     :show(span, picture, slot) =>
       step.verb is :show and lasts(step, span) and step.picture == picture and step.slot == slot
     :blank(span) => step.verb is :blank and lasts(step, span)
-    :pause(span) => step.verb is :pause and lasts(step, span)
+    :pause(span) => step.verb is :pause and lasts(step, span) and step.picture is none
+    :pause_on(span, picture, slot) =>
+      step.verb is :pause and lasts(step, span) and step.picture == picture and step.slot == slot
   }
 }
 
@@ -122,6 +124,7 @@ fn instruction_of(entry: Entry) -> Instruction {
     :show(span, picture, slot) => Instruction { ..lasting(:show, span), picture, slot }
     :blank(span) => lasting(:blank, span)
     :pause(span) => lasting(:pause, span)
+    :pause_on(span, picture, slot) => Instruction { ..lasting(:pause, span), picture, slot }
   }
 }
 

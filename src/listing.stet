@@ -95,6 +95,8 @@ fn playback_table(entries: [Entry]) -> Text {
       :show(span, picture, slot) => cue_cells(span, "show picture {picture} from slot {slot}")
       :blank(span) => cue_cells(span, "blank")
       :pause(span) => cue_cells(span, "pause")
+      :pause_on(span, picture, slot) =>
+        cue_cells(span, "pause on picture {picture} from slot {slot}")
     })
   }
 

@@ -69,7 +69,7 @@ pub fn plan(reel: Reel, screen: Screen, picture_bytes: PictureBytes) -> Playlist
       fail Shortage.time(stretch.first_frame, absent)
     }
 
-    if cue.view is :pause {
+    if cue.view is :pause(_) {
       planner.finish(stretch)
       proof pause_keeps_course(before, planner, at, stretch.after)
       planner.load_ahead()
@@ -132,7 +132,7 @@ fn stretches_of(reel: Reel) -> (List<Stretch>, List<Need>) {
 
   var stretches: List<Stretch> = [Stretch { first_frame: 0 }]
   var first_needs = List<Need>(), last_uses = Map<Size, (Size, Size)>()
-  never_needed = reel.cues.count(cue => cue.view is :pause) + 1
+  never_needed = reel.cues.count(cue => cue.view is :pause(_)) + 1
   for at, cue in reel.cues {
     invariant stretches[stretches.size - 1].after.size == playlist.since_pause(reel.cues[..at]).size
     invariant every _, use in last_uses { use.0 < stretches.size }
@@ -151,7 +151,7 @@ fn stretches_of(reel: Reel) -> (List<Stretch>, List<Need>) {
     invariant are_needs_of(stretches, first_needs, reel.cues[..at], never_needed)
     invariant are_last_uses(last_uses, stretches, reel.cues[..at], never_needed)
 
-    if cue.view is :pause { stretches.push(Stretch { first_frame: cue.span.end }) }
+    if cue.view is :pause(_) { stretches.push(Stretch { first_frame: cue.span.end }) }
     :picture(picture) = cue.view else continue
     current = stretches.size - 1
     match last_uses.get(picture) {

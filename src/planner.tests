@@ -9,7 +9,7 @@ fn reel_from(script: Str) -> Reel {
   for c in script.bytes {
     size = c.to_digit(10) else 1
     view: View = match c {
-      '0'..='9' => :pause
+      '0'..='9' => :pause(none)
       '-' => :blank
       else => :picture(c - 'a')
     }
@@ -45,6 +45,7 @@ fn planned(script: Str, capacity: Size) -> Text {
       :show(_, picture, _) => "{Char(u8(picture) + 'a')}"
       :blank(_) => "-"
       :pause(span) => "{span.size()}"
+      :pause_on(span, picture, _) => "{span.size()}:{Char(u8(picture) + 'a')}"
     })
     .join("")
 }
@@ -187,7 +188,7 @@ fn Rehearsal.pause(edit self, loads: Int, reloads: Bool) {
     @replaced.push(@shown.swap_remove(@rng.below(@shown.size)))
   }
 
-  @add(:pause, 2 * loads + 1)
+  @add(:pause(none), 2 * loads + 1)
 }
 
 // A block's trials are alike: a few that each change up to everything, or hundreds of quick ones.

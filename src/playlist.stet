@@ -19,6 +19,7 @@ pub type Entry =
   | show(span: Span, picture: Size, slot: Size)
   | blank(Span)
   | pause(Span)
+  | pause_on(span: Span, picture: Size, slot: Size)
 
 pub type Playlist {
   pub readonly screen: Screen,
@@ -27,6 +28,7 @@ pub type Playlist {
   pub readonly slots: List<Size> = [],  // the picture in each slot that has been used
   slot_of: Map<Size, Size> = Map(),
   spare_ticks: Int? = none,  // the time left for loading, or none before the test begins
+  pub readonly on_screen: Size? = none,  // the picture that the latest cue put up
 }
   claim is_playable(@entries, @screen, @picture_bytes)
   claim @slots.size * @picture_bytes <= @screen.memory_bytes
@@ -37,15 +39,19 @@ pub type Playlist {
     if entry is :load(_, slot) { slot < @slots.size }
   }
   claim @spare_ticks == ticks_left(@entries, @screen)
+  claim if slot_on_screen(@entries) is some(slot) {
+    slot < @slots.size and @on_screen == @slots[slot]
+  }
 
-// A picture is shown only from a slot that holds it. A load stays inside the memory, and ends
-// before its pause does.
+// A picture is shown only from a slot that holds it. A load stays inside the memory, leaves the
+// picture on the screen alone, and ends before its pause does.
 pub spec fn is_playable(entries: [Entry], screen: Screen, picture_bytes: Int) -> Bool {
   last = entries.last() else return true
   before = entries[..entries.size - 1]
   is_playable(before, screen, picture_bytes) and match last {
-    :show(_, picture, slot) => last_loaded(before, slot) == picture
+    :show(_, picture, slot) | :pause_on(_, picture, slot) => last_loaded(before, slot) == picture
     :load(_, slot) => (slot + 1) * picture_bytes <= screen.memory_bytes
+      and slot_on_screen(before) != slot
       and (ticks_left(entries, screen) else 0) >= 0
     :blank(_) | :pause(_) => true
   }
@@ -57,11 +63,20 @@ spec fn last_loaded(entries: [Entry], slot: Int) -> Size? {
   last_loaded(entries[..entries.size - 1], slot)
 }
 
+spec fn slot_on_screen(entries: [Entry]) -> Size? {
+  last = entries.last() else return none
+  match last {
+    :show(_, _, slot) | :pause_on(_, _, slot) => slot
+    :blank(_) | :pause(_) => none
+    :load(_, _) => slot_on_screen(entries[..entries.size - 1])
+  }
+}
+
 // How much of the current pause hasn't been spent on loading, or none before the test begins.
 spec fn ticks_left(entries: [Entry], screen: Screen) -> Int? {
   last = entries.last() else return none
   match last {
-    :pause(span) => (span.end - span.first) * 1_000_000_000
+    :pause(span) | :pause_on(span, _, _) => (span.end - span.first) * 1_000_000_000
     :show(_, _, _) | :blank(_) => 0
     :load(_, _) => {
       left = try ticks_left(entries[..entries.size - 1], screen)
@@ -84,7 +99,8 @@ pub spec fn cues_of(entries: [Entry]) -> [Cue] {
     :load(_, _) => before
     :show(span, picture, _) => before + [Cue { span, view: :picture(picture) }]
     :blank(span) => before + [Cue { span, view: :blank }]
-    :pause(span) => before + [Cue { span, view: :pause }]
+    :pause(span) => before + [Cue { span, view: :pause(none) }]
+    :pause_on(span, picture, _) => before + [Cue { span, view: :pause(picture) }]
   }
 }
 
@@ -95,7 +111,7 @@ pub spec fn since_pause(cues: [Cue]) -> [Size] {
   last = cues.last() else return []
   before = since_pause(cues[..cues.size - 1])
   match last.view {
-    :pause => []
+    :pause(_) => []
     :blank => before
     :picture(picture) => if before.has(picture) { before } else { before + [picture] }
   }
@@ -121,7 +137,7 @@ pub proof fn playable_lists_fit(entries: [Entry], screen: Screen, picture_bytes:
 }
 
 // A stretch is what lies between two pauses. They count from 0, so this is the last one's number.
-pub spec fn pauses_in(cues: [Cue]) -> Int { cues.count(cue => cue.view is :pause) }
+pub spec fn pauses_in(cues: [Cue]) -> Int { cues.count(cue => cue.view is :pause(_)) }
 
 // The distinct pictures of the stretches from `first` to `last`.
 pub spec fn pictures_in(cues: [Cue], first: Int, last: Int) -> [Size] {
@@ -144,7 +160,7 @@ pub spec fn loads_between(cues: [Cue], first: Int, last: Int, screen: Screen) ->
 
   cue = cues.last() else return 0
   earlier = cues[..cues.size - 1]
-  is_between = cue.view is :pause and first <= pauses_in(earlier) < last
+  is_between = cue.view is :pause(_) and first <= pauses_in(earlier) < last
   loads_between(earlier, first, last, screen)
     + if is_between { loads_in(cue.span, screen) } else { 0 }
 }
@@ -202,7 +218,12 @@ pub fn Playlist.has_time_to_load(self) -> Bool {
 // Loads a picture in place of another, or else into a slot that hasn't been used.
 pub fn Playlist.load(edit self, picture: Size, replacing: Size?) {
   require @has_time_to_load(), not @is_loaded(picture)
-  require if replacing is some(other) { @is_loaded(other) } else { @slots.size < @capacity() }
+  require if replacing is some(other) {
+    @is_loaded(other) and @on_screen != other
+  } else {
+    @slots.size < @capacity()
+  }
+
   claim cues_of(@entries) == cues_of(old @entries)
   claim @spare_loads() == (old self).spare_loads().map(spare => spare - 1)
   claim every other: Size {
@@ -226,16 +247,18 @@ pub fn Playlist.load(edit self, picture: Size, replacing: Size?) {
 pub fn Playlist.play(edit self, cue: Cue) -> Bool {
   claim cues_of(@entries)
     == if result { cues_of(old @entries) + [cue] } else { cues_of(old @entries) }
-  claim result == if cue.view is :picture(picture) { @is_loaded(picture) } else { true }
-  claim if cue.view is :pause { @spare_loads() == loads_in(cue.span, @screen) }
+  claim result == if cue.view.on_screen() is some(picture) { @is_loaded(picture) } else { true }
+  claim if cue.view is :pause(_) { @spare_loads() == loads_in(cue.span, @screen) }
 
   entry: Entry = match cue.view {
-    :pause => :pause(cue.span)
+    :pause(none) => :pause(cue.span)
+    :pause(some(picture)) => :pause_on(cue.span, picture, @slot_of.get(picture) else return false)
     :blank => :blank(cue.span)
     :picture(picture) => :show(cue.span, picture, @slot_of.get(picture) else return false)
   }
 
   @entries.push(entry)
-  @spare_ticks = if cue.view is :pause { cue.span.size() * ticks_per_frame } else { 0 }
+  @on_screen = cue.view.on_screen()
+  @spare_ticks = if cue.view is :pause(_) { cue.span.size() * ticks_per_frame } else { 0 }
   true
 }

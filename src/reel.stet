@@ -13,9 +13,17 @@ pub data Picture { layers: List<Layer> }
 
 // The background alone isn't a picture, since a player only has to clear the screen.
 pub type View =
-  | pause          // No shape is in play, so there's time to load.
+  | pause(Size?)   // No show is in play, so there's time to load. It may keep a picture up.
   | blank          // Shapes are in play, but each has flickered off or is off the canvas.
   | picture(Size)  // an index in the reel's pictures
+
+pub fn View.on_screen(self) -> Size? {
+  match self {
+    :pause(held) => held
+    :blank => none
+    :picture(id) => id
+  }
+}
 
 pub data Cue { span: Span, view: View }
 
@@ -49,7 +57,7 @@ spec fn is_right(cue: Cue, pictures: [Picture], runs: [Run], canvas: Extent) -> 
 
 spec fn is_view_of(view: View, pictures: [Picture], is_busy: Bool, layers: [Layer]) -> Bool {
   match view {
-    :pause => not is_busy
+    :pause(held) => not is_busy and held is none
     :blank => is_busy and layers.is_empty()
     :picture(id) => id < pictures.size and pictures[id].layers == layers and not layers.is_empty()
   }
@@ -221,7 +229,7 @@ fn view_of(in_play: [Sprite], frame: Frame, canvas: Extent, edit ids: Map<Pictur
     on_canvas(layers_of(in_play, frame), canvas),
   )
 
-  if in_play.is_empty() { return :pause }
+  if in_play.is_empty() { return :pause(none) }
   var layers = in_play.filter_map(sprite => sprite.layer_at(frame))
   prove identical(layers, layers_of(in_play, frame)) by { drawn_layers_are_due(in_play, frame) }
   layers.retain(layer => not layer.shape.stays_off(layer.at, layer.at, canvas))

@@ -10,7 +10,8 @@ fn cues(steps: Str) -> Text {
   reel_from(steps).cues
     .map(cue => {
       view = match cue.view {
-        :pause => "pause"
+        :pause(none) => "pause"
+        :pause(some(id)) => "pause_on_{id}"
         :blank => "blank"
         :picture(id) => "{id}"
       }

@@ -91,14 +91,14 @@ proof fn cue_is_in_stretch(cues: [Cue], at: Size) {
   require at < cues.size
 
   spec current = pauses_in(cues[..at])
-  claim current + Int(cues[at].view is :pause) <= pauses_in(cues)
+  claim current + Int(cues[at].view is :pause(_)) <= pauses_in(cues)
   claim if cues[at].view is :picture(picture) { next_need(cues, current, picture) == current }
 }
 
 proof fn pause_comes_first(cues: [Cue], at: Size, last: Int, screen: Screen) {
   spec current = pauses_in(cues[..at])
 
-  require at < cues.size, cues[at].view is :pause, current < last
+  require at < cues.size, cues[at].view is :pause(_), current < last
 
   claim loads_between(cues, current, last, screen)
     == playlist.loads_in(cues[at].span, screen) + loads_between(cues, current + 1, last, screen)
@@ -192,7 +192,7 @@ proof fn on_course_is_ready(planner: Planner) {
 proof fn pause_keeps_course(before: Planner, after: Planner, at: Size, needs: [Need]) {
   spec cues = before.cues
 
-  require at < cues.size, cues[at].view is :pause, before.current == pauses_in(cues[..at])
+  require at < cues.size, cues[at].view is :pause(_), before.current == pauses_in(cues[..at])
   require before.is_on_course(0), is_after(needs, cues, before.current, before.never_needed)
   require after.has_task_of(before), after.current == before.current + 1
   require identical(after.missing.items(), before.missing.items())
