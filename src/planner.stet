@@ -4,6 +4,9 @@
 // that's needed soonest, in place of the one that's needed latest, for as long as that brings a
 // sooner picture in. So a long pause does the work that a later, shorter one has no time for.
 // Pictures are all the same size, so no other choice leaves more of the near future loaded.
+//
+// A picture that a pause keeps up is needed by the stretches on both sides of it. So it's loaded
+// before the pause begins, and nothing is needed sooner while the pause lasts.
 part proofs/planner
 
 import ./frames { Frame }
@@ -18,9 +21,17 @@ pub type Shortage =
 // When a picture is next needed. The number of stretches stands for never.
 type Need { stretch: Size, picture: Size }
 
-// The frames between two pauses, whose pictures all have to be loaded before it begins. `after`
-// has each of those pictures once, with its next need after this stretch.
+// The frames between two pauses, which may be none. Its pictures and those of both pauses have to
+// be loaded before it begins. `after` has each of them once, with its next need after this stretch.
 type Stretch { first_frame: Frame, after: List<Need> = [] }
+
+// What the cues so far need.
+type Survey {
+  never_needed: Size,
+  stretches: List<Stretch> = [Stretch { first_frame: 0 }],
+  first_needs: List<Need> = [],
+  last_uses: Map<Size, (Size, Size)> = Map(),  // a picture's latest stretch, and its index there
+}
 
 type Planner {
   cues: ProofOnly<List<Cue>>,
@@ -115,56 +126,45 @@ fn Planner.load_ahead(edit self) {
 
 // Returns the stretches, and the first need of each picture.
 fn stretches_of(reel: Reel) -> (List<Stretch>, List<Need>) {
-  claim every stretch in result.0 {
-    any end in 0..=reel.cues.size {
-      stretch.after.size == playlist.since_pause(reel.cues[..end]).size
-    }
-  }
-
-  claim every end in 0..=reel.cues.size {
-    any stretch in result.0 {
-      stretch.after.size >= playlist.since_pause(reel.cues[..end]).size
-    }
-  }
-
   claim result.0.size == pauses_in(reel.cues) + 1
   claim are_needs_of(result.0, result.1, reel.cues, result.0.size)
 
-  var stretches: List<Stretch> = [Stretch { first_frame: 0 }]
-  var first_needs = List<Need>(), last_uses = Map<Size, (Size, Size)>()
-  never_needed = reel.cues.count(cue => cue.view is :pause(_)) + 1
+  var survey = Survey { never_needed: reel.cues.count(cue => cue.view is :pause(_)) + 1 }
   for at, cue in reel.cues {
-    invariant stretches[stretches.size - 1].after.size == playlist.since_pause(reel.cues[..at]).size
-    invariant every _, use in last_uses { use.0 < stretches.size }
-    invariant every shown: Size {
-      playlist.since_pause(reel.cues[..at]).has(shown)
-        == (last_uses.get(shown) is some(use) and use.0 == stretches.size - 1)
-    }
+    invariant survey.stretches.size == pauses_in(reel.cues[..at]) + 1 <= survey.never_needed
+    invariant are_needs_of(
+      survey.stretches,
+      survey.first_needs,
+      reel.cues[..at],
+      survey.never_needed,
+    )
+    invariant are_last_uses(
+      survey.last_uses,
+      survey.stretches,
+      reel.cues[..at],
+      survey.never_needed,
+    )
 
-    invariant every stretch in stretches {
-      any end in 0..=at {
-        stretch.after.size == playlist.since_pause(reel.cues[..end]).size
-      }
-    }
-
-    invariant stretches.size == pauses_in(reel.cues[..at]) + 1 <= never_needed
-    invariant are_needs_of(stretches, first_needs, reel.cues[..at], never_needed)
-    invariant are_last_uses(last_uses, stretches, reel.cues[..at], never_needed)
-
-    if cue.view is :pause(_) { stretches.push(Stretch { first_frame: cue.span.end }) }
-    :picture(picture) = cue.view else continue
-    current = stretches.size - 1
-    match last_uses.get(picture) {
-      none => first_needs.push(Need { stretch: current, picture })
-      some((stretch, _)) if stretch == current => continue
-      some((stretch, index)) => stretches[stretch].after[index].stretch = current
-    }
-
-    last_uses[picture] = (current, stretches[current].after.size)
-    stretches[current].after.push(Need { stretch: never_needed, picture })
+    if cue.view.on_screen() is some(picture) { survey.add_need(picture) }
+    :pause(held) = cue.view else continue
+    survey.stretches.push(Stretch { first_frame: cue.span.end })
+    if held is some(picture) { survey.add_need(picture) }
   }
 
-  (stretches, first_needs)
+  (take survey.stretches, take survey.first_needs)
+}
+
+// Notes that the latest stretch needs the picture.
+fn Survey.add_need(edit self, picture: Size) {
+  current = @stretches.size - 1
+  match @last_uses.get(picture) {
+    none => @first_needs.push(Need { stretch: current, picture })
+    some((stretch, _)) if stretch == current => return
+    some((stretch, index)) => @stretches[stretch].after[index].stretch = current
+  }
+
+  @last_uses[picture] = (current, @stretches[current].after.size)
+  @stretches[current].after.push(Need { stretch: @never_needed, picture })
 }
 
 fn is_sooner(a: Need, b: Need) -> Bool { (a.stretch, a.picture) < (b.stretch, b.picture) }

@@ -3,12 +3,15 @@ import ./frames { Length, Rate, Span }
 import ./reel { Cue, View }
 
 // In a script, a letter is a frame of that picture, `-` is a blank frame, and a digit is a pause of
-// that many frames. Without a load time, it has time for as many loads.
+// that many frames. Without a load time, it has time for as many loads. In `3:a`, the pause keeps
+// the picture a up.
 fn reel_from(script: Str) -> Reel {
   var cues = List<Cue>(), first: Frame = 0
-  for c in script.bytes {
+  for at, c in script.bytes {
+    if c == ':' or script[..at].ends_with(":") { continue }
     size = c.to_digit(10) else 1
     view: View = match c {
+      '0'..='9' if script.get(at + 1) == ':' => :pause(Size(script[at + 2] - 'a'))
       '0'..='9' => :pause(none)
       '-' => :blank
       else => :picture(c - 'a')
@@ -83,13 +86,31 @@ test "a blank frame neither ends a stretch nor gives time to load" {
   expect planned("ab1--1cd", 2) == "ABab1C--1Dcd"
 }
 
+test "a pause's picture is loaded before it, and stays until it ends" {
+  expect planned("a1:bc", 2) == "ABa1:bCc"
+  expect planned("1:a1:b1:c1:a", 2) == "AB1:a1:bC1:cA1:a"
+  expect planned("a9:bc1d", 2) == "ABa9:bCc1Dd"
+}
+
+test "a stretch has to fit in memory with the pictures of both its pauses" {
+  expect planned("1:ab1:c", 2) fails Shortage.memory(1, 3)
+  expect planned("1:ab1:a", 2) == "AB1:ab1:a"
+  expect planned("2:a1:b", 1) fails Shortage.memory(2, 2)
+  expect planned("1:a", 0) fails Shortage.memory(0, 1)
+}
+
+test "a pause is too late to load its own picture" {
+  expect planned("ab1c9:d", 2) fails Shortage.time(3, 1)
+}
+
 // A set of the five pictures a to e, as bits.
 type Pictures = u8 where it < 32
+type PictureId = u8 where it < 5
 type PauseFrames = Int where 0 <= it <= 3
 type Capacity = Int where 1 <= it <= 5
 
 // A stretch and the pause after it. Each bit of `blanks` puts a blank frame in one of six places.
-type Trial { needed: Pictures, blanks: u8, pause: PauseFrames }
+type Trial { needed: Pictures, blanks: u8, pause: PauseFrames, kept_up: PictureId? = none }
 
 // Tries everything that the memory could hold in each stretch.
 fn is_possible(trials: [Trial], capacity: Capacity, speed: Speed) -> Bool {
@@ -97,9 +118,12 @@ fn is_possible(trials: [Trial], capacity: Capacity, speed: Speed) -> Bool {
   var possible = copy fitting
   for trial in trials {
     loads = speed.loads[trial.pause]
-    ready = possible.filter(held => (held & trial.needed) == trial.needed)
+    on_screen: u8 = if trial.kept_up is some(picture) { u8(1) << picture } else { 0 }
+    ready = possible.filter(held => ((trial.needed | on_screen) & ~held) == 0)
     if ready.is_empty() { return false }
-    possible = fitting.filter(next => ready.any(held => (next & ~held).count_ones() <= loads))
+    possible = fitting.filter(next => {
+      (on_screen & ~next) == 0 and ready.any(held => (next & ~held).count_ones() <= loads)
+    })
   }
 
   true
@@ -114,6 +138,7 @@ fn expect_plan_if_possible(trials: [Trial], capacity: Capacity, speed: Speed) {
     }
 
     script.add("{trial.pause}")
+    if trial.kept_up is some(picture) { script.add(":{Char(picture + 'a')}") }
   }
 
   is_planned = {
@@ -151,6 +176,22 @@ test "the same holds where every stretch fits, and time is short" {
   }
 }
 
+test "the same holds where pauses keep pictures up" {
+  var rng = random.new(2)
+  speed = each(Speed.all)
+  for _ in 0..3000 {
+    capacity = 2 + rng.below(3)
+    trials = List.filled_by(8, _ => {
+      var needed: u8 = 0
+      for _ in 0..rng.below(capacity) { needed |= u8(1) << rng.below(5) }
+      kept_up = PictureId.of(rng.below(8))
+      Trial { needed, blanks: 0, pause: rng.below(4), kept_up }
+    })
+
+    expect_plan_if_possible(trials, capacity, speed)
+  }
+}
+
 // No search reaches the size of a real test. So this makes up a plan first, and writes the cues
 // that it plays, with no more time in any pause than the plan uses. A load takes two frames.
 type Rehearsal {
@@ -160,6 +201,7 @@ type Rehearsal {
   shown: List<Size> = [],  // loaded, and free to be replaced
   replaced: List<Size> = [],
   picture_count: Size,
+  holds: Bool,  // whether pauses may keep a picture up
 }
 
 fn Rehearsal.add(edit self, view: View, size: Int) {
@@ -177,6 +219,8 @@ fn Rehearsal.show_unshown(edit self, count: Int) {
 
 // Unless it reloads, every load is of a new picture, and then no plan can afford to waste one.
 fn Rehearsal.pause(edit self, loads: Int, reloads: Bool) {
+  var kept_up: Size? = none
+  if @holds and @shown.size > loads { kept_up = @shown.swap_remove(@rng.below(@shown.size)) }
   for _ in 0..loads {
     if reloads and not @replaced.is_empty() and @rng.below(2) == 0 {
       @unshown.push(@replaced.swap_remove(@rng.below(@replaced.size)))
@@ -188,7 +232,8 @@ fn Rehearsal.pause(edit self, loads: Int, reloads: Bool) {
     @replaced.push(@shown.swap_remove(@rng.below(@shown.size)))
   }
 
-  @add(:pause(none), 2 * loads + 1)
+  @add(:pause(kept_up), 2 * loads + 1)
+  if kept_up is some(picture) { @shown.push(picture) }
 }
 
 // A block's trials are alike: a few that each change up to everything, or hundreds of quick ones.
@@ -203,13 +248,14 @@ fn Rehearsal.block(edit self, capacity: Size, reloads: Bool) {
   }
 }
 
-fn expect_rehearsal_planned(seed: Int, reloads: Bool) {
+fn expect_rehearsal_planned(seed: Int, reloads: Bool, holds: Bool) {
   var rng = random.new(u64(seed))
   capacity = rng.between(1, [4, 40, 900][rng.below(3)])
   var rehearsal = Rehearsal {
     rng,
     unshown: List.filled_by(capacity, id => id),
     picture_count: capacity,
+    holds,
   }
 
   for _ in 0..8 { rehearsal.block(capacity, reloads) }
@@ -220,9 +266,9 @@ fn expect_rehearsal_planned(seed: Int, reloads: Bool) {
 }
 
 test "hundreds of pictures and pauses are planned, with no time to spare" {
-  expect_rehearsal_planned(each(0..150), reloads: each(false, true))
+  expect_rehearsal_planned(each(0..150), reloads: each(false, true), holds: each(false, true))
 }
 
-test "any seed's rehearsal is planned" (seed: u32, reloads: Bool) {
-  expect_rehearsal_planned(seed, reloads)
+test "any seed's rehearsal is planned" (seed: u32, reloads: Bool, holds: Bool) {
+  expect_rehearsal_planned(seed, reloads, holds)
 }

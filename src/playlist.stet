@@ -104,23 +104,29 @@ pub spec fn cues_of(entries: [Entry]) -> [Cue] {
   }
 }
 
-// The distinct pictures that have been shown since the last pause.
-pub spec fn since_pause(cues: [Cue]) -> [Size] {
+// A stretch is what lies between two pauses. They count from 0, so this is the last one's number.
+pub spec fn pauses_in(cues: [Cue]) -> Int { cues.count(cue => cue.view is :pause(_)) }
+
+// The distinct pictures of the stretches from `first` to `last`. A pause's picture belongs to the
+// stretches on both sides of it.
+pub spec fn pictures_in(cues: [Cue], first: Int, last: Int) -> [Size] {
   claim every i in 0..result.size, j in 0..i { result[i] != result[j] }
 
-  last = cues.last() else return []
-  before = since_pause(cues[..cues.size - 1])
-  match last.view {
-    :pause(_) => []
-    :blank => before
-    :picture(picture) => if before.has(picture) { before } else { before + [picture] }
+  cue = cues.last() else return []
+  earlier = cues[..cues.size - 1]
+  before = pictures_in(earlier, first, last)
+  picture = cue.view.on_screen() else return before
+  if max(first, pauses_in(earlier)) <= min(last, pauses_in(cues)) and not before.has(picture) {
+    before + [picture]
+  } else {
+    before
   }
 }
 
-// Whether the pictures between two pauses are more than the memory holds.
+// Whether the pictures between two pauses, with those of both, are more than the memory holds.
 pub spec fn overflows(cues: [Cue], screen: Screen, picture_bytes: Int) -> Bool {
-  any end in 0..=cues.size {
-    since_pause(cues[..end]).size * picture_bytes > screen.memory_bytes
+  any stretch in 0..=pauses_in(cues) {
+    pictures_in(cues, stretch, stretch).size * picture_bytes > screen.memory_bytes
   }
 }
 
@@ -128,30 +134,8 @@ pub spec fn overflows(cues: [Cue], screen: Screen, picture_bytes: Int) -> Bool {
 pub proof fn playable_lists_fit(entries: [Entry], screen: Screen, picture_bytes: PictureBytes) {
   require is_playable(entries, screen, picture_bytes)
   claim not overflows(cues_of(entries), screen, picture_bytes)
-  decreases entries.size
 
-  if entries.is_empty() { return }
-  earlier = entries[..entries.size - 1]
-  playable_lists_fit(earlier, screen, picture_bytes)
-  shown_pictures_fit(entries, screen, picture_bytes)
-}
-
-// A stretch is what lies between two pauses. They count from 0, so this is the last one's number.
-pub spec fn pauses_in(cues: [Cue]) -> Int { cues.count(cue => cue.view is :pause(_)) }
-
-// The distinct pictures of the stretches from `first` to `last`.
-pub spec fn pictures_in(cues: [Cue], first: Int, last: Int) -> [Size] {
-  claim every i in 0..result.size, j in 0..i { result[i] != result[j] }
-
-  cue = cues.last() else return []
-  earlier = cues[..cues.size - 1]
-  before = pictures_in(earlier, first, last)
-  :picture(picture) = cue.view else return before
-  if first <= pauses_in(earlier) <= last and not before.has(picture) {
-    before + [picture]
-  } else {
-    before
-  }
+  playable_lists_keep_up(entries, screen, picture_bytes)
 }
 
 // How many loads there's time for in the pauses between those stretches.

@@ -2,6 +2,9 @@
 // and each picture beyond those that the memory holds takes a load.
 part of playlist
 
+// The distinct pictures that have been shown since the last pause began.
+spec fn since_pause(cues: [Cue]) -> [Size] { pictures_in(cues, pauses_in(cues), pauses_in(cues)) }
+
 // Returns a slot that holds the picture, among the first `count`, or else -1.
 spec fn slot_holding(entries: [Entry], picture: Size, count: Int) -> Int {
   claim result == -1 or (0 <= result < count and last_loaded(entries, result) == picture)
@@ -52,19 +55,6 @@ proof fn shown_picture_stays(
   } else {
     shown_picture_stays(earlier, screen, picture_bytes, picture)
   }
-}
-
-proof fn shown_pictures_fit(entries: [Entry], screen: Screen, picture_bytes: PictureBytes) {
-  require is_playable(entries, screen, picture_bytes)
-  claim since_pause(cues_of(entries)).size * picture_bytes <= screen.memory_bytes
-
-  shown = since_pause(cues_of(entries))
-  capacity = screen.memory_bytes / picture_bytes
-  prove every picture in shown { slot_holding(entries, picture, capacity) >= 0 } by {
-    shown_picture_stays(entries, screen, picture_bytes, picture)
-  }
-
-  pigeonhole_in_range(shown, picture => slot_holding(entries, picture, capacity), 0, capacity)
 }
 
 spec fn is_held(entries: [Entry], picture: Size, capacity: Int) -> Bool {
