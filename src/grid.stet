@@ -23,9 +23,9 @@ pub fn Grid.new(events: [Event], refresh: Rate, rounding: Rounding) -> Grid {
   }
 }
 
-// Returns the starts in order.
+// Returns the starts in order. A held shape is no part of a trial.
 fn trial_starts(events: [Event], refresh: Rate) -> List<Time> {
-  var shows = events.filter(event => event.action.show is not none)
+  var shows = events.filter(event => event.action.is_show())
   shows.sort_by_int(show => show.start.units)
   var starts = List<Time>(), busy_until: Time = 0
   for show in shows {

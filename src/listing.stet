@@ -49,9 +49,10 @@ fn timing_table(rows: [Row]) -> Text {
 }
 
 fn timing_cells(row: Row) -> List<Text> {
+  verb = if row.held == true { "hold" } else { "show" }
   var cells: List<Text> = [
     "{row.line}",
-    if row.shape is some(name) { "show {name}" } else { "pause" },
+    if row.shape is some(name) { "{verb} {name}" } else { "pause" },
     "{row.first_frame}",
     "{row.frames}",
     "{row.start_ms.requested}",

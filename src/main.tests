@@ -4,6 +4,7 @@ import server/scenarios {
 }
 import ./cases { Kind }
 import ./model { Outcome }
+import ./model_text
 import ./samples
 
 // Runs a scene on a machine where t.vt has these steps, beginning on its line 2.
@@ -354,4 +355,13 @@ test "whatever is at or beyond the canvas's edges agrees with the model" with sc
 // Unlike the three above, this tries new cases for as long as `stet test --for` runs.
 test "any seed's case agrees with the model" (kind: Kind, seed: u32) with scenarios {
   with_steps("", () => { _ = model.compare(kind, seed) })
+}
+
+test "a hold's row comes before its steps' rows, and after those written earlier" with scenarios {
+  with_steps(`together { pause 50ms hold a { hold b { show c for 50ms } } }`, () => {
+    listed = model_text.squeezed(run_command("t.vt --refresh 60 --memory 1MB").stdout)
+    expect listed[9..13] == ["pause", "hold a", "hold b", "show c"].map(
+      event => "2 {event} 0 3 0.000 0.000 50.000 50.000 -"
+    )
+  })
 }

@@ -2,13 +2,14 @@
 import scan { Scanner }
 import ./frames { Length }
 import ./pattern {
-  Action, Color, Extent, Flicker, Form, Pattern, Place, Point, Rounding, Shape, Show, Step,
+  Action, Color, Extent, Flicker, Form, Hold, Pattern, Place, Point, Rounding, Shape, Show, Step,
 }
 import ./tolerance { Tolerance }
 import ./words
 
 const default_background = Color { red: 0, green: 0, blue: 0 }
 const default_tolerance = Tolerance.percent(5)
+const center = Point { x: 0, y: 0 }
 
 // What comes before the first step.
 type Header {
@@ -124,6 +125,10 @@ fn Parser.step(edit self) -> Step {
       count = words.count(edit @input)
       :repeat(count, :sequence(@block()))
     }
+    "hold" => {
+      hold = @hold(at)
+      :hold(Frozen.of(hold), :sequence(@block()))
+    }
     other if is_setting(other) => {
       fail @input.error_at(at, "settings and shapes have to come before the first step")
     }
@@ -146,12 +151,8 @@ fn Parser.block(edit self) -> List<Step> {
 
 // Reads what follows the word `show`, which is at the offset `start`.
 fn Parser.show(edit self, start: Size) -> Action {
-  name_at = words.next_offset(edit @input)
-  name = words.name(edit @input)
-  shape =
-    @header.shapes.get(name) else fail @input.error_at(name_at, "there's no shape named `{name}`")
-
-  var timed: (Length, Tolerance)? = none, from = Point { x: 0, y: 0 }, to: Point? = none
+  (name, shape) = @named_shape()
+  var timed: (Length, Tolerance)? = none, from = center, to: Point? = none
   var flicker: Flicker? = none, given = Set<Text>()
   loop {
     at = words.next_offset(edit @input)
@@ -185,6 +186,34 @@ fn Parser.show(edit self, start: Size) -> Action {
   }
 
   Action { place: @place(start), length, tolerance, show }
+}
+
+// Reads what's between the word `hold`, which is at the offset `start`, and its block.
+fn Parser.hold(edit self, start: Size) -> Hold {
+  (name, shape) = @named_shape()
+  at = if words.eat(edit @input, "at") { words.point(edit @input) } else { center }
+  next_at = words.next_offset(edit @input)
+  var ahead = copy @input
+  keyword = words.word(edit ahead)
+  if keyword is "for" | "within" | "drift" | "flicker" {
+    fail @input.error_at(
+      next_at,
+      "a hold takes no `{keyword}`, as it keeps a shape still for its whole block",
+    )
+  }
+
+  if shape.stays_off(at, at, @canvas) {
+    fail @input.error_at(start, "this hold is wholly off the canvas, which is {@canvas.text()}")
+  }
+
+  Hold { place: @place(start), name, shape, at }
+}
+
+fn Parser.named_shape(edit self) -> (Text, Shape) {
+  at = words.next_offset(edit @input)
+  name = words.name(edit @input)
+  shape = @header.shapes.get(name) else fail @input.error_at(at, "there's no shape named `{name}`")
+  (name, shape)
 }
 
 // Reads a duration, and returns it with the tolerance that applies to it.

@@ -12,6 +12,7 @@ fn outline(step: Step) -> Text {
     :sequence(parts) => "({parts.map(outline).join(", ")})"
     :together(parts) => "({parts.map(outline).join(" | ")})"
     :repeat(count, body) => "{count}x{outline(body)}"
+    :hold(hold, body) => "{hold.name}@{hold.at.x},{hold.at.y}{outline(body)}"
   }
 }
 
@@ -107,4 +108,37 @@ test "a mistake is reported where it is" {
   expect mistake(prelude + "pause 1ms }")
     == "2:11: expected show, pause, sequence, together or repeat"
   expect mistake(prelude + "sequence \{".repeat(2000)).ends_with("blocks nest too deeply")
+}
+
+test "a hold goes wherever a step may" {
+  steps =
+    `repeat 2 { together { hold dot at 1,-2 { hold dot { pause 1ms } pause 2ms } pause 3ms } }`
+  expect outline(parse(prelude + steps).steps)
+    == "(2x((dot@1,-2(dot@0,0(pause 1), pause 2) | pause 3)))"
+}
+
+test "a shape may be named like the words of a hold" {
+  source =
+    `canvas 9 shape hold cross 1 red shape at cross 1 red hold at at 1,1 { show hold for 1ms }`
+  expect outline(parse(source).steps) == "(at@1,1(show hold 1))"
+}
+
+test "a hold has no duration, tolerance, drift or flicker" {
+  part = each("for 1ms", "within 1ms", "drift to 1,1", "flicker 2Hz")
+  (keyword, _) = part.cut(' ')
+  text = "a hold takes no `{keyword}`, as it keeps a shape still for its whole block"
+  expect mistake(prelude + "hold dot {part} at 1,1 \{ pause 1ms }") == "2:10: {text}"
+  expect mistake(prelude + "hold dot at 1,1 {part} \{ pause 1ms }") == "2:17: {text}"
+  expect mistake(prelude + "hold dot \{ pause 1ms } {part}").starts_with("2:24: ")
+}
+
+test "a hold needs a shape that's on the canvas, and steps" {
+  expect mistake(prelude + `hold spot { pause 1ms }`) == "2:6: there's no shape named `spot`"
+  expect mistake(prelude + `hold { pause 1ms }`).starts_with("2:6: expected a name")
+  expect mistake(prelude + `hold dot { }`) == "2:10: this block has no steps"
+  expect mistake(prelude + `hold dot pause 1ms`).starts_with("2:10: ")
+  expect mistake(prelude + `hold dot at 4,-3 { pause 1ms }`) == "none"
+  expect mistake(prelude + "pause 1ms hold dot at {each("5,0", "-5,0", "0,4", "0,-4")} \{ oops }")
+    == "2:11: this hold is wholly off the canvas, which is 8x6"
+  expect mistake(prelude + `hold dot {`.repeat(2000)).ends_with("blocks nest too deeply")
 }

@@ -25,19 +25,23 @@ pub data Show { name: Text, shape: Shape, from: Point, to: Point, flicker: Flick
 // Where something is written in the test's file. Both count from 1.
 pub data Place { line: Int, column: Int }
 
-// One `show` or `pause`, as written. No two actions of a test have the same place.
+// One `show`, `pause` or `hold`. No two that are written in a test have the same place.
 pub data Action {
   place: Place,
   length: Length,
-  tolerance: Tolerance,
-  show: Show?,  // none for a pause
+  tolerance: Tolerance?,  // none for a hold, which just lasts as long as its block
+  show: Show?,            // none for a pause
 }
+
+// The shape that a `hold` keeps up. It's an action once its block's length is known.
+pub data Hold { place: Place, name: Text, shape: Shape, at: Point }
 
 pub type Step =
   | act(Frozen<Action>)
   | sequence(List<Step>)
   | together(List<Step>)
   | repeat(Count, Step)
+  | hold(Frozen<Hold>, Step)
 
 pub type Rounding =
   | nearest  // Every time goes to its nearest frame.
@@ -45,8 +49,17 @@ pub type Rounding =
 
 pub data Pattern { canvas: Extent, background: Color, rounding: Rounding, steps: Step }
 
+pub fn Action.is_hold(self) -> Bool { @tolerance is none }
+
+pub fn Action.is_show(self) -> Bool { @show is not none and not @is_hold() }
+
 pub fn Action.title(self) -> Text {
   if @show is some(show) { "show {show.name}" } else { "pause" }
+}
+
+pub fn Hold.lasting(self, length: Length) -> Action {
+  show = Show { name: @name, shape: @shape, from: @at, to: @at, flicker: none }
+  Action { place: @place, length, tolerance: none, show }
 }
 
 // Whether the shape's box and the canvas share any area. It counts in half pixels.

@@ -116,8 +116,9 @@ fn Group.asked_flicker(self) -> Flicker {
 }
 
 fn wrong_duration(action: Action, count: Frame, refresh: Rate) -> Text {
+  allowed = action.tolerance else panic("a hold is never a miss")
   "{brief(action.length)} ms would last {ms(count, refresh)} ({count.with_noun("frame", "frames")}), "
-    + "which isn't within {margin(action.tolerance, "ms")}"
+    + "which isn't within {margin(allowed, "ms")}"
 }
 
 fn wrong_rate(asked: Flicker, period: Period, refresh: Rate) -> Text {

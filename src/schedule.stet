@@ -19,9 +19,9 @@ pub data Miss { run: Run, fault: Fault }
 
 pub data NotHonored { misses: List<Miss> }
 
-// A test that its screen can honor. The runs are in the order that they're written.
+// A test that its screen can honor. The runs are in the order of their events.
 pub type Schedule { pub readonly refresh: Rate, pub readonly runs: List<Run> }
-  claim every run in @runs { is_honored(run, @refresh) }
+  claim every run in @runs { is_honored(run, @refresh) and run.span.size() >= 1 }
 
   // Rounding never builds up.
   claim every run in @runs {
@@ -83,14 +83,10 @@ spec fn is_honored(run: Run, refresh: Rate) -> Bool {
 
 spec fn has_good_duration(run: Run, refresh: Rate) -> Bool {
   action = run.event.action
+  allowed = action.tolerance else return true  // A hold is never a miss.
   size = run.span.end - run.span.first
   size >= 1
-    and tolerance.is_within(
-      action.tolerance,
-      action.length.units,
-      size * 1_000_000_000,
-      refresh.units,
-    )
+    and tolerance.is_within(allowed, action.length.units, size * 1_000_000_000, refresh.units)
 }
 
 spec fn has_good_rate(run: Run, refresh: Rate) -> Bool {
@@ -164,6 +160,7 @@ pub fn Schedule.new(events: [Event], grid: Grid) -> Schedule {
   runs = events.map(event => run_of(event, grid))
   misses = misses_of(runs, grid.refresh)
   if not misses.is_empty() { fail NotHonored { misses } }
+  if runs.any(run => run.span.size() == 0) { panic("a hold has frames if all of its steps do") }
   Schedule { refresh: grid.refresh, runs }
 }
 
@@ -223,9 +220,10 @@ fn duration_fault(run: Run, refresh: Rate) -> Fault? {
   claim if result is some(fault) { duration_misses(run, refresh) == [Miss { run, fault }] }
 
   action = run.event.action
+  allowed = try action.tolerance
   size = run.span.size()
   if size == 0 { return :no_frames }
-  if not action.tolerance.allows_duration(action.length, size, refresh) { return :duration(size) }
+  if not allowed.allows_duration(action.length, size, refresh) { return :duration(size) }
   none
 }
 

@@ -78,3 +78,19 @@ test "a pause that steady rounding squeezes out is refused" {
     + "pause 100ms pause 1ms show b for 50ms"
   expect faults(steps) == [:no_frames]
 }
+
+test "a hold is never a miss, even when it gets no frames" {
+  expect faults(`hold a { show b for 25ms within 10ms }`) == []
+  expect faults(`hold a { show b for 25ms }`) == [:duration(2)]
+  expect faults(`hold a { hold b { pause 1ms } }`) == [:no_frames]
+  expect faults(
+    "rounding steady duration tolerance 20ms pause 25ms show a for 25ms "
+      + `pause 100ms hold a { pause 1ms } show b for 50ms`
+  ) == [:no_frames]
+}
+
+test "steady rounding finds the same trials under a hold" {
+  trials = "repeat 1000 \{ show a for 100ms pause 500ms }"
+  expect spans("rounding steady hold b \{ {trials} }", 59.94)
+    == spans("rounding steady {trials}", 59.94) + [(0, 35_964)]
+}

@@ -1,6 +1,6 @@
 // Unrolls a test's steps into events with exact times. Nothing is rounded here.
-import ./frames { Time }
-import ./pattern { Action, Step }
+import ./frames { Length, Time }
+import ./pattern { Action, Hold, Step }
 
 // One run of an action.
 pub data Event { action: Frozen<Action>, start: Time, end: Time }
@@ -23,6 +23,7 @@ pub spec fn exact_length(step: Step) -> Int {
     :sequence(parts) => parts.sum(part => exact_length(part))
     :together(parts) => longest(parts)
     :repeat(count, body) => count * exact_length(body)
+    :hold(_, body) => exact_length(body)
   }
 }
 
@@ -41,6 +42,7 @@ pub spec fn exact_count(step: Step) -> Int {
     :act(_) => 1
     :sequence(parts) | :together(parts) => parts.sum(part => exact_count(part))
     :repeat(count, body) => count * exact_count(body)
+    :hold(_, body) => exact_count(body) + 1
   }
 }
 
@@ -56,7 +58,20 @@ pub spec fn is_due(step: Step, start: Int, action: Action, time: Time) -> Bool {
     :repeat(count, body) => any run in 0..count {
       is_due(body, start + run * exact_length(body), action, time)
     }
+    :hold(hold, body) => is_due(body, start, action, time)
+      or (time.units == start
+        and action.length.units == exact_length(body)
+        and keeps_up(action, hold))
   }
+}
+
+spec fn keeps_up(action: Action, hold: Hold) -> Bool {
+  action.is_hold()
+    and action.place == hold.place
+    and action.show is some(show)
+    and (show.name, show.shape) == (hold.name, hold.shape)
+    and (show.from, show.to) == (hold.at, hold.at)
+    and show.flicker is none
 }
 
 // Whether there's an event for everything that the step calls for.
@@ -68,7 +83,8 @@ pub spec fn has_all(events: [Event], step: Step, start: Int) -> Bool {
   }
 }
 
-// Returns the events in the order that they're written, with each repeat written out.
+// Returns the events in the order that they're written, with each repeat written out. A hold comes
+// just after its steps, since it's drawn in front of them.
 pub fn events_of(steps: Step) -> List<Event> {
   claim if succeeds {
     every event in result { is_due(steps, 0, event.action, event.start) }
@@ -106,6 +122,7 @@ fn length_of(step: Step) -> Time {
       total = length_of(body).mul_div(count, 1, :down) else fail TooLong {}
       Time.of(total) else fail TooLong {}
     }
+    :hold(_, body) => length_of(body)
   }
 }
 
@@ -127,6 +144,7 @@ fn count_of(step: Step) -> EventCount {
       total = count.checked_mul(count_of(body)) else fail TooManyEvents {}
       EventCount.of(total) else fail TooManyEvents {}
     }
+    :hold(_, body) => EventCount.of(count_of(body) + 1) else fail TooManyEvents {}
   }
 }
 
@@ -173,6 +191,11 @@ fn add_events(step: Step, start: Time, edit events: List<Event>) -> Time {
       invariant every i in 0..run { has_all(events, body, start.units + i * exact_length(body)) }
 
       end = add_events(body, end, edit events)
+    }
+    :hold(hold, body) => {
+      end = add_events(body, start, edit events)
+      length = Length.of(end - start) else panic("a block has a step, which takes time")
+      events.push(Event { action: Frozen.of(hold.lasting(length)), start, end })
     }
   }
 

@@ -1,9 +1,16 @@
 import ./frames { Length }
-import ./pattern { Place }
+import ./pattern { Color, Extent, Place, Point, Shape }
 
 fn pause(line: Int, length: Length) -> Step {
   place = Place { line, column: 1 }
   :act(Frozen.of(Action { place, length, tolerance: :percent(5), show: none }))
+}
+
+fn hold(line: Int, body: Step) -> Step {
+  color = Color { red: 0, green: 0, blue: 0 }
+  shape = Shape { form: :cross, extent: Extent { width: 1, height: 1 }, color }
+  place = Place { line, column: 1 }
+  :hold(Frozen.of(Hold { place, name: "fix", shape, at: Point { x: 0, y: 0 } }), body)
 }
 
 // Writes each event as line:start.
@@ -37,4 +44,15 @@ test "a test may have ten million events and no more" {
   most = each(Step.sequence([half, half]), Step.together([half, half]), Step.repeat(2, half))
   expect count_of(most) == 10_000_000
   expect events_of(:together([most, pause(2, 1)])) fails TooManyEvents {}
+}
+
+test "each run of a hold is one event, which lasts as long as its block" {
+  steps = Step.repeat(2, hold(1, :sequence([pause(2, 3), hold(3, pause(4, 4))])))
+  expect starts(steps) == "2:0 4:3 3:3 1:0 2:7 4:10 3:10 1:7"
+  expect events_of(steps).map(event => frames.brief(event.end)).join(" ") == "3 7 7 7 10 14 14 14"
+
+  most = Step.repeat(5_000_000, hold(1, pause(2, 0.001)))
+  expect count_of(most) == 10_000_000
+  expect events_of(hold(3, most)) fails TooManyEvents {}
+  expect events_of(hold(1, :repeat(25, pause(2, 3_600_000)))) fails TooLong {}
 }

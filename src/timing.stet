@@ -5,7 +5,8 @@ import ./schedule { Run, Schedule }
 
 pub data Row {
   line: Int,
-  shape: Text?,  // none for a pause
+  shape: Text?,        // none for a pause
+  held: Bool? = none,  // true for a hold, and otherwise left out
   first_frame: Frame,
   frames: Frame,
   start_ms: Compared<Ms>,
@@ -22,6 +23,7 @@ spec fn reports(row: Row, run: Run, refresh: Rate) -> Bool {
   action = run.event.action
   row.line == action.place.line
     and row.shape == action.show?.name
+    and row.held == (if action.is_hold() { some(true) } else { none })
     and row.first_frame == run.span.first
     and row.first_frame + row.frames == run.span.end
     and row.start_ms.requested == run.event.start
@@ -41,7 +43,8 @@ spec fn reports_flicker(told: FlickerTiming?, run: Run, refresh: Rate) -> Bool {
     and cycle.frames_on - cycle.frames_off == period % 2
 }
 
-// Returns the rows in the order that their events start.
+// Returns the rows in the order that their events start, and then in the order that they're
+// written. So a hold's comes before those of its steps.
 pub fn rows_of(schedule: Schedule) -> List<Row> {
   // Each run has one row, which is true of it.
   claim is_permutation(result, schedule.runs.map(run => row_of(run, schedule.refresh)))
@@ -57,9 +60,12 @@ pub fn rows_of(schedule: Schedule) -> List<Row> {
     result[i - 1].start_ms.requested <= result[i].start_ms.requested
   }
 
-  var rows = schedule.runs.map(run => row_of(run, schedule.refresh))
-  rows.sort_by_int(row => row.start_ms.requested.units)
-  rows
+  schedule.runs.sorted_by(row_order).map(run => row_of(run, schedule.refresh))
+}
+
+fn row_order(run: Run) -> (Int, Int, Int) {
+  place = run.event.action.place
+  (run.event.start.units, place.line, place.column)
 }
 
 fn row_of(run: Run, refresh: Rate) -> Row {
@@ -67,6 +73,7 @@ fn row_of(run: Run, refresh: Rate) -> Row {
   Row {
     line: action.place.line,
     shape: action.show?.name,
+    held: if action.is_hold() { true } else { none },
     first_frame: run.span.first,
     frames: run.span.size(),
     start_ms: Compared<Ms> {
