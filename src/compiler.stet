@@ -4,7 +4,7 @@ import ./pattern { Color, Extent, Pattern, Place, overlaps }
 import ./planner { Shortage }
 import ./playlist { PictureBytes, Playlist, Screen }
 import ./reel { Picture }
-import ./schedule { Miss, Schedule }
+import ./schedule { Miss, Run, Schedule }
 import ./timeline { TooLong, TooManyEvents }
 
 const bytes_per_pixel = 4
@@ -20,7 +20,8 @@ pub data Compiled {
 // The timing misses. `is_fixed_by_steady` says that with `rounding steady` none of it would.
 pub data Mistimed { misses: List<Miss>, is_fixed_by_steady: Bool }
 
-// The pictures can't be loaded. `place` is that of the show that begins the stretch at fault.
+// The pictures can't be loaded. `place` is that of the show or hold that begins the stretch at
+// fault.
 pub data NotLoadable { shortage: Shortage, place: Place, picture_bytes: PictureBytes }
 
 // Fails with timeline.TooLong, timeline.TooManyEvents, Mistimed or NotLoadable.
@@ -150,8 +151,13 @@ fn place_of(shortage: Shortage, timed: Schedule) -> Place {
     :memory(first, _) | :time(first, _) => first
   }
 
-  opener = timed.runs.first_where(
-    run => run.span.first == frame and run.event.action.show is not none
-  ) else panic("a stretch with pictures begins with a show")
-  opener.event.action.place
+  holds = timed.runs.filter(run => run.event.action.is_hold())
+  first_place(timed.runs.filter(run => run.span.first == frame and run.event.action.is_show()))
+    else first_place(holds.filter(run => run.span.first == frame))
+    else first_place(holds.filter(run => run.span.end == frame))
+    else panic("a pause ends only where a show begins, or a hold begins or ends")
+}
+
+fn first_place(runs: [Run]) -> Place? {
+  runs.map(run => run.event.action.place).min_by(place => (place.line, place.column))
 }

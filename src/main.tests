@@ -18,6 +18,12 @@ fn with_dot(steps: Str, scene: fn()) {
   scenarios.run(main, autostart: false, files: [("t.vt", source)], scene)
 }
 
+// The same, with a cross to hold. The steps begin on line 4, and a picture takes 40,000 bytes.
+fn with_cross(steps: Str, scene: fn()) {
+  source = "canvas 100x100\nshape fix cross 10 white\nshape dot circle 20 red\n{steps}\n"
+  scenarios.run(main, autostart: false, files: [("t.vt", source)], scene)
+}
+
 fn refused(exit_code: u8, lines: [Str]) -> CommandResult {
   CommandResult { exit_code, stderr: lines.join("\n") + "\n" }
 }
@@ -363,5 +369,168 @@ test "a hold's row comes before its steps' rows, and after those written earlier
     expect listed[9..13] == ["pause", "hold a", "hold b", "show c"].map(
       event => "2 {event} 0 3 0.000 0.000 50.000 50.000 -"
     )
+  })
+}
+
+test "a picture loads while a held cross stays up" with scenarios {
+  steps = """
+    hold fix \{
+      show dot at -30,0 for 50ms
+      pause 100ms
+      show dot at 30,0 for 50ms
+    }
+    """
+  expected = """
+    screen    60 Hz, 16.667 ms a frame
+    canvas    100x100 on #000000
+    length    12 frames: requested 200.000 ms, actual 200.000 ms
+    pictures  3, each taking 40,000 bytes and one frame to load
+    memory    80,000 of 80,000 bytes, in 2 slots
+
+    TIMING (ms)
+                    first          requested   actual  requested    actual
+    line  event     frame  frames      start    start   duration  duration  error
+       4  hold fix      0      12      0.000    0.000    200.000   200.000      -
+       5  show dot      0       3      0.000    0.000     50.000    50.000      -
+       6  pause         3       6     50.000   50.000    100.000   100.000      -
+       7  show dot      9       3    150.000  150.000     50.000    50.000      -
+
+    PICTURES (back to front)
+    picture  shapes
+          0  circle 20x20 #ff0000 at -30,0; cross 10x10 #ffffff at 0,0
+          1  cross 10x10 #ffffff at 0,0
+          2  circle 20x20 #ff0000 at 30,0; cross 10x10 #ffffff at 0,0
+
+    PLAYBACK
+    frame  frames  do
+                   load picture 0 into slot 0
+                   load picture 1 into slot 1
+        0       3  show picture 0 from slot 0
+        3       6  pause on picture 1 from slot 1
+                   load picture 2 into slot 0
+        9       3  show picture 2 from slot 0
+
+    """
+  with_cross(steps, () => {
+    expect run_command("t.vt --refresh 60 --memory 80000") == CommandResult { stdout: expected }
+  })
+}
+
+test "the JSON marks a hold's row, and gives a pause's picture and slot" with scenarios {
+  steps = """
+    hold fix at 0,20 \{
+      show dot for 100ms flicker 10Hz
+      pause 100ms
+    }
+    pause 50ms
+    """
+  expected = [
+    `{"refresh_hz":60.000,"width":100,"height":100,"background":"#000000","frames":15,`,
+    `"picture_bytes":40000,"slots":2,"timing":[{"line":4,"shape":"fix","held":true,`,
+    `"first_frame":0,"frames":12,"start_ms":{"requested":0.000,"actual":0.000},`,
+    `"duration_ms":{"requested":200.000,"actual":200.000}},{"line":5,"shape":"dot",`,
+    `"first_frame":0,"frames":6,"start_ms":{"requested":0.000,"actual":0.000},`,
+    `"duration_ms":{"requested":100.000,"actual":100.000},`,
+    `"flicker":{"rate_hz":{"requested":10.000,"actual":10.000},"frames_on":3,"frames_off":3}},`,
+    `{"line":6,"first_frame":6,"frames":6,"start_ms":{"requested":100.000,"actual":100.000},`,
+    `"duration_ms":{"requested":100.000,"actual":100.000}},{"line":8,"first_frame":12,`,
+    `"frames":3,"start_ms":{"requested":200.000,"actual":200.000},`,
+    `"duration_ms":{"requested":50.000,"actual":50.000}}],"pictures":[[{"form":"circle",`,
+    `"width":20,"height":20,"color":"#ff0000","x":0,"y":0},{"form":"cross","width":10,`,
+    `"height":10,"color":"#ffffff","x":0,"y":20}],[{"form":"cross","width":10,"height":10,`,
+    `"color":"#ffffff","x":0,"y":20}]],"playback":[{"do":"load","picture":0,"slot":0},`,
+    `{"do":"load","picture":1,"slot":1},{"do":"show","first_frame":0,"frames":3,"picture":0,`,
+    `"slot":0},{"do":"show","first_frame":3,"frames":3,"picture":1,"slot":1},{"do":"pause",`,
+    `"first_frame":6,"frames":6,"picture":1,"slot":1},{"do":"pause","first_frame":12,`,
+    `"frames":3}]}`,
+  ]
+  with_cross(steps, () => {
+    expect run_command("t.vt --refresh 60 --memory 80000 --json")
+      == CommandResult { stdout: expected.join("") + "\n" }
+  })
+}
+
+test "drifts under a held cross take just one picture more than they do alone" with scenarios {
+  steps = """
+    shape fix cross 24 white
+    hold fix \{
+      repeat 20 \{
+        pause 1000ms
+        show dot at -200,-100 for 500ms drift to 200,-100
+        pause 1000ms
+        show dot at 200,100 for 500ms drift to -200,100
+        pause 1000ms
+        show dot at -100,200 for 500ms drift to -100,-200
+        pause 1000ms
+        show dot at 100,-200 for 500ms drift to 100,200
+      }
+    }
+    """
+  with_steps("", () => {
+    write_file("t.vt", "canvas 800x600\nshape dot circle 40 white\n{steps}")
+    expect run_command("t.vt --refresh 60 --memory 59520000 -o list.txt") == CommandResult {}
+    expect run_command("t.vt --refresh 60 --memory 59519999").exit_code == 1
+  })
+}
+
+test "steady rounding works under a held cross" with scenarios {
+  source = """
+    canvas 800x600
+    rounding steady
+    shape fix cross 24 white
+    shape dot circle 40 white
+    hold fix \{ repeat 200 \{ pause 500ms show dot at 100,0 for 100ms pause 930ms } }
+    """
+  with_steps("", () => {
+    write_file("t.vt", source)
+    expect run_command("t.vt --refresh 59.94 --memory 24MB -o list.txt") == CommandResult {}
+  })
+}
+
+test "where no show begins, a refusal points to a hold that begins, or else one that ends"
+    with scenarios {
+  text = "too little memory: from here (frame 6) to the next pause, the test shows 2 pictures in 80,000 bytes, and the screen has 40,000"
+  (steps, place) = each(
+    ("hold fix \{ pause 100ms }\nhold dot \{ pause 100ms }", "5:1"),
+    ("hold fix \{ pause 100ms }\nhold dot \{ hold fix \{ pause 100ms } }", "5:1"),
+    ("hold fix \{ pause 100ms }\nhold dot \{ show dot for 100ms }", "5:12"),
+    ("hold fix \{\nhold dot \{ pause 100ms } pause 100ms }", "5:1"),
+  )
+  with_cross(steps, () => {
+    expect run_command("t.vt --refresh 60 --memory 40000") == refused(1, ["t.vt:{place}: {text}"])
+  })
+}
+
+test "a load can't be split where a held shape appears" with scenarios {
+  steps = """
+    show dot at -30,0 for 50ms
+    pause 50ms
+    hold fix \{
+      pause 50ms
+      show dot for 50ms
+    }
+    """
+  with_cross(steps, () => {
+    expect run_command("t.vt --refresh 60 --memory 80000 --load-time 80") == refused(1, [
+      "t.vt:8:3: too little time to load: the pauses before here (frame 9) leave 1 picture unloaded, so they have to be longer, or the memory larger",
+    ])
+  })
+}
+
+test "a load may go on from one hold to the next, if the picture stays the same" with scenarios {
+  steps = """
+    hold fix \{ show dot at -30,0 for 50ms pause 50ms }
+    hold fix \{ pause 50ms show dot for 50ms }
+    """
+  with_cross(steps, () => {
+    expect run_command("t.vt --refresh 60 --memory 80000 --load-time 80 -o list.txt")
+      == CommandResult {}
+  })
+}
+
+test "a hold that is off the canvas is a mistake in the test" with scenarios {
+  with_cross(`hold fix at 55,0 { pause 100ms }`, () => {
+    expect run_command("t.vt --refresh 60 --memory 80000")
+      == refused(2, ["t.vt:4:1: this hold is wholly off the canvas, which is 100x100"])
   })
 }

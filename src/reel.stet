@@ -13,8 +13,8 @@ pub data Picture { layers: List<Layer> }
 
 // The background alone isn't a picture, since a player only has to clear the screen.
 pub type View =
-  | pause(Size?)   // No show is in play, so there's time to load. It may keep a picture up.
-  | blank          // Shapes are in play, but each has flickered off or is off the canvas.
+  | pause(Size?)  // No show is in play, so there's time to load. The picture is of any held shapes.
+  | blank  // Shows are in play, but each has flickered off or is off the canvas.
   | picture(Size)  // an index in the reel's pictures
 
 pub fn View.on_screen(self) -> Size? {
@@ -31,8 +31,8 @@ pub data Cue { span: Span, view: View }
 // no two in a row have the same view.
 pub data Reel { pictures: List<Picture>, cues: List<Cue> }
 
-// One run of a show. Those with a higher `depth` were written later, and are drawn in front.
-type Sprite { depth: Size, show: read Show, span: Span, period: Period? }
+// One run of a show or a hold. Those with a higher `depth` come later, and are drawn in front.
+type Sprite { depth: Size, show: read Show, is_held: Bool, span: Span, period: Period? }
 
 // Whether the cues play the schedule: they cover its frames, and each frame shows what's due in it.
 pub spec fn plays(cues: [Cue], pictures: [Picture], schedule: Schedule, canvas: Extent) -> Bool {
@@ -50,16 +50,20 @@ pub spec fn covers(cues: [Cue], end: Int) -> Bool {
 
 spec fn is_right(cue: Cue, pictures: [Picture], runs: [Run], canvas: Extent) -> Bool {
   every frame in cue.span.first..cue.span.end {
-    is_busy = runs.any(run => is_in_play(run, frame))
-    is_view_of(cue.view, pictures, is_busy, on_canvas(layers_due(runs, frame), canvas))
+    is_view_of(
+      cue.view,
+      pictures,
+      has_show_in_play(runs, frame),
+      on_canvas(layers_due(runs, frame), canvas),
+    )
   }
 }
 
 spec fn is_view_of(view: View, pictures: [Picture], is_busy: Bool, layers: [Layer]) -> Bool {
-  match view {
-    :pause(held) => not is_busy and held is none
-    :blank => is_busy and layers.is_empty()
-    :picture(id) => id < pictures.size and pictures[id].layers == layers and not layers.is_empty()
+  is_busy == (view is not :pause(_)) and match view {
+    :pause(none) | :blank => layers.is_empty()
+    :pause(some(id)) | :picture(id) =>
+      id < pictures.size and pictures[id].layers == layers and not layers.is_empty()
   }
 }
 
@@ -75,7 +79,12 @@ spec fn is_in_play(run: Run, frame: Int) -> Bool {
   run.event.action.show is not none and run.span.first <= frame < run.span.end
 }
 
-// The runs are in the order that they're written, so later ones are in front.
+spec fn has_show_in_play(runs: [Run], frame: Int) -> Bool {
+  runs.any(run => is_in_play(run, frame) and not run.event.action.is_hold())
+}
+
+// The runs are in the order that they're written, with a hold just after its steps. So later ones
+// are in front.
 spec fn layers_due(runs: [Run], frame: Int) -> [Layer] {
   runs.filter_map(run => layer_due(try run.event.action.show, run.span, run.period, frame))
 }
@@ -92,7 +101,7 @@ spec fn layer_due(show: Show, span: Span, period: Period?, frame: Int) -> Layer?
 spec fn is_seen(shape: Shape, frame: Int, cues: [Cue], pictures: [Picture]) -> Bool {
   any cue in cues {
     cue.span.first <= frame < cue.span.end
-      and cue.view is :picture(id)
+      and cue.view.on_screen() is some(id)
       and id < pictures.size
       and any layer in pictures[id].layers { layer.shape == shape }
   }
@@ -208,7 +217,8 @@ fn sprites_of(schedule: Schedule) -> List<Sprite> {
     }
 
     if run.event.action.show is some(show) {
-      sprites.push(Sprite { depth, show, span: run.span, period: run.period })
+      is_held = run.event.action.is_hold()
+      sprites.push(Sprite { depth, show, is_held, span: run.span, period: run.period })
     }
   }
 
@@ -225,17 +235,21 @@ fn view_of(in_play: [Sprite], frame: Frame, canvas: Extent, edit ids: Map<Pictur
   claim is_view_of(
     result,
     ids.keys(),
-    not in_play.is_empty(),
+    in_play.any(sprite => not sprite.is_held),
     on_canvas(layers_of(in_play, frame), canvas),
   )
 
-  if in_play.is_empty() { return :pause(none) }
+  is_pause = in_play.all(sprite => sprite.is_held)
   var layers = in_play.filter_map(sprite => sprite.layer_at(frame))
   prove identical(layers, layers_of(in_play, frame)) by { drawn_layers_are_due(in_play, frame) }
   layers.retain(layer => not layer.shape.stays_off(layer.at, layer.at, canvas))
-  if layers.is_empty() { return :blank }
+  if layers.is_empty() {
+    return if is_pause { :pause(none) } else { :blank }
+  }
+
   next_id = ids.size
-  :picture(ids.get_or_insert(Picture { layers }, next_id))
+  id = ids.get_or_insert(Picture { layers }, next_id)
+  if is_pause { :pause(id) } else { :picture(id) }
 }
 
 fn add_cue(edit cues: List<Cue>, cue: Cue) {

@@ -82,3 +82,19 @@ test "a shape that leaves the canvas leaves the picture to the others" {
 test "a pause counts only once every shape is gone" {
   expect cues("together \{ show a for 20ms pause 50ms } pause 10ms") == "0:2 pause:4"
 }
+
+test "a held shape is in front of its steps, and behind what's written after it" {
+  steps = `together { hold a { hold b { show c for 10ms } } show c at 1,1 for 10ms }`
+  expect pictures(steps) == ["3@0,0 2@0,0 1@0,0 3@1,1"]
+}
+
+test "a pause lasts for as long as the held shapes look the same" {
+  steps = `pause 10ms hold a { pause 10ms } hold a { pause 10ms hold b { pause 10ms } pause 10ms }`
+  expect cues(steps + " pause 10ms") == "pause:1 pause_on_0:2 pause_on_1:1 pause_on_0:1 pause:1"
+}
+
+test "while a show is in play but isn't seen, the held shapes are shown and it's no pause" {
+  expect cues(`hold a { show b for 40ms flicker 25Hz pause 10ms }`) == "0:2 1:2 pause_on_1:1"
+  expect cues(`hold a { show b for 20ms drift to 0,20 pause 10ms }`) == "0:1 1:1 pause_on_1:1"
+  expect cues(`together { hold a { pause 30ms } show b for 10ms }`) == "0:1 pause_on_1:2"
+}

@@ -4,12 +4,13 @@ part of reel
 spec fn is_sprite_of(sprite: Sprite, runs: [Run]) -> Bool {
   run = runs.get(sprite.depth) else return false
   run.event.action.show == sprite.show
+    and run.event.action.is_hold() == sprite.is_held
     and run.span == sprite.span
     and run.period == sprite.period
     and sprite.span.first < sprite.span.end
 }
 
-// Whether there's just one sprite for each run of a show, and no other.
+// Whether there's just one sprite for each run of a show or a hold, and no other.
 spec fn are_sprites_of(sprites: [Sprite], runs: [Run]) -> Bool {
   (every sprite in sprites { is_sprite_of(sprite, runs) })
     and (every depth, run in runs {
@@ -140,13 +141,13 @@ proof fn cue_is_right(
   require is_view_of(
     cue.view,
     pictures,
-    not in_play.is_empty(),
+    in_play.any(sprite => not sprite.is_held),
     on_canvas(layers_of(in_play, cue.span.first), canvas),
   )
   claim is_right(cue, pictures, runs, canvas)
 
   prove every frame in cue.span.first..cue.span.end {
-    is_busy = runs.any(run => is_in_play(run, frame))
+    is_busy = has_show_in_play(runs, frame)
     is_view_of(cue.view, pictures, is_busy, on_canvas(layers_due(runs, frame), canvas))
   } by {
     layers_are_due(in_play, runs, frame)
