@@ -7,11 +7,13 @@ pub type Slack = amount(Int) | percent(Int)
 
 pub data Look { name: Text, form: Text, width: Int, height: Int, color: Text }
 
-// `look` is none for a pause, and `rate` is 0 for a steady shape.
+// `look` is none for a pause, and `rate` is 0 for a steady shape. A hold's `length` is left to the
+// model.
 pub data Act {
   line: Int,
   column: Int,
   look: Look?,
+  is_held: Bool = false,
   length: Int,
   slack: Slack,
   from: (Int, Int) = (0, 0),
@@ -20,7 +22,12 @@ pub data Act {
   rate_slack: Slack,
 }
 
-pub type Node = act(Act) | sequence(List<Node>) | together(List<Node>) | repeat(Int, Node)
+pub type Node =
+  | act(Act)
+  | sequence(List<Node>)
+  | together(List<Node>)
+  | repeat(Int, Node)
+  | hold(Act, Node)
 
 pub data Case {
   source: Text,
@@ -37,6 +44,7 @@ pub data Case {
 // It writes the source as it draws the steps. The slacks are for steps that give none of their own.
 type Author {
   kind: Kind,
+  has_holds: Bool,
   rng: Rng,
   source: Text = "",
   line: Int = 1,
@@ -55,9 +63,10 @@ pub table Kind | drift_odds: Int {
   edges        | 2
 }
 
-pub fn draw(kind: Kind, seed: Int) -> Case {
+pub fn draw(kind: Kind, seed: Int, has_holds: Bool) -> Case {
   var author = Author {
     kind,
+    has_holds,
     rng: random.new(u64(seed)),
     slack: :percent(5000),
     rate_slack: :percent(5000),
@@ -130,6 +139,8 @@ pub fn Act.title(self) -> Text {
   if @look is some(look) { "show {look.name}" } else { "pause" }
 }
 
+pub fn Act.is_show(self) -> Bool { @look is not none and not @is_held }
+
 // Steps often share a line. How the words are laid out never changes what they mean.
 fn Author.write(edit self, text: Str) {
   @source.add(text + [" ", " ", "\t", "  "][@rng.below(4)])
@@ -178,8 +189,13 @@ fn Author.add_shape(edit self, name: Str) {
 }
 
 fn Author.step(edit self, depth: Int) -> Node {
+  if @has_holds and @one_in(4) {
+    hold = @open_hold()
+    return @close_hold(hold, List.filled_by(@rng.between(1, 2), _ => @step(max(depth - 1, 0))))
+  }
+
   match if depth == 0 { 0 } else { @rng.below(5) } {
-    0 | 1 => :act(@act(is_pause: @one_in(4)))
+    0 | 1 => :act(@act(is_pause: @one_in(if @has_holds { 2 } else { 4 })))
     2 => :sequence(@block("sequence", @rng.between(2, 3), depth))
     3 => :together(@block("together", @rng.between(2, 3), depth))
     else => {
@@ -190,9 +206,35 @@ fn Author.step(edit self, depth: Int) -> Node {
 }
 
 fn Author.trial(edit self) -> Node {
-  var parts = List.filled_by(@rng.between(1, 3), _ => Node.act(@act(is_pause: false)))
+  if @has_holds and @one_in(3) {
+    hold = @open_hold()
+    return @close_hold(hold, List.filled_by(@rng.between(1, 2), _ => @trial()))
+  }
+
+  shows = if @has_holds { @rng.between(0, 2) } else { @rng.between(1, 3) }
+  var parts = List.filled_by(shows, _ => Node.act(@act(is_pause: false)))
   parts.push(:act(@act(is_pause: true)))
   :sequence(parts)
+}
+
+fn Author.open_hold(edit self) -> Act {
+  (line, column) = (@line, @source.size - @line_start + 1)
+  look = @looks[@rng.below(@looks.size)]
+  @write("hold {look.name}")
+  var at = (0, 0)
+  if @one_in(3) {
+    at = if @kind is :edges { @far_point() } else { (@rng.below(2), -@rng.below(2)) }
+    @write("at {at.0},{at.1}")
+  }
+
+  @write("\{")
+  (slack, rate_slack) = (@slack, @rate_slack)
+  Act { line, column, look, is_held: true, length: 0, slack, from: at, to: at, rate_slack }
+}
+
+fn Author.close_hold(edit self, hold: Act, parts: List<Node>) -> Node {
+  @write("}")
+  :hold(hold, :sequence(parts))
 }
 
 fn Author.block(edit self, heading: Str, count: Int, depth: Int) -> List<Node> {

@@ -328,9 +328,9 @@ test "a reader that goes away ends the tool with 141" with scenarios {
 }
 
 // Returns how many random cases ended in each way.
-fn tally_of_model(kind: Kind, count: Size) -> Map<Outcome, Int> {
+fn tally_of_model(kind: Kind, count: Size, has_holds: Bool = false) -> Map<Outcome, Int> {
   var tally = Map.of(Outcome.all, outcome => (outcome, 0))
-  for seed in 0..count { tally.increment(model.compare(kind, seed)) }
+  for seed in 0..count { tally.increment(model.compare(kind, seed, has_holds)) }
   tally
 }
 
@@ -358,9 +358,34 @@ test "whatever is at or beyond the canvas's edges agrees with the model" with sc
   })
 }
 
-// Unlike the three above, this tries new cases for as long as `stet test --for` runs.
-test "any seed's case agrees with the model" (kind: Kind, seed: u32) with scenarios {
-  with_steps("", () => { _ = model.compare(kind, seed) })
+test "holds among any other steps agree with the model" with scenarios {
+  with_steps("", () => {
+    tally = tally_of_model(:anything, 4000, has_holds: true)
+    expect [Outcome.played, :mistimed, :too_little_memory].all(outcome => tally[outcome] >= 300)
+    expect tally[:mistimed_unless_steady] >= 10
+  })
+}
+
+test "loading under holds agrees with the model" with scenarios {
+  with_steps("", () => {
+    tally = tally_of_model(:trials, 3000, has_holds: true)
+    expect [Outcome.played, :too_little_memory, :too_little_time].all(
+      outcome => tally[outcome] >= 200
+    )
+  })
+}
+
+test "holds at and beyond the canvas's edges agree with the model" with scenarios {
+  with_steps("", () => {
+    tally = tally_of_model(:edges, 2000, has_holds: true)
+    expect [Outcome.played, :off_canvas, :too_little_memory].all(outcome => tally[outcome] >= 200)
+  })
+}
+
+// Unlike the six above, this tries new cases for as long as `stet test --for` runs.
+test "any seed's case agrees with the model" (kind: Kind, seed: u32, has_holds: Bool)
+    with scenarios {
+  with_steps("", () => { _ = model.compare(kind, seed, has_holds) })
 }
 
 test "a hold's row comes before its steps' rows, and after those written earlier" with scenarios {

@@ -10,7 +10,11 @@ import ./model_text { Totals, counted }
 import ./pattern { Form }
 import ./timing { Compared, FlickerTiming, Row }
 
-type Timed { act: Act, start: Int, first: Int = 0, end: Int = 0, period: Int = 0 }
+// A hold is listed before its steps, and `inner` counts them.
+type Timed { act: Act, start: Int, inner: Int = 0, first: Int = 0, end: Int = 0, period: Int = 0 }
+
+// What's on the screen in one frame.
+type Seen { is_pause: Bool, figures: List<Figure> }
 
 pub type Outcome =
   | played
@@ -33,6 +37,12 @@ fn unroll(node: Node, start: Int, edit all: List<Timed>) -> Int {
     :sequence(parts) => for part in parts { end = unroll(part, end, edit all) }
     :together(parts) => for part in parts { end = max(end, unroll(part, start, edit all)) }
     :repeat(count, body) => for _ in 0..count { end = unroll(body, end, edit all) }
+    :hold(act, body) => {
+      var inner = List<Timed>()
+      end = unroll(body, start, edit inner)
+      all.push(Timed { act: Act { ..act, length: end - start }, start, inner: inner.size })
+      all.append(inner)
+    }
   }
 
   end
@@ -64,7 +74,7 @@ fn frame_of(time: Int, shows: [Timed], refresh: Int) -> Int {
 }
 
 fn assign_frames(edit all: List<Timed>, is_steady: Bool, refresh: Int) {
-  shows = all.filter(timed => is_steady and timed.act.look is not none)
+  shows = all.filter(timed => is_steady and timed.act.is_show())
   for edit timed in all {
     timed.first = frame_of(timed.start, shows, refresh)
     timed.end = frame_of(timed.start + timed.act.length, shows, refresh)
@@ -74,11 +84,24 @@ fn assign_frames(edit all: List<Timed>, is_steady: Bool, refresh: Int) {
 
 // Whatever the rounding, shapes that were written one after the other are never seen together.
 fn expect_order_kept(rows: [Row]) {
-  shows = rows.filter(row => row.shape is not none)
+  shows = rows.filter(row => row.shape is not none and row.held is none)
   for a in shows {
     for b in shows {
       if a.start_ms.requested + a.duration_ms.requested <= b.start_ms.requested {
         expect a.first_frame + a.frames <= b.first_frame
+      }
+    }
+  }
+}
+
+// Whatever the rounding, a held shape is up whenever a step of its block begins, and for all the
+// frames of each show in it.
+fn expect_shapes_held(all: [Timed], seen: [Seen], case: Case) {
+  for at, hold in all {
+    for step in all[at + 1..at + 1 + hold.inner] {
+      end = if step.act.is_show() or not case.is_steady { step.end } else { step.first + 1 }
+      for frame in step.first..end {
+        expect hold.figure_in(hold.first, case) is some(figure) and seen[frame].figures.has(figure)
       }
     }
   }
@@ -155,6 +178,7 @@ fn Timed.drift_problem(self) -> Text? {
 }
 
 fn Timed.problems(self, refresh: Int) -> List<Text> {
+  if @act.is_held { return [] }
   problems = [@duration_problem(refresh), @flicker_problem(refresh), @drift_problem()]
   problems.filter_map(problem => problem)
 }
@@ -175,16 +199,24 @@ fn expected_misses(all: [Timed], refresh: Int) -> Text {
   lines
 }
 
-// Returns the figures in a frame, or none in a pause.
-fn expected_in(frame: Int, all: [Timed], case: Case) -> List<Figure>? {
-  in_play = all.filter(timed => timed.act.look is not none and timed.first <= frame < timed.end)
-  if in_play.is_empty() { return none }
-  in_play.filter(timed => not timed.is_off(frame)).filter_map(timed => timed.figure_in(frame, case))
+// Moves each hold to just after its steps.
+fn back_to_front(all: [Timed]) -> List<Timed> {
+  first = all.first() else return []
+  back_to_front(all[1..1 + first.inner]) + [first] + back_to_front(all[1 + first.inner..])
+}
+
+fn expected_in(frame: Int, drawn: [Timed], case: Case) -> Seen {
+  in_play = drawn.filter(timed => timed.act.look is not none and timed.first <= frame < timed.end)
+  lit = in_play.filter(timed => not timed.is_off(frame))
+  Seen {
+    is_pause: not in_play.any(timed => timed.act.is_show()),
+    figures: lit.filter_map(timed => timed.figure_in(frame, case)),
+  }
 }
 
 // Returns none if it's off the canvas.
 fn Timed.figure_in(self, frame: Int, case: Case) -> Figure? {
-  look = @act.look else panic("only a show is in play")
+  look = @act.look else panic("a pause is never in play")
   (age, size) = (frame - @first, @end - @first)
   x = @act.from.0 + nearest((@act.to.0 - @act.from.0) * age, size)
   y = @act.from.1 + nearest((@act.to.1 - @act.from.1) * age, size)
@@ -199,21 +231,20 @@ fn Timed.figure_in(self, frame: Int, case: Case) -> Figure? {
   }
 }
 
-// The frames between two pauses. `loads` is how many pictures the pause before it has time for.
+// The frames between two pauses, with the pictures of those too. `loads` is how many pictures the
+// pause before it has time for.
 type Stretch { first: Int, loads: Int, pictures: Set<List<Figure>> = Set() }
 
-fn stretches_in(frames: [List<Figure>?], case: Case) -> List<Stretch> {
-  var stretches = List<Stretch>(), paused = 0
+fn stretches_in(frames: [Seen], case: Case) -> List<Stretch> {
+  var stretches: List<Stretch> = [Stretch { first: 0, loads: 0 }], paused = 0
   for frame, seen in frames {
-    if seen is some(figures) {
-      if frame == 0 or paused > 0 {
-        stretches.push(Stretch { first: frame, loads: loads_within(paused, case) })
-      }
-
-      if not figures.is_empty() { stretches[stretches.size - 1].pictures.add(figures) }
+    pictures = if seen.figures.is_empty() { Set<List<Figure>>() } else { Set.of([seen.figures]) }
+    stretches[stretches.size - 1].pictures.add_all(pictures)
+    paused = if seen.is_pause { paused + 1 } else { 0 }
+    if seen.is_pause and frames.get(frame + 1) != seen {
+      stretches.push(Stretch { first: frame + 1, loads: loads_within(paused, case), pictures })
+      paused = 0
     }
-
-    paused = if seen is none { paused + 1 } else { 0 }
   }
 
   stretches
@@ -243,8 +274,10 @@ fn with_one_loaded(choice: List<Int>) -> List<List<Int>> {
 }
 
 fn Stretch.message(self, all: [Timed], text: Str) -> Text {
-  opener = all.first_where(timed => timed.act.look is not none and timed.first == @first)
-    else panic("a stretch begins with a show")
+  opener = all.first_where(timed => timed.act.is_show() and timed.first == @first)
+    else all.first_where(timed => timed.act.is_held and timed.first == @first)
+    else all.first_where(timed => timed.act.is_held and timed.end == @first)
+    else panic("something happens where a stretch begins")
   "t.vt:{opener.act.line}:{opener.act.column}: {text}\n"
 }
 
@@ -284,9 +317,9 @@ fn loads_within(frames: Int, case: Case) -> Int {
 }
 
 // Plays the list as a player would, and returns what is in each frame.
-fn play(document: Document, case: Case) -> List<List<Figure>?> {
-  var seen = List<List<Figure>?>(), slots = Map<Size?, Size?>()
-  var pause_frames = 0, loads = 0
+fn play(document: Document, case: Case) -> List<Seen> {
+  var seen = List<Seen>(), slots = Map<Size?, Size?>()
+  var pause_frames = 0, loads = 0, slot_on_screen: Size? = none
 
   // The slots whose pictures have yet to be shown. A load that's never used only wastes time.
   var unshown = Set<Size?>()
@@ -294,7 +327,7 @@ fn play(document: Document, case: Case) -> List<List<Figure>?> {
     if step.verb is :load {
       loads += 1
       slots[step.slot] = step.picture
-      expect unshown.add(step.slot)
+      expect unshown.add(step.slot) and step.slot != slot_on_screen
       expect step.slot is some(slot) and slot < document.slots
       expect seen.is_empty() or loads <= loads_within(pause_frames, case)
       continue
@@ -302,17 +335,19 @@ fn play(document: Document, case: Case) -> List<List<Figure>?> {
 
     expect step.first_frame == seen.size
     count = step.frames else panic("only a load has no frames")
-    expect count > 0 and (step.verb is :show) == (step.picture is not none)
-    var figures: List<Figure>? = none
-    if step.verb is :blank { figures = [] }
+    is_pause = step.verb is :pause
+    expect count > 0 and (is_pause or (step.verb is :show) == (step.picture is not none))
+    var figures = List<Figure>()
     if step.picture is some(picture) {
       expect slots.get(step.slot) == some(step.picture)
       figures = document.pictures[picture]
       _ = unshown.swap_remove(step.slot)
     }
 
-    for _ in 0..count { seen.push(figures) }
-    pause_frames = if step.verb is :pause { count } else { 0 }
+    expect seen.last() != Seen { is_pause, figures }
+    for _ in 0..count { seen.push(Seen { is_pause, figures }) }
+    pause_frames = if is_pause { count } else { 0 }
+    slot_on_screen = step.slot
     loads = 0
   }
 
@@ -337,6 +372,7 @@ fn Timed.row(self, refresh: Int) -> Row {
   Row {
     line: @act.line,
     shape: @act.look?.name,
+    held: if @act.is_held { true } else { none },
     first_frame: @first,
     frames: @end - @first,
     start_ms: compared(@start, @first, refresh),
@@ -353,8 +389,8 @@ fn compared(time: Int, frame_count: Int, refresh: Int) -> Compared<Ms> {
 }
 
 // Call this inside a scenario.
-pub fn compare(kind: Kind, seed: Int) -> Outcome {
-  case = cases.draw(kind, seed)
+pub fn compare(kind: Kind, seed: Int, has_holds: Bool) -> Outcome {
+  case = cases.draw(kind, seed, has_holds)
   refresh = case.refresh
   var all = List<Timed>()
   end = unroll(case.steps, 0, edit all)
@@ -363,7 +399,8 @@ pub fn compare(kind: Kind, seed: Int) -> Outcome {
   write_file("t.vt", case.source)
   answer = run_command("t.vt {case.options()} --json")
   if all.first_where(timed => is_off_canvas(timed.act, case))?.act is some(act) {
-    text = "this show is wholly off the canvas, which is {case.width}x{case.height}"
+    verb = if act.is_held { "hold" } else { "show" }
+    text = "this {verb} is wholly off the canvas, which is {case.width}x{case.height}"
     stderr = "t.vt:{act.line}:{act.column}: {text}\n"
     expect answer == CommandResult { exit_code: 2, stderr }
     return :off_canvas
@@ -383,7 +420,8 @@ pub fn compare(kind: Kind, seed: Int) -> Outcome {
     return if is_steady_good { :mistimed_unless_steady } else { :mistimed }
   }
 
-  expected = List.filled_by(frame_count, frame => expected_in(frame, all, case))
+  drawn = back_to_front(all)
+  expected = List.filled_by(frame_count, frame => expected_in(frame, drawn, case))
   stretches = stretches_in(expected, case)
   if memory_shortage(stretches, all, case) is some(message) {
     expect answer == CommandResult { exit_code: 1, stderr: message }
@@ -399,9 +437,10 @@ pub fn compare(kind: Kind, seed: Int) -> Outcome {
   document = json.decode<Document>(answer.stdout)
   expect play(document, case) == expected
   expect_order_kept(document.timing)
+  expect_shapes_held(all, expected, case)
 
   // Many plans would do, so the slots and the playback are judged by playing them.
-  distinct = Set.of(expected.filter_map(figures => figures).filter(figures => figures.size > 0))
+  distinct = Set.of(expected.map(seen => seen.figures).filter(figures => figures.size > 0))
   expect document == Document {
     refresh_hz: Hz.units(refresh),
     width: case.width,

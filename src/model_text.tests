@@ -47,7 +47,12 @@ fn summary_lines(document: Document, case: Case, totals: Totals) -> List<Text> {
 
 fn timing_line(row: Row) -> Text {
   (start, duration) = (row.start_ms, row.duration_ms)
-  event = if row.shape is some(name) { "show {name}" } else { "pause" }
+  event = match (row.shape, row.held) {
+    (some(name), some(_)) => "hold {name}"
+    (some(name), none) => "show {name}"
+    (none, _) => "pause"
+  }
+
   times = [start.requested, start.actual, duration.requested, duration.actual]
   var line = "{row.line} {event} {row.first_frame} {row.frames} "
   for time in times { line.add("{padded(time.units)} ") }
@@ -71,6 +76,8 @@ fn playback_line(step: Instruction) -> Text {
     (:load, none, none, some(picture), some(slot)) => "load picture {picture} into slot {slot}"
     (:show, some(first), some(count), some(picture), some(slot)) =>
       "{first} {count} show picture {picture} from slot {slot}"
+    (:pause, some(first), some(count), some(picture), some(slot)) =>
+      "{first} {count} pause on picture {picture} from slot {slot}"
     (:blank | :pause, some(first), some(count), none, none) => "{first} {count} {step.verb.name}"
     else => panic("an instruction has just the fields that its verb uses")
   }
