@@ -57,6 +57,12 @@ pub fn plan(reel: Reel, screen: Screen, picture_bytes: PictureBytes) -> Playlist
   claim if fails Shortage.time(_, _) { playlist.overruns(reel.cues, screen, picture_bytes) }
 
   (stretches, first_needs) = stretches_of(reel)
+  prove every at, stretch in stretches {
+    stretch.after.size == pictures_in(reel.cues, at, at).size
+  } by {
+    needs_are_counted(stretch.after, reel.cues, at, stretches.size)
+  }
+
   list = Playlist.new(screen, picture_bytes)
   largest = stretches.max_by(stretch => (stretch.after.size, -stretch.first_frame))
     else panic("there's always a stretch, though it may be empty")

@@ -232,7 +232,7 @@ pub fn Playlist.play(edit self, cue: Cue) -> Bool {
   claim cues_of(@entries)
     == if result { cues_of(old @entries) + [cue] } else { cues_of(old @entries) }
   claim result == if cue.view.on_screen() is some(picture) { @is_loaded(picture) } else { true }
-  claim if cue.view is :pause(_) { @spare_loads() == loads_in(cue.span, @screen) }
+  claim if result and cue.view is :pause(_) { @spare_loads() == loads_in(cue.span, @screen) }
 
   entry: Entry = match cue.view {
     :pause(none) => :pause(cue.span)

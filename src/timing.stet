@@ -60,7 +60,9 @@ pub fn rows_of(schedule: Schedule) -> List<Row> {
     result[i - 1].start_ms.requested <= result[i].start_ms.requested
   }
 
-  schedule.runs.sorted_by(row_order).map(run => row_of(run, schedule.refresh))
+  runs = schedule.runs.sorted_by(run => row_order(run))
+  prove every i in 1..runs.size { runs[i - 1].event.start <= runs[i].event.start }
+  runs.map(run => row_of(run, schedule.refresh))
 }
 
 fn row_order(run: Run) -> (Int, Int, Int) {

@@ -6,15 +6,15 @@
 // overrun.
 part of planner
 
-// The first stretch, at `from` or later, that shows the picture.
+// The first stretch, at `from` or later, that needs the picture.
 spec fn next_need(cues: [Cue], from: Int, picture: Size) -> Int? {
   claim if result is some(stretch) { from <= stretch <= pauses_in(cues) and stretch >= 0 }
 
   cue = cues.last() else return none
   earlier = cues[..cues.size - 1]
   if next_need(earlier, from, picture) is some(stretch) { return stretch }
-  if cue.view == :picture(picture) and pauses_in(earlier) >= from {
-    pauses_in(earlier)
+  if cue.view.on_screen() == picture and pauses_in(cues) >= from {
+    max(from, pauses_in(earlier))
   } else {
     none
   }
@@ -48,6 +48,26 @@ spec fn is_after(after: [Need], cues: [Cue], stretch: Int, never_needed: Int) ->
         and need.is_next(cues, stretch + 1, never_needed)
     )
   }
+}
+
+proof fn needs_are_counted(after: [Need], cues: [Cue], stretch: Int, never_needed: Size) {
+  require is_after(after, cues, stretch, never_needed), pauses_in(cues) < never_needed
+  claim after.size == pictures_in(cues, stretch, stretch).size
+
+  shown = pictures_in(cues, stretch, stretch)
+  prove every need in after { after.count_of(need) == 1 and shown.has(need.picture) } by {
+    needed_pictures_are_shown(cues, stretch, stretch, need.picture)
+  }
+
+  lacking_and_held_fit(after, [], shown, never_needed)
+  pictures = after.map(need => need.picture)
+  prove every picture in shown { pictures.has(picture) } by {
+    needed_pictures_are_shown(cues, stretch, stretch, picture)
+    need = Need { stretch: next_need(cues, stretch + 1, picture) else never_needed, picture }
+    prove after.count_of(need) == 1
+  }
+
+  pigeonhole(shown, picture => picture, pictures)
 }
 
 spec fn are_needs_of(
@@ -92,7 +112,10 @@ proof fn cue_is_in_stretch(cues: [Cue], at: Size) {
 
   spec current = pauses_in(cues[..at])
   claim current + Int(cues[at].view is :pause(_)) <= pauses_in(cues)
-  claim if cues[at].view is :picture(picture) { next_need(cues, current, picture) == current }
+  claim if cues[at].view.on_screen() is some(picture) {
+    next_need(cues, current, picture) == current
+      and if cues[at].view is :pause(_) { next_need(cues, current + 1, picture) == current + 1 }
+  }
 }
 
 proof fn pause_comes_first(cues: [Cue], at: Size, last: Int, screen: Screen) {

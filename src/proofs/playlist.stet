@@ -2,9 +2,6 @@
 // and each picture beyond those that the memory holds takes a load.
 part of playlist
 
-// The distinct pictures that have been shown since the last pause began.
-spec fn since_pause(cues: [Cue]) -> [Size] { pictures_in(cues, pauses_in(cues), pauses_in(cues)) }
-
 // Returns a slot that holds the picture, among the first `count`, or else -1.
 spec fn slot_holding(entries: [Entry], picture: Size, count: Int) -> Int {
   claim result == -1 or (0 <= result < count and last_loaded(entries, result) == picture)
@@ -32,28 +29,42 @@ proof fn loaded_slot_fits(
   claim 0 <= slot < screen.memory_bytes / picture_bytes
 }
 
-// Once a picture has been shown there's no time to load, so it stays until the next pause.
+proof fn nothing_comes_early(cues: [Cue], first: Int, last: Int) {
+  require pauses_in(cues) < first
+  claim pictures_in(cues, first, last).is_empty()
+}
+
+// A pause's picture can't be replaced while it's on the screen, and after that there's no time to
+// load. So each picture of a stretch stays until the next pause.
 proof fn shown_picture_stays(
   entries: [Entry],
   screen: Screen,
   picture_bytes: PictureBytes,
   picture: Size,
+  first: Int,
+  last: Int,
 ) {
-  require is_playable(entries, screen, picture_bytes), since_pause(cues_of(entries)).has(picture)
-  claim ticks_left(entries, screen) == 0
-  claim any slot in 0..screen.memory_bytes / picture_bytes { last_loaded(entries, slot) == picture }
-  decreases entries.size
-
-  last = entries.last() else return
-  earlier = entries[..entries.size - 1]
-  prove every slot: Int {
-    last is :load(_, _) or last_loaded(entries, slot) == last_loaded(earlier, slot)
+  require is_playable(entries, screen, picture_bytes), pauses_in(cues_of(entries)) <= first
+  require pictures_in(cues_of(entries), first, last).has(picture)
+  claim any slot in 0..screen.memory_bytes / picture_bytes {
+    last_loaded(entries, slot) == picture
+      and (ticks_left(entries, screen) == 0 or slot_on_screen(entries) == slot)
   }
 
-  if last is :show(_, shown, slot) and shown == picture {
+  decreases entries.size
+
+  entry = entries.last() else return
+  earlier = entries[..entries.size - 1]
+  prove every slot: Int {
+    (entry is :load(_, into) and into == slot)
+      or last_loaded(entries, slot) == last_loaded(earlier, slot)
+  }
+
+  if entry is :show(_, shown, slot) | :pause_on(_, shown, slot) and shown == picture {
     loaded_slot_fits(earlier, screen, picture_bytes, slot)
   } else {
-    shown_picture_stays(earlier, screen, picture_bytes, picture)
+    if pauses_in(cues_of(earlier)) < first { nothing_comes_early(cues_of(earlier), first, last) }
+    shown_picture_stays(earlier, screen, picture_bytes, picture, first, last)
   }
 }
 
@@ -67,16 +78,6 @@ proof fn held_pictures_fit(entries: [Entry], pictures: [Size], capacity: Int) {
   claim pictures.size <= capacity
 
   pigeonhole_in_range(pictures, picture => slot_holding(entries, picture, capacity), 0, capacity)
-}
-
-proof fn last_stretch_is_since_pause(cues: [Cue], first: Int, last: Int, picture: Size) {
-  require pictures_in(cues, first, last).has(picture), pauses_in(cues) <= first
-  claim pauses_in(cues) == first and since_pause(cues).has(picture)
-  decreases cues.size
-
-  if not cues.is_empty() and pictures_in(cues[..cues.size - 1], first, last).has(picture) {
-    last_stretch_is_since_pause(cues[..cues.size - 1], first, last, picture)
-  }
 }
 
 // How many more loads the current pause has time for.
@@ -129,8 +130,7 @@ proof fn each_takes_a_load(
   if pauses_in(cues) <= first {
     prove every picture in pictures { is_held(entries, picture, capacity) } by {
       if pictures_in(cues, first, last).has(picture) {
-        last_stretch_is_since_pause(cues, first, last, picture)
-        shown_picture_stays(entries, screen, picture_bytes, picture)
+        shown_picture_stays(entries, screen, picture_bytes, picture, first, last)
       }
     }
 
@@ -142,7 +142,10 @@ proof fn each_takes_a_load(
   earlier = entries[..entries.size - 1]
   ticks_are_left(earlier, screen, picture_bytes)
 
-  if entry is :show(_, _, slot) { loaded_slot_fits(earlier, screen, picture_bytes, slot) }
+  if entry is :show(_, _, slot) | :pause_on(_, _, slot) {
+    loaded_slot_fits(earlier, screen, picture_bytes, slot)
+  }
+
   if entry is :load(_, _) {
     prove loads_left(entries, screen) == loads_left(earlier, screen) - 1
   }
