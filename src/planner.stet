@@ -76,6 +76,7 @@ pub fn plan(reel: Reel, screen: Screen, picture_bytes: PictureBytes) -> Playlist
   for at, cue in reel.cues {
     // If any plan could play the cues, what has been loaded so far still can.
     invariant planner.current == pauses_in(reel.cues[..at]) and planner.is_on_course(0)
+    invariant planner.holds_stretch(reel.cues[..at])
 
     stretch = stretches[planner.current]
     spec before = planner
@@ -88,6 +89,7 @@ pub fn plan(reel: Reel, screen: Screen, picture_bytes: PictureBytes) -> Playlist
 
     if cue.view is :pause(_) {
       planner.finish(stretch)
+      proof stretch_is_over(reel.cues, at)
       proof pause_keeps_course(before, planner, at, stretch.after)
       planner.load_ahead()
     }
@@ -106,12 +108,12 @@ fn Planner.finish(edit self, stretch: Stretch) {
 }
 
 fn Planner.load_ahead(edit self) {
-  proved require @is_on_course(@list.spare_loads())
-  claim @is_on_course(0)
+  proved require @is_on_course(@list.spare_loads()), @needs_screen()
+  claim @is_on_course(0) and @list.on_screen == old @list.on_screen
   claim playlist.cues_of(@list.entries) == playlist.cues_of(old @list.entries)
 
   while @list.has_time_to_load() and @missing.peek() is some(wanted) {
-    invariant @is_on_course(@list.spare_loads())
+    invariant @is_on_course(@list.spare_loads()) and @needs_screen()
 
     spec before = self
     proof best_is_on_course(self, wanted)
@@ -119,6 +121,7 @@ fn Planner.load_ahead(edit self) {
     if @list.slots.size >= @list.capacity() {
       latest = @replaceable.peek() else return
       if latest.stretch <= wanted.stretch { return }
+      proof screen_is_spared(self, wanted, latest)
       @replaceable.pop(is_later)
       if latest.stretch < @never_needed { @missing.push(latest, is_sooner) }
       replacing = latest.picture

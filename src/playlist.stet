@@ -39,6 +39,7 @@ pub type Playlist {
     if entry is :load(_, slot) { slot < @slots.size }
   }
   claim @spare_ticks == ticks_left(@entries, @screen)
+  claim if @on_screen is some(picture) { @slot_of.has(picture) }
   claim if slot_on_screen(@entries) is some(slot) {
     slot < @slots.size and @on_screen == @slots[slot]
   }
@@ -202,12 +203,8 @@ pub fn Playlist.has_time_to_load(self) -> Bool {
 // Loads a picture in place of another, or else into a slot that hasn't been used.
 pub fn Playlist.load(edit self, picture: Size, replacing: Size?) {
   require @has_time_to_load(), not @is_loaded(picture)
-  require if replacing is some(other) {
-    @is_loaded(other) and @on_screen != other
-  } else {
-    @slots.size < @capacity()
-  }
-
+  require if replacing is some(other) { @is_loaded(other) } else { @slots.size < @capacity() }
+  proved require replacing is none or replacing != @on_screen
   claim cues_of(@entries) == cues_of(old @entries)
   claim @spare_loads() == (old self).spare_loads().map(spare => spare - 1)
   claim every other: Size {
@@ -232,6 +229,7 @@ pub fn Playlist.play(edit self, cue: Cue) -> Bool {
   claim cues_of(@entries)
     == if result { cues_of(old @entries) + [cue] } else { cues_of(old @entries) }
   claim result == if cue.view.on_screen() is some(picture) { @is_loaded(picture) } else { true }
+  claim if result { @on_screen == cue.view.on_screen() }
   claim if result and cue.view is :pause(_) { @spare_loads() == loads_in(cue.span, @screen) }
 
   entry: Entry = match cue.view {

@@ -118,6 +118,23 @@ proof fn cue_is_in_stretch(cues: [Cue], at: Size) {
   }
 }
 
+// No later cue adds to a stretch, once the pause after it has begun.
+proof fn stretch_is_over(cues: [Cue], at: Size) {
+  spec current = pauses_in(cues[..at])
+
+  require at < cues.size, cues[at].view is :pause(_)
+
+  claim every picture: Size {
+    if next_need(cues, current, picture) == current {
+      next_need(cues[..at], current, picture) == current or cues[at].view.on_screen() == picture
+    }
+  }
+
+  decreases cues.size
+
+  if at < cues.size - 1 { stretch_is_over(cues[..cues.size - 1], at) }
+}
+
 proof fn pause_comes_first(cues: [Cue], at: Size, last: Int, screen: Screen) {
   spec current = pauses_in(cues[..at])
 
@@ -136,7 +153,7 @@ proof fn pause_comes_first(cues: [Cue], at: Size, last: Int, screen: Screen) {
   }
 }
 
-// Whether no plan could play the cues, so that the planner owes nothing.
+// Whether no plan could play the cues, so that the planner needn't be in time.
 spec fn Planner.is_hopeless(self) -> Bool {
   playlist.overruns(@cues, @list.screen, @list.picture_bytes)
 }
@@ -164,6 +181,18 @@ spec fn Planner.knows_needs(self) -> Bool {
     }
 }
 
+// Whether any picture on the screen is needed by the current stretch, and so is never replaced.
+spec fn Planner.needs_screen(self) -> Bool {
+  if @list.on_screen is some(picture) { next_need(@cues, @current, picture) == @current }
+}
+
+// Whether every picture that the current stretch has shown so far is still loaded.
+spec fn Planner.holds_stretch(self, played: [Cue]) -> Bool {
+  every picture: Size {
+    if next_need(played, @current, picture) is not none { @list.is_loaded(picture) }
+  }
+}
+
 // How many of the pictures that are needed by the stretch `last` aren't loaded.
 spec fn Planner.lacking(self, last: Int) -> Int {
   @missing.items().count(need => need.stretch <= last)
@@ -176,9 +205,8 @@ spec fn Planner.loads_until(self, last: Int) -> Int {
 
 // Whether there's time for all that's missing, given `spare` more loads before the current stretch.
 spec fn Planner.is_on_course(self, spare: Int?) -> Bool {
-  if @is_hopeless() { return true }
   @knows_needs()
-    and if spare is some(loads) {
+    and if not @is_hopeless() and spare is some(loads) {
       loads >= 0
         and every last in @current..@never_needed { @lacking(last) <= loads + @loads_until(last) }
     }
@@ -224,24 +252,26 @@ proof fn pause_keeps_course(before: Planner, after: Planner, at: Size, needs: [N
     after.list.is_loaded(picture) == before.list.is_loaded(picture)
   }
 
+  require every picture: Size {
+    if next_need(cues, before.current, picture) == before.current { before.list.is_loaded(picture) }
+  }
+
   spec spare = playlist.loads_in(cues[at].span, before.list.screen)
   claim after.is_on_course(spare)
 
-  if before.is_hopeless() { return }
-  on_course_is_ready(before)
   cue_is_in_stretch(cues, at)
-  prove every last in after.current..after.never_needed {
-    after.lacking(last) <= spare + after.loads_until(last)
-  } by {
-    pause_comes_first(cues, at, last, before.list.screen)
-  }
-
   prove every need: Need {
     after.replaceable.items().count_of(need)
       == before.replaceable.items().count_of(need) + needs.count_of(need)
   }
 
   prove after.knows_needs()
+  if before.is_hopeless() { return }
+  prove every last in after.current..after.never_needed {
+    after.lacking(last) <= spare + after.loads_until(last)
+  } by {
+    pause_comes_first(cues, at, last, before.list.screen)
+  }
 }
 
 proof fn lacking_and_held_fit(missing: [Need], held: [Size], shown: [Size], last: Int) {
@@ -310,6 +340,17 @@ proof fn best_is_on_course(planner: Planner, wanted: Need) {
   }
 }
 
+// Only a picture that's needed after the current stretch is replaced, so never the one on the
+// screen.
+proof fn screen_is_spared(planner: Planner, wanted: Need, latest: Need) {
+  require planner.knows_needs(), planner.needs_screen(), wanted.stretch < latest.stretch
+  require planner.missing.peek() == wanted, planner.replaceable.peek() == latest
+  claim planner.list.on_screen != latest.picture
+
+  prove planner.missing.items().count_of(wanted) == 1
+  prove planner.replaceable.items().count_of(latest) == 1
+}
+
 // `wanted` has been loaded. If the memory was full, it took the place of the latest need.
 proof fn load_keeps_course(before: Planner, after: Planner, wanted: Need) {
   spec is_full = before.list.slots.size >= before.list.capacity()
@@ -329,7 +370,6 @@ proof fn load_keeps_course(before: Planner, after: Planner, wanted: Need) {
 
   claim after.is_on_course(after.list.spare_loads())
 
-  if before.is_hopeless() { return }
   prove is_minimum(wanted, before.missing.items(), is_sooner)
   prove before.missing.items().count_of(wanted) == 1
   prove every need in dropped { before.replaceable.items().count_of(need) == 1 }
@@ -345,6 +385,7 @@ proof fn load_keeps_course(before: Planner, after: Planner, wanted: Need) {
 
   prove every need in after.missing.items() { wanted.stretch <= need.stretch }
   prove after.knows_needs()
+  if before.is_hopeless() { return }
   prove every last in before.current..before.never_needed {
     after.lacking(last) < before.lacking(last) or after.lacking(last) <= before.loads_until(last)
   } by {
