@@ -3,8 +3,9 @@ part proofs/reel
 
 import ./flicker { Period }
 import ./frames { Frame, Span }
-import ./pattern { Coordinate, Extent, Point, Shape, Show, overlaps }
+import ./pattern { Coordinate, Extent, Hold, Point, Shape, Show, overlaps }
 import ./schedule { Run, Schedule }
+import ./timeline
 
 pub data Layer { shape: Shape, at: Point }
 
@@ -131,6 +132,34 @@ pub proof fn no_frame_is_dropped(
     prove due.has(layer)
     prove if overlaps(show.shape, layer.at, canvas) { on_canvas(due, canvas).has(layer) }
   }
+}
+
+// A held shape is in its place on every frame of its hold, whether or not that's a pause.
+pub proof fn held_shape_stays_up(
+  cues: [Cue],
+  pictures: [Picture],
+  schedule: Schedule,
+  canvas: Extent,
+  hold: Hold,
+  run: Run,
+  frame: Int,
+) {
+  require plays(cues, pictures, schedule, canvas), schedule.runs.has(run)
+  require timeline.keeps_up(run.event.action, hold), overlaps(hold.shape, hold.at, canvas)
+  require run.span.first <= frame < run.span.end
+
+  spec held = Layer { shape: hold.shape, at: hold.at }
+  claim any cue in cues {
+    cue.span.first <= frame < cue.span.end
+      and cue.view.on_screen() is some(id)
+      and id < pictures.size
+      and pictures[id].layers.has(held)
+  }
+
+  frame_is_covered(cues, schedule.frame_count(), frame)
+  prove run.event.action.show is some(show) and layer_due(show, run.span, run.period, frame) == held
+  prove layers_due(schedule.runs, frame).has(held)
+  prove on_canvas(layers_due(schedule.runs, frame), canvas).has(held)
 }
 
 // Nothing is seen early or late, or without having been asked for.

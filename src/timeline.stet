@@ -65,7 +65,8 @@ pub spec fn is_due(step: Step, start: Int, action: Action, time: Time) -> Bool {
   }
 }
 
-spec fn keeps_up(action: Action, hold: Hold) -> Bool {
+// Whether the action is the hold's, with its shape still and unflickering.
+pub spec fn keeps_up(action: Action, hold: Hold) -> Bool {
   action.is_hold()
     and action.place == hold.place
     and action.show is some(show)
