@@ -28,9 +28,13 @@ layers() { echo 'together {'; many 'show a at &,0 for 20ms'; echo '}'; }
 pictures() { many 'show a at &,0 for 20ms pause 20ms'; }
 steady_trials() { echo 'rounding steady'; many 'show a for 20ms pause 40ms'; }
 deep_blocks() { many 'repeat 1 {' | head -n 999; many 'pause 20ms'; many '}' | head -n 999; }
+holds() { many 'hold a at &,0 { pause 20ms }'; }
+held_trials() { echo 'hold a {'; many 'show a at &,0 for 20ms pause 20ms'; echo '}'; }
+deep_holds() { many 'hold a {' | head -n 999; many 'pause 20ms'; many '}' | head -n 999; }
 
 # Each is the name of a test, and how many frames it has.
-for case in shapes:1 comments:1 layers:1 pictures:1000000 steady_trials:1500000 deep_blocks:500000
+for case in shapes:1 comments:1 layers:1 pictures:1000000 steady_trials:1500000 \
+  deep_blocks:500000 holds:500000 held_trials:1000000 deep_holds:500000
 do
   # The shape is wide enough to reach the canvas from each of its places.
   { echo 'canvas 1 shape a circle 1000000x1 red'; "${case%:*}"; } > test.vt

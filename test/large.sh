@@ -26,6 +26,12 @@ tail -n 1 list | grep -qE '^ *5178786 +30 +pause$'
 "$PROGRAM" day.vt --refresh 59.94 --memory 48MB --json --out list
 tail -c 60 list | grep -qF '{"do":"pause","first_frame":5178786,"frames":30}]}'
 
+# The same day under a held cross takes one slot more.
+sed 's/^repeat/hold cross at 0,50 { repeat/; $s/}/} }/' day.vt > held.vt
+"$PROGRAM" held.vt --refresh 59.94 --memory 49920000 --out list
+grep -qE '^ +4 +hold cross +0 +5178816 ' list
+tail -n 1 list | grep -qE '^ *5178786 +30 +pause on picture [0-9]+ from slot [0-9]+$'
+
 # However many steps miss, each is told. At 50 Hz, each of these pauses is 10 ms out.
 { echo 'canvas 1'; seq 100000 | sed 's/.*/pause 30ms/'; } > misses.vt
 code=0
@@ -39,6 +45,11 @@ echo 'canvas 1 repeat 10000000 { pause 1ms }' > most.vt
 "$PROGRAM" most.vt --refresh 1000 --memory 0 --json | tail -c 300 > list
 grep -qF '"first_frame":9999999,"frames":1,' list
 grep -qF '{"do":"pause","first_frame":0,"frames":10000000}]}' list
+
+echo 'canvas 1 shape a cross 1 red repeat 5000000 { hold a { pause 1ms } }' > most.vt
+"$PROGRAM" most.vt --refresh 1000 --memory 4 --json | tail -c 600 > list
+grep -qF '"shape":"a","held":true,"first_frame":4999999,"frames":1,' list
+grep -qF '{"do":"pause","first_frame":0,"frames":5000000,"picture":0,"slot":0}]}' list
 
 # A mistyped count of very short steps fits in 24 hours. The short time limit is there to stop a
 # compiler that unrolls them before it takes all of the machine's memory.
