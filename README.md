@@ -55,7 +55,7 @@ repeat 10 {
 | `duration tolerance 10ms` | How far a show or a pause may be from its duration, in `ms` or `%`. The default is 5%. |
 | `flicker tolerance 0.5Hz` | The same for flicker rates, in `Hz` or `%`. The default is 5%. |
 | `rounding nearest` | The default. Every start and end goes to its nearest frame, so a stimulus may get a frame more in one repeat than in another. |
-| `rounding steady` | Each trial is rounded from its own first frame, so equal trials get equal frames, and the pauses vary. A trial is what lies between pauses that ask for two frames or more, so 33.333ms is just too short at 60 Hz. |
+| `rounding steady` | Each trial is rounded from its own first frame, so equal trials get equal frames, and the pauses vary. A trial is what lies between pauses that ask for two frames or more, so 33.333ms is just too short at 60 Hz. Held shapes are ignored. |
 | `shape NAME FORM SIZE COLOR` | A circle, cross, rectangle or triangle that fills a box of `20x200` pixels, or `120` each way. |
 
 | Step | Meaning |
@@ -64,10 +64,11 @@ repeat 10 {
 | … `at X,Y` | Puts its center that many pixels right of and below the canvas's. |
 | … `drift to X,Y` | Moves it there at a steady speed. It has to be on for at least two frames. |
 | … `flicker 7.5Hz` | Turns it on and off, beginning with on. Every cycle has the same whole number of frames. |
-| `pause 750ms` | Shows nothing. Pictures load while no shape is in play. |
+| `pause 750ms` | Shows nothing. Pictures load while no show is in play. |
 | `together { … }` | Begins its steps at once, and lasts as long as the longest. Later ones are in front. |
 | `sequence { … }` | Makes several steps into one, for use inside `together`. |
 | `repeat 10 { … }` | Plays its steps that many times. |
+| `hold NAME { … }` | Plays its steps in order, and keeps a shape up in front of them. It may have `at X,Y` before its block. |
 
 Any duration or rate may be followed by a tolerance of its own, as in `for 50ms within 0ms`.
 
@@ -80,6 +81,47 @@ the canvas, is on it for only one frame, or flickers off before it has moved a p
 On each frame where a drifting shape is wholly beyond an edge, it's left out of the picture, and so
 takes no memory. It's still in play, so a frame with nothing left is a blank and not a pause. Such
 frames are in its timing row, and count among the two that a drift has to be on for.
+
+## Keeping a cross up
+
+Put the trials in a `hold`. This is examples/fixation.vt, which compiles with
+`tmp/vtframes examples/fixation.vt --refresh 60 --memory 60MB`.
+
+```
+// Keep looking at the cross, while a dot drifts by on each side of it.
+canvas 800x600
+rounding steady
+
+shape fix cross 24 white
+shape dot circle 40 white
+
+hold fix {
+  repeat 20 {
+    pause 1000ms
+    show dot at -200,-100 for 500ms drift to 200,-100
+    pause 1000ms
+    show dot at 200,100 for 500ms drift to -200,100
+    pause 1000ms
+    show dot at -100,200 for 500ms drift to -100,-200
+    pause 1000ms
+    show dot at 100,-200 for 500ms drift to 100,200
+  }
+}
+```
+
+A hold lasts as long as its block, and never changes its steps' frames or their misses. It takes no
+`for`, `within`, `drift` or `flicker`, and its shape has to be on the canvas. It may go wherever a
+step may, even inside or beside another hold.
+
+A frame with only held shapes in play is still a pause, so pictures load in it. The pause's own
+picture takes a slot, from before it begins until it ends. So the pictures between two pauses have to
+fit in memory together with those of both pauses. Where a held shape appears, changes or goes, a new
+pause begins, and a load can't be split between two.
+
+Don't keep a cross up with a long `show` beside the trials. Nothing loads while a show is in play, so
+all the pictures under it have to fit in memory at once. The test above would then need 232 MB, where
+it needs 60 MB with the hold and 58 MB with no cross. A long show also makes all the trials into one,
+which defeats `rounding steady`, and you have to add up its length by hand.
 
 ## Reading the list
 
@@ -102,7 +144,10 @@ frame  frames  do
                load picture 12 into slot 8
 ```
 
-At 50 Hz the same test compiles, as its tolerances allow. At 40 Hz it's refused:
+A hold's row, such as `hold fix`, comes before those of its steps, and has `"held":true` in the JSON.
+A pause under it reads `pause on picture 0 from slot 0`, and has `"picture"` and `"slot"` in the JSON.
+
+At 50 Hz motion.vt compiles, as its tolerances allow. At 40 Hz it's refused:
 
 ```
 examples/motion.vt:15:5: show disc: flicker of 7.5 Hz would be 8 Hz (5 frames a cycle), which isn't within 5% (10 times, first at 500 ms)
@@ -122,8 +167,9 @@ For every test, once it has been read, and every screen:
 - Every event starts and ends within half a frame of its time, however many repeats came before.
   With `rounding steady`, that's one frame.
 - A flicker gets the cycle of whole frames whose rate is nearest.
-- Timing is refused exactly when an event gets no frames, misses a tolerance, flickers without ever
-  going off, or drifts and is on for only one frame. So a drift that compiles is on for at least two.
+- Timing is refused exactly when a show or a pause gets no frames, misses a tolerance, flickers without
+  ever going off, or drifts and is on for only one frame. So a drift that compiles is on for at least
+  two, and a hold is never a miss. That a hold then has frames is checked on every run.
   A refusal is judged by frames and cycles that keep the two rules above. Every miss is counted in
   one message, which has its step's line and column, and every message is printed.
 - A refusal for timing suggests steady rounding exactly when the test has nearest rounding, and would
@@ -134,14 +180,16 @@ For every test, once it has been read, and every screen:
   exactly when it has over ten million events, and no more than that are ever unrolled.
 - The playback list takes every frame once and in order. Each frame has just the shapes whose events
   are on it, and that haven't flickered off or left the canvas, within half a pixel of where they
-  should be. It's a pause only if no shape is in play. So a stimulus on the canvas never drops a
+  should be. It's a pause exactly when no show is in play. So a stimulus on the canvas never drops a
   frame, and none strays outside its own.
+- A hold is scheduled from its block's start to its end, and its shape is in its place on every one of
+  those frames, pauses included.
 - No picture has a shape whose box is wholly off the canvas, and no two have the same shapes in the
   same places and order.
 - Each event has one timing row, which has the frames and the flicker cycle that play.
-- In the playback list, a picture is shown only from a slot that holds it, and the slots fit in the
-  memory. Each load is before the test, or in a pause that has time for it. It's into one of the
-  slots that the JSON counts.
+- In the playback list, a picture is shown, or kept up in a pause, only from a slot that holds it,
+  and the slots fit in the memory. Each load is before the test, or in a pause that has time for it.
+  It's into one of the slots that the JSON counts, and never the one whose picture is on the screen.
 - A test is refused for memory or loading time only if no playback list at all could play its
   frames. That counts pictures by their shapes, even where two would have the same pixels.
 - The JSON of a compiled test has that canvas, timing, pictures and playback.
@@ -153,19 +201,23 @@ picture, and more for pictures with many shapes.
 ## What's only tested
 
 - Reading the test and the options, which includes giving each step its own line and column, and
-  refusing a show that's off the canvas.
+  refusing a show or a hold that's off the canvas.
 - The text list, the wording of the messages, how a color is spelled, the JSON's field names, and
   handing the list to the output.
-- That an event isn't scheduled twice, and that shapes written later are in front.
+- That an event isn't scheduled twice, that shapes written later are in front, and that a held shape
+  is in front of its steps and has its row before theirs.
+- That a hold never changes its steps' frames or misses, and that its frames take in those of its shows.
+- That pause frames in a row are one pause for as long as the picture stays the same.
 - That every load is of a picture that's then shown.
 - Where `rounding steady` begins each trial, so that equal trials get equal frames.
-- Which stretch and how many pictures a refusal for memory or time names.
+- Which stretch, which step and how many pictures a refusal for memory or time names.
 
-Thirteen thousand random tests and screens go through the whole command, with rates like 59.94 Hz and
-7.5 Hz among them, and with comments, every kind of line ending, and shapes on both sides of each
-edge of the canvas. A model that works frame by frame, and searches every plan, decides whether each
+Twenty-two thousand random tests and screens go through the whole command, with rates like 59.94 Hz
+and 7.5 Hz among them, and with comments, every kind of line ending, nested holds, and shapes on both
+sides of each edge of the canvas.
+A model that works frame by frame, and searches every plan, decides whether each
 should compile. It checks the JSON, the text and the refusals word for word, and plays each list.
 The planner is also compared with a second search, at load times on both sides of an exact fit, and
 has to plan tests with hundreds of pictures and pauses that leave no time to spare.
-Scripts run a 24-hour test, one with 100,000 misses and one with ten million events through the
+Scripts run 24-hour tests, one with 100,000 misses and two with ten million events through the
 built program, and time tests that are large in other ways.

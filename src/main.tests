@@ -177,6 +177,18 @@ test "the example compiles for the usual screens, and not at 40 Hz" with scenari
   })
 }
 
+const fixation_example: [u8] = embed "../examples/fixation.vt"
+
+test "the example of a hold needs 60 MB, and 232 MB with a long show" with scenarios {
+  with_steps("", () => {
+    write_file("held.vt", fixation_example)
+    expect run_command("held.vt --refresh {each("59.94", "60")} --memory 60MB").exit_code == 0
+    long_show = "together \{ show fix for 120000ms"
+    write_file("shown.vt", fixation_example.replace("hold fix \{", long_show))
+    expect run_command("shown.vt --refresh 60 --memory 60MB").stderr.contains("232,320,000 bytes")
+  })
+}
+
 test "every miss is told, once for all the repeats that share it" with scenarios {
   steps = """
     repeat 5 \{ show a for 110ms }
