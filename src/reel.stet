@@ -157,7 +157,6 @@ pub proof fn held_shape_stays_up(
   }
 
   frame_is_covered(cues, schedule.frame_count(), frame)
-  prove run.event.action.show is some(show) and layer_due(show, run.span, run.period, frame) == held
   prove layers_due(schedule.runs, frame).has(held)
   prove on_canvas(layers_due(schedule.runs, frame), canvas).has(held)
 }
@@ -209,9 +208,8 @@ pub fn reel_of(schedule: Schedule, canvas: Extent) -> Reel {
     }
 
     var next = sprites.get(entered)?.span.first else end
-    for at, sprite in in_play {
+    for sprite in in_play {
       invariant frame < next <= end
-      invariant every other in in_play[..at] { next <= other.next_change(frame) }
 
       next = min(next, sprite.next_change(frame))
     }
@@ -224,10 +222,7 @@ pub fn reel_of(schedule: Schedule, canvas: Extent) -> Reel {
       stays_right(old_cue, known, ids.keys(), runs, canvas)
     }
 
-    // The cues stay right whether this one is added or joined to the last.
-    spec before = cues
     add_cue(edit cues, cue)
-    proof added_cue_is_right(before, cue, cues, ids.keys(), runs, canvas)
     frame = next
   }
 

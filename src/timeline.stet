@@ -183,7 +183,6 @@ fn add_events(step: Step, start: Time, edit events: List<Event>) -> Time {
       invariant every i in 0..at { has_all(events, parts[i], start.units) }
       invariant events.size == (old events).size + parts[..at].sum(done => exact_count(done))
 
-      proof count_so_far_fits(parts, at)
       end = max(end, add_events(part, start, edit events))
     }
     :repeat(count, body) => for run in 0..count {

@@ -259,12 +259,6 @@ proof fn pause_keeps_course(before: Planner, after: Planner, at: Size, needs: [N
   spec spare = playlist.loads_in(cues[at].span, before.list.screen)
   claim after.is_on_course(spare)
 
-  cue_is_in_stretch(cues, at)
-  prove every need: Need {
-    after.replaceable.items().count_of(need)
-      == before.replaceable.items().count_of(need) + needs.count_of(need)
-  }
-
   prove after.knows_needs()
   if before.is_hopeless() { return }
   prove every last in after.current..after.never_needed {
@@ -320,9 +314,7 @@ proof fn nothing_to_gain(planner: Planner, wanted: Need, last: Int) {
   prove every need in missing { missing.count_of(need) == 1 }
 
   // The missing pictures are shown in those stretches too, besides all those that are loaded.
-  prove every need in missing { need.stretch > last or shown.has(need.picture) } by {
-    needed_pictures_are_shown(planner.cues, planner.current, last, need.picture)
-  }
+  prove every need in missing { need.stretch > last or shown.has(need.picture) }
 
   lacking_and_held_fit(missing, planner.list.slots, shown, last)
 }
@@ -346,9 +338,6 @@ proof fn screen_is_spared(planner: Planner, wanted: Need, latest: Need) {
   require planner.knows_needs(), planner.needs_screen(), wanted.stretch < latest.stretch
   require planner.missing.peek() == wanted, planner.replaceable.peek() == latest
   claim planner.list.on_screen != latest.picture
-
-  prove planner.missing.items().count_of(wanted) == 1
-  prove planner.replaceable.items().count_of(latest) == 1
 }
 
 // `wanted` has been loaded. If the memory was full, it took the place of the latest need.

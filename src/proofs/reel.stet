@@ -58,23 +58,6 @@ spec fn is_added(before: [Cue], cue: Cue, after: [Cue]) -> Bool {
   }
 }
 
-proof fn added_cue_is_right(
-  before: [Cue],
-  cue: Cue,
-  after: [Cue],
-  pictures: [Picture],
-  runs: [Run],
-  canvas: Extent,
-) {
-  require is_added(before, cue, after),
-    covers(before, cue.span.first),
-    cue.span.first < cue.span.end
-  require is_right(cue, pictures, runs, canvas),
-    every other in before { is_right(other, pictures, runs, canvas) }
-  claim covers(after, cue.span.end)
-  claim every other in after { is_right(other, pictures, runs, canvas) }
-}
-
 proof fn stays_right(cue: Cue, pictures: [Picture], more: [Picture], runs: [Run], canvas: Extent) {
   require is_right(cue, pictures, runs, canvas), pictures.is_prefix_of(more)
   claim is_right(cue, more, runs, canvas)
