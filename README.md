@@ -183,7 +183,7 @@ For every test, once it has been read, and every screen:
   should be. It's a pause exactly when no show is in play. So a stimulus on the canvas never drops a
   frame, and none strays outside its own.
 - A hold is scheduled from its block's start to its end, and its shape is in its place on every one of
-  those frames, pauses included.
+  those frames, pauses included. Pause frames in a row are one pause while the picture stays the same.
 - No picture has a shape whose box is wholly off the canvas, and no two have the same shapes in the
   same places and order.
 - Each event has one timing row, which has the frames and the flicker cycle that play.
@@ -207,7 +207,6 @@ picture, and more for pictures with many shapes.
 - That an event isn't scheduled twice, that shapes written later are in front, and that a held shape
   is in front of its steps and has its row before theirs.
 - That a hold never changes its steps' frames or misses, and that its frames take in those of its shows.
-- That pause frames in a row are one pause for as long as the picture stays the same.
 - That every load is of a picture that's then shown.
 - Where `rounding steady` begins each trial, so that equal trials get equal frames.
 - Which stretch, which step and how many pictures a refusal for memory or time names.

@@ -182,6 +182,9 @@ pub fn reel_of(schedule: Schedule, canvas: Extent) -> Reel {
   claim plays(result.cues, result.pictures, schedule, canvas)
   claim are_on_canvas(result.pictures, canvas)
 
+  // A pause isn't cut in two, which would lose time for loading.
+  claim every i in 1..result.cues.size { result.cues[i - 1].view != result.cues[i].view }
+
   // No picture is listed twice.
   claim every i in 0..result.pictures.size, j in 0..i { result.pictures[i] != result.pictures[j] }
 
