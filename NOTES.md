@@ -16,7 +16,8 @@
 5. Every picture is loaded before it's shown, and loading happens only before the test or in a
    pause that's long enough.
 6. The loaded pictures never take more memory than the screen has.
-7. A test isn't refused for memory or loading time if some plan could play it, with holds or without.
+7. A test isn't refused for memory or loading time if some plan could play it, with holds or
+   without.
 8. A drift that compiles is on for at least two frames.
 9. No picture has a shape whose box is wholly off the canvas.
 10. A held shape is in the picture on every frame of its block, pauses included.
@@ -45,12 +46,12 @@
 - Two pictures are the same if they have the same forms, sizes, colors and places in the same order.
   Names and pixels don't count, and a shape that's hidden behind another does. The background alone
   takes no memory.
-- A hold's start and end are rounded like any other times, and it has no tolerance. `rounding steady`
-  ignores it when it finds the trials. So if it begins or ends just before a trial that's beside it,
-  it may do so on that trial's second frame, as a pause may. Its block's frames are its own, even if
-  one of the block's shorter pauses is rounded a frame past them.
-- Nothing loads while any show is in play, even one that has flickered off or left the canvas. A frame
-  with only held shapes in play is a pause.
+- A hold's start and end are rounded like any other times. With `rounding steady`, a time just
+  before a trial can round to a frame after the trial's first. So a hold may overlap a trial that's
+  beside it by a frame, and a shorter pause in a `together` may end a frame after the hold that it's
+  in.
+- Nothing loads while any show is in play, even one that has flickered off or left the canvas. A
+  frame with only held shapes in play is a pause.
 - Pause frames in a row are one pause for as long as the picture stays the same, even from one hold
   to the next. That picture is loaded before the pause begins, and stays until it ends. So the
   pictures between two pauses have to fit in memory together with those of both pauses.
@@ -59,15 +60,15 @@
 - All the timing misses are reported at once, with one message for the repeats that miss alike.
   Loading is judged only after that. Too little memory is reported for the stretch that needs the
   most, and too little time for the first that isn't ready. Reading stops at the first mistake.
-- A refusal for memory or loading time names the frame on which the pause before its stretch ends. It
-  points to a show that begins there, or else a hold that begins there, or else one that ends there.
-  Among several, it's the one that's written first.
+- A refusal for memory or loading time names the frame on which the pause before its stretch ends.
+  It points to a show that begins there, or else a hold that begins there, or else one that ends
+  there. Among several, it's the one that's written first.
 - A refusal leaves the `--out` file as it was, and `--out` may not be the test itself.
 - Times and rates have at most three decimal places. So that arithmetic is exact, a test lasts at
   most 24 hours, rates go up to 10,000 Hz, and sizes and places to a million pixels. Steps nest up
   to 1,000 deep.
-- A test has at most ten million shows, pauses and holds, counting every repeat, since they're all in
-  memory. That's more than one for every frame of 24 hours at 100 Hz.
+- A test has at most ten million shows, pauses and holds, counting every repeat, since they're all
+  in memory. That's more than one for every frame of 24 hours at 100 Hz.
 - The playback list has no limit, since one would refuse tests that can be played. So a very large
   list can run the compiler out of memory.
 - `MB` and `M` are powers of 1,000, `MiB` is a power of 1,024, and a plain number is bytes.

@@ -114,14 +114,14 @@ A hold lasts as long as its block, and never changes its steps' frames or their 
 step may, even inside or beside another hold.
 
 A frame with only held shapes in play is still a pause, so pictures load in it. The pause's own
-picture takes a slot, from before it begins until it ends. So the pictures between two pauses have to
-fit in memory together with those of both pauses. Where a held shape appears, changes or goes, a new
-pause begins, and a load can't be split between two.
+picture takes a slot, from before it begins until it ends. So the pictures between two pauses have
+to fit in memory together with those of both pauses. Where a held shape appears, changes or goes, a
+new pause begins, and a load can't be split between two.
 
-Don't keep a cross up with a long `show` beside the trials. Nothing loads while a show is in play, so
-all the pictures under it have to fit in memory at once. The test above would then need 232 MB, where
-it needs 60 MB with the hold and 58 MB with no cross. A long show also makes all the trials into one,
-which defeats `rounding steady`, and you have to add up its length by hand.
+Don't keep a cross up with a long `show` beside the trials. Nothing loads while a show is in play,
+so all the pictures under it have to fit in memory at once. The test above would then need 232 MB,
+where it needs 60 MB with the hold and 58 MB with no cross. A long show also makes all the trials
+into one, which defeats `rounding steady`, and you have to add up its length by hand.
 
 ## Reading the list
 
@@ -144,8 +144,9 @@ frame  frames  do
                load picture 12 into slot 8
 ```
 
-A hold's row, such as `hold fix`, comes before those of its steps, and has `"held":true` in the JSON.
-A pause under it reads `pause on picture 0 from slot 0`, and has `"picture"` and `"slot"` in the JSON.
+A hold's row, such as `hold fix`, comes before those of its steps, and has `"held":true` in the
+JSON. A pause under it reads `pause on picture 0 from slot 0`, and has `"picture"` and `"slot"` in
+the JSON.
 
 At 50 Hz motion.vt compiles, as its tolerances allow. At 40 Hz it's refused:
 
@@ -167,11 +168,11 @@ For every test, once it has been read, and every screen:
 - Every event starts and ends within half a frame of its time, however many repeats came before.
   With `rounding steady`, that's one frame.
 - A flicker gets the cycle of whole frames whose rate is nearest.
-- Timing is refused exactly when a show or a pause gets no frames, misses a tolerance, flickers without
-  ever going off, or drifts and is on for only one frame. So a drift that compiles is on for at least
-  two, and a hold is never a miss. That a hold then has frames is checked on every run.
-  A refusal is judged by frames and cycles that keep the two rules above. Every miss is counted in
-  one message, which has its step's line and column, and every message is printed.
+- Timing is refused exactly when a show or a pause gets no frames, misses a tolerance, flickers
+  without ever going off, or drifts and is on for only one frame. So a drift that compiles is on for
+  at least two, and a hold is never a miss. That a hold then has frames is checked on every run. A
+  refusal is judged by frames and cycles that keep the two rules above. Every miss is counted in one
+  message, which has its step's line and column, and every message is printed.
 - A refusal for timing suggests steady rounding exactly when the test has nearest rounding, and would
   have no miss with steady.
 - A test that's refused for timing, memory or loading time writes no list, and exits with 1. The exit
@@ -182,8 +183,9 @@ For every test, once it has been read, and every screen:
   are on it, and that haven't flickered off or left the canvas, within half a pixel of where they
   should be. It's a pause exactly when no show is in play. So a stimulus on the canvas never drops a
   frame, and none strays outside its own.
-- A hold is scheduled from its block's start to its end, and its shape is in its place on every one of
-  those frames, pauses included. Pause frames in a row are one pause while the picture stays the same.
+- A hold is scheduled from its block's start to its end. If its shape is on the canvas, it's in its
+  place on every one of those frames, pauses included. Pause frames in a row are one pause while the
+  picture stays the same.
 - No picture has a shape whose box is wholly off the canvas, and no two have the same shapes in the
   same places and order.
 - Each event has one timing row, which has the frames and the flicker cycle that play.
@@ -206,17 +208,17 @@ picture, and more for pictures with many shapes.
   handing the list to the output.
 - That an event isn't scheduled twice, that shapes written later are in front, and that a held shape
   is in front of its steps and has its row before theirs.
-- That a hold never changes its steps' frames or misses, and that its frames take in those of its shows.
+- That a hold never changes its steps' frames or misses, and that its frames take in those of its
+  shows.
 - That every load is of a picture that's then shown.
 - Where `rounding steady` begins each trial, so that equal trials get equal frames.
 - Which stretch, which step and how many pictures a refusal for memory or time names.
 
 Twenty-two thousand random tests and screens go through the whole command, with rates like 59.94 Hz
-and 7.5 Hz among them, and with comments, every kind of line ending, nested holds, and shapes on both
-sides of each edge of the canvas.
-A model that works frame by frame, and searches every plan, decides whether each
-should compile. It checks the JSON, the text and the refusals word for word, and plays each list.
-The planner is also compared with a second search, at load times on both sides of an exact fit, and
-has to plan tests with hundreds of pictures and pauses that leave no time to spare.
-Scripts run 24-hour tests, one with 100,000 misses and two with ten million events through the
-built program, and time tests that are large in other ways.
+and 7.5 Hz among them, and with comments, every kind of line ending, nested holds, and shapes on
+both sides of each edge of the canvas. A model that works frame by frame, and searches every plan,
+decides whether each should compile. It checks the JSON, the text and the refusals word for word,
+and plays each list. The planner is also compared with a second search, at load times on both sides
+of an exact fit, and has to plan tests with hundreds of pictures and pauses that leave no time to
+spare. Scripts run 24-hour tests, one with 100,000 misses and two with ten million events through
+the built program, and time tests that are large in other ways.
