@@ -161,6 +161,9 @@ pub fn Schedule.new(events: [Event], grid: Grid) -> Schedule {
   misses = misses_of(runs, grid.refresh)
   if not misses.is_empty() { fail NotHonored { misses } }
   if runs.any(run => run.span.size() == 0) { panic("a hold has frames if all of its steps do") }
+
+  // A drift is on in its first frame, and isn't still, so it's on in a later one too.
+  prove every run in runs { is_on(run, 0) and not is_still_drift(run) }
   Schedule { refresh: grid.refresh, runs }
 }
 
