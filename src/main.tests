@@ -287,6 +287,13 @@ test "a test that can't be read exits with 2" with scenarios {
   })
 }
 
+test "an unknown step is told what the steps are" with scenarios {
+  with_cross(`keep fix { pause 100ms }`, () => {
+    expect run_command("t.vt --refresh 60 --memory 1MB")
+      == refused(2, ["t.vt:4:1: expected show, pause, sequence, together, repeat or hold"])
+  })
+}
+
 test "a show that is off the canvas is a mistake in the test" with scenarios {
   with_dot("show dot at 409,0 for 100ms\nshow dot at 410,0 for 100ms", () => {
     expect run_command("t.vt --refresh 60 --memory 24MB")

@@ -132,7 +132,7 @@ fn Parser.step(edit self) -> Step {
     other if is_setting(other) => {
       fail @input.error_at(at, "settings and shapes have to come before the first step")
     }
-    else => fail @input.error_at(at, "expected show, pause, sequence, together or repeat")
+    else => fail @input.error_at(at, "expected show, pause, sequence, together, repeat or hold")
   }
 }
 

@@ -92,7 +92,7 @@ test "a tolerance is the step's own, or else the test's, or else 5%" {
 
 test "a mistake is reported where it is" {
   expect mistake("") == "1:1: expected `canvas`, such as `canvas 800x600`, before the first step"
-  expect mistake(prelude) == "2:1: expected show, pause, sequence, together or repeat"
+  expect mistake(prelude) == "2:1: expected show, pause, sequence, together, repeat or hold"
   expect mistake(prelude + "canvas 1") == "2:1: this is set twice"
   expect mistake(prelude + "rounding up") == "2:10: expected nearest or steady"
   expect mistake(prelude + "duration 5%") == "2:10: expected `tolerance`"
@@ -106,7 +106,7 @@ test "a mistake is reported where it is" {
   expect mistake(prelude + "repeat 2 \{ }") == "2:10: this block has no steps"
   expect mistake(prelude + "repeat 2 \{ pause 1ms\n") == "2:10: this block is never closed"
   expect mistake(prelude + "pause 1ms }")
-    == "2:11: expected show, pause, sequence, together or repeat"
+    == "2:11: expected show, pause, sequence, together, repeat or hold"
   expect mistake(prelude + "sequence \{".repeat(2000)).ends_with("blocks nest too deeply")
 }
 
