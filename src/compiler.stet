@@ -35,12 +35,12 @@ pub fn compile(pattern: Pattern, screen: Screen) -> Compiled {
 
   claim if succeeds {
     every run in result.schedule.runs {
-      timeline.is_due(pattern.steps, 0, run.event.action, run.event.start)
+      timeline.is_due(pattern.steps, 0, screen.refresh, run.event)
     }
   }
 
   claim if succeeds {
-    timeline.has_all(result.schedule.runs.map(run => run.event), pattern.steps, 0)
+    timeline.has_all(result.schedule.runs.map(run => run.event), pattern.steps, 0, screen.refresh)
   }
 
   claim if succeeds {
@@ -48,7 +48,7 @@ pub fn compile(pattern: Pattern, screen: Screen) -> Compiled {
   }
 
   claim if succeeds and pattern.rounding is :nearest {
-    every run in result.schedule.runs { schedule.is_on_nearest_frames(run, screen.refresh) }
+    every run in result.schedule.runs { schedule.is_on_nearest_frames(run) }
   }
 
   // The list has every frame of the schedule once, in order, and each shows what's due in it.
@@ -76,13 +76,15 @@ pub fn compile(pattern: Pattern, screen: Screen) -> Compiled {
     result.canvas == pattern.canvas and result.background == pattern.background
   }
 
-  claim (fails TooLong(_)) == (timeline.exact_length(pattern.steps) > 86_400_000_000)
-  claim if timeline.exact_length(pattern.steps) <= 86_400_000_000 {
+  spec is_too_long =
+    timeline.exact_length(pattern.steps, screen.refresh) > 86_400_000_000 * screen.refresh.units
+  claim (fails TooLong(_)) == is_too_long
+  claim if not is_too_long {
     (fails TooManyEvents(_)) == (timeline.exact_count(pattern.steps) > 10_000_000)
   }
 
   // Timing is refused exactly when something misses, and the refusal has all of the misses.
-  claim if timeline.events_of(pattern.steps) returns all
+  claim if timeline.events_of(pattern.steps, screen.refresh) returns all
       and Grid.new(all, screen.refresh, pattern.rounding) returns rounding {
     if fails Mistimed(refusal) {
       refusal.misses == schedule.misses_on(rounding, all) and not refusal.misses.is_empty()
@@ -93,7 +95,7 @@ pub fn compile(pattern: Pattern, screen: Screen) -> Compiled {
 
   // Steady rounding is offered exactly when the test doesn't have it, and it would have no miss.
   claim if fails Mistimed(refusal)
-      and timeline.events_of(pattern.steps) returns all
+      and timeline.events_of(pattern.steps, screen.refresh) returns all
       and Grid.new(all, screen.refresh, :steady) returns steady {
     refusal.is_fixed_by_steady
       == (pattern.rounding is :nearest and schedule.misses_on(steady, all).is_empty())
@@ -102,11 +104,9 @@ pub fn compile(pattern: Pattern, screen: Screen) -> Compiled {
   // A test is never refused over an event that it doesn't have, or one that was badly rounded.
   claim if fails Mistimed(refusal) {
     every miss in refusal.misses {
-      timeline.is_due(pattern.steps, 0, miss.run.event.action, miss.run.event.start)
+      timeline.is_due(pattern.steps, 0, screen.refresh, miss.run.event)
         and schedule.is_true_miss(miss.run, screen.refresh)
-        and if pattern.rounding is :nearest {
-          schedule.is_on_nearest_frames(miss.run, screen.refresh)
-        }
+        and if pattern.rounding is :nearest { schedule.is_on_nearest_frames(miss.run) }
     }
   }
 
@@ -124,7 +124,7 @@ pub fn compile(pattern: Pattern, screen: Screen) -> Compiled {
     }
   }
 
-  events = timeline.events_of(pattern.steps)
+  events = timeline.events_of(pattern.steps, screen.refresh)
   timed = Schedule.new(events, Grid.new(events, screen.refresh, pattern.rounding)) catch refusal {
     is_fixed_by_steady = pattern.rounding is :nearest
       and schedule.has_no_misses(events, Grid.new(events, screen.refresh, :steady))

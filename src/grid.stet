@@ -19,17 +19,17 @@ pub fn Grid.new(events: [Event], refresh: Rate, rounding: Rounding) -> Grid {
 
   match rounding {
     :nearest => Grid { refresh, trial_starts: [] }
-    :steady => Grid { refresh, trial_starts: trial_starts(events, refresh) }
+    :steady => Grid { refresh, trial_starts: trial_starts(events) }
   }
 }
 
 // Returns the starts in order. A held shape is no part of a trial.
-fn trial_starts(events: [Event], refresh: Rate) -> List<Time> {
+fn trial_starts(events: [Event]) -> List<Time> {
   var shows = events.filter(event => event.action.is_show())
-  shows.sort_by_int(show => show.start.units)
+  shows.sort_by_int(show => show.start)
   var starts = List<Time>(), busy_until: Time = 0
   for show in shows {
-    gap = (show.start.units - busy_until.units) * refresh.units
+    gap = show.start - busy_until
     if starts.is_empty() or gap >= frames_between_trials * ticks_per_frame {
       starts.push(show.start)
     }
@@ -41,10 +41,10 @@ fn trial_starts(events: [Event], refresh: Rate) -> List<Time> {
 }
 
 pub fn Grid.frame_of(self, time: Time) -> Frame {
-  claim frames.is_near(result, time, @refresh)
-  claim if @trial_starts.is_empty() { frames.is_nearest(result, time, @refresh) }
+  claim frames.is_near(result, time)
+  claim if @trial_starts.is_empty() { frames.is_nearest(result, time) }
 
   begun = @trial_starts.partition_point(start => start <= time)
   anchor: Time = if begun == 0 { 0 } else { @trial_starts[begun - 1] }
-  frame_at(anchor, @refresh) + frame_at(time - anchor, @refresh)
+  frame_at(anchor) + frame_at(time - anchor)
 }

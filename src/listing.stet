@@ -20,12 +20,13 @@ fn summary(compiled: Compiled) -> Text {
   list = compiled.list
   refresh = list.screen.refresh
   count = compiled.schedule.frame_count()
+  requested = frames.ms_of(compiled.schedule.end(), refresh)
   load_time = if list.screen.load_time is some(time) { "{brief(time)} ms" } else { "one frame" }
   used = list.slots.size * list.picture_bytes
   """
     screen    {brief(refresh)} Hz, {brief(frames.duration_of(1, refresh))} ms a frame
     canvas    {compiled.canvas.text()} on {compiled.background.text()}
-    length    {count.with_noun("frame", "frames")}: requested {compiled.schedule.end()} ms, actual {frames.duration_of(count, refresh)} ms
+    length    {count.with_noun("frame", "frames")}: requested {requested} ms, actual {frames.duration_of(count, refresh)} ms
     pictures  {compiled.pictures.size}, each taking {list.picture_bytes.with_commas()} bytes and {load_time} to load
     memory    {used.with_commas()} of {list.screen.memory_bytes.with_commas()} bytes, in {list.slots.size.with_noun("slot", "slots")}
 

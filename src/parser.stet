@@ -1,8 +1,8 @@
 // Reads a test's text: first its settings and shapes, and then its steps.
 import scan { Scanner }
-import ./frames { Length }
 import ./pattern {
-  Action, Color, Extent, Flicker, Form, Hold, Pattern, Place, Point, Rounding, Shape, Show, Step,
+  Action, AskedDuration, Color, Extent, Flicker, Form, Hold, Pattern, Place, Point, Rounding, Shape,
+  Show, Step,
 }
 import ./tolerance { Tolerance }
 import ./words
@@ -116,8 +116,8 @@ fn Parser.step(edit self) -> Step {
   match words.word(edit @input) {
     "show" => :act(Frozen.of(@show(at)))
     "pause" => {
-      (length, tolerance) = @timed()
-      :act(Frozen.of(Action { place: @place(at), length, tolerance, show: none }))
+      duration = @duration()
+      :act(Frozen.of(Action { place: @place(at), duration, show: none }))
     }
     "sequence" => :sequence(@block())
     "together" => :together(@block())
@@ -152,7 +152,7 @@ fn Parser.block(edit self) -> List<Step> {
 // Reads what follows the word `show`, which is at the offset `start`.
 fn Parser.show(edit self, start: Size) -> Action {
   (name, shape) = @named_shape()
-  var timed: (Length, Tolerance)? = none, from = center, to: Point? = none
+  var asked: AskedDuration? = none, from = center, to: Point? = none
   var flicker: Flicker? = none, given = Set<Text>()
   loop {
     at = words.next_offset(edit @input)
@@ -165,7 +165,7 @@ fn Parser.show(edit self, start: Size) -> Action {
     }
 
     match keyword {
-      "for" => timed = @timed()
+      "for" => asked = @duration()
       "at" => from = words.point(edit @input)
       "drift" => {
         words.expect_keyword(edit @input, "to")
@@ -178,14 +178,14 @@ fn Parser.show(edit self, start: Size) -> Action {
     }
   }
 
-  (length, tolerance) =
-    timed else fail @input.error_at(start, "this show needs a duration, such as `for 250ms`")
+  duration =
+    asked else fail @input.error_at(start, "this show needs a duration, such as `for 250ms`")
   show = Show { name, shape, from, to: to else from, flicker }
   if shape.stays_off(show.from, show.to, @canvas) {
     fail @input.error_at(start, "this show is wholly off the canvas, which is {@canvas.text()}")
   }
 
-  Action { place: @place(start), length, tolerance, show }
+  Action { place: @place(start), duration, show }
 }
 
 // Reads what's between the word `hold`, which is at the offset `start`, and its block.
@@ -216,10 +216,9 @@ fn Parser.named_shape(edit self) -> (Text, Shape) {
   (name, shape)
 }
 
-// Reads a duration, and returns it with the tolerance that applies to it.
-fn Parser.timed(edit self) -> (Length, Tolerance) {
+fn Parser.duration(edit self) -> AskedDuration {
   length = words.length(edit @input)
-  (length, @within("ms") else @header.duration_tolerance)
+  :time(length, @within("ms") else @header.duration_tolerance)
 }
 
 fn Parser.within(edit self, unit: Str) -> Tolerance? {

@@ -1,3 +1,5 @@
+import ./frames
+
 const prelude = "canvas 8x6 shape dot circle 2 white\n"
 
 // Returns the first action of a test that has the prelude's canvas and shape.
@@ -6,9 +8,16 @@ fn first_action(text: Str) -> Action {
   action
 }
 
+fn duration_text(duration: AskedDuration) -> Text {
+  match duration {
+    :time(length, _) => frames.brief(length)
+    :block => "its block"
+  }
+}
+
 fn outline(step: Step) -> Text {
   match step {
-    :act(action) => "{action.title()} {frames.brief(action.length)}"
+    :act(action) => "{action.title()} {duration_text(action.duration)}"
     :sequence(parts) => "({parts.map(outline).join(", ")})"
     :together(parts) => "({parts.map(outline).join(" | ")})"
     :repeat(count, body) => "{count}x{outline(body)}"
@@ -55,7 +64,7 @@ test "a show's parts come in any order" {
   }
 
   expect action
-    == Action { place: Place { line: 2, column: 1 }, length: 30, tolerance: :absolute(2), show }
+    == Action { place: Place { line: 2, column: 1 }, duration: :time(30, :absolute(2)), show }
 }
 
 test "a shape that doesn't drift stays where it's put" {
@@ -82,12 +91,12 @@ test "half a pixel on the canvas is enough" {
 test "a tolerance is the step's own, or else the test's, or else 5%" {
   settings = "duration tolerance 3ms flicker tolerance 1Hz "
   flash = "show dot for 1ms flicker 2Hz"
-  expect first_action(flash).tolerance == :percent(5)
+  expect first_action(flash).duration == :time(1, :percent(5))
   expect first_action(flash).show?.flicker?.tolerance == :percent(5)
-  expect first_action(settings + flash).tolerance == :absolute(3)
+  expect first_action(settings + flash).duration == :time(1, :absolute(3))
   expect first_action(settings + flash).show?.flicker?.tolerance == :absolute(1)
-  expect first_action(settings + "pause 1ms").tolerance == :absolute(3)
-  expect first_action(settings + "pause 1ms within 9%").tolerance == :percent(9)
+  expect first_action(settings + "pause 1ms").duration == :time(1, :absolute(3))
+  expect first_action(settings + "pause 1ms within 9%").duration == :time(1, :percent(9))
 }
 
 test "a mistake is reported where it is" {

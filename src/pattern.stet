@@ -25,15 +25,18 @@ pub data Show { name: Text, shape: Shape, from: Point, to: Point, flicker: Flick
 // Where something is written in the test's file. Both count from 1.
 pub data Place { line: Int, column: Int }
 
+pub type AskedDuration =
+  | time(Length, Tolerance)
+  | block  // A hold just lasts as long as its block.
+
 // One `show`, `pause` or `hold`. No two that are written in a test have the same place.
 pub data Action {
   place: Place,
-  length: Length,
-  tolerance: Tolerance?,  // none for a hold, which just lasts as long as its block
-  show: Show?,            // none for a pause
+  duration: AskedDuration,
+  show: Show?,  // none for a pause
 }
 
-// The shape that a `hold` keeps up. It's an action once its block's length is known.
+// The shape that a `hold` keeps up.
 pub data Hold { place: Place, name: Text, shape: Shape, at: Point }
 
 pub type Step =
@@ -49,7 +52,7 @@ pub type Rounding =
 
 pub data Pattern { canvas: Extent, background: Color, rounding: Rounding, steps: Step }
 
-pub fn Action.is_hold(self) -> Bool { @tolerance is none }
+pub fn Action.is_hold(self) -> Bool { @duration is :block }
 
 pub fn Action.is_show(self) -> Bool { @show is not none and not @is_hold() }
 
@@ -57,9 +60,9 @@ pub fn Action.title(self) -> Text {
   if @show is some(show) { "show {show.name}" } else { "pause" }
 }
 
-pub fn Hold.lasting(self, length: Length) -> Action {
+pub fn Hold.action(self) -> Action {
   show = Show { name: @name, shape: @shape, from: @at, to: @at, flicker: none }
-  Action { place: @place, length, tolerance: none, show }
+  Action { place: @place, duration: :block, show }
 }
 
 // Whether the shape's box and the canvas share any area. It counts in half pixels.

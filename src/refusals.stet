@@ -1,27 +1,28 @@
 // Says why a screen can't play a test.
 import ./compiler { Mistimed, NotLoadable }
 import ./flicker { Period }
-import ./frames { Frame, Rate, Time, brief }
+import ./frames { Frame, Rate, brief, ticks_per_frame }
 import ./pattern { Action, Flicker, Place }
 import ./playlist { Screen }
 import ./schedule { Fault, Miss }
+import ./timeline { Event }
 import ./tolerance { Tolerance }
 
 pub data Message { place: Place?, text: Text }
 
 // The runs of one action that miss in the same way.
-type Group { action: Frozen<Action>, fault: Fault, first_start: Time, count: Int = 0 }
+type Group { first: Event, fault: Fault, count: Int = 0 }
+
+fn Group.place(self) -> Place { @first.action.place }
 
 spec fn Group.includes(self, miss: Miss) -> Bool {
-  miss.run.event.action.place == @action.place and miss.fault == @fault
+  miss.run.event.action.place == @place() and miss.fault == @fault
 }
 
 // Whether the group describes the first of its misses, and counts them all.
 spec fn Group.sums_up(self, misses: [Miss]) -> Bool {
   at = misses.find_where(miss => @includes(miss)) else return false
-  @action == misses[at].run.event.action
-    and @first_start == misses[at].run.event.start
-    and @count == misses.count(miss => @includes(miss))
+  @first == misses[at].run.event and @count == misses.count(miss => @includes(miss))
 }
 
 const steady_hint = Message { place: none, text: `with "rounding steady", no timing would miss` }
@@ -62,19 +63,19 @@ fn groups_of(misses: [Miss]) -> List<Group> {
   var groups = Map<(Place, Fault), Group>()
   for at, miss in misses {
     invariant every key, group in groups {
-      key == (group.action.place, group.fault) and group.sums_up(misses[..at])
+      key == (group.place(), group.fault) and group.sums_up(misses[..at])
     }
 
     invariant every done in misses[..at] { groups.has((done.run.event.action.place, done.fault)) }
     invariant groups.values().sum(group => group.count) == at
 
     event = miss.run.event
-    first = Group { action: event.action, fault: miss.fault, first_start: event.start }
+    first = Group { first: event, fault: miss.fault }
     edit group = groups.get_or_insert((event.action.place, miss.fault), first)
     group.count += 1
   }
 
-  groups.values().sorted_by(group => (group.action.place.line, group.action.place.column))
+  groups.values().sorted_by(group => (group.place().line, group.place().column))
 }
 
 pub fn of_shortage(refusal: NotLoadable, screen: Screen) -> Message {
@@ -94,13 +95,14 @@ pub fn of_shortage(refusal: NotLoadable, screen: Screen) -> Message {
 }
 
 fn Group.message(self, refresh: Rate) -> Message {
-  Message { place: @action.place, text: @describe(refresh) }
+  Message { place: @place(), text: @describe(refresh) }
 }
 
 fn Group.describe(self, refresh: Rate) -> Text {
+  asked = ms(@first.end - @first.start, refresh)
   problem = match @fault {
-    :no_frames => "{brief(@action.length)} ms gets no frames, as a frame lasts {ms(1, refresh)}"
-    :duration(count) => wrong_duration(@action, count, refresh)
+    :no_frames => "{asked} gets no frames, as a frame lasts {ms(ticks_per_frame, refresh)}"
+    :duration(count) => "{asked} {wrong_duration(@first.action, count, refresh)}"
     :rate(period) => wrong_rate(@asked_flicker(), period, refresh)
     :never_off(period) => "it ends before its flicker of {brief(@asked_flicker().rate)} Hz turns "
       + "it off, which takes more than {flicker.frames_on(period).with_noun("frame", "frames")}"
@@ -108,16 +110,16 @@ fn Group.describe(self, refresh: Rate) -> Text {
   }
 
   runs = if @count == 1 { "at" } else { "{@count} times, first at" }
-  "{@action.title()}: {problem} ({runs} {brief(@first_start)} ms)"
+  "{@first.action.title()}: {problem} ({runs} {ms(@first.start, refresh)})"
 }
 
 fn Group.asked_flicker(self) -> Flicker {
-  @action.show?.flicker else panic("only an action that flickers has a fault in its flicker")
+  @first.action.show?.flicker else panic("only an action that flickers has a fault in its flicker")
 }
 
 fn wrong_duration(action: Action, count: Frame, refresh: Rate) -> Text {
-  allowed = action.tolerance else panic("a hold is never a miss")
-  "{brief(action.length)} ms would last {ms(count, refresh)} ({count.with_noun("frame", "frames")}), "
+  :time(_, allowed) = action.duration else panic("a hold is never a miss")
+  "would last {ms(count * ticks_per_frame, refresh)} ({count.with_noun("frame", "frames")}), "
     + "which isn't within {margin(allowed, "ms")}"
 }
 
@@ -126,7 +128,7 @@ fn wrong_rate(asked: Flicker, period: Period, refresh: Rate) -> Text {
     + "({period} frames a cycle), which isn't within {margin(asked.tolerance, "Hz")}"
 }
 
-fn ms(count: Frame, refresh: Rate) -> Text { "{brief(frames.duration_of(count, refresh))} ms" }
+fn ms(ticks: Int, refresh: Rate) -> Text { "{brief(frames.ms_of(ticks, refresh))} ms" }
 
 fn margin(tolerance: Tolerance, unit: Str) -> Text {
   match tolerance {

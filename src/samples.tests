@@ -10,6 +10,6 @@ pub const header = "canvas 10 shape a circle 1 red shape b circle 2 red shape c 
 
 pub fn schedule_of(steps: Str, refresh: Rate = 60) -> Schedule {
   pattern = parser.parse(header + steps)
-  events = timeline.events_of(pattern.steps)
+  events = timeline.events_of(pattern.steps, refresh)
   Schedule.new(events, Grid.new(events, refresh, pattern.rounding))
 }

@@ -25,8 +25,7 @@ pub type Schedule { pub readonly refresh: Rate, pub readonly runs: List<Run> }
 
   // Rounding never builds up.
   claim every run in @runs {
-    frames.is_near(run.span.first, run.event.start, @refresh)
-      and frames.is_near(run.span.end, run.event.end, @refresh)
+    frames.is_near(run.span.first, run.event.start) and frames.is_near(run.span.end, run.event.end)
   }
 
   // What starts at the same time starts on the same frame, and what follows leaves no gap.
@@ -57,9 +56,9 @@ spec fn is_on(run: Run, age: Int) -> Bool {
   2 * (age % period) < period
 }
 
-pub spec fn is_on_nearest_frames(run: Run, refresh: Rate) -> Bool {
-  frames.is_nearest(run.span.first, run.event.start, refresh)
-    and frames.is_nearest(run.span.end, run.event.end, refresh)
+pub spec fn is_on_nearest_frames(run: Run) -> Bool {
+  frames.is_nearest(run.span.first, run.event.start)
+    and frames.is_nearest(run.span.end, run.event.end)
 }
 
 // Whether the run has the frames and the cycle that it should, and misses even so.
@@ -68,8 +67,8 @@ pub spec fn is_true_miss(run: Run, refresh: Rate) -> Bool {
 }
 
 spec fn is_well_rounded(run: Run, refresh: Rate) -> Bool {
-  frames.is_near(run.span.first, run.event.start, refresh)
-    and frames.is_near(run.span.end, run.event.end, refresh)
+  frames.is_near(run.span.first, run.event.start)
+    and frames.is_near(run.span.end, run.event.end)
     and if run.event.action.show?.flicker is some(asked) {
       run.period == flicker.period_of(asked.rate, refresh)
     } else {
@@ -82,11 +81,12 @@ spec fn is_honored(run: Run, refresh: Rate) -> Bool {
 }
 
 spec fn has_good_duration(run: Run, refresh: Rate) -> Bool {
-  action = run.event.action
-  allowed = action.tolerance else return true  // A hold is never a miss.
   size = run.span.end - run.span.first
-  size >= 1
-    and tolerance.is_within(allowed, action.length.units, size * 1_000_000_000, refresh.units)
+  match run.event.action.duration {
+    :time(length, allowed) =>
+      size >= 1 and tolerance.is_within(allowed, length.units, size * 1_000_000_000, refresh.units)
+    :block => true  // A hold is never a miss.
+  }
 }
 
 spec fn has_good_rate(run: Run, refresh: Rate) -> Bool {
@@ -145,7 +145,7 @@ pub fn Schedule.new(events: [Event], grid: Grid) -> Schedule {
     every miss in refusal.misses {
       events.has(miss.run.event)
         and is_true_miss(miss.run, grid.refresh)
-        and if grid.trial_starts.is_empty() { is_on_nearest_frames(miss.run, grid.refresh) }
+        and if grid.trial_starts.is_empty() { is_on_nearest_frames(miss.run) }
     }
   }
 
@@ -154,7 +154,7 @@ pub fn Schedule.new(events: [Event], grid: Grid) -> Schedule {
   }
 
   claim if succeeds and grid.trial_starts.is_empty() {
-    every run in result.runs { is_on_nearest_frames(run, grid.refresh) }
+    every run in result.runs { is_on_nearest_frames(run) }
   }
 
   runs = events.map(event => run_of(event, grid))
@@ -189,7 +189,7 @@ pub fn Schedule.frame_count(self) -> Frame {
 fn run_of(event: Event, grid: Grid) -> Run {
   claim result.event == event
   claim is_well_rounded(result, grid.refresh)
-  claim if grid.trial_starts.is_empty() { is_on_nearest_frames(result, grid.refresh) }
+  claim if grid.trial_starts.is_empty() { is_on_nearest_frames(result) }
 
   period = event.action.show?.flicker.map(asked => flicker.period_of(asked.rate, grid.refresh))
   first = grid.frame_of(event.start)
@@ -222,11 +222,14 @@ fn duration_fault(run: Run, refresh: Rate) -> Fault? {
   claim (result is none) == has_good_duration(run, refresh)
   claim if result is some(fault) { duration_misses(run, refresh) == [Miss { run, fault }] }
 
-  action = run.event.action
-  allowed = try action.tolerance
   size = run.span.size()
+  is_allowed = match run.event.action.duration {
+    :time(length, allowed) => allowed.allows_duration(length, size, refresh)
+    :block => return none
+  }
+
   if size == 0 { return :no_frames }
-  if not allowed.allows_duration(action.length, size, refresh) { return :duration(size) }
+  if not is_allowed { return :duration(size) }
   none
 }
 

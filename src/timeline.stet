@@ -1,10 +1,9 @@
-// Unrolls a test's steps into events with exact times. Nothing is rounded here.
-import ./frames { Length, Time }
-import ./pattern { Action, Hold, Step }
+// Unrolls a test's steps into events with exact times on one screen. Nothing is rounded here.
+import ./frames { Length, Rate, Time }
+import ./pattern { Action, AskedDuration, Hold, Step }
 
 // One run of an action.
-pub data Event { action: Frozen<Action>, start: Time, end: Time }
-  where end.units == start.units + action.length.units
+pub data Event { action: Frozen<Action>, start: Time, end: Time } where start <= end
 
 // The test would last more than 24 hours.
 pub data TooLong {}
@@ -12,26 +11,35 @@ pub data TooLong {}
 // The test would have over ten million events. They're all held in memory, with a row for each.
 pub data TooManyEvents {}
 
+const day: Length = 86_400_000
+
 type EventCount = Int where 0 <= it <= 10_000_000
 
-// How many microseconds a step takes.
-pub spec fn exact_length(step: Step) -> Int {
+// How many ticks a step takes.
+pub spec fn exact_length(step: Step, refresh: Rate) -> Int {
   claim result >= 0
 
   match step {
-    :act(action) => action.length.units
-    :sequence(parts) => parts.sum(part => exact_length(part))
-    :together(parts) => longest(parts)
-    :repeat(count, body) => count * exact_length(body)
-    :hold(_, body) => exact_length(body)
+    :act(action) => exact_ticks(action.duration, refresh)
+    :sequence(parts) => parts.sum(part => exact_length(part, refresh))
+    :together(parts) => longest(parts, refresh)
+    :repeat(count, body) => count * exact_length(body, refresh)
+    :hold(_, body) => exact_length(body, refresh)
   }
 }
 
-spec fn longest(parts: [Step]) -> Int {
+spec fn exact_ticks(duration: AskedDuration, refresh: Rate) -> Int {
+  match duration {
+    :time(length, _) => length.units * refresh.units
+    :block => 0
+  }
+}
+
+spec fn longest(parts: [Step], refresh: Rate) -> Int {
   claim result >= 0
 
   last = parts.last() else return 0
-  max(longest(parts[..parts.size - 1]), exact_length(last))
+  max(longest(parts[..parts.size - 1], refresh), exact_length(last, refresh))
 }
 
 // How many events a step calls for.
@@ -46,23 +54,25 @@ pub spec fn exact_count(step: Step) -> Int {
   }
 }
 
-// Whether a step that begins at `start` calls for the action at `time`. All the parts of a
-// `together` begin when it does.
-pub spec fn is_due(step: Step, start: Int, action: Action, time: Time) -> Bool {
+// Whether a step that begins at `start` calls for the event. All the parts of a `together` begin
+// when it does.
+pub spec fn is_due(step: Step, start: Int, refresh: Rate, event: Event) -> Bool {
   match step {
-    :act(own) => own == action and time.units == start
+    :act(own) => own == event.action and event.spans(start, exact_length(step, refresh))
     :sequence(parts) => any i in 0..parts.size {
-      is_due(parts[i], start + parts[..i].sum(done => exact_length(done)), action, time)
+      is_due(parts[i], start + parts[..i].sum(done => exact_length(done, refresh)), refresh, event)
     }
-    :together(parts) => any part in parts { is_due(part, start, action, time) }
+    :together(parts) => any part in parts { is_due(part, start, refresh, event) }
     :repeat(count, body) => any run in 0..count {
-      is_due(body, start + run * exact_length(body), action, time)
+      is_due(body, start + run * exact_length(body, refresh), refresh, event)
     }
-    :hold(hold, body) => is_due(body, start, action, time)
-      or (time.units == start
-        and action.length.units == exact_length(body)
-        and keeps_up(action, hold))
+    :hold(hold, body) => is_due(body, start, refresh, event)
+      or (keeps_up(event.action, hold) and event.spans(start, exact_length(body, refresh)))
   }
+}
+
+spec fn Event.spans(self, start: Int, length: Int) -> Bool {
+  @start == start and @end == start + length
 }
 
 // Whether the action is the hold's, with its shape still and unflickering.
@@ -76,55 +86,64 @@ pub spec fn keeps_up(action: Action, hold: Hold) -> Bool {
 }
 
 // Whether there's an event for everything that the step calls for.
-pub spec fn has_all(events: [Event], step: Step, start: Int) -> Bool {
-  every action: Action, time: Time {
-    if is_due(step, start, action, time) {
-      any event in events { event.action == action and event.start == time }
-    }
+pub spec fn has_all(events: [Event], step: Step, start: Int, refresh: Rate) -> Bool {
+  every event: Event {
+    if is_due(step, start, refresh, event) { events.has(event) }
   }
 }
 
 // Returns the events in the order that they're written, with each repeat written out. A hold comes
 // just after its steps, since it's drawn in front of them.
-pub fn events_of(steps: Step) -> List<Event> {
+pub fn events_of(steps: Step, refresh: Rate) -> List<Event> {
   claim if succeeds {
-    every event in result { is_due(steps, 0, event.action, event.start) }
+    every event in result { is_due(steps, 0, refresh, event) }
   }
 
-  claim if succeeds { has_all(result, steps, 0) }
+  claim if succeeds { has_all(result, steps, 0, refresh) }
   claim if succeeds { result.size == exact_count(steps) }
-  claim (fails TooLong(_)) == (exact_length(steps) > 86_400_000_000)
-  claim fails == (exact_length(steps) > 86_400_000_000 or exact_count(steps) > 10_000_000)
+  claim (fails TooLong(_)) == (exact_length(steps, refresh) > 86_400_000_000 * refresh.units)
+  claim fails
+    == (exact_length(steps, refresh) > 86_400_000_000 * refresh.units
+      or exact_count(steps) > 10_000_000)
 
   // Measuring first refuses a mistyped count before it fills the memory with events.
-  _ = length_of(steps)
+  _ = length_of(steps, refresh)
   _ = count_of(steps)
   var events = List<Event>()
-  _ = add_events(steps, 0, edit events)
+  _ = add_events(steps, 0, refresh, edit events)
   events
 }
 
-fn length_of(step: Step) -> Time {
-  claim fails == (exact_length(step) > 86_400_000_000)
-  claim if succeeds { result.units == exact_length(step) }
+fn length_of(step: Step, refresh: Rate) -> Time {
+  claim fails == (exact_length(step, refresh) > 86_400_000_000 * refresh.units)
+  claim if succeeds { result == exact_length(step, refresh) }
 
   match step {
-    :act(action) => action.length
+    :act(action) => within_a_day(ticks_of(action.duration, refresh), refresh)
     :sequence(parts) => {
       var total: Time = 0
       for part in parts {
-        total = Time.of(total + length_of(part)) else fail TooLong {}
+        total = within_a_day(total + length_of(part, refresh), refresh)
       }
 
       total
     }
-    :together(parts) => parts.map(part => length_of(part)).max() else 0
-    :repeat(count, body) => {
-      total = length_of(body).mul_div(count, 1, :down) else fail TooLong {}
-      Time.of(total) else fail TooLong {}
-    }
-    :hold(_, body) => length_of(body)
+    :together(parts) => parts.map(part => length_of(part, refresh)).max() else 0
+    :repeat(count, body) => within_a_day(i128(count) * length_of(body, refresh), refresh)
+    :hold(_, body) => length_of(body, refresh)
   }
+}
+
+fn ticks_of(duration: AskedDuration, refresh: Rate) -> i128 {
+  match duration {
+    :time(length, _) => frames.ticks_in(length, refresh)
+    :block => panic("only a hold lasts as long as its block")
+  }
+}
+
+fn within_a_day(ticks: i128, refresh: Rate) -> Time {
+  if ticks > frames.ticks_in(day, refresh) { fail TooLong {} }
+  Time(ticks)
 }
 
 fn count_of(step: Step) -> EventCount {
@@ -150,52 +169,56 @@ fn count_of(step: Step) -> EventCount {
 }
 
 // Adds the events of a step that begins at `start`, and returns when it ends.
-fn add_events(step: Step, start: Time, edit events: List<Event>) -> Time {
+fn add_events(step: Step, start: Time, refresh: Rate, edit events: List<Event>) -> Time {
   proved require events.size + exact_count(step) <= 10_000_000
   claim events.size == (old events).size + exact_count(step)
-  claim result.units == start.units + exact_length(step)
+  claim result == start + exact_length(step, refresh)
   claim (old events).is_prefix_of(events)
-  claim every i in (old events).size..events.size {
-    is_due(step, start.units, events[i].action, events[i].start)
-  }
+  claim every i in (old events).size..events.size { is_due(step, start, refresh, events[i]) }
 
-  claim has_all(events, step, start.units)
+  claim has_all(events, step, start, refresh)
 
   var end = start
   match step {
     :act(action) => {
-      end = start + action.length
+      end = Time(start + ticks_of(action.duration, refresh))
       events.push(Event { action, start, end })
     }
     :sequence(parts) => for at, part in parts {
       invariant events.size == (old events).size + parts[..at].sum(done => exact_count(done))
-      invariant end.units == start.units + parts[..at].sum(done => exact_length(done))
+      invariant end == start + parts[..at].sum(done => exact_length(done, refresh))
       invariant every i in 0..at {
-        has_all(events, parts[i], start.units + parts[..i].sum(done => exact_length(done)))
+        has_all(
+          events,
+          parts[i],
+          start + parts[..i].sum(done => exact_length(done, refresh)),
+          refresh,
+        )
       }
 
       proof count_so_far_fits(parts, at)
-      end = add_events(part, end, edit events)
+      end = add_events(part, end, refresh, edit events)
     }
     :together(parts) => for at, part in parts {
       // Every part begins at `start`, and the group ends with the longest so far.
-      invariant end.units == start.units + longest(parts[..at])
-      invariant every i in 0..at { has_all(events, parts[i], start.units) }
+      invariant end == start + longest(parts[..at], refresh)
+      invariant every i in 0..at { has_all(events, parts[i], start, refresh) }
       invariant events.size == (old events).size + parts[..at].sum(done => exact_count(done))
 
-      end = max(end, add_events(part, start, edit events))
+      end = max(end, add_events(part, start, refresh, edit events))
     }
     :repeat(count, body) => for run in 0..count {
       invariant events.size == (old events).size + run * exact_count(body)
-      invariant end.units == start.units + run * exact_length(body)
-      invariant every i in 0..run { has_all(events, body, start.units + i * exact_length(body)) }
+      invariant end == start + run * exact_length(body, refresh)
+      invariant every i in 0..run {
+        has_all(events, body, start + i * exact_length(body, refresh), refresh)
+      }
 
-      end = add_events(body, end, edit events)
+      end = add_events(body, end, refresh, edit events)
     }
     :hold(hold, body) => {
-      end = add_events(body, start, edit events)
-      length = Length.of(end - start) else panic("a block has a step, which takes time")
-      events.push(Event { action: Frozen.of(hold.lasting(length)), start, end })
+      end = add_events(body, start, refresh, edit events)
+      events.push(Event { action: Frozen.of(hold.action()), start, end })
     }
   }
 

@@ -1,9 +1,8 @@
-import ./frames { Length }
 import ./pattern { Color, Extent, Place, Point, Shape }
 
 fn pause(line: Int, length: Length) -> Step {
   place = Place { line, column: 1 }
-  :act(Frozen.of(Action { place, length, tolerance: :percent(5), show: none }))
+  :act(Frozen.of(Action { place, duration: :time(length, :percent(5)), show: none }))
 }
 
 fn hold(line: Int, body: Step) -> Step {
@@ -13,9 +12,11 @@ fn hold(line: Int, body: Step) -> Step {
   :hold(Frozen.of(Hold { place, name: "fix", shape, at: Point { x: 0, y: 0 } }), body)
 }
 
+fn ms(time: Time) -> Text { frames.brief(frames.ms_of(time, 60)) }
+
 // Writes each event as line:start.
 fn starts(steps: Step) -> Text {
-  events_of(steps).map(event => "{event.action.place.line}:{frames.brief(event.start)}").join(" ")
+  events_of(steps, 60).map(event => "{event.action.place.line}:{ms(event.start)}").join(" ")
 }
 
 test "each step of a sequence begins when the one before ends" {
@@ -33,26 +34,27 @@ test "repeats nest" {
 }
 
 test "a test may last 24 hours and no longer" {
-  day = Step.repeat(24, pause(1, 3_600_000))
-  expect events_of(day).size == 24
-  expect events_of(:sequence([day, pause(2, 0.001)])) fails TooLong {}
-  expect events_of(:repeat(Int.max_value(), pause(1, each(0.001, 1000)))) fails TooLong {}
+  refresh: Rate = each(0.001, 60, 10_000)
+  hours = Step.repeat(24, pause(1, 3_600_000))
+  expect events_of(hours, refresh).size == 24
+  expect events_of(:sequence([hours, pause(2, 0.001)]), refresh) fails TooLong {}
+  expect events_of(:repeat(Int.max_value(), pause(1, each(0.001, 1000))), refresh) fails TooLong {}
 }
 
 test "a test may have ten million events and no more" {
   half = Step.repeat(5000, :repeat(1000, pause(1, 0.001)))
   most = each(Step.sequence([half, half]), Step.together([half, half]), Step.repeat(2, half))
   expect count_of(most) == 10_000_000
-  expect events_of(:together([most, pause(2, 1)])) fails TooManyEvents {}
+  expect events_of(:together([most, pause(2, 1)]), 60) fails TooManyEvents {}
 }
 
 test "each run of a hold is one event, which lasts as long as its block" {
   steps = Step.repeat(2, hold(1, :sequence([pause(2, 3), hold(3, pause(4, 4))])))
   expect starts(steps) == "2:0 4:3 3:3 1:0 2:7 4:10 3:10 1:7"
-  expect events_of(steps).map(event => frames.brief(event.end)).join(" ") == "3 7 7 7 10 14 14 14"
+  expect events_of(steps, 60).map(event => ms(event.end)).join(" ") == "3 7 7 7 10 14 14 14"
 
   most = Step.repeat(5_000_000, hold(1, pause(2, 0.001)))
   expect count_of(most) == 10_000_000
-  expect events_of(hold(3, most)) fails TooManyEvents {}
-  expect events_of(hold(1, :repeat(25, pause(2, 3_600_000)))) fails TooLong {}
+  expect events_of(hold(3, most), 60) fails TooManyEvents {}
+  expect events_of(hold(1, :repeat(25, pause(2, 3_600_000))), 60) fails TooLong {}
 }

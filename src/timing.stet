@@ -26,9 +26,9 @@ spec fn reports(row: Row, run: Run, refresh: Rate) -> Bool {
     and row.held == (if action.is_hold() { some(true) } else { none })
     and row.first_frame == run.span.first
     and row.first_frame + row.frames == run.span.end
-    and row.start_ms.requested == run.event.start
+    and frames.is_ms_of(row.start_ms.requested, run.event.start, refresh)
     and frames.is_duration_of(row.start_ms.actual, row.first_frame, refresh)
-    and row.duration_ms.requested == action.length
+    and frames.is_ms_of(row.duration_ms.requested, run.event.end - run.event.start, refresh)
     and frames.is_duration_of(row.duration_ms.actual, row.frames, refresh)
     and reports_flicker(row.flicker, run, refresh)
 }
@@ -67,7 +67,7 @@ pub fn rows_of(schedule: Schedule) -> List<Row> {
 
 fn row_order(run: Run) -> (Int, Int, Int) {
   place = run.event.action.place
-  (run.event.start.units, place.line, place.column)
+  (run.event.start, place.line, place.column)
 }
 
 fn row_of(run: Run, refresh: Rate) -> Row {
@@ -79,11 +79,11 @@ fn row_of(run: Run, refresh: Rate) -> Row {
     first_frame: run.span.first,
     frames: run.span.size(),
     start_ms: Compared<Ms> {
-      requested: run.event.start,
+      requested: frames.ms_of(run.event.start, refresh),
       actual: frames.duration_of(run.span.first, refresh),
     },
     duration_ms: Compared<Ms> {
-      requested: action.length,
+      requested: frames.ms_of(run.event.end - run.event.start, refresh),
       actual: frames.duration_of(run.span.size(), refresh),
     },
     flicker: flicker_of(run, refresh),
