@@ -217,6 +217,15 @@ fn Parser.named_shape(edit self) -> (Text, Shape) {
 }
 
 fn Parser.duration(edit self) -> AskedDuration {
+  if words.frame_count(edit @input) is some(count) {
+    at = words.next_offset(edit @input)
+    if words.eat(edit @input, "within") {
+      fail @input.error_at(at, "a duration in frames takes no `within`, as it's exact")
+    }
+
+    return :frames(count)
+  }
+
   length = words.length(edit @input)
   :time(length, @within("ms") else @header.duration_tolerance)
 }

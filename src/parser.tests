@@ -11,6 +11,7 @@ fn first_action(text: Str) -> Action {
 fn duration_text(duration: AskedDuration) -> Text {
   match duration {
     :time(length, _) => frames.brief(length)
+    :frames(count) => "{count}f"
     :block => "its block"
   }
 }
@@ -150,4 +151,42 @@ test "a hold needs a shape that's on the canvas, and steps" {
   expect mistake(prelude + "pause 1ms hold dot at {each("5,0", "-5,0", "0,4", "0,-4")} \{ oops }")
     == "2:11: this hold is wholly off the canvas, which is 8x6"
   expect mistake(prelude + `hold dot {`.repeat(2000)).ends_with("blocks nest too deeply")
+}
+
+test "frame or frames goes with any count, with or without a space" {
+  (count, unit) = (each(1, 2, 1000), each("frame", "frames", " frame", " frames"))
+  steps = "duration tolerance 50% show dot for {count}{unit} at 1,1 pause {count}{unit} pause 2ms"
+  expect outline(parse(prelude + steps).steps) == "(show dot {count}f, pause {count}f, pause 2)"
+}
+
+test "a count of frames is a whole number, and at least 1" {
+  count = each("0", "-1", "1.5", "2.0", "0.0001", "1-", "", "99999999999999999999")
+  text = "expected a whole number of frames, at least 1, and at most 24 hours"
+  expect mistake(prelude + "pause {count}frames") == "2:7: {text}"
+  expect mistake(prelude + "show dot for {count}frame") == "2:14: {text}"
+}
+
+test "a duration needs a unit that is known" {
+  expect mistake(prelude + "pause {each("3", "3 framed", "3 frames2", "3 Frames")}")
+    == "2:7: expected a time, such as 250ms or 3 frames"
+}
+
+test "a duration in frames takes no tolerance, though its flicker may" {
+  text = "a duration in frames takes no `within`, as it's exact"
+  margin = each("5%", "0ms", "1 frame")
+  expect mistake(prelude + "pause 3 frames within {margin}") == "2:16: {text}"
+  expect mistake(prelude + "show dot for 1 frame within {margin}") == "2:22: {text}"
+  flash = first_action("show dot for 4 frames flicker 30Hz within 1%")
+  expect flash.duration == :frames(4) and flash.show?.flicker?.tolerance == :percent(1)
+}
+
+test "a tolerance can't be in frames" {
+  text = "expected a tolerance, such as 5% or 2ms"
+  expect mistake(prelude + "duration tolerance 1 frame pause 1ms") == "2:20: {text}"
+  expect mistake(prelude + "pause 50ms within 2 frames") == "2:19: {text}"
+}
+
+test "a shape may be named frame" {
+  expect outline(parse("canvas 9 shape frame cross 1 red show frame for 1 frame").steps)
+    == "(show frame 1f)"
 }

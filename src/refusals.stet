@@ -118,7 +118,12 @@ fn Group.asked_flicker(self) -> Flicker {
 }
 
 fn wrong_duration(action: Action, count: Frame, refresh: Rate) -> Text {
-  :time(_, allowed) = action.duration else panic("a hold is never a miss")
+  allowed: Tolerance = match action.duration {
+    :time(_, own) => own
+    :frames(_) => :absolute(0)
+    :block => panic("a hold is never a miss")
+  }
+
   "would last {ms(count * ticks_per_frame, refresh)} ({count.with_noun("frame", "frames")}), "
     + "which isn't within {margin(allowed, "ms")}"
 }

@@ -85,6 +85,7 @@ spec fn has_good_duration(run: Run, refresh: Rate) -> Bool {
   match run.event.action.duration {
     :time(length, allowed) =>
       size >= 1 and tolerance.is_within(allowed, length.units, size * 1_000_000_000, refresh.units)
+    :frames(count) => size == count
     :block => true  // A hold is never a miss.
   }
 }
@@ -225,6 +226,7 @@ fn duration_fault(run: Run, refresh: Rate) -> Fault? {
   size = run.span.size()
   is_allowed = match run.event.action.duration {
     :time(length, allowed) => allowed.allows_duration(length, size, refresh)
+    :frames(count) => size == count
     :block => return none
   }
 

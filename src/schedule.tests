@@ -104,3 +104,45 @@ test "a hold that ends just before a steady trial is rounded as a pause is" {
   before = `hold c { together { pause 100ms pause 101ms } } show b for 50ms`
   expect spans(start + before)[2..] == [(4, 10), (4, 9), (4, 9), (9, 12)]
 }
+
+test "a step in frames gets that many on any screen, wherever it begins" (delay: u16, count: u8) {
+  refresh: Rate = each(0.001, 59.94, 60, 75, 144, 10_000)
+  frame_count = 1 + count % 80
+  start = "pause 1 frame together \{ pause 1 frame pause {1_000_000 + Int(delay)}ms within 100% }"
+  last = spans("{start} show a for {frame_count} frames", refresh)[3]
+  expect last.1 - last.0 == frame_count
+}
+
+test "frames add up exactly" {
+  // At 16.667 ms each, they would end two frames late.
+  expect spans("repeat 100000 \{ show a for 1 frame }").last() == (99_999, 100_000)
+
+  // Three frames are 50 ms, so the last show ends on a tie.
+  expect spans("repeat 3 \{ pause 1 frame } show a for 25ms within 10ms").last() == (3, 5)
+}
+
+test "a pause of two frames parts steady trials, and a pause of one doesn't" {
+  flash = "show a for 20ms within 20ms"
+  expect spans("rounding steady {flash} pause 2 frames {flash} pause 2 frames {flash}")
+    == [(0, 1), (1, 3), (3, 4), (4, 6), (6, 7)]
+  expect spans("rounding steady {flash} pause 1 frame {flash} pause 1 frame {flash}")
+    == [(0, 1), (1, 2), (2, 3), (3, 4), (4, 6)]
+}
+
+test "a pause in frames never takes up the difference between steady trials" {
+  start = "rounding steady duration tolerance 1000%"
+  expect faults("{start} pause 25ms show a for 25ms pause 3 frames show b for 50ms")
+    == [:duration(2)]
+  expect faults("{start} pause 22ms show a for 22ms pause 3 frames show b for 50ms")
+    == [:duration(4)]
+  expect faults("{start} pause 25ms show a for 25ms pause 50ms pause 1 frame show b for 50ms")
+    == [:no_frames]
+  expect faults("{start} pause 25ms show a for 1 frame pause 3 frames show b for 50ms") == []
+}
+
+test "a drift or a flicker in frames is judged as any other" {
+  expect faults("show a for 1 frame drift to 1,0") == [:never_moves]
+  expect faults("show a for 2 frames drift to 1,0") == []
+  expect faults("show a for 3 frames flicker 10Hz") == [:never_off(6)]
+  expect faults("show a for 4 frames flicker 25Hz") == [:rate(2)]
+}

@@ -31,6 +31,7 @@ pub spec fn exact_length(step: Step, refresh: Rate) -> Int {
 spec fn exact_ticks(duration: AskedDuration, refresh: Rate) -> Int {
   match duration {
     :time(length, _) => length.units * refresh.units
+    :frames(count) => count * 1_000_000_000
     :block => 0
   }
 }
@@ -137,6 +138,7 @@ fn length_of(step: Step, refresh: Rate) -> Time {
 fn ticks_of(duration: AskedDuration, refresh: Rate) -> i128 {
   match duration {
     :time(length, _) => frames.ticks_in(length, refresh)
+    :frames(count) => i128(count) * frames.ticks_per_frame
     :block => panic("only a hold lasts as long as its block")
   }
 }

@@ -5,6 +5,14 @@ fn pause(line: Int, length: Length) -> Step {
   :act(Frozen.of(Action { place, duration: :time(length, :percent(5)), show: none }))
 }
 
+fn pause_in_frames(count: Int) -> Step {
+  :act(Frozen.of(Action {
+    place: Place { line: 1, column: 1 },
+    duration: :frames(count),
+    show: none,
+  }))
+}
+
 fn hold(line: Int, body: Step) -> Step {
   color = Color { red: 0, green: 0, blue: 0 }
   shape = Shape { form: :cross, extent: Extent { width: 1, height: 1 }, color }
@@ -57,4 +65,16 @@ test "each run of a hold is one event, which lasts as long as its block" {
   expect count_of(most) == 10_000_000
   expect events_of(hold(3, most), 60) fails TooManyEvents {}
   expect events_of(hold(1, :repeat(25, pause(2, 3_600_000))), 60) fails TooLong {}
+}
+
+test "frames count toward the 24 hours, as long as they last on the screen" {
+  (refresh, in_a_day): (Rate, Int) =
+    each((50, 4_320_000), (59.94, 5_178_816), (10_000, 864_000_000))
+  expect events_of(pause_in_frames(in_a_day), refresh).size == 1
+  expect events_of(pause_in_frames(each(in_a_day + 1, Int.max_value())), refresh) fails TooLong {}
+  expect events_of(
+    :sequence([pause_in_frames(in_a_day), pause(2, 0.001)]),
+    refresh,
+  ) fails TooLong {}
+  expect events_of(:repeat(Int.max_value(), pause_in_frames(in_a_day)), refresh) fails TooLong {}
 }

@@ -53,9 +53,20 @@ pub fn count(edit input: Scanner) -> Count {
 
 pub fn length(edit input: Scanner) -> Length {
   at = next_offset(edit input)
-  number = measure(edit input, "ms", "a time, such as 250ms")
+  number = measure(edit input, "ms", "a time, such as 250ms or 3 frames")
   Length.of(frames.Ms.units(number.units))
     else fail input.error_at(at, "a time has to be above 0ms, and at most 24 hours")
+}
+
+// Reads a count and `frame` or `frames`, or nothing if that isn't the unit that comes next.
+pub fn frame_count(edit input: Scanner) -> Count? {
+  at = next_offset(edit input)
+  var ahead = input
+  number = ahead.eat_word(number_bytes)
+  if not eat(edit ahead, "frame") and not eat(edit ahead, "frames") { return none }
+  input = ahead
+  if number.to_int() is some(n) and Count.of(n) is some(whole) { return whole }
+  fail input.error_at(at, "expected a whole number of frames, at least 1, and at most 24 hours")
 }
 
 pub fn rate(edit input: Scanner) -> Rate {
