@@ -8,12 +8,13 @@ pub type Slack = amount(Int) | percent(Int)
 pub data Look { name: Text, form: Text, width: Int, height: Int, color: Text }
 
 // `look` is none for a pause, and `rate` is 0 for a steady shape. A hold's `length` is left to the
-// model.
+// model. It counts frames if the step is in frames.
 pub data Act {
   line: Int,
   column: Int,
   look: Look?,
   is_held: Bool = false,
+  is_in_frames: Bool = false,
   length: Int,
   slack: Slack,
   from: (Int, Int) = (0, 0),
@@ -45,6 +46,7 @@ pub data Case {
 type Author {
   kind: Kind,
   has_holds: Bool,
+  has_frames: Bool,
   rng: Rng,
   source: Text = "",
   line: Int = 1,
@@ -63,10 +65,11 @@ pub table Kind | drift_odds: Int {
   edges        | 2
 }
 
-pub fn draw(kind: Kind, seed: Int, has_holds: Bool) -> Case {
+pub fn draw(kind: Kind, seed: Int, has_holds: Bool, has_frames: Bool) -> Case {
   var author = Author {
     kind,
     has_holds,
+    has_frames,
     rng: random.new(u64(seed)),
     slack: :percent(5000),
     rate_slack: :percent(5000),
@@ -244,14 +247,22 @@ fn Author.block(edit self, heading: Str, count: Int, depth: Int) -> List<Node> {
   parts
 }
 
+const frame_units: List<Text> = ["frame", "frames", " frame", " frames"]
+
 fn Author.act(edit self, is_pause: Bool) -> Act {
   (line, column) = (@line, @source.size - @line_start + 1)
   look = if is_pause { none } else { @rng.choice(@looks) }
-  length = @number(if @kind is :trials { 40 } else { 5 }, 204)
+  is_in_frames = @has_frames and @one_in(2)
+  length = if is_in_frames {
+    @rng.between(1, if @one_in(2) { 3 } else { 12 })
+  } else {
+    @number(if @kind is :trials { 40 } else { 5 }, 204)
+  }
+
   @write(if look is some(shown) { "show {shown.name} for" } else { "pause" })
-  @write("{short(length)}ms")
-  slack = @own_slack(44, "ms") else @slack
-  var act = Act { line, column, look, length, slack, rate_slack: @rate_slack }
+  @write(if is_in_frames { "{length}{frame_units[@rng.below(4)]}" } else { "{short(length)}ms" })
+  slack: Slack = if is_in_frames { :amount(0) } else { @own_slack(44, "ms") else @slack }
+  var act = Act { line, column, look, is_in_frames, length, slack, rate_slack: @rate_slack }
   if look is none { return act }
   if @one_in(2) {
     act.from = if @kind is :edges { @far_point() } else { (@rng.below(2), -@rng.below(2)) }

@@ -355,9 +355,17 @@ test "a reader that goes away ends the tool with 141" with scenarios {
 }
 
 // Returns how many random cases ended in each way.
-fn tally_of_model(kind: Kind, count: Size, has_holds: Bool = false) -> Map<Outcome, Int> {
+fn tally_of_model(
+  kind: Kind,
+  count: Size,
+  has_holds: Bool = false,
+  has_frames: Bool = false,
+) -> Map<Outcome, Int> {
   var tally = Map.of(Outcome.all, outcome => (outcome, 0))
-  for seed in 0..count { tally.increment(model.compare(kind, seed, has_holds)) }
+  for seed in 0..count {
+    tally.increment(model.compare(kind, seed, has_holds, has_frames))
+  }
+
   tally
 }
 
@@ -409,10 +417,32 @@ test "holds at and beyond the canvas's edges agree with the model" with scenario
   })
 }
 
-// Unlike the six above, this tries new cases for as long as `stet test --for` runs.
-test "any seed's case agrees with the model" (kind: Kind, seed: u32, has_holds: Bool)
-    with scenarios {
-  with_steps("", () => { _ = model.compare(kind, seed, has_holds) })
+test "frames among any other steps agree with the model" with scenarios {
+  with_steps("", () => {
+    tally = tally_of_model(:anything, 3000, has_holds: each(false, true), has_frames: true)
+    expect [Outcome.played, :mistimed, :too_little_memory].all(outcome => tally[outcome] >= 300)
+    expect tally[:mistimed_unless_steady] >= 5
+  })
+}
+
+// The tolerances are so loose here that a pause in frames is a likely cause of a miss.
+test "trials in frames agree with the model" with scenarios {
+  with_steps("", () => {
+    tally = tally_of_model(:trials, 3000, has_holds: true, has_frames: true)
+    expect [Outcome.played, :mistimed, :too_little_memory, :too_little_time].all(
+      outcome => tally[outcome] >= 100
+    )
+  })
+}
+
+// Unlike the eight above, this tries new cases for as long as `stet test --for` runs.
+test "any seed's case agrees with the model" (
+  kind: Kind,
+  seed: u32,
+  has_holds: Bool,
+  has_frames: Bool,
+) with scenarios {
+  with_steps("", () => { _ = model.compare(kind, seed, has_holds, has_frames) })
 }
 
 test "a hold's row comes before its steps' rows, and after those written earlier" with scenarios {

@@ -1,6 +1,7 @@
 // Compares the whole command, from a test's text to what it prints, with a slow model that works
-// one frame at a time. The model calls nothing of the compiler's. Its times are in microseconds,
-// and its rates in millihertz, so a time multiplied by a rate is in billionths of a frame.
+// one frame at a time. The model calls nothing of the compiler's. A case's times are in
+// microseconds, and its rates in millihertz, so a time multiplied by a rate is in billionths of a
+// frame. The model's own times are in those.
 import json
 import server/scenarios { CommandResult, run_command, write_file }
 import ./cases { Act, Case, Kind, Look, Node, Slack, short }
@@ -11,7 +12,15 @@ import ./pattern { Form }
 import ./timing { Compared, FlickerTiming, Row }
 
 // A hold is listed before its steps, and `inner` counts them.
-type Timed { act: Act, start: Int, inner: Int = 0, first: Int = 0, end: Int = 0, period: Int = 0 }
+type Timed {
+  act: Act,
+  start: Int,
+  length: Int,
+  inner: Int = 0,
+  first: Int = 0,
+  end: Int = 0,
+  period: Int = 0,
+}
 
 // What's on the screen in one frame.
 type Seen { is_pause: Bool, figures: List<Figure> }
@@ -27,20 +36,21 @@ pub type Outcome =
 const billion = 1_000_000_000
 
 // Returns when the node ends.
-fn unroll(node: Node, start: Int, edit all: List<Timed>) -> Int {
+fn unroll(node: Node, start: Int, refresh: Int, edit all: List<Timed>) -> Int {
   var end = start
   match node {
     :act(act) => {
-      end += act.length
-      all.push(Timed { act, start })
+      length = act.length * if act.is_in_frames { billion } else { refresh }
+      end += length
+      all.push(Timed { act, start, length })
     }
-    :sequence(parts) => for part in parts { end = unroll(part, end, edit all) }
-    :together(parts) => for part in parts { end = max(end, unroll(part, start, edit all)) }
-    :repeat(count, body) => for _ in 0..count { end = unroll(body, end, edit all) }
+    :sequence(parts) => for part in parts { end = unroll(part, end, refresh, edit all) }
+    :together(parts) => for part in parts { end = max(end, unroll(part, start, refresh, edit all)) }
+    :repeat(count, body) => for _ in 0..count { end = unroll(body, end, refresh, edit all) }
     :hold(act, body) => {
       var inner = List<Timed>()
-      end = unroll(body, start, edit inner)
-      all.push(Timed { act: Act { ..act, length: end - start }, start, inner: inner.size })
+      end = unroll(body, start, refresh, edit inner)
+      all.push(Timed { act, start, length: end - start, inner: inner.size })
       all.append(inner)
     }
   }
@@ -62,22 +72,21 @@ fn is_off_canvas(act: Act, case: Case) -> Bool {
 }
 
 // A trial begins with a show that comes at least two frames after the end of every earlier one.
-fn frame_of(time: Int, shows: [Timed], refresh: Int) -> Int {
+fn frame_of(time: Int, shows: [Timed]) -> Int {
   trials = shows.filter(
     show => show.start <= time and shows.all(other => {
-      other.start >= show.start
-        or (show.start - other.start - other.act.length) * refresh >= 2 * billion
+      other.start >= show.start or show.start - other.start - other.length >= 2 * billion
     })
   )
   anchor = trials.map(show => show.start).max() else 0
-  nearest(anchor * refresh, billion) + nearest((time - anchor) * refresh, billion)
+  nearest(anchor, billion) + nearest(time - anchor, billion)
 }
 
 fn assign_frames(edit all: List<Timed>, is_steady: Bool, refresh: Int) {
   shows = all.filter(timed => is_steady and timed.act.is_show())
   for edit timed in all {
-    timed.first = frame_of(timed.start, shows, refresh)
-    timed.end = frame_of(timed.start + timed.act.length, shows, refresh)
+    timed.first = frame_of(timed.start, shows)
+    timed.end = frame_of(timed.start + timed.length, shows)
     timed.period = best_period(timed.act.rate, refresh)
   }
 }
@@ -103,6 +112,15 @@ fn expect_shapes_held(all: [Timed], seen: [Seen], case: Case) {
       for frame in step.first..end {
         expect hold.figure_in(hold.first, case) is some(figure) and seen[frame].figures.has(figure)
       }
+    }
+  }
+}
+
+// Of the steps in frames, only a pause under steady rounding can ever get another number.
+fn expect_frames_kept(all: [Timed], case: Case) {
+  for timed in all {
+    if timed.act.is_in_frames and (timed.act.is_show() or not case.is_steady) {
+      expect timed.end - timed.first == timed.act.length
     }
   }
 }
@@ -138,12 +156,18 @@ fn is_too_far(actual: Int, scale: Int, asked: Int, slack: Slack) -> Bool {
 
 fn Timed.duration_problem(self, refresh: Int) -> Text? {
   size = @end - @first
-  asked = "{short(@act.length)} ms"
+  asked = "{short(nearest(@length, refresh))} ms"
   if size <= 0 {
     return "{asked} gets no frames, as a frame lasts {short(nearest(billion, refresh))} ms"
   }
 
-  if not is_too_far(size * billion, refresh, @act.length, @act.slack) { return none }
+  is_missed = if @act.is_in_frames {
+    size != @act.length
+  } else {
+    is_too_far(size * billion, refresh, @act.length, @act.slack)
+  }
+
+  if not is_missed { return none }
   "{asked} would last {short(nearest(size * billion, refresh))} ms ({counted(size, "frame")}), "
     + "which isn't within {@act.slack.text("ms")}"
 }
@@ -192,7 +216,7 @@ fn expected_misses(all: [Timed], refresh: Int) -> Text {
       starts = runs.filter(run => run.problems(refresh).has(problem)).map(run => run.start).sorted()
       how_often = if starts.size == 1 { "at" } else { "{starts.size} times, first at" }
       lines.add("t.vt:{act.line}:{act.column}: {act.title()}: {problem} ")
-      lines.add("({how_often} {short(starts[0])} ms)\n")
+      lines.add("({how_often} {short(nearest(starts[0], refresh))} ms)\n")
     }
   }
 
@@ -376,24 +400,24 @@ fn Timed.row(self, refresh: Int) -> Row {
     first_frame: @first,
     frames: @end - @first,
     start_ms: compared(@start, @first, refresh),
-    duration_ms: compared(@act.length, @end - @first, refresh),
+    duration_ms: compared(@length, @end - @first, refresh),
     flicker,
   }
 }
 
 fn compared(time: Int, frame_count: Int, refresh: Int) -> Compared<Ms> {
   Compared<Ms> {
-    requested: Ms.units(time),
+    requested: Ms.units(nearest(time, refresh)),
     actual: Ms.units(nearest(frame_count * billion, refresh)),
   }
 }
 
 // Call this inside a scenario.
-pub fn compare(kind: Kind, seed: Int, has_holds: Bool) -> Outcome {
-  case = cases.draw(kind, seed, has_holds)
+pub fn compare(kind: Kind, seed: Int, has_holds: Bool, has_frames: Bool) -> Outcome {
+  case = cases.draw(kind, seed, has_holds, has_frames)
   refresh = case.refresh
   var all = List<Timed>()
-  end = unroll(case.steps, 0, edit all)
+  end = unroll(case.steps, 0, refresh, edit all)
   assign_frames(edit all, case.is_steady, refresh)
   frame_count = all.map(timed => timed.end).max() else 0
   write_file("t.vt", case.source)
@@ -406,6 +430,7 @@ pub fn compare(kind: Kind, seed: Int, has_holds: Bool) -> Outcome {
     return :off_canvas
   }
 
+  expect_frames_kept(all, case)
   misses = expected_misses(all, refresh)
   if not misses.is_empty() {
     assign_frames(edit all, is_steady: true, refresh: refresh)
@@ -438,6 +463,7 @@ pub fn compare(kind: Kind, seed: Int, has_holds: Bool) -> Outcome {
   expect play(document, case) == expected
   expect_order_kept(document.timing)
   expect_shapes_held(all, expected, case)
+  expect all.all(timed => not timed.act.is_in_frames or timed.end - timed.first == timed.act.length)
 
   // Many plans would do, so the slots and the playback are judged by playing them.
   distinct = Set.of(expected.map(seen => seen.figures).filter(figures => figures.size > 0))
@@ -456,7 +482,7 @@ pub fn compare(kind: Kind, seed: Int, has_holds: Bool) -> Outcome {
 
   totals = Totals {
     frame: nearest(billion, refresh),
-    requested: end,
+    requested: nearest(end, refresh),
     actual: nearest(frame_count * billion, refresh),
   }
 
