@@ -55,7 +55,7 @@ pub spec fn is_duration_of(time: Ms, frames: Int, refresh: Rate) -> Bool {
 
 // Returns how long the ticks last, to the nearest microsecond. This is only for reports.
 pub fn ms_of(ticks: Int, refresh: Rate) -> Ms {
-  require ticks >= 0
+  require 0 <= ticks <= 864_000_001 * ticks_per_frame
   claim is_ms_of(result, ticks, refresh)
 
   Ms.units((2 * ticks + refresh.units) / (2 * refresh.units))

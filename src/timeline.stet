@@ -124,12 +124,23 @@ fn length_of(step: Step, refresh: Rate) -> Time {
     :sequence(parts) => {
       var total: Time = 0
       for part in parts {
+        invariant total <= frames.ticks_in(day, refresh)
+
         total = within_a_day(total + length_of(part, refresh), refresh)
       }
 
       total
     }
-    :together(parts) => parts.map(part => length_of(part, refresh)).max() else 0
+    :together(parts) => {
+      var most: Time = 0
+      for at, part in parts {
+        invariant most == longest(parts[..at], refresh) and most <= frames.ticks_in(day, refresh)
+
+        most = max(most, length_of(part, refresh))
+      }
+
+      most
+    }
     :repeat(count, body) => within_a_day(i128(count) * length_of(body, refresh), refresh)
     :hold(_, body) => length_of(body, refresh)
   }
