@@ -51,6 +51,10 @@ pub fn compile(pattern: Pattern, screen: Screen) -> Compiled {
     every run in result.schedule.runs { schedule.is_on_nearest_frames(run) }
   }
 
+  claim if succeeds {
+    every run in result.schedule.runs { schedule.has_its_frames(run) }
+  }
+
   // The list has every frame of the schedule once, in order, and each shows what's due in it.
   claim if succeeds {
     reel.plays(

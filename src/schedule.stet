@@ -23,6 +23,9 @@ pub data NotHonored { misses: List<Miss> }
 pub type Schedule { pub readonly refresh: Rate, pub readonly runs: List<Run> }
   claim every run in @runs { is_honored(run, @refresh) and run.span.size() >= 1 }
 
+  // A step in frames has exactly that many.
+  claim every run in @runs { has_its_frames(run) }
+
   // Rounding never builds up.
   claim every run in @runs {
     frames.is_near(run.span.first, run.event.start) and frames.is_near(run.span.end, run.event.end)
@@ -47,6 +50,14 @@ pub type Schedule { pub readonly refresh: Rate, pub readonly runs: List<Run> }
       any later in 0..run.span.size(), age in 0..later { is_on(run, age) and is_on(run, later) }
     }
   }
+
+pub spec fn has_its_frames(run: Run) -> Bool {
+  if run.event.action.duration is :frames(count) {
+    run.span.end - run.span.first == count
+  } else {
+    true
+  }
+}
 
 spec fn drifts(run: Run) -> Bool { run.event.action.show is some(show) and show.from != show.to }
 
