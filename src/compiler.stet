@@ -51,10 +51,6 @@ pub fn compile(pattern: Pattern, screen: Screen) -> Compiled {
     every run in result.schedule.runs { schedule.is_on_nearest_frames(run) }
   }
 
-  claim if succeeds {
-    every run in result.schedule.runs { schedule.has_its_frames(run) }
-  }
-
   // The list has every frame of the schedule once, in order, and each shows what's due in it.
   claim if succeeds {
     reel.plays(
@@ -111,6 +107,15 @@ pub fn compile(pattern: Pattern, screen: Screen) -> Compiled {
       timeline.is_due(pattern.steps, 0, screen.refresh, miss.run.event)
         and schedule.is_true_miss(miss.run, screen.refresh)
         and if pattern.rounding is :nearest { schedule.is_on_nearest_frames(miss.run) }
+    }
+  }
+
+  // A step in frames can always have them, unless it's a pause and the rounding is steady.
+  claim if fails Mistimed(refusal) {
+    every miss in refusal.misses {
+      if pattern.rounding is :nearest or miss.run.event.action.is_show() {
+        schedule.has_its_frames(miss.run)
+      }
     }
   }
 

@@ -12,10 +12,19 @@ import ./timeline { Event }
 const frames_between_trials = 2
 
 pub type Grid { pub readonly refresh: Rate, pub readonly trial_starts: List<Time> }
+  claim @trial_starts.is_sorted()
+
+// Whether no trial begins after the event does, up to and at its end.
+pub spec fn is_unbroken(event: Event, starts: [Time]) -> Bool {
+  every start in starts { start <= event.start or start > event.end }
+}
 
 pub fn Grid.new(events: [Event], refresh: Rate, rounding: Rounding) -> Grid {
   claim result.refresh == refresh
   claim if rounding is :nearest { result.trial_starts.is_empty() }
+  claim every event in events {
+    if event.action.is_show() { is_unbroken(event, result.trial_starts) }
+  }
 
   match rounding {
     :nearest => Grid { refresh, trial_starts: [] }
@@ -25,10 +34,19 @@ pub fn Grid.new(events: [Event], refresh: Rate, rounding: Rounding) -> Grid {
 
 // Returns the starts in order. A held shape is no part of a trial.
 fn trial_starts(events: [Event]) -> List<Time> {
+  claim result.is_sorted()
+  claim every event in events {
+    if event.action.is_show() { is_unbroken(event, result) }
+  }
+
   var shows = events.filter(event => event.action.is_show())
   shows.sort_by_int(show => show.start)
   var starts = List<Time>(), busy_until: Time = 0
-  for show in shows {
+  for at, show in shows {
+    invariant starts.is_sorted() and starts.is_empty() == (at == 0)
+    invariant every start in starts, i in at..shows.size { start <= shows[i].start }
+    invariant every done in shows[..at] { done.end <= busy_until and is_unbroken(done, starts) }
+
     gap = show.start - busy_until
     if starts.is_empty() or gap >= frames_between_trials * ticks_per_frame {
       starts.push(show.start)
@@ -47,4 +65,10 @@ pub fn Grid.frame_of(self, time: Time) -> Frame {
   begun = @trial_starts.partition_point(start => start <= time)
   anchor: Time = if begun == 0 { 0 } else { @trial_starts[begun - 1] }
   frame_at(anchor) + frame_at(time - anchor)
+}
+
+// Both ends of such an event are rounded from one anchor, so whole frames stay whole.
+pub proof fn whole_frames_stay_whole(grid: Grid, event: Event, count: Int) {
+  require is_unbroken(event, grid.trial_starts), event.end == event.start + count * 1_000_000_000
+  claim grid.frame_of(event.end) == grid.frame_of(event.start) + count
 }

@@ -1,7 +1,7 @@
 // Gives each event its frames on one screen, or says what that screen can't honor.
 import ./flicker { Period }
 import ./frames { Frame, Rate, Span, Time }
-import ./grid { Grid }
+import ./grid { Grid, is_unbroken, whole_frames_stay_whole }
 import ./timeline { Event }
 import ./tolerance
 
@@ -57,6 +57,12 @@ pub spec fn has_its_frames(run: Run) -> Bool {
   } else {
     true
   }
+}
+
+spec fn keeps_whole_frames(run: Run, grid: Grid) -> Bool {
+  length = run.event.end - run.event.start
+  if length % 1_000_000_000 != 0 or not is_unbroken(run.event, grid.trial_starts) { return true }
+  run.span.end - run.span.first == length / 1_000_000_000
 }
 
 spec fn drifts(run: Run) -> Bool { run.event.action.show is some(show) and show.from != show.to }
@@ -157,6 +163,7 @@ pub fn Schedule.new(events: [Event], grid: Grid) -> Schedule {
     every miss in refusal.misses {
       events.has(miss.run.event)
         and is_true_miss(miss.run, grid.refresh)
+        and keeps_whole_frames(miss.run, grid)
         and if grid.trial_starts.is_empty() { is_on_nearest_frames(miss.run) }
     }
   }
@@ -202,6 +209,7 @@ fn run_of(event: Event, grid: Grid) -> Run {
   claim result.event == event
   claim is_well_rounded(result, grid.refresh)
   claim if grid.trial_starts.is_empty() { is_on_nearest_frames(result) }
+  claim keeps_whole_frames(result, grid)
 
   period = event.action.show?.flicker.map(asked => flicker.period_of(asked.rate, grid.refresh))
   first = grid.frame_of(event.start)
@@ -209,6 +217,13 @@ fn run_of(event: Event, grid: Grid) -> Run {
   // A very short pause can be left with less than nothing by the trial before it. It then has no
   // frames, which is a fault.
   end = max(first, grid.frame_of(event.end))
+  prove if (event.end - event.start) % 1_000_000_000 == 0
+      and is_unbroken(event, grid.trial_starts) {
+    end - first == (event.end - event.start) / 1_000_000_000
+  } by {
+    whole_frames_stay_whole(grid, event, (event.end - event.start) / 1_000_000_000)
+  }
+
   Run { event, span: Span { first, end }, period }
 }
 

@@ -58,6 +58,10 @@ pub spec fn exact_count(step: Step) -> Int {
 // Whether a step that begins at `start` calls for the event. All the parts of a `together` begin
 // when it does.
 pub spec fn is_due(step: Step, start: Int, refresh: Rate, event: Event) -> Bool {
+  claim if result and event.action.duration is :frames(count) {
+    event.end == event.start + count * 1_000_000_000
+  }
+
   match step {
     :act(own) => own == event.action and event.spans(start, exact_length(step, refresh))
     :sequence(parts) => any i in 0..parts.size {
