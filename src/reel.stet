@@ -157,7 +157,6 @@ pub proof fn held_shape_stays_up(
   }
 
   frame_is_covered(cues, schedule.frame_count(), frame)
-  prove layers_due(schedule.runs, frame).has(held)
   prove on_canvas(layers_due(schedule.runs, frame), canvas).has(held)
 }
 
