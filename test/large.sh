@@ -51,6 +51,18 @@ echo 'canvas 1 shape a cross 1 red repeat 5000000 { hold a { pause 1ms } }' > mo
 grep -qF '"shape":"a","held":true,"first_frame":4999999,"frames":1,' list
 grep -qF '{"do":"pause","first_frame":0,"frames":5000000,"picture":0,"slot":0}]}' list
 
+# A frame at 144 Hz isn't a whole number of microseconds, and a day of them still adds up exactly.
+echo 'canvas 1 repeat 9999999 { pause 1 frame } pause 2441601 frames' > most.vt
+"$PROGRAM" most.vt --refresh 144 --memory 0 --json | tail -c 500 > list
+grep -qF '"first_frame":9999998,"frames":1,"start_ms":{"requested":69444430.556,"actual":69444430.556}' list
+grep -qF '{"do":"pause","first_frame":0,"frames":12441600}]}' list
+
+echo 'pause 0.001ms' >> most.vt
+code=0
+"$PROGRAM" most.vt --refresh 144 --memory 0 > list 2> told || code=$?
+test "$code" = 2
+test "$(cat told)" = 'most.vt: it lasts over 24 hours'
+
 # A mistyped count of very short steps fits in 24 hours. The short time limit is there to stop a
 # compiler that unrolls them before it takes all of the machine's memory.
 echo 'canvas 1 repeat 1000000000 { pause 0.05ms }' > typo.vt
