@@ -52,7 +52,7 @@ repeat 10 {
 |-|-|
 | `canvas 800x600` | The size of every picture, in pixels. It's the only required setting. |
 | `background COLOR` | Black if it isn't given. A color is black, gray, white, red, green, blue, yellow or `#rrggbb`. |
-| `duration tolerance 10ms` | How far a show or a pause may be from its duration, in `ms` or `%`. The default is 5%. |
+| `duration tolerance 10ms` | How far a show or a pause may be from its duration, in `ms` or `%`. The default is 5%. It doesn't apply to a duration in frames. |
 | `flicker tolerance 0.5Hz` | The same for flicker rates, in `Hz` or `%`. The default is 5%. |
 | `rounding nearest` | The default. Every start and end goes to its nearest frame, so a stimulus may get a frame more in one repeat than in another. |
 | `rounding steady` | Each trial is rounded from its own first frame, so equal trials get equal frames, and the pauses vary. A trial is what lies between pauses that ask for two frames or more, so 33.333ms is just too short at 60 Hz. Held shapes are ignored. |
@@ -70,7 +70,8 @@ repeat 10 {
 | `repeat 10 { … }` | Plays its steps that many times. |
 | `hold NAME { … }` | Plays its steps in order, and keeps a shape up in front of them. It may have `at X,Y` before its block. |
 
-Any duration or rate may be followed by a tolerance of its own, as in `for 50ms within 0ms`.
+A duration is in milliseconds, or in frames as in `for 1 frame`. Any rate, or duration in
+milliseconds, may be followed by a tolerance of its own, as in `for 50ms within 0ms`.
 
 A show whose box is wholly beyond one edge of the canvas is a mistake in the test, even if it
 touches that edge. On a canvas of 800x600, `circle 20` is allowed at `409,0` and not at `410,0`. A
@@ -81,6 +82,40 @@ the canvas, is on it for only one frame, or flickers off before it has moved a p
 On each frame where a drifting shape is wholly beyond an edge, it's left out of the picture, and so
 takes no memory. It's still in play, so a frame with nothing left is a blank and not a pause. Such
 frames are in its timing row, and count among the two that a drift has to be on for.
+
+## Asking for frames
+
+A show or a pause may give its duration in frames, and then gets just that many on any screen. This
+is examples/masking.vt, which compiles with
+`tmp/vtframes examples/masking.vt --refresh 144 --memory 4MB`.
+
+```
+// The shortest flash that the screen can give, and then a mask.
+canvas 800x600
+
+shape dot circle 20 white
+shape mask rectangle 80 gray
+
+repeat 20 {
+  pause 1000ms
+  show dot for 1 frame
+  pause 2 frames
+  show mask for 500ms
+}
+```
+
+The count is a whole number, at least 1. Either `frame` or `frames` goes with any count, with or
+without a space. Such a step takes no `within` on its duration, and `duration tolerance` doesn't
+loosen it. Its drift or flicker is judged as usual. Tolerances and `--load-time` can't be in frames.
+
+It asks for as long as those frames last on the screen, so it mixes with milliseconds in any block,
+and counts toward a test's 24 hours. The list and the messages still give milliseconds, to the
+nearest thousandth. So `1 frame` at 60 Hz is listed as 16.667, both requested and actual.
+
+With `rounding steady`, the pauses between trials vary, but one in frames isn't allowed to. If it
+would get a frame more or less, the test is refused, since that "isn't within 0 ms". That can happen
+after a trial that isn't a whole number of frames long. Write that trial in frames too, or the pause
+in milliseconds, or use `rounding nearest`.
 
 ## Keeping a cross up
 
@@ -167,12 +202,15 @@ For every test, once it has been read, and every screen:
   together do, start on the same frame.
 - Every event starts and ends within half a frame of its time, however many repeats came before.
   With `rounding steady`, that's one frame.
+- A show or a pause that's written in frames has exactly that many. It's never refused for its
+  duration, unless it's a pause and the rounding is steady.
 - A flicker gets the cycle of whole frames whose rate is nearest.
 - Timing is refused exactly when a show or a pause gets no frames, misses a tolerance, flickers
-  without ever going off, or drifts and is on for only one frame. So a drift that compiles is on for
-  at least two, and a hold is never a miss. That a hold then has frames is checked on every run. A
-  refusal is judged by frames and cycles that keep the two rules above. Every miss is counted in one
-  message, which has its step's line and column, and every message is printed.
+  without ever going off, drifts and is on for only one frame, or is in frames and gets another
+  number. So a drift that compiles is on for at least two, and a hold is never a miss. That a hold
+  then has frames is checked on every run. A refusal is judged by frames and cycles that keep the
+  three rules above. Every miss is counted in one message, which has its step's line and column, and
+  every message is printed.
 - A refusal for timing suggests steady rounding exactly when the test has nearest rounding, and would
   have no miss with steady.
 - A test that's refused for timing, memory or loading time writes no list, and exits with 1. The exit
@@ -188,7 +226,8 @@ For every test, once it has been read, and every screen:
   picture stays the same.
 - No picture has a shape whose box is wholly off the canvas, and no two have the same shapes in the
   same places and order.
-- Each event has one timing row, which has the frames and the flicker cycle that play.
+- Each event has one timing row, which has the frames and the flicker cycle that play. Its starts and
+  durations are right to within half a thousandth of a millisecond.
 - In the playback list, a picture is shown, or kept up in a pause, only from a slot that holds it,
   and the slots fit in the memory. Each load is before the test, or in a pause that has time for it.
   It's into one of the slots that the JSON counts, and never the one whose picture is on the screen.
@@ -214,11 +253,11 @@ picture, and more for pictures with many shapes.
 - Where `rounding steady` begins each trial, so that equal trials get equal frames.
 - Which stretch, which step and how many pictures a refusal for memory or time names.
 
-Twenty-two thousand random tests and screens go through the whole command, with rates like 59.94 Hz
-and 7.5 Hz among them, and with comments, every kind of line ending, nested holds, and shapes on
-both sides of each edge of the canvas. A model that works frame by frame, and searches every plan,
-decides whether each should compile. It checks the JSON, the text and the refusals word for word,
-and plays each list. The planner is also compared with a second search, at load times on both sides
-of an exact fit, and has to plan tests with hundreds of pictures and pauses that leave no time to
-spare. Scripts run 24-hour tests, one with 100,000 misses and two with ten million events through
-the built program, and time tests that are large in other ways.
+Thirty-one thousand random tests and screens go through the whole command, with rates like 59.94 Hz
+and 7.5 Hz among them, and with comments, every kind of line ending, nested holds, steps in
+frames, and shapes on both sides of each edge of the canvas. A model that works frame by frame, and
+searches every plan, decides whether each should compile. It checks the JSON, the text and the
+refusals word for word, and plays each list. The planner is also compared with a second search, at
+load times on both sides of an exact fit, and has to plan tests with hundreds of pictures and pauses
+that leave no time to spare. Scripts run 24-hour tests, one with 100,000 misses and three with ten
+million events through the built program, and time tests that are large in other ways.

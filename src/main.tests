@@ -196,6 +196,16 @@ test "the example of a hold needs 60 MB, and 232 MB with a long show" with scena
   })
 }
 
+const masking_example: [u8] = embed "../examples/masking.vt"
+
+test "the example in frames compiles for the usual screens, with either rounding" with scenarios {
+  with_steps("", () => {
+    write_file("masking.vt", concat([each("", "rounding steady "), masking_example]))
+    refresh = each("50", "59.94", "60", "75", "120", "144")
+    expect run_command("masking.vt --refresh {refresh} --memory 4MB").exit_code == 0
+  })
+}
+
 test "every miss is told, once for all the repeats that share it" with scenarios {
   steps = """
     repeat 5 \{ show a for 110ms }
