@@ -195,45 +195,59 @@ so the test may still be refused for memory or loading time.
 
 ## What's proved
 
-For every test, once it has been read, and every screen:
+These hold for every screen, and for every test once it has been read. An event is one run of a
+show, a pause or a hold.
 
-- Each event that the steps call for is scheduled for its exact time, and none for any other time.
-  There are just as many as they call for. Events that start at the same time, as those declared
-  together do, start on the same frame.
+Timing:
+
+- Every event that the steps call for is scheduled, for its exact time, and there are no others.
+  Events that start at the same time, as those declared together do, start on the same frame.
 - Every event starts and ends within half a frame of its time, however many repeats came before.
   With `rounding steady`, that's one frame.
-- A show or a pause that's written in frames has exactly that many. It's never refused for its
-  duration, unless it's a pause and the rounding is steady.
+- In a test that compiles, a show or a pause that's written in frames has exactly that many. Such a
+  step is never refused for its duration, unless it's a pause and the rounding is steady.
 - A flicker gets the cycle of whole frames whose rate is nearest.
-- Timing is refused exactly when a show or a pause gets no frames, misses a tolerance, flickers
-  without ever going off, drifts and is on for only one frame, or is in frames and gets another
-  number. So a drift that compiles is on for at least two, and a hold is never a miss. That a hold
-  then has frames is checked on every run. A refusal is judged by frames and cycles that keep the
-  three rules above. Every miss is counted in one message, which has its step's line and column, and
-  every message is printed.
-- A refusal for timing suggests steady rounding exactly when the test has nearest rounding, and would
-  have no miss with steady.
-- A test that's refused for timing, memory or loading time writes no list, and exits with 1. The exit
-  code is 0 exactly when the output was written.
-- A test is called too long exactly when it lasts over 24 hours. Otherwise it's refused for its size
-  exactly when it has over ten million events, and no more than that are ever unrolled.
-- The playback list takes every frame once and in order. Each frame has just the shapes whose events
-  are on it, and that haven't flickered off or left the canvas, within half a pixel of where they
-  should be. It's a pause exactly when no show is in play. So a stimulus on the canvas never drops a
-  frame, and none strays outside its own.
-- A hold is scheduled from its block's start to its end. If its shape is on the canvas, it's in its
-  place on every one of those frames, pauses included. Pause frames in a row are one pause while the
+- Each event has one timing row, which has the frames and the flicker cycle that play. Its starts and
+  durations are right to within half a thousandth of a millisecond.
+
+Pictures and loading:
+
+- The playback list takes every frame once and in order. A frame has just the shapes that are due on
+  it and haven't flickered off or left the canvas, each within half a pixel of where it should be.
+  So a stimulus on the canvas never drops a frame, or strays outside its own. It may still be hidden
+  behind another shape.
+- A hold is scheduled from its block's start to its end, and its shape is in its place on every frame
+  of the hold, pauses included. That those frames cover all of its shows is only tested.
+- A frame is a pause exactly when no show is in play. Pause frames in a row are one pause while the
   picture stays the same.
 - No picture has a shape whose box is wholly off the canvas, and no two have the same shapes in the
   same places and order.
-- Each event has one timing row, which has the frames and the flicker cycle that play. Its starts and
-  durations are right to within half a thousandth of a millisecond.
-- In the playback list, a picture is shown, or kept up in a pause, only from a slot that holds it,
-  and the slots fit in the memory. Each load is before the test, or in a pause that has time for it.
-  It's into one of the slots that the JSON counts, and never the one whose picture is on the screen.
+- A picture is on the screen only from a slot that holds it, and the slots fit in the memory. Each
+  load is before the test, or in a pause that has time for it, and never replaces the picture that's
+  on the screen.
+- The JSON has this timing, these pictures and this playback, and the test's canvas. It loads only
+  into the slots that it counts.
+
+Refusals:
+
+- Timing is refused exactly when a show or a pause misses in one of these ways, once it has been
+  rounded as above. A hold is never a miss. That it has frames is checked on every run.
+  - It gets no frames, or it's written in frames and gets another number.
+  - Its duration or its flicker rate is outside its tolerance.
+  - It flickers and never goes off, or it drifts and is on for only one frame.
+- Every miss belongs to one message, and every message is printed. What a message says is only
+  tested.
+- A refusal for timing suggests steady rounding exactly when the test has nearest rounding, and would
+  have no miss with steady.
 - A test is refused for memory or loading time only if no playback list at all could play its
   frames. That counts pictures by their shapes, even where two would have the same pixels.
-- The JSON of a compiled test has that canvas, timing, pictures and playback.
+- A test is called too long exactly when it lasts over 24 hours. Otherwise it's refused for its size
+  exactly when it has over ten million events, and that's found before they fill the memory.
+- A test that's refused for timing, memory or loading time writes no list, and exits with 1. The exit
+  code is 0 exactly when the output was written.
+
+A refusal is about the frames that the test's rounding gave it. So a refused test might still play
+on that screen if its times were rounded another way.
 
 The proofs are about runs that finish. They don't rule out a panic, or a list so large that the
 compiler runs out of memory. It takes about 700 bytes for each event and 230 for each change of
@@ -243,12 +257,12 @@ picture, and more for pictures with many shapes.
 
 - Reading the test and the options, which includes giving each step its own line and column, and
   refusing a show or a hold that's off the canvas.
-- The text list, the wording of the messages, how a color is spelled, the JSON's field names, and
-  handing the list to the output.
+- The text list, the colors' `#rrggbb` codes, the JSON's field names, and handing the list to the
+  output.
+- What each message says, including its line, its column, its times and its count of misses.
 - That an event isn't scheduled twice, that shapes written later are in front, and that a held shape
   is in front of its steps and has its row before theirs.
-- That a hold never changes its steps' frames or misses, and that its frames take in those of its
-  shows.
+- That a hold never changes its steps' frames or misses.
 - That every load is of a picture that's then shown.
 - Where `rounding steady` begins each trial, so that equal trials get equal frames.
 - Which stretch, which step and how many pictures a refusal for memory or time names.
