@@ -69,3 +69,61 @@ README.md or NOTES.md allows each of these, but they could hurt a user.
   output, a test from a pipe, the same test twice, and the program's own output as its input.
 - Ten million steady events, 20 million misses, 300 drifting dots, a flickering board of 4,096
   squares and 999 nested blocks. None took over 6 s.
+
+## 2027-01-09, at bf53b7a
+A second look at the same code, so the findings above still stand. One more bug, a small one.
+
+Inputs begin with the same line as above, and have `--memory 24MB` unless another is given.
+
+### Bugs
+**1. Steady rounding gives equal trials unequal frames, if a pause of under two frames begins the
+trial or is next to another.** With `--refresh 60`, and the tolerance of examples/motion.vt:
+
+    rounding steady duration tolerance 10ms
+    repeat 4 { show dot for 50ms pause 20ms hold fix { pause 25ms } show mask for 50ms pause 1010ms }
+
+- Right: the same frames in all four trials. README.md says that "equal trials get equal frames", and
+  that "a trial is what lies between pauses that ask for two frames or more". Only the 1010 ms pause
+  asks for that many. If short pauses are meant to be added up, README.md has to say so.
+- Got: exit 0. The cross is up for 2, 2, 1 and 2 frames, so the mask comes a frame sooner after the
+  dot in the third trial. The timing rows do show it.
+- `repeat 4 { hold fix { pause 25ms } show dot for 50ms pause 1005ms }` likewise gets 2, 1, 2 and 2.
+- With the default tolerance, it's a refusal. At 59.94 Hz,
+  `rounding steady repeat 20 { pause 1000ms hold fix { pause 33.333ms } show dot for 50ms }` exits with
+  1, as "33.333 ms would last 16.683 ms (1 frame)" in one trial. It compiles with nearest rounding.
+  That's close to bug 1 above, but this pause isn't in frames, and README.md puts it inside the trial.
+
+### For the owner to decide
+README.md or NOTES.md allows each of these, but they could hurt a user.
+
+1. **A flicker can gain a flash, with exit 0.** `repeat 3 { show dot for 200ms flicker 10Hz pause 1000ms }`
+   asks for two flashes a trial, and gets them at 60 Hz. At 144 Hz its trials get 3, 3 and 2, where
+   the third flash is one frame long. `for 1000ms` gets 11. The rate and the duration are both within
+   5%, and no timing row counts flashes, so a test that asks "how many?" differs between clinics.
+2. **A difference that's being tested can be rounded away, with exit 0.** Each step is judged alone,
+   so only the timing rows show it. At 60 Hz:
+   - `together { show dot at -100,0 for 1000ms flicker 12Hz show dot at 100,0 for 1000ms flicker 12.5Hz }`
+     flickers both dots in step, at 12 Hz.
+   - In a `together`, a show after `pause 500ms` and one after `pause 508ms` begin on the same frame,
+     so "which came first?" has no answer.
+3. **A load may fill a masking gap, when a long pause would do.** At 60 Hz with `--memory 4MB`,
+   `show dot for 1 frame pause 1 frame show mask for 500ms pause 1000ms show fix for 500ms` loads the
+   cross in the one-frame gap, and nothing in the 1000 ms pause. The list is right, but without
+   `--load-time`, one frame a load is a guess. If it's wrong, the gap that matters most runs late.
+4. **A drift over many still shapes is slow.** A dot that goes back and forth for 30 minutes over a
+   board of 2,048 squares takes 36 s at 240 Hz, for just 241 pictures. Time grows with frames times
+   shapes, but no likely test took minutes.
+
+### Tried, with nothing else found
+- 10,000 random tests from 0.05 Hz to 10,000 Hz, with canvases up to a million pixels wide. Each was
+  compared with itself with its repeats written out, and without its holds. The count in each refusal
+  for memory was the least that plays. Steady trials were compared frame by frame, and all that
+  differed had short pauses in a row, as in bug 1.
+- Options in other orders and spellings, odd sizes, rates and colors, and file names that are in
+  Hindi, aren't UTF-8, or are 255 bytes long. `24Mb` is read as megabytes.
+- `--out` with three writers at once, a file size limit, a hard link, and an interrupt or a kill. The
+  file was always the old list or the whole new one. An interrupted save can leave a hidden
+  `.saving~` file beside it, until the next save. Closed standard streams gave the right exit codes.
+- Fields of drifting dots, a reversing checkerboard, and hundreds of thousands of nearly equal
+  pictures, each in 2 s or so. A JSON list of 4.3 GB took 17 s and 12 GB.
+- README.md's sample rows, refusal and memory figures, and its examples on nine screens.
