@@ -1,8 +1,10 @@
 // These tests run the real main on a simulated machine.
+import json
 import server/scenarios {
   CommandResult, check_all_or_nothing, read_file, run_command, start_command, write_file,
 }
 import ./cases { Kind }
+import ./export { Document }
 import ./model { Outcome }
 import ./model_text
 import ./samples
@@ -798,5 +800,61 @@ test "part of a frame, a tolerance on frames and over a day of them are mistakes
   )
   with_mask(steps, () => {
     expect run_command("t.vt --refresh 50 --memory 1MB") == refused(2, [message])
+  })
+}
+
+fn document_at(refresh: Str) -> Document {
+  answer = run_command("t.vt --refresh {refresh} --memory 24MB --json")
+  expect answer.stderr == "" and answer.exit_code == 0
+  json.decode<Document>(answer.stdout)
+}
+
+// Writes how many frames each timing row has.
+fn row_frames(document: Document) -> Text { document.timing.map(row => "{row.frames}").join(" ") }
+
+// Writes what plays as its picture, or else its verb, and its number of frames.
+fn played(document: Document) -> Text {
+  document.playback
+    .filter_map(step => {
+      count = try step.frames
+      if step.picture is some(id) { "{id}:{count}" } else { "{step.verb.name}:{count}" }
+    })
+    .join(" ")
+}
+
+test "a flicker that has had its flashes stays off in a last cycle that's cut short"
+    with scenarios {
+  with_mask(`repeat 3 { show dot for 200ms flicker 10Hz pause 1000ms }`, () => {
+    document = document_at("144")
+    expect row_frames(document) == "29 144 29 144 28 144"
+    expect played(document)
+      == [8, 8, 7].map(last => "0:7 blank:7 0:7 blank:{last} pause:144").join(" ")
+  })
+}
+
+test "a last cycle that's cut short still flashes if that was asked for" with scenarios {
+  steps = """
+    show dot for 220ms flicker 10Hz
+    pause 500ms
+    hold fix \{ show dot for 1000ms at 30,0 flicker 10Hz pause 500ms }
+    """
+  with_mask(steps, () => {
+    document = document_at("144")
+    expect row_frames(document) == "32 72 216 144 72"
+    expect played(document)
+      == "0:7 blank:7 0:7 blank:7 0:4 pause:72 " + "1:7 2:7 ".repeat(9) + "1:7 2:11 2:72"
+  })
+}
+
+test "a drift isn't seen to move in a last cycle that stays off" with scenarios {
+  // The show gets three frames, and asks for one flash.
+  steps = """
+    duration tolerance 20ms pause 20ms
+    show dot for 40ms drift to 9,0 flicker 25Hz within 5Hz
+    """
+  with_mask(steps, () => {
+    expect run_command("t.vt --refresh 60 --memory 1MB") == refused(1, [
+      "t.vt:6:1: show dot: it's on for only one frame, so its drift never moves (at 20 ms)",
+    ])
   })
 }
