@@ -20,6 +20,7 @@ type Timed {
   first: Int = 0,
   end: Int = 0,
   period: Int = 0,
+  flashes_asked: Int = 0,
 }
 
 // What's on the screen in one frame.
@@ -88,6 +89,7 @@ fn assign_frames(edit all: List<Timed>, is_steady: Bool, refresh: Int) {
     timed.first = frame_of(timed.start, shows)
     timed.end = frame_of(timed.start + timed.length, shows)
     timed.period = best_period(timed.act.rate, refresh)
+    timed.flashes_asked = (timed.length * timed.act.rate).ceil_div(billion * refresh)
   }
 }
 
@@ -142,7 +144,15 @@ fn best_period(rate: Int, refresh: Int) -> Int {
 }
 
 fn Timed.is_off(self, frame: Int) -> Bool {
-  @period > 0 and 2 * ((frame - @first) % @period) >= @period
+  if @period == 0 { return false }
+  var cycle_start = @first, flashes_had = 0
+  while cycle_start + @period <= frame {
+    cycle_start += @period
+    flashes_had += 1
+  }
+
+  is_cut_short = cycle_start + @period > @end
+  frame - cycle_start >= @frames_on() or (is_cut_short and flashes_had >= @flashes_asked)
 }
 
 // Whether `actual / scale` is too far from what was asked for.
@@ -187,9 +197,7 @@ fn Timed.flicker_problem(self, refresh: Int) -> Text? {
   "it ends before its {asked} turns it off, which takes more than {counted(@frames_on(), "frame")}"
 }
 
-fn Timed.frames_on(self) -> Int {
-  List.filled_by(@period, age => @is_off(@first + age)).count(is_off => not is_off)
-}
+fn Timed.frames_on(self) -> Int { @period - @period / 2 }
 
 fn Timed.drift_problem(self) -> Text? {
   var frames_on = 0

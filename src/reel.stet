@@ -134,6 +134,24 @@ pub proof fn no_frame_is_dropped(
   }
 }
 
+// A flicker is on for the first half of each cycle, except that a last cycle that's cut short never
+// gives a flash that wasn't asked for.
+pub proof fn cut_cycle_adds_no_flash(schedule: Schedule, run: Run, frame: Int) {
+  require schedule.runs.has(run), run.span.first <= frame < run.span.end
+  claim if run.event.action.show is some(show) and show.flicker is some(asked) {
+    period = flicker.period_of(asked.rate, schedule.refresh)
+    age = frame - run.span.first
+    earlier = age / period
+    is_whole = (earlier + 1) * period <= run.span.size()
+
+    // The earlier cycles are fewer than the requested duration times the requested rate.
+    is_asked_for = earlier * 1_000_000_000 * schedule.refresh.units
+      < (run.event.end - run.event.start) * asked.rate.units
+    (layer_due(show, run.span, run.period, frame) is not none)
+      == (2 * (age % period) < period and (is_whole or is_asked_for))
+  }
+}
+
 // A held shape is in its place on every frame of its hold, whether or not that's a pause.
 pub proof fn held_shape_stays_up(
   cues: [Cue],
