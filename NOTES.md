@@ -27,6 +27,7 @@
 11. Nothing is ever loaded into the slot whose picture is on the screen.
 12. Putting steps in a hold never changes their frames or their misses.
 13. In any playback list, a show or a pause that I wrote in frames has exactly that many.
+14. A flicker's cut-off last cycle never gives me a flash that I didn't ask for.
 
 ## Other rules
 - A value exactly on the edge of its tolerance passes. Exact values are compared, so one frame at
@@ -46,6 +47,7 @@
 - A flicker's cycle may have an odd number of frames, and the extra one is on. So 12 Hz at 60 Hz is
   3 frames on and 2 off.
 - A flicker's cycles keep their actual rate from the show's first frame, and the last may be cut off.
+  It counts as cut off even if it loses only frames that are off.
 - A drift is in whole pixels, and would reach its goal on the frame after its last. So a drift that
   begins there carries on without a stutter. Halfway between two pixels, it takes the one nearer its
   goal.

@@ -73,6 +73,15 @@ repeat 10 {
 A duration is in milliseconds, or in frames as in `for 1 frame`. Any rate, or duration in
 milliseconds, may be followed by a tolerance of its own, as in `for 50ms within 0ms`.
 
+A flicker asks for its requested duration times its requested rate in flashes, rounded up. Once it
+has had that many, a last cycle that its end would cut short stays off. So
+`for 200ms flicker 10Hz` flashes twice at 144 Hz, though its 29 frames leave room to begin a third.
+Those frames are like any others where it's off, for drifts and loading too, and its timing row
+includes them.
+
+Whole cycles keep their actual rate, so **a long flicker may still gain or lose flashes**, with no
+warning. Ten seconds at 10 Hz is 102 flashes at 144 Hz, and ten seconds at 7 Hz is 67 at 60 Hz.
+
 A show whose box is wholly beyond one edge of the canvas is a mistake in the test, even if it
 touches that edge. On a canvas of 800x600, `circle 20` is allowed at `409,0` and not at `410,0`. A
 drift is a mistake only if its start and its goal are both beyond the same edge. Any other drift
@@ -206,7 +215,8 @@ Timing:
   With `rounding steady`, that's one frame.
 - In a test that compiles, a show or a pause that's written in frames has exactly that many. Such a
   step is never refused for its duration, unless it's a pause and the rounding is steady.
-- A flicker gets the cycle of whole frames whose rate is nearest.
+- A flicker gets the cycle of whole frames whose rate is nearest. Every whole cycle begins with a
+  flash, and a last one that's cut short does exactly when the show has had fewer than it asked for.
 - Each event has one timing row, which has the frames and the flicker cycle that play. Its starts and
   durations are right to within half a thousandth of a millisecond.
 

@@ -15,7 +15,32 @@ test "no flicker is faster than half the refresh rate" {
   expect period_of(each(30, 31, 60, 10_000), 60) == 2
 }
 
+// Writes a # for each frame that's on, at 60 Hz.
+fn strip(rate: Rate, length: frames.Length, size: Frame) -> Text {
+  cycles = cycles_of(rate, frames.ticks_in(length, 60), size, 60)
+  List.filled_by(size, age => if cycles.is_on(age) { "#" } else { "." }).join("")
+}
+
 test "a cycle is on and then off" {
-  expect List.filled_by(6, age => is_on(4, age)) == [true, true, false, false, true, true]
-  expect List.filled_by(6, age => is_on(5, age)) == [true, true, true, false, false, true]
+  expect strip(15, 100, 6) == "##..##"
+  expect strip(12, 100, 6) == "###..#"
+}
+
+test "a cycle that's cut short flashes only if the least part of it was asked for" {
+  expect strip(10, 200, 13) == "###...###...."
+  expect strip(10, 200.001, 13) == "###...###...#"
+
+  // It stays off even if it would only lose a frame that's off.
+  expect strip(10, 200, 17) == "###...###........"
+}
+
+test "whole cycles flash, however many were asked for" {
+  expect strip(10, 200, 18) == "###...###...###..."
+  expect strip(10, 200, 19) == "###...###...###...."
+}
+
+test "flashes are counted exactly for a day, at any rates" {
+  refresh: Rate = each(0.001, 59.94, 10_000)
+  expect flashes_in(frames.ticks_in(86_400_000, refresh), 10_000, refresh) == 864_000_000
+  expect flashes_in(frames.ticks_in(86_400_000, refresh), 0.001, refresh) == 87
 }

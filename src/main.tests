@@ -846,6 +846,13 @@ test "a last cycle that's cut short still flashes if that was asked for" with sc
   })
 }
 
+test "a long flicker still gains or loses whole cycles" with scenarios {
+  (rate, refresh, flashes) = each((10, "144", 102), (7, "60", 67))
+  with_mask("show dot for 10000ms flicker {rate}Hz", () => {
+    expect document_at(refresh).playback.count(step => step.verb is :show) == flashes
+  })
+}
+
 test "a drift isn't seen to move in a last cycle that stays off" with scenarios {
   // The show gets three frames, and asks for one flash.
   steps = """

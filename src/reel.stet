@@ -1,7 +1,7 @@
 // Works out what is on the screen in each frame, and finds the distinct pictures.
 part proofs/reel
 
-import ./flicker { Period }
+import ./flicker { Cycles }
 import ./frames { Frame, Span }
 import ./pattern { Coordinate, Extent, Hold, Point, Shape, Show, overlaps }
 import ./schedule { Run, Schedule }
@@ -33,7 +33,7 @@ pub data Cue { span: Span, view: View }
 pub data Reel { pictures: List<Picture>, cues: List<Cue> }
 
 // One run of a show or a hold. Those with a higher `depth` come later, and are drawn in front.
-type Sprite { depth: Size, show: read Show, is_held: Bool, span: Span, period: Period? }
+type Sprite { depth: Size, show: read Show, is_held: Bool, span: Span, cycles: Cycles? }
 
 // Whether the cues play the schedule: they cover its frames, and each frame shows what's due in it.
 pub spec fn plays(cues: [Cue], pictures: [Picture], schedule: Schedule, canvas: Extent) -> Bool {
@@ -87,13 +87,16 @@ spec fn has_show_in_play(runs: [Run], frame: Int) -> Bool {
 // The runs are in the order that they're written, with a hold just after its steps. So later ones
 // are in front.
 spec fn layers_due(runs: [Run], frame: Int) -> [Layer] {
-  runs.filter_map(run => layer_due(try run.event.action.show, run.span, run.period, frame))
+  runs.filter_map(run => layer_due(try run.event.action.show, run.span, run.cycles, frame))
 }
 
-spec fn layer_due(show: Show, span: Span, period: Period?, frame: Int) -> Layer? {
+spec fn layer_due(show: Show, span: Span, cycles: Cycles?, frame: Int) -> Layer? {
   (age, size) = (frame - span.first, span.end - span.first)
   if age < 0 or age >= size { return none }
-  if period is some(cycle) and 2 * (age % cycle) >= cycle { return none }
+  if cycles is some(Cycles { period, most_flashes }) {
+    if 2 * (age % period) >= period or age / period >= most_flashes { return none }
+  }
+
   x = drifted(show.from.x, show.to.x, age, size)
   y = drifted(show.from.y, show.to.y, age, size)
   Layer { shape: show.shape, at: Point { x, y } }
@@ -119,15 +122,15 @@ pub proof fn no_frame_is_dropped(
   frame: Int,
 ) {
   require plays(cues, pictures, schedule, canvas), schedule.runs.has(run)
-  require run.span.first <= frame < run.span.end, run.period is none or frame == run.span.first
+  require run.span.first <= frame < run.span.end, run.cycles is none or frame == run.span.first
   claim if run.event.action.show is some(show) {
-    layer_due(show, run.span, run.period, frame) is some(layer)
+    layer_due(show, run.span, run.cycles, frame) is some(layer)
       and if overlaps(show.shape, layer.at, canvas) { is_seen(show.shape, frame, cues, pictures) }
   }
 
   frame_is_covered(cues, schedule.frame_count(), frame)
   if run.event.action.show is some(show)
-      and layer_due(show, run.span, run.period, frame) is some(layer) {
+      and layer_due(show, run.span, run.cycles, frame) is some(layer) {
     due = layers_due(schedule.runs, frame)
     prove due.has(layer)
     prove if overlaps(show.shape, layer.at, canvas) { on_canvas(due, canvas).has(layer) }
@@ -147,7 +150,7 @@ pub proof fn cut_cycle_adds_no_flash(schedule: Schedule, run: Run, frame: Int) {
     // The earlier cycles are fewer than the requested duration times the requested rate.
     is_asked_for = earlier * 1_000_000_000 * schedule.refresh.units
       < (run.event.end - run.event.start) * asked.rate.units
-    (layer_due(show, run.span, run.period, frame) is not none)
+    (layer_due(show, run.span, run.cycles, frame) is not none)
       == (2 * (age % period) < period and (is_whole or is_asked_for))
   }
 }
@@ -262,7 +265,7 @@ fn sprites_of(schedule: Schedule) -> List<Sprite> {
 
     if run.event.action.show is some(show) {
       is_held = run.event.action.is_hold()
-      sprites.push(Sprite { depth, show, is_held, span: run.span, period: run.period })
+      sprites.push(Sprite { depth, show, is_held, span: run.span, cycles: run.cycles })
     }
   }
 
@@ -312,7 +315,7 @@ fn Sprite.layer_at(self, frame: Frame) -> Layer? {
   claim never panics
 
   age = frame - @span.first
-  if @period is some(period) and not flicker.is_on(period, age) { return none }
+  if @cycles is some(cycles) and not cycles.is_on(age) { return none }
   x = drifted(@show.from.x, @show.to.x, age, @span.size())
   y = drifted(@show.from.y, @show.to.y, age, @span.size())
   Layer { shape: @show.shape, at: Point { x, y } }
@@ -337,6 +340,6 @@ fn Sprite.next_change(self, frame: Frame) -> Frame {
   claim every later in frame..result { @due(later) == @due(frame) }
 
   if @show.from != @show.to { return frame + 1 }
-  period = @period else return @span.end
-  min(frame + flicker.frames_to_switch(period, frame - @span.first), @span.end)
+  cycles = @cycles else return @span.end
+  min(frame + cycles.frames_to_switch(frame - @span.first), @span.end)
 }

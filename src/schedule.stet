@@ -1,12 +1,12 @@
 // Gives each event its frames on one screen, or says what that screen can't honor.
-import ./flicker { Period }
+import ./flicker { Cycles, Period }
 import ./frames { Frame, Rate, Span, Time }
 import ./grid { Grid, is_unbroken, whole_frames_stay_whole }
 import ./timeline { Event }
 import ./tolerance
 
-// An event with its frames. `period` is none unless it flickers.
-pub data Run { event: Event, span: Span, period: Period? }
+// An event with its frames. `cycles` is none unless it flickers.
+pub data Run { event: Event, span: Span, cycles: Cycles? }
 
 pub type Fault =
   | no_frames          // It's too short to be seen at all, which no tolerance excuses.
@@ -40,9 +40,11 @@ pub type Schedule { pub readonly refresh: Rate, pub readonly runs: List<Run> }
   // A flicker has the cycle whose rate is nearest.
   claim every run in @runs {
     if run.event.action.show?.flicker is some(asked) {
-      run.period == flicker.period_of(asked.rate, @refresh)
+      run.cycles?.period == flicker.period_of(asked.rate, @refresh)
     }
   }
+
+  claim every run in @runs { has_its_cycles(run, @refresh) }
 
   // It takes two frames to see something move.
   claim every run in @runs {
@@ -69,8 +71,8 @@ spec fn drifts(run: Run) -> Bool { run.event.action.show is some(show) and show.
 
 // Whether the run hasn't flickered off, this many frames after its first.
 spec fn is_on(run: Run, age: Int) -> Bool {
-  period = run.period else return true
-  2 * (age % period) < period
+  cycles = run.cycles else return true
+  2 * (age % cycles.period) < cycles.period and age / cycles.period < cycles.most_flashes
 }
 
 pub spec fn is_on_nearest_frames(run: Run) -> Bool {
@@ -86,11 +88,12 @@ pub spec fn is_true_miss(run: Run, refresh: Rate) -> Bool {
 spec fn is_well_rounded(run: Run, refresh: Rate) -> Bool {
   frames.is_near(run.span.first, run.event.start)
     and frames.is_near(run.span.end, run.event.end)
-    and if run.event.action.show?.flicker is some(asked) {
-      run.period == flicker.period_of(asked.rate, refresh)
-    } else {
-      run.period is none
-    }
+    and has_its_cycles(run, refresh)
+}
+
+spec fn has_its_cycles(run: Run, refresh: Rate) -> Bool {
+  asked = run.event.action.show?.flicker else return run.cycles is none
+  run.cycles == flicker.cycles_of(asked.rate, run.event.length(), run.span.size(), refresh)
 }
 
 spec fn is_honored(run: Run, refresh: Rate) -> Bool {
@@ -108,8 +111,8 @@ spec fn has_good_duration(run: Run, refresh: Rate) -> Bool {
 }
 
 spec fn has_good_rate(run: Run, refresh: Rate) -> Bool {
-  asked = run.event.action.show?.flicker else return run.period is none
-  period = run.period else return false
+  asked = run.event.action.show?.flicker else return run.cycles is none
+  period = run.cycles?.period else return false
   tolerance.is_within(asked.tolerance, asked.rate.units, refresh.units, period)
     and run.span.end - run.span.first > (period + 1) / 2
 }
@@ -133,7 +136,7 @@ spec fn duration_misses(run: Run, refresh: Rate) -> [Miss] {
 spec fn flicker_misses(run: Run, refresh: Rate) -> [Miss] {
   if has_good_rate(run, refresh) { return [] }
   asked = run.event.action.show?.flicker else return []
-  period = run.period else return []
+  period = run.cycles?.period else return []
   is_rate_good = tolerance.is_within(asked.tolerance, asked.rate.units, refresh.units, period)
   [Miss { run, fault: if is_rate_good { :never_off(period) } else { :rate(period) } }]
 }
@@ -211,7 +214,6 @@ fn run_of(event: Event, grid: Grid) -> Run {
   claim if grid.trial_starts.is_empty() { is_on_nearest_frames(result) }
   claim keeps_whole_frames(result, grid)
 
-  period = event.action.show?.flicker.map(asked => flicker.period_of(asked.rate, grid.refresh))
   first = grid.frame_of(event.start)
 
   // A very short pause can be left with less than nothing by the trial before it. It then has no
@@ -224,7 +226,11 @@ fn run_of(event: Event, grid: Grid) -> Run {
     whole_frames_stay_whole(grid, event, (event.end - event.start) / 1_000_000_000)
   }
 
-  Run { event, span: Span { first, end }, period }
+  span = Span { first, end }
+  cycles = event.action.show?.flicker.map(
+    asked => flicker.cycles_of(asked.rate, event.length(), span.size(), grid.refresh)
+  )
+  Run { event, span, cycles }
 }
 
 fn misses_of(runs: [Run], refresh: Rate) -> List<Miss> {
@@ -262,12 +268,12 @@ fn duration_fault(run: Run, refresh: Rate) -> Fault? {
 }
 
 fn flicker_fault(run: Run, refresh: Rate) -> Fault? {
-  require (run.period is none) == (run.event.action.show?.flicker is none)
+  require (run.cycles is none) == (run.event.action.show?.flicker is none)
   claim (result is none) == has_good_rate(run, refresh)
   claim if result is some(fault) { flicker_misses(run, refresh) == [Miss { run, fault }] }
 
   asked = try run.event.action.show?.flicker
-  period = try run.period
+  period = try run.cycles?.period
   if not asked.tolerance.allows_rate(asked.rate, period, refresh) { return :rate(period) }
   if run.span.size() <= flicker.frames_on(period) { return :never_off(period) }
   none
@@ -279,8 +285,11 @@ fn drift_fault(run: Run) -> Fault? {
 
   show = try run.event.action.show
 
-  // Only the fastest flicker is off in its second frame, and it's on again in its third.
-  next_on = if run.period == 2 { 2 } else { 1 }
-  prove is_on(run, next_on)
-  if show.from != show.to and 1 <= run.span.size() <= next_on { :never_moves } else { none }
+  if show.from == show.to or run.span.size() == 0 { return none }
+
+  // Only the fastest flicker is off in its second frame. It's on again in its third, or never.
+  next_on = if run.cycles?.period == 2 { 2 } else { 1 }
+  is_on_again = next_on < run.span.size() and (run.cycles?.is_on(next_on) else true)
+  prove if is_on_again { is_on(run, next_on) }
+  if is_on_again { none } else { :never_moves }
 }

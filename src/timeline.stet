@@ -5,6 +5,8 @@ import ./pattern { Action, AskedDuration, Hold, Step }
 // One run of an action.
 pub data Event { action: Frozen<Action>, start: Time, end: Time } where start <= end
 
+pub fn Event.length(self) -> Time { @end - @start }
+
 // The test would last more than 24 hours.
 pub data TooLong {}
 

@@ -35,7 +35,7 @@ spec fn reports(row: Row, run: Run, refresh: Rate) -> Bool {
 
 spec fn reports_flicker(told: FlickerTiming?, run: Run, refresh: Rate) -> Bool {
   asked = run.event.action.show?.flicker else return told is none
-  period = run.period else return false
+  period = run.cycles?.period else return false
   told is some(cycle)
     and cycle.rate_hz.requested == asked.rate
     and 2 * (cycle.rate_hz.actual.units * period - refresh.units).abs() <= period
@@ -92,7 +92,7 @@ fn row_of(run: Run, refresh: Rate) -> Row {
 
 fn flicker_of(run: Run, refresh: Rate) -> FlickerTiming? {
   asked = try run.event.action.show?.flicker
-  period = try run.period
+  period = try run.cycles?.period
   frames_on = flicker.frames_on(period)
   rate_hz = Compared<Hz> { requested: asked.rate, actual: flicker.rate_of(period, refresh) }
   FlickerTiming { rate_hz, frames_on, frames_off: period - frames_on }

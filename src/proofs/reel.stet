@@ -6,7 +6,7 @@ spec fn is_sprite_of(sprite: Sprite, runs: [Run]) -> Bool {
   run.event.action.show == sprite.show
     and run.event.action.is_hold() == sprite.is_held
     and run.span == sprite.span
-    and run.period == sprite.period
+    and run.cycles == sprite.cycles
     and sprite.span.first < sprite.span.end
 }
 
@@ -38,7 +38,7 @@ spec fn is_numbered(ids: Map<Picture, Size>) -> Bool {
   every picture, id in ids { id < ids.size and ids.keys()[id] == picture }
 }
 
-spec fn Sprite.due(self, frame: Int) -> Layer? { layer_due(@show, @span, @period, frame) }
+spec fn Sprite.due(self, frame: Int) -> Layer? { layer_due(@show, @span, @cycles, frame) }
 
 spec fn layers_of(sprites: [Sprite], frame: Int) -> [Layer] {
   sprites.filter_map(sprite => sprite.due(frame))
