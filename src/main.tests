@@ -865,3 +865,57 @@ test "a drift isn't seen to move in a last cycle that stays off" with scenarios 
     ])
   })
 }
+
+test "a steady masking test with a gap in frames compiles, and its long pauses vary"
+    with scenarios {
+  trial = "pause 1000ms show dot for 50ms pause 2 frames show mask for 500ms"
+  with_mask("rounding steady duration tolerance 20ms repeat 5 \{ {trial} }", () => {
+    expect row_frames(document_at("144"))
+      == [144, 144, 144, 145, 144].map(pause => "{pause} 7 2 72").join(" ")
+  })
+}
+
+test "pauses in frames may begin a steady trial" with scenarios {
+  steps = """
+    rounding steady
+    pause 100ms
+    repeat 5 \{ pause 1004ms hold fix \{ pause 30 frames } pause 1 frame show dot for 1 frame }
+    """
+  with_mask(steps, () => {
+    expect row_frames(document_at("59.94"))
+      == "6 " + [60, 60, 61, 60, 60].map(pause => "{pause} 30 30 1 1").join(" ")
+  })
+}
+
+test "steady tests with pauses in frames compile for the usual screens" with scenarios {
+  steps = each(
+    "duration tolerance 20ms "
+      + `repeat 100 { pause 1000ms show dot for 50ms pause 2 frames show mask for 500ms }`,
+    `repeat 20 { pause 1000ms pause 1 frame show dot for 1 frame }`,
+    `repeat 20 { pause 1000ms hold fix { pause 30 frames } show dot for 1 frame }`,
+    `repeat 20 { together { pause 120 frames sequence { pause 500ms show dot for 1 frame } } `
+      + "pause 1000ms }",
+  )
+  with_mask("rounding steady {steps}", () => {
+    for refresh in ["59.94", "60", "75", "144"] { _ = document_at(refresh) }
+  })
+}
+
+test "steady rounding is suggested for a test with a pause in frames" with scenarios {
+  steps =
+    `repeat 20 { pause 1000ms show mask for 100ms within 3% pause 2 frames show dot for 1 frame }`
+  with_mask(steps, () => {
+    expect run_command("t.vt --refresh 144 --memory 1MB").stderr
+      .ends_with("t.vt: with \"rounding steady\", no timing would miss\n")
+    write_file("t.vt", "rounding steady " + (read_file("t.vt") else panic("it was just read")))
+    expect row_frames(document_at("144")).count(" 14 2 1") == 20
+  })
+}
+
+test "shows that only pauses in frames part are one trial, so they may vary" with scenarios {
+  steps =
+    `rounding steady duration tolerance 10ms repeat 100 { show dot for 110ms pause 30 frames }`
+  with_mask(steps, () => {
+    expect row_frames(document_at("60")) == "7 30 6 30 7 30 6 30 7 30 ".repeat(20).trim()
+  })
+}
