@@ -110,13 +110,9 @@ pub fn compile(pattern: Pattern, screen: Screen) -> Compiled {
     }
   }
 
-  // A step in frames can always have them, unless it's a pause and the rounding is steady.
+  // A step in frames is never refused for its duration.
   claim if fails Mistimed(refusal) {
-    every miss in refusal.misses {
-      if pattern.rounding is :nearest or miss.run.event.action.is_show() {
-        schedule.has_its_frames(miss.run)
-      }
-    }
+    every miss in refusal.misses { schedule.has_its_frames(miss.run) }
   }
 
   // Memory is blamed only if no list could play these frames: see playlist.playable_lists_fit.

@@ -118,13 +118,9 @@ fn expect_shapes_held(all: [Timed], seen: [Seen], case: Case) {
   }
 }
 
-// Of the steps in frames, only a pause under steady rounding can ever get another number.
-fn expect_frames_kept(all: [Timed], case: Case) {
-  for timed in all {
-    if timed.act.is_in_frames and (timed.act.is_show() or not case.is_steady) {
-      expect timed.end - timed.first == timed.act.length
-    }
-  }
+// Whatever the rounding, a step in frames gets that many, even in a test that's refused.
+fn expect_frames_kept(all: [Timed]) {
+  expect all.all(timed => not timed.act.is_in_frames or timed.end - timed.first == timed.act.length)
 }
 
 fn nearest(numerator: Int, denominator: Int) -> Int {
@@ -438,7 +434,7 @@ pub fn compare(kind: Kind, seed: Int, has_holds: Bool, has_frames: Bool) -> Outc
     return :off_canvas
   }
 
-  expect_frames_kept(all, case)
+  expect_frames_kept(all)
   misses = expected_misses(all, refresh)
   if not misses.is_empty() {
     assign_frames(edit all, is_steady: true, refresh: refresh)
@@ -471,7 +467,6 @@ pub fn compare(kind: Kind, seed: Int, has_holds: Bool, has_frames: Bool) -> Outc
   expect play(document, case) == expected
   expect_order_kept(document.timing)
   expect_shapes_held(all, expected, case)
-  expect all.all(timed => not timed.act.is_in_frames or timed.end - timed.first == timed.act.length)
 
   // Many plans would do, so the slots and the playback are judged by playing them.
   distinct = Set.of(expected.map(seen => seen.figures).filter(figures => figures.size > 0))
