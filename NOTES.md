@@ -1,12 +1,7 @@
 # Notes
 
 ## Open questions
-- **With `rounding steady`, should a pause in frames join the trials on each side into one?** It
-  doesn't, since the ticket leaves trials as they were. So a pause of two frames or more still parts
-  two trials, and the test is refused if their rounding would give it a frame more or less. At 60 Hz
-  that happens to `pause 25ms show a for 25ms pause 3 frames show b for 50ms`, whatever the
-  tolerance. Joining them would play that test, but equal shows that are parted only by pauses in
-  frames could then get unequal frames.
+None.
 
 ## Rules that must always hold
 1. Events that I declare together begin on the same frame.
@@ -28,14 +23,14 @@
 12. Putting steps in a hold never changes their frames or their misses.
 13. In any playback list, a show or a pause that I wrote in frames has exactly that many.
 14. A flicker's cut-off last cycle never gives me a flash that I didn't ask for.
+15. A show or a pause in frames is never refused for its duration, with either rounding.
 
 ## Other rules
 - A value exactly on the edge of its tolerance passes. Exact values are compared, so one frame at
   60 Hz isn't within 0 ms of 16.667 ms.
 - `rounding nearest` is the default, so 25 ms at 60 Hz is two frames in one repeat and one in the
   next. With either rounding, every repeat is held to its tolerance, which is 5% unless one is given.
-- A count of frames is written in digits alone, so `2.0 frames` is a mistake. A step in frames that
-  would get another number is told like any other miss, with a tolerance of 0 ms.
+- A count of frames is written in digits alone, so `2.0 frames` is a mistake.
 - Frames are added up exactly, and are turned into milliseconds only to be reported. Half a
   thousandth goes up. A row's error is the difference of its two durations as they're listed.
 - A time halfway between two frames goes to the later. A rate halfway between two cycles goes to the

@@ -55,7 +55,7 @@ repeat 10 {
 | `duration tolerance 10ms` | How far a show or a pause may be from its duration, in `ms` or `%`. The default is 5%. It doesn't apply to a duration in frames. |
 | `flicker tolerance 0.5Hz` | The same for flicker rates, in `Hz` or `%`. The default is 5%. |
 | `rounding nearest` | The default. Every start and end goes to its nearest frame, so a stimulus may get a frame more in one repeat than in another. |
-| `rounding steady` | Each trial is rounded from its own first frame, so equal trials get equal frames, and the pauses vary. A trial is what lies between pauses that ask for two frames or more, so 33.333ms is just too short at 60 Hz. Held shapes are ignored. |
+| `rounding steady` | Each trial is rounded from its own first frame, so equal trials get equal frames, and the pauses between them vary. See "Steady trials" below. |
 | `shape NAME FORM SIZE COLOR` | A circle, cross, rectangle or triangle that fills a box of `20x200` pixels, or `120` each way. |
 
 | Step | Meaning |
@@ -121,10 +121,15 @@ It asks for as long as those frames last on the screen, so it mixes with millise
 and counts toward a test's 24 hours. The list and the messages still give milliseconds, to the
 nearest thousandth. So `1 frame` at 60 Hz is listed as 16.667, both requested and actual.
 
-With `rounding steady`, the pauses between trials vary, but one in frames isn't allowed to. If it
-would get a frame more or less, the test is refused, since that "isn't within 0 ms". That can happen
-after a trial that isn't a whole number of frames long. Write that trial in frames too, or the pause
-in milliseconds, or use `rounding nearest`.
+## Steady trials
+
+With `rounding steady`, a trial is made of shows and pauses in frames. Trials are parted only where
+none of these is in play for two frames or more of requested time, and a trial begins with the first
+of them. Held shapes are ignored.
+
+**Part trials with a pause in milliseconds.** Those pauses vary, and are refused if they miss their
+tolerance. A pause in frames can't vary, so `repeat 100 { show dot for 110ms pause 30 frames }` is
+one trial, and its shows may vary within their tolerance. With `pause 500ms`, they'd all be alike.
 
 ## Keeping a cross up
 
@@ -214,7 +219,7 @@ Timing:
 - Every event starts and ends within half a frame of its time, however many repeats came before.
   With `rounding steady`, that's one frame.
 - In a test that compiles, a show or a pause that's written in frames has exactly that many. Such a
-  step is never refused for its duration, unless it's a pause and the rounding is steady.
+  step is never refused for its duration, with either rounding.
 - A flicker gets the cycle of whole frames whose rate is nearest. Every whole cycle begins with a
   flash, and a last one that's cut short does exactly when the show has had fewer than it asked for.
 - Each event has one timing row, which has the frames and the flicker cycle that play. Its starts and
@@ -242,7 +247,7 @@ Refusals:
 
 - Timing is refused exactly when a show or a pause misses in one of these ways, once it has been
   rounded as above. A hold is never a miss. That it has frames is checked on every run.
-  - It gets no frames, or it's written in frames and gets another number.
+  - It gets no frames.
   - Its duration or its flicker rate is outside its tolerance.
   - It flickers and never goes off, or it drifts and is on for only one frame.
 - Every miss belongs to one message, and every message is printed. What a message says is only

@@ -7,7 +7,7 @@ import ./frames { Frame, Rate, Time, frame_at, ticks_per_frame }
 import ./pattern { Rounding }
 import ./timeline { Event }
 
-// A trial can end a frame late, and the next begin half a frame early. A pause of this many frames
+// A trial can end a frame late, and the next begin half a frame early. A gap of this many frames
 // keeps them apart, and a shorter one is just part of its trial.
 const frames_between_trials = 2
 
@@ -23,7 +23,7 @@ pub fn Grid.new(events: [Event], refresh: Rate, rounding: Rounding) -> Grid {
   claim result.refresh == refresh
   claim if rounding is :nearest { result.trial_starts.is_empty() }
   claim every event in events {
-    if event.action.is_show() { is_unbroken(event, result.trial_starts) }
+    if is_in_trial(event) { is_unbroken(event, result.trial_starts) }
   }
 
   match rounding {
@@ -32,27 +32,32 @@ pub fn Grid.new(events: [Event], refresh: Rate, rounding: Rounding) -> Grid {
   }
 }
 
-// Returns the starts in order. A held shape is no part of a trial.
+// Trials are made of what mustn't vary. A held shape is no part of one.
+fn is_in_trial(event: Event) -> Bool {
+  event.action.is_show() or event.action.duration is :frames(_)
+}
+
+// Returns the starts in order.
 fn trial_starts(events: [Event]) -> List<Time> {
   claim result.is_sorted()
   claim every event in events {
-    if event.action.is_show() { is_unbroken(event, result) }
+    if is_in_trial(event) { is_unbroken(event, result) }
   }
 
-  var shows = events.filter(event => event.action.is_show())
-  shows.sort_by_int(show => show.start)
+  var steps = events.filter(event => is_in_trial(event))
+  steps.sort_by_int(step => step.start)
   var starts = List<Time>(), busy_until: Time = 0
-  for at, show in shows {
+  for at, step in steps {
     invariant starts.is_sorted() and starts.is_empty() == (at == 0)
-    invariant every start in starts, i in at..shows.size { start <= shows[i].start }
-    invariant every done in shows[..at] { done.end <= busy_until and is_unbroken(done, starts) }
+    invariant every start in starts, i in at..steps.size { start <= steps[i].start }
+    invariant every done in steps[..at] { done.end <= busy_until and is_unbroken(done, starts) }
 
-    gap = show.start - busy_until
+    gap = step.start - busy_until
     if starts.is_empty() or gap >= frames_between_trials * ticks_per_frame {
-      starts.push(show.start)
+      starts.push(step.start)
     }
 
-    busy_until = max(busy_until, show.end)
+    busy_until = max(busy_until, step.end)
   }
 
   starts

@@ -437,7 +437,6 @@ test "frames among any other steps agree with the model" with scenarios {
   })
 }
 
-// The tolerances are so loose here that a pause in frames is a likely cause of a miss.
 test "trials in frames agree with the model" with scenarios {
   with_steps("", () => {
     tally = tally_of_model(:trials, 3000, has_holds: true, has_frames: true)
@@ -772,18 +771,14 @@ test "a step in frames that misses is told in milliseconds" with scenarios {
   })
 }
 
-test "a pause in frames is refused if steady rounding would change it" with scenarios {
+test "a pause in frames keeps them after a steady trial that ends late" with scenarios {
   steps = """
     rounding steady duration tolerance 100%
     pause 25ms show dot for 25ms
     pause 2 frames
     show mask for 100ms
     """
-  with_mask(steps, () => {
-    expect run_command("t.vt --refresh 60 --memory 1MB") == refused(1, [
-      "t.vt:7:1: pause: 33.333 ms would last 16.667 ms (1 frame), which isn't within 0 ms (at 50 ms)",
-    ])
-  })
+  with_mask(steps, () => { expect row_frames(document_at("60")) == "2 2 2 6" })
 }
 
 test "part of a frame, a tolerance on frames and over a day of them are mistakes" with scenarios {

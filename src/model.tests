@@ -72,22 +72,25 @@ fn is_off_canvas(act: Act, case: Case) -> Bool {
   [0, 1, 2, 3].any(edge => at_start[edge] and at_goal[edge])
 }
 
-// A trial begins with a show that comes at least two frames after the end of every earlier one.
-fn frame_of(time: Int, shows: [Timed]) -> Int {
-  trials = shows.filter(
-    show => show.start <= time and shows.all(other => {
-      other.start >= show.start or show.start - other.start - other.length >= 2 * billion
-    })
-  )
-  anchor = trials.map(show => show.start).max() else 0
+// A trial is made of shows and pauses in frames. It begins with one that comes at least two frames
+// after the end of every earlier one.
+fn trial_starts(all: [Timed]) -> List<Int> {
+  parts = all.filter(timed => timed.act.is_show() or timed.act.is_in_frames)
+  parts.map(part => part.start).filter(start => {
+    parts.all(other => other.start >= start or start - other.start - other.length >= 2 * billion)
+  })
+}
+
+fn frame_of(time: Int, starts: [Int]) -> Int {
+  anchor = starts.filter(start => start <= time).max() else 0
   nearest(anchor, billion) + nearest(time - anchor, billion)
 }
 
 fn assign_frames(edit all: List<Timed>, is_steady: Bool, refresh: Int) {
-  shows = all.filter(timed => is_steady and timed.act.is_show())
+  starts: List<Int> = if is_steady { trial_starts(all) } else { [] }
   for edit timed in all {
-    timed.first = frame_of(timed.start, shows)
-    timed.end = frame_of(timed.start + timed.length, shows)
+    timed.first = frame_of(timed.start, starts)
+    timed.end = frame_of(timed.start + timed.length, starts)
     timed.period = best_period(timed.act.rate, refresh)
     timed.flashes_asked = (timed.length * timed.act.rate).ceil_div(billion * refresh)
   }

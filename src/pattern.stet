@@ -27,7 +27,7 @@ pub data Place { line: Int, column: Int }
 
 pub type AskedDuration =
   | time(Length, Tolerance)
-  | frames(Count)  // It gets just that many, or else it's a miss.
+  | frames(Count)  // It gets just that many.
   | block          // A hold just lasts as long as its block.
 
 // One `show`, `pause` or `hold`. No two that are written in a test have the same place.

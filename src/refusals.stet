@@ -118,12 +118,7 @@ fn Group.asked_flicker(self) -> Flicker {
 }
 
 fn wrong_duration(action: Action, count: Frame, refresh: Rate) -> Text {
-  allowed: Tolerance = match action.duration {
-    :time(_, own) => own
-    :frames(_) => :absolute(0)
-    :block => panic("a hold is never a miss")
-  }
-
+  :time(_, allowed) = action.duration else panic("only a duration in milliseconds can miss")
   "would last {ms(count * ticks_per_frame, refresh)} ({count.with_noun("frame", "frames")}), "
     + "which isn't within {margin(allowed, "ms")}"
 }

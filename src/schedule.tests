@@ -121,22 +121,24 @@ test "frames add up exactly" {
   expect spans("repeat 3 \{ pause 1 frame } show a for 25ms within 10ms").last() == (3, 5)
 }
 
-test "a pause of two frames parts steady trials, and a pause of one doesn't" {
+test "a pause in milliseconds parts steady trials, and a pause in frames doesn't" {
   flash = "show a for 20ms within 20ms"
-  expect spans("rounding steady {flash} pause 2 frames {flash} pause 2 frames {flash}")
+  expect spans("rounding steady {flash} pause 33.334ms {flash} pause 33.334ms {flash}")
     == [(0, 1), (1, 3), (3, 4), (4, 6), (6, 7)]
+  expect spans("rounding steady {flash} pause 2 frames {flash} pause 2 frames {flash}")
+    == [(0, 1), (1, 3), (3, 4), (4, 6), (6, 8)]
   expect spans("rounding steady {flash} pause 1 frame {flash} pause 1 frame {flash}")
     == [(0, 1), (1, 2), (2, 3), (3, 4), (4, 6)]
 }
 
 test "a pause in frames never takes up the difference between steady trials" {
   start = "rounding steady duration tolerance 1000%"
-  expect faults("{start} pause 25ms show a for 25ms pause 3 frames show b for 50ms")
-    == [:duration(2)]
-  expect faults("{start} pause 22ms show a for 22ms pause 3 frames show b for 50ms")
-    == [:duration(4)]
-  expect faults("{start} pause 25ms show a for 25ms pause 50ms pause 1 frame show b for 50ms")
-    == [:no_frames]
+  expect spans("{start} pause 25ms show a for 25ms pause 3 frames show b for 50ms")
+    == [(0, 2), (2, 4), (4, 7), (7, 10)]
+  expect spans("{start} pause 22ms show a for 22ms pause 3 frames show b for 50ms")
+    == [(0, 1), (1, 2), (2, 5), (5, 8)]
+  expect spans("{start} pause 25ms show a for 25ms pause 50ms pause 1 frame show b for 50ms")
+    == [(0, 2), (2, 4), (4, 6), (6, 7), (7, 10)]
   expect faults("{start} pause 25ms show a for 1 frame pause 3 frames show b for 50ms") == []
 }
 
