@@ -914,3 +914,31 @@ test "shows that only pauses in frames part are one trial, so they may vary" wit
     expect row_frames(document_at("60")) == "7 30 6 30 7 30 6 30 7 30 ".repeat(20).trim()
   })
 }
+
+test "a hold that ends just before a steady trial doesn't hide its flash" with scenarios {
+  steps = """
+    rounding steady
+    pause 525ms show fix for 525ms
+    together \{ sequence \{ pause 1001ms show dot for 1 frame } hold mask \{ pause 1000ms } }
+    """
+  with_mask(steps, () => {
+    document = document_at("60")
+    expect row_frames(document) == "32 32 59 59 59 1"
+    expect played(document) == "pause:32 0:32 1:59 2:1"
+    expect document.pictures[2].map(figure => figure.form.name) == ["circle"]
+  })
+}
+
+test "a pause doesn't outlast its hold just before a steady trial" with scenarios {
+  steps = """
+    rounding steady duration tolerance 30ms
+    pause 110ms show dot for 100ms
+    hold fix \{ together \{ pause 1010ms pause 1009ms } }
+    show dot for 100ms
+    """
+  with_mask(steps, () => {
+    document = document_at("60")
+    expect row_frames(document) == "7 6 60 60 60 6"
+    expect played(document) == "pause:7 0:6 1:60 0:6"
+  })
+}
