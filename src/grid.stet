@@ -77,3 +77,9 @@ pub proof fn whole_frames_stay_whole(grid: Grid, event: Event, count: Int) {
   require is_unbroken(event, grid.trial_starts), event.end == event.start + count * 1_000_000_000
   claim grid.frame_of(event.end) == grid.frame_of(event.start) + count
 }
+
+// An earlier time never goes to a later frame than a later time does.
+pub proof fn order_is_kept(grid: Grid, earlier: Time, later: Time) {
+  require earlier <= later
+  claim grid.frame_of(earlier) <= grid.frame_of(later)
+}

@@ -96,25 +96,18 @@ fn assign_frames(edit all: List<Timed>, is_steady: Bool, refresh: Int) {
   }
 }
 
-// Whatever the rounding, shapes that were written one after the other are never seen together.
-fn expect_order_kept(rows: [Row]) {
-  shows = rows.filter(row => row.shape is not none and row.held is none)
-  for a in shows {
-    for b in shows {
-      if a.start_ms.requested + a.duration_ms.requested <= b.start_ms.requested {
-        expect a.first_frame + a.frames <= b.first_frame
-      }
-    }
-  }
+// Whatever the rounding, no start or end goes to a later frame than one that comes after it.
+fn expect_order_kept(all: [Timed]) {
+  moments =
+    all.flat_map(timed => [(timed.start, timed.first), (timed.start + timed.length, timed.end)])
+  expect moments.sorted().map(moment => moment.1).is_sorted()
 }
 
-// Whatever the rounding, a held shape is up whenever a step of its block begins, and for all the
-// frames of each show in it.
+// Whatever the rounding, a held shape is up for all the frames of each step in its block.
 fn expect_shapes_held(all: [Timed], seen: [Seen], case: Case) {
   for at, hold in all {
     for step in all[at + 1..at + 1 + hold.inner] {
-      end = if step.act.is_show() or not case.is_steady { step.end } else { step.first + 1 }
-      for frame in step.first..end {
+      for frame in step.first..step.end {
         expect hold.figure_in(hold.first, case) is some(figure) and seen[frame].figures.has(figure)
       }
     }
@@ -438,6 +431,7 @@ pub fn compare(kind: Kind, seed: Int, has_holds: Bool, has_frames: Bool) -> Outc
   }
 
   expect_frames_kept(all)
+  expect_order_kept(all)
   misses = expected_misses(all, refresh)
   if not misses.is_empty() {
     assign_frames(edit all, is_steady: true, refresh: refresh)
@@ -468,7 +462,6 @@ pub fn compare(kind: Kind, seed: Int, has_holds: Bool, has_frames: Bool) -> Outc
   expect answer.exit_code == 0 and answer.stderr == ""
   document = json.decode<Document>(answer.stdout)
   expect play(document, case) == expected
-  expect_order_kept(document.timing)
   expect_shapes_held(all, expected, case)
 
   // Many plans would do, so the slots and the playback are judged by playing them.

@@ -37,6 +37,9 @@ pub type Schedule { pub readonly refresh: Rate, pub readonly runs: List<Run> }
       and (if a.event.end == b.event.start { a.span.end == b.span.first })
   }
 
+  // An earlier time never goes to a later frame than a later time does.
+  claim every a in @runs, b in @runs { are_in_order(a, b) }
+
   // A flicker has the cycle whose rate is nearest.
   claim every run in @runs {
     if run.event.action.show?.flicker is some(asked) {
@@ -59,6 +62,13 @@ pub spec fn has_its_frames(run: Run) -> Bool {
   } else {
     true
   }
+}
+
+spec fn are_in_order(a: Run, b: Run) -> Bool {
+  (if a.event.start <= b.event.start { a.span.first <= b.span.first })
+    and (if a.event.start <= b.event.end { a.span.first <= b.span.end })
+    and (if a.event.end <= b.event.start { a.span.end <= b.span.first })
+    and (if a.event.end <= b.event.end { a.span.end <= b.span.end })
 }
 
 spec fn keeps_whole_frames(run: Run, grid: Grid) -> Bool {
