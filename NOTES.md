@@ -24,6 +24,7 @@ None.
 13. In any playback list, a show or a pause that I wrote in frames has exactly that many.
 14. A flicker's cut-off last cycle never gives me a flash that I didn't ask for.
 15. A show or a pause in frames is never refused for its duration, with either rounding.
+16. An earlier time never goes to a later frame than a later time does.
 
 ## Other rules
 - A value exactly on the edge of its tolerance passes. Exact values are compared, so one frame at
@@ -51,10 +52,7 @@ None.
 - Two pictures are the same if they have the same forms, sizes, colors and places in the same order.
   Names and pixels don't count, and a shape that's hidden behind another does. The background alone
   takes no memory.
-- A hold's start and end are rounded like any other times. With `rounding steady`, a time just
-  before a trial can round to a frame after the trial's first. So a hold may overlap a trial that's
-  beside it by a frame, and a shorter pause in a `together` may end a frame after the hold that it's
-  in.
+- A hold's start and end are rounded like any other times.
 - Nothing loads while any show is in play, even one that has flickered off or left the canvas. A
   frame with only held shapes in play is a pause.
 - Pause frames in a row are one pause for as long as the picture stays the same, even from one hold

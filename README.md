@@ -125,7 +125,8 @@ nearest thousandth. So `1 frame` at 60 Hz is listed as 16.667, both requested an
 
 With `rounding steady`, a trial is made of shows and pauses in frames. Trials are parted only where
 none of these is in play for two frames or more of requested time, and a trial begins with the first
-of them. Held shapes are ignored.
+of them. Held shapes are ignored. A time before a trial that would round past the trial's first
+frame goes to that frame.
 
 **Part trials with a pause in milliseconds.** Those pauses vary, and are refused if they miss their
 tolerance. A pause in frames can't vary, so `repeat 100 { show dot for 110ms pause 30 frames }` is
@@ -218,6 +219,8 @@ Timing:
   Events that start at the same time, as those declared together do, start on the same frame.
 - Every event starts and ends within half a frame of its time, however many repeats came before.
   With `rounding steady`, that's one frame.
+- An earlier start or end never goes to a later frame than a later one does. So what was to be over
+  before a show begins is never on the screen with it.
 - In a test that compiles, a show or a pause that's written in frames has exactly that many. Such a
   step is never refused for its duration, with either rounding.
 - A flicker gets the cycle of whole frames whose rate is nearest. Every whole cycle begins with a
@@ -232,7 +235,7 @@ Pictures and loading:
   So a stimulus on the canvas never drops a frame, or strays outside its own. It may still be hidden
   behind another shape.
 - A hold is scheduled from its block's start to its end, and its shape is in its place on every frame
-  of the hold, pauses included. That those frames cover all of its shows is only tested.
+  of the hold, pauses included. That those frames cover all of its steps is only tested.
 - A frame is a pause exactly when no show is in play. Pause frames in a row are one pause while the
   picture stays the same.
 - No picture has a shape whose box is wholly off the canvas, and no two have the same shapes in the

@@ -14,9 +14,9 @@ const frames_between_trials = 2
 pub type Grid { pub readonly refresh: Rate, pub readonly trial_starts: List<Time> }
   claim @trial_starts.is_sorted()
 
-// Whether no trial begins after the event does, up to and at its end.
+// Whether no trial begins after the event does, until two frames after its end.
 pub spec fn is_unbroken(event: Event, starts: [Time]) -> Bool {
-  every start in starts { start <= event.start or start > event.end }
+  every start in starts { start <= event.start or start >= event.end + 2_000_000_000 }
 }
 
 pub fn Grid.new(events: [Event], refresh: Rate, rounding: Rounding) -> Grid {
@@ -69,7 +69,11 @@ pub fn Grid.frame_of(self, time: Time) -> Frame {
 
   begun = @trial_starts.partition_point(start => start <= time)
   anchor: Time = if begun == 0 { 0 } else { @trial_starts[begun - 1] }
-  frame_at(anchor) + frame_at(time - anchor)
+  frame = frame_at(anchor) + frame_at(time - anchor)
+
+  // A time just before a trial can round past that trial's first frame.
+  next_start = @trial_starts.get(begun) else return frame
+  min(frame, frame_at(next_start))
 }
 
 // Both ends of such an event are rounded from one anchor, so whole frames stay whole.

@@ -83,7 +83,12 @@ fn trial_starts(all: [Timed]) -> List<Int> {
 
 fn frame_of(time: Int, starts: [Int]) -> Int {
   anchor = starts.filter(start => start <= time).max() else 0
-  nearest(anchor, billion) + nearest(time - anchor, billion)
+  var frame = nearest(anchor, billion) + nearest(time - anchor, billion)
+  for start in starts {
+    if time < start { frame = min(frame, nearest(start, billion)) }
+  }
+
+  frame
 }
 
 fn assign_frames(edit all: List<Timed>, is_steady: Bool, refresh: Int) {

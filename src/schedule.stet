@@ -1,7 +1,7 @@
 // Gives each event its frames on one screen, or says what that screen can't honor.
 import ./flicker { Cycles, Period }
 import ./frames { Frame, Rate, Span, Time }
-import ./grid { Grid, is_unbroken, whole_frames_stay_whole }
+import ./grid { Grid, is_unbroken, order_is_kept, whole_frames_stay_whole }
 import ./timeline { Event }
 import ./tolerance
 
@@ -196,6 +196,10 @@ pub fn Schedule.new(events: [Event], grid: Grid) -> Schedule {
 
   // A drift is on in its first frame, and isn't still, so it's on in a later one too.
   prove every run in runs { is_on(run, 0) and not is_still_drift(run) }
+  prove every a in runs, b in runs { are_in_order(a, b) } by {
+    runs_are_in_order(a.event, b.event, grid)
+  }
+
   Schedule { refresh: grid.refresh, runs }
 }
 
@@ -224,11 +228,7 @@ fn run_of(event: Event, grid: Grid) -> Run {
   claim if grid.trial_starts.is_empty() { is_on_nearest_frames(result) }
   claim keeps_whole_frames(result, grid)
 
-  first = grid.frame_of(event.start)
-
-  // A very short pause can be left with less than nothing by the trial before it. It then has no
-  // frames, which is a fault.
-  end = max(first, grid.frame_of(event.end))
+  (first, end) = (grid.frame_of(event.start), grid.frame_of(event.end))
   prove if (event.end - event.start) % 1_000_000_000 == 0
       and is_unbroken(event, grid.trial_starts) {
     end - first == (event.end - event.start) / 1_000_000_000
@@ -241,6 +241,15 @@ fn run_of(event: Event, grid: Grid) -> Run {
     asked => flicker.cycles_of(asked.rate, event.length(), span.size(), grid.refresh)
   )
   Run { event, span, cycles }
+}
+
+proof fn runs_are_in_order(a: Event, b: Event, grid: Grid) {
+  claim are_in_order(run_of(a, grid), run_of(b, grid))
+
+  if a.start <= b.start { order_is_kept(grid, a.start, b.start) }
+  if a.start <= b.end { order_is_kept(grid, a.start, b.end) }
+  if a.end <= b.start { order_is_kept(grid, a.end, b.start) }
+  if a.end <= b.end { order_is_kept(grid, a.end, b.end) }
 }
 
 fn misses_of(runs: [Run], refresh: Rate) -> List<Miss> {

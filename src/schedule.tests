@@ -95,14 +95,14 @@ test "steady rounding finds the same trials under a hold" {
     == spans("rounding steady {trials}", 59.94) + [(0, 35_964)]
 }
 
-test "a hold that ends just before a steady trial is rounded as a pause is" {
+test "a hold or a pause that ends just before a steady trial doesn't pass its first frame" {
   start = "rounding steady duration tolerance 20ms pause 25ms show a for 25ms "
   beside = `together { hold c { pause 100ms } sequence { pause 101ms show b for 50ms } }`
-  expect spans(start + beside)[2..] == [(4, 10), (4, 10), (4, 9), (9, 12)]
+  expect spans(start + beside)[2..] == [(4, 9), (4, 9), (4, 9), (9, 12)]
 
   // The hold ends where its block does, so it's gone when the next step begins.
   before = `hold c { together { pause 100ms pause 101ms } } show b for 50ms`
-  expect spans(start + before)[2..] == [(4, 10), (4, 9), (4, 9), (9, 12)]
+  expect spans(start + before)[2..] == [(4, 9), (4, 9), (4, 9), (9, 12)]
 }
 
 test "a step in frames gets that many on any screen, wherever it begins" (delay: u16, count: u8) {
