@@ -942,3 +942,39 @@ test "a pause doesn't outlast its hold just before a steady trial" with scenario
     expect played(document) == "pause:7 0:6 1:60 0:6"
   })
 }
+
+test "short pauses in a row don't part a steady trial" with scenarios {
+  steps = """
+    rounding steady duration tolerance 10ms
+    repeat 4 \{
+      show dot for 50ms pause 20ms hold fix \{ pause 25ms } show mask for 50ms pause 1010ms
+    }
+    """
+  with_mask(steps, () => {
+    expect row_frames(document_at("60"))
+      == [60, 61, 60, 60].map(pause => "3 1 2 2 3 {pause}").join(" ")
+  })
+}
+
+test "a short pause that begins a steady trial gets the same frames each time" with scenarios {
+  steps = `repeat 4 { hold fix { pause 25ms } show dot for 50ms pause 1005ms }`
+  with_mask("rounding steady duration tolerance 25ms {steps}", () => {
+    expect row_frames(document_at("60")) == [60, 60, 59, 60].map(pause => "2 2 3 {pause}").join(" ")
+  })
+}
+
+test "a pause of just under two frames doesn't take up the difference" with scenarios {
+  steps = `repeat 20 { pause 1000ms hold fix { pause 33.333ms } show dot for 50ms }`
+  with_mask("rounding steady {steps}", () => {
+    expect row_frames(document_at("59.94")).count(" 2 2 3") == 20
+  })
+}
+
+test "a long pause after such a trial is refused if it misses its tolerance" with scenarios {
+  steps = `repeat 4 { hold fix { pause 20ms } show dot for 50ms pause 100ms }`
+  with_mask("rounding steady duration tolerance 10ms\n{steps}", () => {
+    expect run_command("t.vt --refresh 60 --memory 1MB") == refused(1, [
+      "t.vt:6:54: pause: 100 ms would last 116.667 ms (7 frames), which isn't within 10 ms (at 410 ms)",
+    ])
+  })
+}
