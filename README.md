@@ -123,14 +123,15 @@ nearest thousandth. So `1 frame` at 60 Hz is listed as 16.667, both requested an
 
 ## Steady trials
 
-With `rounding steady`, a trial is made of shows and pauses in frames. Trials are parted only where
-none of these is in play for two frames or more of requested time, and a trial begins with the first
-of them. Held shapes are ignored. A time before a trial that would round past the trial's first
-frame goes to that frame.
+With `rounding steady`, a trial is made of shows, pauses in frames, and pauses that ask for less than
+two frames. Trials are parted only where none of these is in play for two frames or more of
+requested time, and a trial begins with the first of them. Held shapes are ignored. A time before a
+trial that would round past the trial's first frame goes to that frame.
 
-**Part trials with a pause in milliseconds.** Those pauses vary, and are refused if they miss their
-tolerance. A pause in frames can't vary, so `repeat 100 { show dot for 110ms pause 30 frames }` is
-one trial, and its shows may vary within their tolerance. With `pause 500ms`, they'd all be alike.
+**Part trials with a pause in milliseconds.** It has to ask for two frames or more, so 33.333ms is
+just too short at 60 Hz. Those pauses vary, and are refused if they miss their tolerance. A pause in
+frames can't vary, so `repeat 100 { show dot for 110ms pause 30 frames }` is one trial, and its
+shows may vary within their tolerance. With `pause 500ms`, they'd all be alike.
 
 ## Keeping a cross up
 

@@ -32,9 +32,15 @@ pub fn Grid.new(events: [Event], refresh: Rate, rounding: Rounding) -> Grid {
   }
 }
 
-// Trials are made of what mustn't vary. A held shape is no part of one.
+// A trial is made of shows, pauses in frames, and pauses that are too short to part two trials. A
+// held shape is no part of one.
 fn is_in_trial(event: Event) -> Bool {
-  event.action.is_show() or event.action.duration is :frames(_)
+  match event.action.duration {
+    :time(_, _) =>
+      event.action.is_show() or event.length() < frames_between_trials * ticks_per_frame
+    :frames(_) => true
+    :block => false
+  }
 }
 
 // Returns the starts in order.

@@ -774,11 +774,11 @@ test "a step in frames that misses is told in milliseconds" with scenarios {
 test "a pause in frames keeps them after a steady trial that ends late" with scenarios {
   steps = """
     rounding steady duration tolerance 100%
-    pause 25ms show dot for 25ms
+    pause 125ms show dot for 25ms
     pause 2 frames
     show mask for 100ms
     """
-  with_mask(steps, () => { expect row_frames(document_at("60")) == "2 2 2 6" })
+  with_mask(steps, () => { expect row_frames(document_at("60")) == "8 2 2 6" })
 }
 
 test "part of a frame, a tolerance on frames and over a day of them are mistakes" with scenarios {

@@ -72,10 +72,12 @@ fn is_off_canvas(act: Act, case: Case) -> Bool {
   [0, 1, 2, 3].any(edge => at_start[edge] and at_goal[edge])
 }
 
-// A trial is made of shows and pauses in frames. It begins with one that comes at least two frames
-// after the end of every earlier one.
+// A trial is made of shows, pauses in frames, and pauses of under two frames. It begins with one
+// that comes at least two frames after the end of every earlier one.
 fn trial_starts(all: [Timed]) -> List<Int> {
-  parts = all.filter(timed => timed.act.is_show() or timed.act.is_in_frames)
+  steps = all.filter(timed => not timed.act.is_held)
+  parts =
+    steps.filter(step => step.act.is_show() or step.act.is_in_frames or step.length < 2 * billion)
   parts.map(part => part.start).filter(start => {
     parts.all(other => other.start >= start or start - other.start - other.length >= 2 * billion)
   })

@@ -68,13 +68,19 @@ test "steady rounding holds a pause to its tolerance too" {
 }
 
 test "steady rounding doesn't let shapes overlap across a gap of under two frames" {
-  steps = "rounding steady duration tolerance 20ms pause 25ms "
+  steps = "rounding steady duration tolerance 20ms pause 125ms "
     + "together \{ show a for 25ms sequence \{ pause 26ms show b for 50ms } }"
-  expect spans(steps) == [(0, 2), (2, 4), (2, 4), (4, 7)]
+  expect spans(steps) == [(0, 8), (8, 10), (8, 10), (10, 13)]
+}
+
+test "a pause of under two frames begins a steady trial, and one of two frames doesn't" {
+  start = "rounding steady duration tolerance 20ms pause 1010ms"
+  expect spans("{start} pause 39.999ms show a for 30ms", 50)[1..] == [(51, 53), (53, 54)]
+  expect spans("{start} pause 40ms show a for 30ms", 50)[1..] == [(51, 53), (53, 55)]
 }
 
 test "a pause that steady rounding squeezes out is refused" {
-  steps = "rounding steady duration tolerance 20ms pause 25ms show a for 25ms "
+  steps = "rounding steady duration tolerance 20ms pause 125ms show a for 25ms "
     + "pause 100ms pause 1ms show b for 50ms"
   expect faults(steps) == [:no_frames]
 }
@@ -84,7 +90,7 @@ test "a hold is never a miss, even when it gets no frames" {
   expect faults(`hold a { show b for 25ms }`) == [:duration(2)]
   expect faults(`hold a { hold b { pause 1ms } }`) == [:no_frames]
   expect faults(
-    "rounding steady duration tolerance 20ms pause 25ms show a for 25ms "
+    "rounding steady duration tolerance 20ms pause 125ms show a for 25ms "
       + `pause 100ms hold a { pause 1ms } show b for 50ms`
   ) == [:no_frames]
 }
@@ -96,13 +102,13 @@ test "steady rounding finds the same trials under a hold" {
 }
 
 test "a hold or a pause that ends just before a steady trial doesn't pass its first frame" {
-  start = "rounding steady duration tolerance 20ms pause 25ms show a for 25ms "
+  start = "rounding steady duration tolerance 20ms pause 125ms show a for 25ms "
   beside = `together { hold c { pause 100ms } sequence { pause 101ms show b for 50ms } }`
-  expect spans(start + beside)[2..] == [(4, 9), (4, 9), (4, 9), (9, 12)]
+  expect spans(start + beside)[2..] == [(10, 15), (10, 15), (10, 15), (15, 18)]
 
   // The hold ends where its block does, so it's gone when the next step begins.
   before = `hold c { together { pause 100ms pause 101ms } } show b for 50ms`
-  expect spans(start + before)[2..] == [(4, 9), (4, 9), (4, 9), (9, 12)]
+  expect spans(start + before)[2..] == [(10, 15), (10, 15), (10, 15), (15, 18)]
 }
 
 test "a step in frames gets that many on any screen, wherever it begins" (delay: u16, count: u8) {
@@ -133,13 +139,13 @@ test "a pause in milliseconds parts steady trials, and a pause in frames doesn't
 
 test "a pause in frames never takes up the difference between steady trials" {
   start = "rounding steady duration tolerance 1000%"
-  expect spans("{start} pause 25ms show a for 25ms pause 3 frames show b for 50ms")
-    == [(0, 2), (2, 4), (4, 7), (7, 10)]
-  expect spans("{start} pause 22ms show a for 22ms pause 3 frames show b for 50ms")
-    == [(0, 1), (1, 2), (2, 5), (5, 8)]
-  expect spans("{start} pause 25ms show a for 25ms pause 50ms pause 1 frame show b for 50ms")
-    == [(0, 2), (2, 4), (4, 6), (6, 7), (7, 10)]
-  expect faults("{start} pause 25ms show a for 1 frame pause 3 frames show b for 50ms") == []
+  expect spans("{start} pause 125ms show a for 25ms pause 3 frames show b for 50ms")
+    == [(0, 8), (8, 10), (10, 13), (13, 16)]
+  expect spans("{start} pause 122ms show a for 22ms pause 3 frames show b for 50ms")
+    == [(0, 7), (7, 8), (8, 11), (11, 14)]
+  expect spans("{start} pause 125ms show a for 25ms pause 50ms pause 1 frame show b for 50ms")
+    == [(0, 8), (8, 10), (10, 12), (12, 13), (13, 16)]
+  expect faults("{start} pause 125ms show a for 1 frame pause 3 frames show b for 50ms") == []
 }
 
 test "a drift or a flicker in frames is judged as any other" {
