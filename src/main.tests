@@ -978,3 +978,24 @@ test "a long pause after such a trial is refused if it misses its tolerance" wit
     ])
   })
 }
+
+test "a count of repeats that's too large lasts over 24 hours, however many digits it has"
+    with scenarios {
+  steps = each("pause 1ms", "pause 0.001ms", "show dot for 1 frame")
+  with_mask("", () => {
+    counts = List.filled_by(30, more => "9".repeat(11 + more))
+    for count in counts + ["9223372036854775807", "9223372036854775808", "1" + "0".repeat(1000)] {
+      write_file("t.vt", "canvas 9 shape dot circle 1 red repeat {count} \{ {steps} }")
+      expect run_command("t.vt --refresh 60 --memory 1MB")
+        == refused(2, ["t.vt: it lasts over 24 hours"])
+    }
+  })
+}
+
+test "a count of repeats is told to be at least 1 if it's less, or isn't whole" with scenarios {
+  count = each("0", "-1", "1.5", "-99999999999999999999", "99999999999999999999.5")
+  with_mask("repeat {count} \{ pause 1ms }", () => {
+    expect run_command("t.vt --refresh 60 --memory 1MB")
+      == refused(2, ["t.vt:5:8: expected how many times to repeat, which is at least 1"])
+  })
+}
