@@ -42,9 +42,10 @@ pub fn name(edit input: Scanner) -> Text {
   found
 }
 
+// A count too large for a Size is read as the largest. That many of any step last over 24 hours.
 pub fn count(edit input: Scanner) -> Count {
   at = next_offset(edit input)
-  if input.eat_word(number_bytes).to_int() is some(n) and Count.of(n) is some(times) {
+  if input.eat_word(number_bytes).parse_size_clamped() is some(n) and Count.of(n) is some(times) {
     return times
   }
 

@@ -33,7 +33,8 @@ test "sizes, points and counts are whole numbers in their ranges" {
   expect whole(each("0", "4x", "4.5", "1000001x1"), extent) fails scan.ParseError { .. }
   expect whole("-20, 30", point) == Point { x: -20, y: 30 }
   expect whole(each("20", "20,", "0,-1000001"), point) fails scan.ParseError { .. }
-  expect whole(each("0", "1.5", "99999999999999999999"), count) fails scan.ParseError { .. }
+  expect whole(each("0", "1.5"), count) fails scan.ParseError { .. }
+  expect whole("99999999999999999999", count) == 1 << 56
 }
 
 test "a color has a name or six hex digits" {
