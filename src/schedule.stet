@@ -47,6 +47,7 @@ pub type Schedule { pub readonly refresh: Rate, pub readonly runs: List<Run> }
     }
   }
 
+  // For what this means on the screen, see reel.cut_cycle_adds_no_flash.
   claim every run in @runs { has_its_cycles(run, @refresh) }
 
   // It takes two frames to see something move.
@@ -229,6 +230,8 @@ fn run_of(event: Event, grid: Grid) -> Run {
   claim keeps_whole_frames(result, grid)
 
   (first, end) = (grid.frame_of(event.start), grid.frame_of(event.end))
+
+  // This is why a step in frames gets that many: no trial begins during it, or soon after.
   prove if (event.end - event.start) % 1_000_000_000 == 0
       and is_unbroken(event, grid.trial_starts) {
     end - first == (event.end - event.start) / 1_000_000_000
@@ -303,7 +306,6 @@ fn drift_fault(run: Run) -> Fault? {
   claim if result is some(fault) { drift_misses(run) == [Miss { run, fault }] }
 
   show = try run.event.action.show
-
   if show.from == show.to or run.span.size() == 0 { return none }
 
   // Only the fastest flicker is off in its second frame. It's on again in its third, or never.
