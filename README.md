@@ -283,7 +283,8 @@ picture, and more for pictures with many shapes.
   is in front of its steps and has its row before theirs.
 - That a hold never changes its steps' frames or misses.
 - That every load is of a picture that's then shown.
-- Where `rounding steady` begins each trial, so that equal trials get equal frames.
+- Where `rounding steady` begins each trial, so that equal trials get equal frames, and just which
+  frame a time between trials goes to.
 - Which stretch, which step and how many pictures a refusal for memory or time names.
 
 Thirty-one thousand random tests and screens go through the whole command, with rates like 59.94 Hz
@@ -292,5 +293,6 @@ frames, and shapes on both sides of each edge of the canvas. A model that works 
 searches every plan, decides whether each should compile. It checks the JSON, the text and the
 refusals word for word, and plays each list. The planner is also compared with a second search, at
 load times on both sides of an exact fit, and has to plan tests with hundreds of pictures and pauses
-that leave no time to spare. Scripts run 24-hour tests, one with 100,000 misses and three with ten
-million events through the built program, and time tests that are large in other ways.
+that leave no time to spare. Random steady trials are repeated, and each repeat has to get the same
+frames. Scripts run 24-hour tests, one with 100,000 misses and four with ten million events through
+the built program, and time tests that are large in other ways.

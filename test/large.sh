@@ -51,6 +51,12 @@ echo 'canvas 1 shape a cross 1 red repeat 5000000 { hold a { pause 1ms } }' > mo
 grep -qF '"shape":"a","held":true,"first_frame":4999999,"frames":1,' list
 grep -qF '{"do":"pause","first_frame":0,"frames":5000000,"picture":0,"slot":0}]}' list
 
+# Millions of steady trials that begin with a pause in frames still end where they should.
+echo 'canvas 1 shape a cross 1 red rounding steady duration tolerance 1ms
+  repeat 3333333 { pause 4.3ms pause 1 frame show a for 4.2ms } pause 1ms' > most.vt
+"$PROGRAM" most.vt --refresh 1000 --memory 4 --json | tail -c 200 > list
+grep -qF '{"do":"show","first_frame":31666659,"frames":4,"picture":0,"slot":0}' list
+
 # A frame at 144 Hz isn't a whole number of microseconds, and a day of them still adds up exactly.
 echo 'canvas 1 repeat 9999999 { pause 1 frame } pause 2441601 frames' > most.vt
 "$PROGRAM" most.vt --refresh 144 --memory 0 --json | tail -c 500 > list
