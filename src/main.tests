@@ -7,34 +7,42 @@ import ./cases { Kind }
 import ./export { Document }
 import ./model { Outcome }
 import ./model_text
-import ./samples
 
-// Runs a scene on a machine where t.vt has these steps, beginning on its line 2.
-fn with_steps(steps: Str, scene: fn()) {
-  scenarios.run(main, autostart: false, files: [("t.vt", samples.header + steps)], scene)
-}
+// Runs a scene on a machine that has the command, and no files.
+fn with_machine(scene: fn()) { scenarios.run(main, autostart: false, scene) }
 
-// The same, on a canvas of a real size. The steps begin on line 3.
-fn with_dot(steps: Str, scene: fn()) {
-  source = "canvas 800x600\nshape dot circle 20 white\n{steps}\n"
-  scenarios.run(main, autostart: false, files: [("t.vt", source)], scene)
-}
+const shapes = "shape a circle 1 red shape b circle 2 red shape c circle 3 red "
+  + "shape dot circle 20 white shape fix cross 10 white shape mask rectangle 40 gray"
 
-// The same, with a cross to hold. The steps begin on line 4, and a picture takes 40,000 bytes.
-fn with_cross(steps: Str, scene: fn()) {
-  source = "canvas 100x100\nshape fix cross 10 white\nshape dot circle 20 red\n{steps}\n"
-  scenarios.run(main, autostart: false, files: [("t.vt", source)], scene)
-}
-
-// The same, with a mask too. The steps begin on line 5.
-fn with_mask(steps: Str, scene: fn()) {
-  shapes = "shape fix cross 10 white\nshape dot circle 20 white\nshape mask rectangle 40 gray"
-  source = "canvas 100x100\n{shapes}\n{steps}\n"
+// Runs a scene on a machine where t.vt has the canvas and those shapes on line 1, and the steps
+// from line 2. On the default canvas, a picture takes 40,000 bytes.
+fn with_steps(steps: Str, canvas: Str = "100x100", scene: fn()) {
+  source = "canvas {canvas} {shapes}\n{steps}"
   scenarios.run(main, autostart: false, files: [("t.vt", source)], scene)
 }
 
 fn refused(exit_code: u8, lines: [Str]) -> CommandResult {
   CommandResult { exit_code, stderr: lines.join("\n") + "\n" }
+}
+
+// Compiles t.vt, which has to succeed, and reads its JSON.
+fn document_at(refresh: Str) -> Document {
+  answer = run_command("t.vt --refresh {refresh} --memory 24MB --json")
+  expect answer.stderr == "" and answer.exit_code == 0
+  json.decode<Document>(answer.stdout)
+}
+
+// Writes how many frames each timing row has.
+fn row_frames(document: Document) -> Text { document.timing.map(row => "{row.frames}").join(" ") }
+
+// Writes what plays as its picture, or else its verb, and its number of frames.
+fn played(document: Document) -> Text {
+  document.playback
+    .filter_map(step => {
+      count = try step.frames
+      if step.picture is some(id) { "{id}:{count}" } else { "{step.verb.name}:{count}" }
+    })
+    .join(" ")
 }
 
 const sample = """
@@ -81,7 +89,7 @@ test "the list has the timing, the pictures and the order of play" with scenario
        20       1  show picture 2 from slot 0
 
     """
-  with_steps(sample, () => {
+  with_steps(sample, canvas: "10x10", () => {
     expect run_command("t.vt --refresh 60 --memory 1KiB --load-time 50")
       == CommandResult { stdout: expected }
   })
@@ -102,7 +110,7 @@ test "the same list as JSON" with scenarios {
     `{"do":"show","first_frame":0,"frames":2,"picture":0,"slot":0},`,
     `{"do":"blank","first_frame":2,"frames":1},{"do":"pause","first_frame":3,"frames":6}]}`,
   ]
-  with_steps("", () => {
+  with_machine(() => {
     header = "canvas 20x5 background #0a0b0c shape b circle 2x3 red"
     write_file("t.vt", "{header}\nshow b at 4,-3 for 51ms flicker 20.5Hz\npause 100ms")
     expect run_command("t.vt --refresh 60 --memory 1MB --json")
@@ -111,7 +119,7 @@ test "the same list as JSON" with scenarios {
 }
 
 test "a screen with too little memory or too slow a load is refused" with scenarios {
-  with_steps(sample, () => {
+  with_steps(sample, canvas: "10x10", () => {
     expect run_command("t.vt --refresh 60 --memory 799") == refused(1, [
       "t.vt:5:3: too little memory: from here (frame 19) to the next pause, the test shows 2 pictures in 800 bytes, and the screen has 799",
     ])
@@ -128,7 +136,7 @@ test "one pause may replace well over a hundred pictures" with scenarios {
     pause 1000ms
     show dot at -300,100 for 1000ms drift to 300,100
     """
-  with_dot(steps, () => {
+  with_steps(steps, canvas: "800x600", () => {
     expect run_command("t.vt --refresh 144 --memory 280MB -o list.txt") == CommandResult {}
   })
 }
@@ -143,7 +151,7 @@ test "a probe is loaded before fifty quick flashes, if there's no time between t
     repeat 50 \{ show dot for 50ms pause 50ms }
     show probe for 500ms
     """
-  with_dot(steps, () => {
+  with_steps(steps, canvas: "800x600", () => {
     expect run_command("t.vt --refresh 60 --memory 4MB --load-time 100 -o list.txt")
       == CommandResult {}
   })
@@ -164,7 +172,7 @@ test "a shape takes no memory while it's off the canvas" with scenarios {
     `{"do":"show","first_frame":4,"frames":1,"picture":1,"slot":1},`,
     `{"do":"show","first_frame":5,"frames":1,"picture":2,"slot":2}]}`,
   ]
-  with_dot("show dot at -600,0 for 500ms drift to 600,0", () => {
+  with_steps("show dot at -600,0 for 500ms drift to 600,0", canvas: "800x600", () => {
     expect run_command("t.vt --refresh 60 --memory 48MB -o list.txt") == CommandResult {}
     expect read_file("list.txt") is some(list) and list.contains("pictures  21, ")
 
@@ -178,7 +186,7 @@ test "a shape takes no memory while it's off the canvas" with scenarios {
 const example: [u8] = embed "../examples/motion.vt"
 
 test "the example compiles for the usual screens, and not at 40 Hz" with scenarios {
-  with_steps("", () => {
+  with_machine(() => {
     write_file("motion.vt", example)
     refresh = each("50", "59.94", "60", "75", "120", "144")
     expect run_command("motion.vt --refresh {refresh} --memory 64MB").exit_code == 0
@@ -189,7 +197,7 @@ test "the example compiles for the usual screens, and not at 40 Hz" with scenari
 const fixation_example: [u8] = embed "../examples/fixation.vt"
 
 test "the example of a hold needs 60 MB, and 232 MB with a long show" with scenarios {
-  with_steps("", () => {
+  with_machine(() => {
     write_file("held.vt", fixation_example)
     expect run_command("held.vt --refresh {each("59.94", "60")} --memory 60MB").exit_code == 0
     long_show = "together \{ show fix for 120000ms"
@@ -201,7 +209,7 @@ test "the example of a hold needs 60 MB, and 232 MB with a long show" with scena
 const masking_example: [u8] = embed "../examples/masking.vt"
 
 test "the example in frames compiles for the usual screens, with either rounding" with scenarios {
-  with_steps("", () => {
+  with_machine(() => {
     write_file("masking.vt", concat([each("", "rounding steady "), masking_example]))
     refresh = each("50", "59.94", "60", "75", "120", "144")
     expect run_command("masking.vt --refresh {refresh} --memory 4MB").exit_code == 0
@@ -239,7 +247,7 @@ test "steps on one line that miss alike are each told" with scenarios {
 test "a drift needs two frames to move" with scenarios {
   two_frames = [
     `{"refresh_hz":60.000,"width":800,"height":600,"background":"#000000","frames":2,`,
-    `"picture_bytes":1920000,"slots":2,"timing":[{"line":3,"shape":"dot","first_frame":0,`,
+    `"picture_bytes":1920000,"slots":2,"timing":[{"line":2,"shape":"dot","first_frame":0,`,
     `"frames":2,"start_ms":{"requested":0.000,"actual":0.000},`,
     `"duration_ms":{"requested":33.333,"actual":33.333}}],"pictures":[`,
     `[{"form":"circle","width":20,"height":20,"color":"#ffffff","x":-100,"y":0}],`,
@@ -248,9 +256,9 @@ test "a drift needs two frames to move" with scenarios {
     `{"do":"show","first_frame":0,"frames":1,"picture":0,"slot":0},`,
     `{"do":"show","first_frame":1,"frames":1,"picture":1,"slot":1}]}`,
   ]
-  with_dot("show dot at -100,0 for 33.333ms drift to 100,0", () => {
+  with_steps("show dot at -100,0 for 33.333ms drift to 100,0", canvas: "800x600", () => {
     expect run_command("t.vt --refresh 30 --memory 24MB") == refused(1, [
-      "t.vt:3:1: show dot: it's on for only one frame, so its drift never moves (at 0 ms)",
+      "t.vt:2:1: show dot: it's on for only one frame, so its drift never moves (at 0 ms)",
     ])
     expect run_command("t.vt --refresh 60 --memory 24MB --json")
       == CommandResult { stdout: two_frames.join("") + "\n" }
@@ -262,12 +270,12 @@ test "a drift that never moves is counted, and told beside its step's other miss
     repeat 3 \{ show dot for 40ms within 1000% drift to 9,0 flicker 25Hz }
     show dot for 25ms drift to 0,9 flicker 10Hz
     """
-  with_dot(steps, () => {
+  with_steps(steps, canvas: "800x600", () => {
     expect run_command("t.vt --refresh 50 --memory 24MB") == refused(1, [
-      "t.vt:3:12: show dot: it's on for only one frame, so its drift never moves (3 times, first at 0 ms)",
-      "t.vt:4:1: show dot: 25 ms would last 20 ms (1 frame), which isn't within 5% (at 120 ms)",
-      "t.vt:4:1: show dot: it ends before its flicker of 10 Hz turns it off, which takes more than 3 frames (at 120 ms)",
-      "t.vt:4:1: show dot: it's on for only one frame, so its drift never moves (at 120 ms)",
+      "t.vt:2:12: show dot: it's on for only one frame, so its drift never moves (3 times, first at 0 ms)",
+      "t.vt:3:1: show dot: 25 ms would last 20 ms (1 frame), which isn't within 5% (at 120 ms)",
+      "t.vt:3:1: show dot: it ends before its flicker of 10 Hz turns it off, which takes more than 3 frames (at 120 ms)",
+      "t.vt:3:1: show dot: it's on for only one frame, so its drift never moves (at 120 ms)",
     ])
   })
 }
@@ -275,10 +283,10 @@ test "a drift that never moves is counted, and told beside its step's other miss
 test "a refusal for timing ends by saying if steady rounding would have no miss" with scenarios {
   flashes = "repeat 1000 \{ show dot for 100ms pause 500ms }"
   miss = "show dot: 100 ms would last 83.417 ms (5 frames), which isn't within 5% (8 times, first at 75000 ms)"
-  with_dot(flashes, () => {
+  with_steps(flashes, canvas: "800x600", () => {
     hint = `with "rounding steady", no timing would miss`
     expect run_command("t.vt --refresh 59.94 --memory 24MB")
-      == refused(1, ["t.vt:3:15: {miss}", "t.vt: {hint}"])
+      == refused(1, ["t.vt:2:15: {miss}", "t.vt: {hint}"])
 
     // It's only about timing, so it's given even where the memory would then be too small.
     header = "canvas 800x600 shape dot circle 20 white rounding nearest"
@@ -307,16 +315,16 @@ test "a test that can't be read exits with 2" with scenarios {
 }
 
 test "an unknown step is told what the steps are" with scenarios {
-  with_cross(`keep fix { pause 100ms }`, () => {
+  with_steps(`keep fix { pause 100ms }`, () => {
     expect run_command("t.vt --refresh 60 --memory 1MB")
-      == refused(2, ["t.vt:4:1: expected show, pause, sequence, together, repeat or hold"])
+      == refused(2, ["t.vt:2:1: expected show, pause, sequence, together, repeat or hold"])
   })
 }
 
 test "a show that is off the canvas is a mistake in the test" with scenarios {
-  with_dot("show dot at 409,0 for 100ms\nshow dot at 410,0 for 100ms", () => {
+  with_steps("show dot at 409,0 for 100ms\nshow dot at 410,0 for 100ms", canvas: "800x600", () => {
     expect run_command("t.vt --refresh 60 --memory 24MB")
-      == refused(2, ["t.vt:4:1: this show is wholly off the canvas, which is 800x600"])
+      == refused(2, ["t.vt:3:1: this show is wholly off the canvas, which is 800x600"])
   })
 }
 
@@ -344,9 +352,10 @@ test "--out saves the list, and a refusal leaves the file alone" with scenarios 
 
 test "--out never overwrites the test, and exits with 3 if it can't be written" with scenarios {
   with_steps("show a for 50ms", () => {
+    source = read_file("t.vt") else panic("with_steps wrote it")
     expect run_command("t.vt --refresh 60 --memory 1MB -o ./t.vt")
       == refused(2, ["vtframes: --out would overwrite the test"])
-    expect read_file("t.vt") == samples.header + "show a for 50ms"
+    expect read_file("t.vt") == source
     expect run_command("t.vt --refresh 60 --memory 1MB -o missing/list").exit_code == 3
   })
 }
@@ -382,7 +391,7 @@ fn tally_of_model(
 }
 
 test "every frame, every timing and every miss agrees with the model" with scenarios {
-  with_steps("", () => {
+  with_machine(() => {
     tally = tally_of_model(:anything, 6000)
     expect [Outcome.played, :mistimed, :too_little_memory].all(outcome => tally[outcome] >= 600)
     expect tally[:mistimed_unless_steady] >= 20
@@ -390,7 +399,7 @@ test "every frame, every timing and every miss agrees with the model" with scena
 }
 
 test "every refusal for memory or loading time agrees with the model" with scenarios {
-  with_steps("", () => {
+  with_machine(() => {
     tally = tally_of_model(:trials, 4000)
     expect [Outcome.played, :too_little_memory, :too_little_time].all(
       outcome => tally[outcome] >= 200
@@ -399,14 +408,14 @@ test "every refusal for memory or loading time agrees with the model" with scena
 }
 
 test "whatever is at or beyond the canvas's edges agrees with the model" with scenarios {
-  with_steps("", () => {
+  with_machine(() => {
     tally = tally_of_model(:edges, 3000)
     expect [Outcome.played, :off_canvas, :too_little_memory].all(outcome => tally[outcome] >= 300)
   })
 }
 
 test "holds among any other steps agree with the model" with scenarios {
-  with_steps("", () => {
+  with_machine(() => {
     tally = tally_of_model(:anything, 4000, has_holds: true)
     expect [Outcome.played, :mistimed, :too_little_memory].all(outcome => tally[outcome] >= 300)
     expect tally[:mistimed_unless_steady] >= 10
@@ -414,7 +423,7 @@ test "holds among any other steps agree with the model" with scenarios {
 }
 
 test "loading under holds agrees with the model" with scenarios {
-  with_steps("", () => {
+  with_machine(() => {
     tally = tally_of_model(:trials, 3000, has_holds: true)
     expect [Outcome.played, :too_little_memory, :too_little_time].all(
       outcome => tally[outcome] >= 200
@@ -423,14 +432,14 @@ test "loading under holds agrees with the model" with scenarios {
 }
 
 test "holds at and beyond the canvas's edges agree with the model" with scenarios {
-  with_steps("", () => {
+  with_machine(() => {
     tally = tally_of_model(:edges, 2000, has_holds: true)
     expect [Outcome.played, :off_canvas, :too_little_memory].all(outcome => tally[outcome] >= 200)
   })
 }
 
 test "frames among any other steps agree with the model" with scenarios {
-  with_steps("", () => {
+  with_machine(() => {
     tally = tally_of_model(:anything, 3000, has_holds: each(false, true), has_frames: true)
     expect [Outcome.played, :mistimed, :too_little_memory].all(outcome => tally[outcome] >= 300)
     expect tally[:mistimed_unless_steady] >= 5
@@ -438,7 +447,7 @@ test "frames among any other steps agree with the model" with scenarios {
 }
 
 test "trials in frames agree with the model" with scenarios {
-  with_steps("", () => {
+  with_machine(() => {
     tally = tally_of_model(:trials, 3000, has_holds: true, has_frames: true)
     expect [Outcome.played, :mistimed, :too_little_memory, :too_little_time].all(
       outcome => tally[outcome] >= 100
@@ -453,7 +462,7 @@ test "any seed's case agrees with the model" (
   has_holds: Bool,
   has_frames: Bool,
 ) with scenarios {
-  with_steps("", () => { _ = model.compare(kind, seed, has_holds, has_frames) })
+  with_machine(() => { _ = model.compare(kind, seed, has_holds, has_frames) })
 }
 
 test "a hold's row comes before its steps' rows, and after those written earlier" with scenarios {
@@ -483,16 +492,16 @@ test "a picture loads while a held cross stays up" with scenarios {
     TIMING (ms)
                     first          requested   actual  requested    actual
     line  event     frame  frames      start    start   duration  duration  error
-       4  hold fix      0      12      0.000    0.000    200.000   200.000      -
-       5  show dot      0       3      0.000    0.000     50.000    50.000      -
-       6  pause         3       6     50.000   50.000    100.000   100.000      -
-       7  show dot      9       3    150.000  150.000     50.000    50.000      -
+       2  hold fix      0      12      0.000    0.000    200.000   200.000      -
+       3  show dot      0       3      0.000    0.000     50.000    50.000      -
+       4  pause         3       6     50.000   50.000    100.000   100.000      -
+       5  show dot      9       3    150.000  150.000     50.000    50.000      -
 
     PICTURES (back to front)
     picture  shapes
-          0  circle 20x20 #ff0000 at -30,0; cross 10x10 #ffffff at 0,0
+          0  circle 20x20 #ffffff at -30,0; cross 10x10 #ffffff at 0,0
           1  cross 10x10 #ffffff at 0,0
-          2  circle 20x20 #ff0000 at 30,0; cross 10x10 #ffffff at 0,0
+          2  circle 20x20 #ffffff at 30,0; cross 10x10 #ffffff at 0,0
 
     PLAYBACK
     frame  frames  do
@@ -504,7 +513,7 @@ test "a picture loads while a held cross stays up" with scenarios {
         9       3  show picture 2 from slot 0
 
     """
-  with_cross(steps, () => {
+  with_steps(steps, () => {
     expect run_command("t.vt --refresh 60 --memory 80000") == CommandResult { stdout: expected }
   })
 }
@@ -519,17 +528,17 @@ test "the JSON marks a hold's row, and gives a pause's picture and slot" with sc
     """
   expected = [
     `{"refresh_hz":60.000,"width":100,"height":100,"background":"#000000","frames":15,`,
-    `"picture_bytes":40000,"slots":2,"timing":[{"line":4,"shape":"fix","held":true,`,
+    `"picture_bytes":40000,"slots":2,"timing":[{"line":2,"shape":"fix","held":true,`,
     `"first_frame":0,"frames":12,"start_ms":{"requested":0.000,"actual":0.000},`,
-    `"duration_ms":{"requested":200.000,"actual":200.000}},{"line":5,"shape":"dot",`,
+    `"duration_ms":{"requested":200.000,"actual":200.000}},{"line":3,"shape":"dot",`,
     `"first_frame":0,"frames":6,"start_ms":{"requested":0.000,"actual":0.000},`,
     `"duration_ms":{"requested":100.000,"actual":100.000},`,
     `"flicker":{"rate_hz":{"requested":10.000,"actual":10.000},"frames_on":3,"frames_off":3}},`,
-    `{"line":6,"first_frame":6,"frames":6,"start_ms":{"requested":100.000,"actual":100.000},`,
-    `"duration_ms":{"requested":100.000,"actual":100.000}},{"line":8,"first_frame":12,`,
+    `{"line":4,"first_frame":6,"frames":6,"start_ms":{"requested":100.000,"actual":100.000},`,
+    `"duration_ms":{"requested":100.000,"actual":100.000}},{"line":6,"first_frame":12,`,
     `"frames":3,"start_ms":{"requested":200.000,"actual":200.000},`,
     `"duration_ms":{"requested":50.000,"actual":50.000}}],"pictures":[[{"form":"circle",`,
-    `"width":20,"height":20,"color":"#ff0000","x":0,"y":0},{"form":"cross","width":10,`,
+    `"width":20,"height":20,"color":"#ffffff","x":0,"y":0},{"form":"cross","width":10,`,
     `"height":10,"color":"#ffffff","x":0,"y":20}],[{"form":"cross","width":10,"height":10,`,
     `"color":"#ffffff","x":0,"y":20}]],"playback":[{"do":"load","picture":0,"slot":0},`,
     `{"do":"load","picture":1,"slot":1},{"do":"show","first_frame":0,"frames":3,"picture":0,`,
@@ -537,7 +546,7 @@ test "the JSON marks a hold's row, and gives a pause's picture and slot" with sc
     `"first_frame":6,"frames":6,"picture":1,"slot":1},{"do":"pause","first_frame":12,`,
     `"frames":3}]}`,
   ]
-  with_cross(steps, () => {
+  with_steps(steps, () => {
     expect run_command("t.vt --refresh 60 --memory 80000 --json")
       == CommandResult { stdout: expected.join("") + "\n" }
   })
@@ -559,7 +568,7 @@ test "drifts under a held cross take just one picture more than they do alone" w
       }
     }
     """
-  with_steps("", () => {
+  with_machine(() => {
     write_file("t.vt", "canvas 800x600\nshape dot circle 40 white\n{steps}")
     expect run_command("t.vt --refresh 60 --memory 59520000 -o list.txt") == CommandResult {}
     expect run_command("t.vt --refresh 60 --memory 59519999").exit_code == 1
@@ -574,7 +583,7 @@ test "steady rounding works under a held cross" with scenarios {
     shape dot circle 40 white
     hold fix \{ repeat 200 \{ pause 500ms show dot at 100,0 for 100ms pause 930ms } }
     """
-  with_steps("", () => {
+  with_machine(() => {
     write_file("t.vt", source)
     expect run_command("t.vt --refresh 59.94 --memory 24MB -o list.txt") == CommandResult {}
   })
@@ -584,12 +593,12 @@ test "where no show begins, a refusal points to a hold that begins, or else one 
     with scenarios {
   text = "too little memory: from here (frame 6) to the next pause, the test shows 2 pictures in 80,000 bytes, and the screen has 40,000"
   (steps, place) = each(
-    ("hold fix \{ pause 100ms }\nhold dot \{ pause 100ms }", "5:1"),
-    ("hold fix \{ pause 100ms }\nhold dot \{ hold fix \{ pause 100ms } }", "5:1"),
-    ("hold fix \{ pause 100ms }\nhold dot \{ show dot for 100ms }", "5:12"),
-    ("hold fix \{\nhold dot \{ pause 100ms } pause 100ms }", "5:1"),
+    ("hold fix \{ pause 100ms }\nhold dot \{ pause 100ms }", "3:1"),
+    ("hold fix \{ pause 100ms }\nhold dot \{ hold fix \{ pause 100ms } }", "3:1"),
+    ("hold fix \{ pause 100ms }\nhold dot \{ show dot for 100ms }", "3:12"),
+    ("hold fix \{\nhold dot \{ pause 100ms } pause 100ms }", "3:1"),
   )
-  with_cross(steps, () => {
+  with_steps(steps, () => {
     expect run_command("t.vt --refresh 60 --memory 40000") == refused(1, ["t.vt:{place}: {text}"])
   })
 }
@@ -603,9 +612,9 @@ test "a load can't be split where a held shape appears" with scenarios {
       show dot for 50ms
     }
     """
-  with_cross(steps, () => {
+  with_steps(steps, () => {
     expect run_command("t.vt --refresh 60 --memory 80000 --load-time 80") == refused(1, [
-      "t.vt:8:3: too little time to load: the pauses before here (frame 9) leave 1 picture unloaded, so they have to be longer, or the memory larger",
+      "t.vt:6:3: too little time to load: the pauses before here (frame 9) leave 1 picture unloaded, so they have to be longer, or the memory larger",
     ])
   })
 }
@@ -615,16 +624,16 @@ test "a load may go on from one hold to the next, if the picture stays the same"
     hold fix \{ show dot at -30,0 for 50ms pause 50ms }
     hold fix \{ pause 50ms show dot for 50ms }
     """
-  with_cross(steps, () => {
+  with_steps(steps, () => {
     expect run_command("t.vt --refresh 60 --memory 80000 --load-time 80 -o list.txt")
       == CommandResult {}
   })
 }
 
 test "a hold that is off the canvas is a mistake in the test" with scenarios {
-  with_cross(`hold fix at 55,0 { pause 100ms }`, () => {
+  with_steps(`hold fix at 55,0 { pause 100ms }`, () => {
     expect run_command("t.vt --refresh 60 --memory 80000")
-      == refused(2, ["t.vt:4:1: this hold is wholly off the canvas, which is 100x100"])
+      == refused(2, ["t.vt:2:1: this hold is wholly off the canvas, which is 100x100"])
   })
 }
 
@@ -648,11 +657,11 @@ test "a step in frames is listed in milliseconds" with scenarios {
     TIMING (ms)
                      first          requested   actual  requested    actual
     line  event      frame  frames      start    start   duration  duration  error
-       5  hold fix       0      39      0.000    0.000    650.000   650.000      -
-       6  pause          0      30      0.000    0.000    500.000   500.000      -
-       7  show dot      30       1    500.000  500.000     16.667    16.667      -
-       8  pause         31       2    516.667  516.667     33.333    33.333      -
-       9  show mask     33       6    550.000  550.000    100.000   100.000      -
+       2  hold fix       0      39      0.000    0.000    650.000   650.000      -
+       3  pause          0      30      0.000    0.000    500.000   500.000      -
+       4  show dot      30       1    500.000  500.000     16.667    16.667      -
+       5  pause         31       2    516.667  516.667     33.333    33.333      -
+       6  show mask     33       6    550.000  550.000    100.000   100.000      -
 
     PICTURES (back to front)
     picture  shapes
@@ -671,7 +680,7 @@ test "a step in frames is listed in milliseconds" with scenarios {
        33       6  show picture 2 from slot 2
 
     """
-  with_mask(masked_flash, () => {
+  with_steps(masked_flash, () => {
     expect run_command("t.vt --refresh 60 --memory 1MB") == CommandResult { stdout: expected }
   })
 }
@@ -679,14 +688,14 @@ test "a step in frames is listed in milliseconds" with scenarios {
 test "the same frames are shorter on a faster screen" with scenarios {
   expected = [
     `{"refresh_hz":125.000,"width":100,"height":100,"background":"#000000","frames":78,`,
-    `"picture_bytes":40000,"slots":3,"timing":[{"line":5,"shape":"fix","held":true,`,
+    `"picture_bytes":40000,"slots":3,"timing":[{"line":2,"shape":"fix","held":true,`,
     `"first_frame":0,"frames":78,"start_ms":{"requested":0.000,"actual":0.000},`,
-    `"duration_ms":{"requested":624.000,"actual":624.000}},{"line":6,"first_frame":0,"frames":63,`,
+    `"duration_ms":{"requested":624.000,"actual":624.000}},{"line":3,"first_frame":0,"frames":63,`,
     `"start_ms":{"requested":0.000,"actual":0.000},"duration_ms":{"requested":500.000,`,
-    `"actual":504.000}},{"line":7,"shape":"dot","first_frame":63,"frames":1,`,
+    `"actual":504.000}},{"line":4,"shape":"dot","first_frame":63,"frames":1,`,
     `"start_ms":{"requested":500.000,"actual":504.000},"duration_ms":{"requested":8.000,`,
-    `"actual":8.000}},{"line":8,"first_frame":64,"frames":2,"start_ms":{"requested":508.000,`,
-    `"actual":512.000},"duration_ms":{"requested":16.000,"actual":16.000}},{"line":9,`,
+    `"actual":8.000}},{"line":5,"first_frame":64,"frames":2,"start_ms":{"requested":508.000,`,
+    `"actual":512.000},"duration_ms":{"requested":16.000,"actual":16.000}},{"line":6,`,
     `"shape":"mask","first_frame":66,"frames":12,"start_ms":{"requested":524.000,`,
     `"actual":528.000},"duration_ms":{"requested":100.000,"actual":96.000}}],`,
     `"pictures":[[{"form":"cross","width":10,"height":10,"color":"#ffffff","x":0,"y":0}],`,
@@ -699,7 +708,7 @@ test "the same frames are shorter on a faster screen" with scenarios {
     `"picture":1,"slot":1},{"do":"pause","first_frame":64,"frames":2,"picture":0,"slot":0},`,
     `{"do":"show","first_frame":66,"frames":12,"picture":2,"slot":2}]}`,
   ]
-  with_mask(masked_flash, () => {
+  with_steps(masked_flash, () => {
     expect run_command("t.vt --refresh 125 --memory 1MB --json")
       == CommandResult { stdout: expected.join("") + "\n" }
   })
@@ -726,13 +735,13 @@ test "frames mix with milliseconds in any block" with scenarios {
     TIMING (ms)
                      first          requested   actual  requested    actual          requested  actual  frames
     line  event      frame  frames      start    start   duration  duration   error         Hz      Hz  on+off
-       5  pause          0       1      0.000    0.000     25.000    20.000  -5.000
-       8  show mask      1       3     25.000   20.000     60.000    60.000       -
-       9  show dot       1       4     25.000   20.000     80.000    80.000       -     25.000  25.000     1+1
-      11  pause          5       1    105.000  100.000     20.000    20.000       -
-       8  show mask      6       3    125.000  120.000     60.000    60.000       -
-       9  show dot       6       4    125.000  120.000     80.000    80.000       -     25.000  25.000     1+1
-      11  pause         10       1    205.000  200.000     20.000    20.000       -
+       2  pause          0       1      0.000    0.000     25.000    20.000  -5.000
+       5  show mask      1       3     25.000   20.000     60.000    60.000       -
+       6  show dot       1       4     25.000   20.000     80.000    80.000       -     25.000  25.000     1+1
+       8  pause          5       1    105.000  100.000     20.000    20.000       -
+       5  show mask      6       3    125.000  120.000     60.000    60.000       -
+       6  show dot       6       4    125.000  120.000     80.000    80.000       -     25.000  25.000     1+1
+       8  pause         10       1    205.000  200.000     20.000    20.000       -
 
     PICTURES (back to front)
     picture  shapes
@@ -758,15 +767,15 @@ test "frames mix with milliseconds in any block" with scenarios {
        10       1  pause
 
     """
-  with_mask(steps, () => {
+  with_steps(steps, () => {
     expect run_command("t.vt --refresh 50 --memory 1MB") == CommandResult { stdout: expected }
   })
 }
 
 test "a step in frames that misses is told in milliseconds" with scenarios {
-  with_mask("show dot for 1 frame drift to 30,0", () => {
+  with_steps("show dot for 1 frame drift to 30,0", () => {
     expect run_command("t.vt --refresh 60 --memory 1MB") == refused(1, [
-      "t.vt:5:1: show dot: it's on for only one frame, so its drift never moves (at 0 ms)",
+      "t.vt:2:1: show dot: it's on for only one frame, so its drift never moves (at 0 ms)",
     ])
   })
 }
@@ -778,48 +787,29 @@ test "a pause in frames keeps them after a steady trial that ends late" with sce
     pause 2 frames
     show mask for 100ms
     """
-  with_mask(steps, () => { expect row_frames(document_at("60")) == "8 2 2 6" })
+  with_steps(steps, () => { expect row_frames(document_at("60")) == "8 2 2 6" })
 }
 
 test "part of a frame, a tolerance on frames and over a day of them are mistakes" with scenarios {
   (steps, message) = each(
     (
       "show dot for 1.5 frames",
-      "t.vt:5:14: expected a whole number of frames, at least 1, and at most 24 hours",
+      "t.vt:2:14: expected a whole number of frames, at least 1, and at most 24 hours",
     ),
     (
       "show dot for 2 frames\npause 3 frames within 5%",
-      "t.vt:6:16: a duration in frames takes no `within`, as it's exact",
+      "t.vt:3:16: a duration in frames takes no `within`, as it's exact",
     ),
     ("show dot for 20ms\nrepeat 2 \{ pause 2160000 frames }", "t.vt: it lasts over 24 hours"),
   )
-  with_mask(steps, () => {
+  with_steps(steps, () => {
     expect run_command("t.vt --refresh 50 --memory 1MB") == refused(2, [message])
   })
 }
 
-fn document_at(refresh: Str) -> Document {
-  answer = run_command("t.vt --refresh {refresh} --memory 24MB --json")
-  expect answer.stderr == "" and answer.exit_code == 0
-  json.decode<Document>(answer.stdout)
-}
-
-// Writes how many frames each timing row has.
-fn row_frames(document: Document) -> Text { document.timing.map(row => "{row.frames}").join(" ") }
-
-// Writes what plays as its picture, or else its verb, and its number of frames.
-fn played(document: Document) -> Text {
-  document.playback
-    .filter_map(step => {
-      count = try step.frames
-      if step.picture is some(id) { "{id}:{count}" } else { "{step.verb.name}:{count}" }
-    })
-    .join(" ")
-}
-
 test "a flicker that has had its flashes stays off in a last cycle that's cut short"
     with scenarios {
-  with_mask(`repeat 3 { show dot for 200ms flicker 10Hz pause 1000ms }`, () => {
+  with_steps(`repeat 3 { show dot for 200ms flicker 10Hz pause 1000ms }`, () => {
     document = document_at("144")
     expect row_frames(document) == "29 144 29 144 28 144"
     expect played(document)
@@ -833,7 +823,7 @@ test "a last cycle that's cut short still flashes if that was asked for" with sc
     pause 500ms
     hold fix \{ show dot for 1000ms at 30,0 flicker 10Hz pause 500ms }
     """
-  with_mask(steps, () => {
+  with_steps(steps, () => {
     document = document_at("144")
     expect row_frames(document) == "32 72 216 144 72"
     expect played(document)
@@ -843,7 +833,7 @@ test "a last cycle that's cut short still flashes if that was asked for" with sc
 
 test "a long flicker still gains or loses whole cycles" with scenarios {
   (rate, refresh, flashes) = each((10, "144", 102), (7, "60", 67))
-  with_mask("show dot for 10000ms flicker {rate}Hz", () => {
+  with_steps("show dot for 10000ms flicker {rate}Hz", () => {
     expect document_at(refresh).playback.count(step => step.verb is :show) == flashes
   })
 }
@@ -854,9 +844,9 @@ test "a drift isn't seen to move in a last cycle that stays off" with scenarios 
     duration tolerance 20ms pause 20ms
     show dot for 40ms drift to 9,0 flicker 25Hz within 5Hz
     """
-  with_mask(steps, () => {
+  with_steps(steps, () => {
     expect run_command("t.vt --refresh 60 --memory 1MB") == refused(1, [
-      "t.vt:6:1: show dot: it's on for only one frame, so its drift never moves (at 20 ms)",
+      "t.vt:3:1: show dot: it's on for only one frame, so its drift never moves (at 20 ms)",
     ])
   })
 }
@@ -864,7 +854,7 @@ test "a drift isn't seen to move in a last cycle that stays off" with scenarios 
 test "a steady masking test with a gap in frames compiles, and its long pauses vary"
     with scenarios {
   trial = "pause 1000ms show dot for 50ms pause 2 frames show mask for 500ms"
-  with_mask("rounding steady duration tolerance 20ms repeat 5 \{ {trial} }", () => {
+  with_steps("rounding steady duration tolerance 20ms repeat 5 \{ {trial} }", () => {
     expect row_frames(document_at("144"))
       == [144, 144, 144, 145, 144].map(pause => "{pause} 7 2 72").join(" ")
   })
@@ -876,7 +866,7 @@ test "pauses in frames may begin a steady trial" with scenarios {
     pause 100ms
     repeat 5 \{ pause 1004ms hold fix \{ pause 30 frames } pause 1 frame show dot for 1 frame }
     """
-  with_mask(steps, () => {
+  with_steps(steps, () => {
     expect row_frames(document_at("59.94"))
       == "6 " + [60, 60, 61, 60, 60].map(pause => "{pause} 30 30 1 1").join(" ")
   })
@@ -891,7 +881,7 @@ test "steady tests with pauses in frames compile for the usual screens" with sce
     `repeat 20 { together { pause 120 frames sequence { pause 500ms show dot for 1 frame } } `
       + "pause 1000ms }",
   )
-  with_mask("rounding steady {steps}", () => {
+  with_steps("rounding steady {steps}", () => {
     for refresh in ["59.94", "60", "75", "144"] { _ = document_at(refresh) }
   })
 }
@@ -899,7 +889,7 @@ test "steady tests with pauses in frames compile for the usual screens" with sce
 test "steady rounding is suggested for a test with a pause in frames" with scenarios {
   steps =
     `repeat 20 { pause 1000ms show mask for 100ms within 3% pause 2 frames show dot for 1 frame }`
-  with_mask(steps, () => {
+  with_steps(steps, () => {
     expect run_command("t.vt --refresh 144 --memory 1MB").stderr
       .ends_with("t.vt: with \"rounding steady\", no timing would miss\n")
     write_file("t.vt", "rounding steady " + (read_file("t.vt") else panic("it was just read")))
@@ -910,7 +900,7 @@ test "steady rounding is suggested for a test with a pause in frames" with scena
 test "shows that only pauses in frames part are one trial, so they may vary" with scenarios {
   steps =
     `rounding steady duration tolerance 10ms repeat 100 { show dot for 110ms pause 30 frames }`
-  with_mask(steps, () => {
+  with_steps(steps, () => {
     expect row_frames(document_at("60")) == "7 30 6 30 7 30 6 30 7 30 ".repeat(20).trim()
   })
 }
@@ -921,7 +911,7 @@ test "a hold that ends just before a steady trial doesn't hide its flash" with s
     pause 525ms show fix for 525ms
     together \{ sequence \{ pause 1001ms show dot for 1 frame } hold mask \{ pause 1000ms } }
     """
-  with_mask(steps, () => {
+  with_steps(steps, () => {
     document = document_at("60")
     expect row_frames(document) == "32 32 59 59 59 1"
     expect played(document) == "pause:32 0:32 1:59 2:1"
@@ -936,7 +926,7 @@ test "a pause doesn't outlast its hold just before a steady trial" with scenario
     hold fix \{ together \{ pause 1010ms pause 1009ms } }
     show dot for 100ms
     """
-  with_mask(steps, () => {
+  with_steps(steps, () => {
     document = document_at("60")
     expect row_frames(document) == "7 6 60 60 60 6"
     expect played(document) == "pause:7 0:6 1:60 0:6"
@@ -950,7 +940,7 @@ test "short pauses in a row don't part a steady trial" with scenarios {
       show dot for 50ms pause 20ms hold fix \{ pause 25ms } show mask for 50ms pause 1010ms
     }
     """
-  with_mask(steps, () => {
+  with_steps(steps, () => {
     expect row_frames(document_at("60"))
       == [60, 61, 60, 60].map(pause => "3 1 2 2 3 {pause}").join(" ")
   })
@@ -958,23 +948,23 @@ test "short pauses in a row don't part a steady trial" with scenarios {
 
 test "a short pause that begins a steady trial gets the same frames each time" with scenarios {
   steps = `repeat 4 { hold fix { pause 25ms } show dot for 50ms pause 1005ms }`
-  with_mask("rounding steady duration tolerance 25ms {steps}", () => {
+  with_steps("rounding steady duration tolerance 25ms {steps}", () => {
     expect row_frames(document_at("60")) == [60, 60, 59, 60].map(pause => "2 2 3 {pause}").join(" ")
   })
 }
 
 test "a pause of just under two frames doesn't take up the difference" with scenarios {
   steps = `repeat 20 { pause 1000ms hold fix { pause 33.333ms } show dot for 50ms }`
-  with_mask("rounding steady {steps}", () => {
+  with_steps("rounding steady {steps}", () => {
     expect row_frames(document_at("59.94")).count(" 2 2 3") == 20
   })
 }
 
 test "a long pause after such a trial is refused if it misses its tolerance" with scenarios {
   steps = `repeat 4 { hold fix { pause 20ms } show dot for 50ms pause 100ms }`
-  with_mask("rounding steady duration tolerance 10ms\n{steps}", () => {
+  with_steps("rounding steady duration tolerance 10ms\n{steps}", () => {
     expect run_command("t.vt --refresh 60 --memory 1MB") == refused(1, [
-      "t.vt:6:54: pause: 100 ms would last 116.667 ms (7 frames), which isn't within 10 ms (at 410 ms)",
+      "t.vt:3:54: pause: 100 ms would last 116.667 ms (7 frames), which isn't within 10 ms (at 410 ms)",
     ])
   })
 }
@@ -982,7 +972,7 @@ test "a long pause after such a trial is refused if it misses its tolerance" wit
 test "a count of repeats that's too large lasts over 24 hours, however many digits it has"
     with scenarios {
   steps = each("pause 1ms", "pause 0.001ms", "show dot for 1 frame")
-  with_mask("", () => {
+  with_machine(() => {
     counts = List.filled_by(30, more => "9".repeat(11 + more))
     for count in counts + ["9223372036854775807", "9223372036854775808", "1" + "0".repeat(1000)] {
       write_file("t.vt", "canvas 9 shape dot circle 1 red repeat {count} \{ {steps} }")
@@ -994,8 +984,8 @@ test "a count of repeats that's too large lasts over 24 hours, however many digi
 
 test "a count of repeats is told to be at least 1 if it's less, or isn't whole" with scenarios {
   count = each("0", "-1", "1.5", "-99999999999999999999", "99999999999999999999.5")
-  with_mask("repeat {count} \{ pause 1ms }", () => {
+  with_steps("repeat {count} \{ pause 1ms }", () => {
     expect run_command("t.vt --refresh 60 --memory 1MB")
-      == refused(2, ["t.vt:5:8: expected how many times to repeat, which is at least 1"])
+      == refused(2, ["t.vt:2:8: expected how many times to repeat, which is at least 1"])
   })
 }
