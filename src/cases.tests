@@ -45,8 +45,7 @@ pub data Case {
 // It writes the source as it draws the steps. The slacks are for steps that give none of their own.
 type Author {
   kind: Kind,
-  has_holds: Bool,
-  has_frames: Bool,
+  extras: Extras,
   rng: Rng,
   source: Text = "",
   line: Int = 1,
@@ -65,11 +64,18 @@ pub table Kind | drift_odds: Int {
   edges        | 2
 }
 
-pub fn draw(kind: Kind, seed: Int, has_holds: Bool, has_frames: Bool) -> Case {
+// Whether a case may have holds, and durations in frames.
+pub table Extras | has_holds: Bool | has_frames: Bool {
+  neither        | false           | false
+  holds          | true            | false
+  frames         | false           | true
+  both           | true            | true
+}
+
+pub fn draw(kind: Kind, extras: Extras, seed: Int) -> Case {
   var author = Author {
     kind,
-    has_holds,
-    has_frames,
+    extras,
     rng: random.new(u64(seed)),
     slack: :percent(5000),
     rate_slack: :percent(5000),
@@ -192,13 +198,13 @@ fn Author.add_shape(edit self, name: Str) {
 }
 
 fn Author.step(edit self, depth: Int) -> Node {
-  if @has_holds and @one_in(4) {
+  if @extras.has_holds and @one_in(4) {
     hold = @open_hold()
     return @close_hold(hold, List.filled_by(@rng.between(1, 2), _ => @step(max(depth - 1, 0))))
   }
 
   match if depth == 0 { 0 } else { @rng.below(5) } {
-    0 | 1 => :act(@act(is_pause: @one_in(if @has_holds { 2 } else { 4 })))
+    0 | 1 => :act(@act(is_pause: @one_in(if @extras.has_holds { 2 } else { 4 })))
     2 => :sequence(@block("sequence", @rng.between(2, 3), depth))
     3 => :together(@block("together", @rng.between(2, 3), depth))
     else => {
@@ -209,12 +215,12 @@ fn Author.step(edit self, depth: Int) -> Node {
 }
 
 fn Author.trial(edit self) -> Node {
-  if @has_holds and @one_in(3) {
+  if @extras.has_holds and @one_in(3) {
     hold = @open_hold()
     return @close_hold(hold, List.filled_by(@rng.between(1, 2), _ => @trial()))
   }
 
-  shows = if @has_holds { @rng.between(0, 2) } else { @rng.between(1, 3) }
+  shows = if @extras.has_holds { @rng.between(0, 2) } else { @rng.between(1, 3) }
   var parts = List.filled_by(shows, _ => Node.act(@act(is_pause: false)))
   parts.push(:act(@act(is_pause: true)))
   :sequence(parts)
@@ -252,7 +258,7 @@ const frame_units: List<Text> = ["frame", "frames", " frame", " frames"]
 fn Author.act(edit self, is_pause: Bool) -> Act {
   (line, column) = (@line, @source.size - @line_start + 1)
   look = if is_pause { none } else { @rng.choice(@looks) }
-  is_in_frames = @has_frames and @one_in(2)
+  is_in_frames = @extras.has_frames and @one_in(2)
   length = if is_in_frames {
     @rng.between(1, if @one_in(2) { 3 } else { 12 })
   } else {

@@ -3,13 +3,11 @@ import json
 import server/scenarios {
   CommandResult, check_all_or_nothing, read_file, run_command, start_command, write_file,
 }
-import ./cases { Kind }
 import ./export { Document }
-import ./model { Outcome }
 import ./model_text
 
 // Runs a scene on a machine that has the command, and no files.
-fn with_machine(scene: fn()) { scenarios.run(main, autostart: false, scene) }
+pub fn with_machine(scene: fn()) { scenarios.run(main, autostart: false, scene) }
 
 const shapes = "shape a circle 1 red shape b circle 2 red shape c circle 3 red "
   + "shape dot circle 20 white shape fix cross 10 white shape mask rectangle 40 gray"
@@ -373,96 +371,6 @@ test "a reader that goes away ends the tool with 141" with scenarios {
     process.close_output()
     expect process.wait_for_exit(1m) == 141
   })
-}
-
-// Returns how many random cases ended in each way.
-fn tally_of_model(
-  kind: Kind,
-  count: Size,
-  has_holds: Bool = false,
-  has_frames: Bool = false,
-) -> Map<Outcome, Int> {
-  var tally = Map.of(Outcome.all, outcome => (outcome, 0))
-  for seed in 0..count {
-    tally.increment(model.compare(kind, seed, has_holds, has_frames))
-  }
-
-  tally
-}
-
-test "every frame, every timing and every miss agrees with the model" with scenarios {
-  with_machine(() => {
-    tally = tally_of_model(:anything, 6000)
-    expect [Outcome.played, :mistimed, :too_little_memory].all(outcome => tally[outcome] >= 600)
-    expect tally[:mistimed_unless_steady] >= 20
-  })
-}
-
-test "every refusal for memory or loading time agrees with the model" with scenarios {
-  with_machine(() => {
-    tally = tally_of_model(:trials, 4000)
-    expect [Outcome.played, :too_little_memory, :too_little_time].all(
-      outcome => tally[outcome] >= 200
-    )
-  })
-}
-
-test "whatever is at or beyond the canvas's edges agrees with the model" with scenarios {
-  with_machine(() => {
-    tally = tally_of_model(:edges, 3000)
-    expect [Outcome.played, :off_canvas, :too_little_memory].all(outcome => tally[outcome] >= 300)
-  })
-}
-
-test "holds among any other steps agree with the model" with scenarios {
-  with_machine(() => {
-    tally = tally_of_model(:anything, 4000, has_holds: true)
-    expect [Outcome.played, :mistimed, :too_little_memory].all(outcome => tally[outcome] >= 300)
-    expect tally[:mistimed_unless_steady] >= 10
-  })
-}
-
-test "loading under holds agrees with the model" with scenarios {
-  with_machine(() => {
-    tally = tally_of_model(:trials, 3000, has_holds: true)
-    expect [Outcome.played, :too_little_memory, :too_little_time].all(
-      outcome => tally[outcome] >= 200
-    )
-  })
-}
-
-test "holds at and beyond the canvas's edges agree with the model" with scenarios {
-  with_machine(() => {
-    tally = tally_of_model(:edges, 2000, has_holds: true)
-    expect [Outcome.played, :off_canvas, :too_little_memory].all(outcome => tally[outcome] >= 200)
-  })
-}
-
-test "frames among any other steps agree with the model" with scenarios {
-  with_machine(() => {
-    tally = tally_of_model(:anything, 3000, has_holds: each(false, true), has_frames: true)
-    expect [Outcome.played, :mistimed, :too_little_memory].all(outcome => tally[outcome] >= 300)
-    expect tally[:mistimed_unless_steady] >= 5
-  })
-}
-
-test "trials in frames agree with the model" with scenarios {
-  with_machine(() => {
-    tally = tally_of_model(:trials, 3000, has_holds: true, has_frames: true)
-    expect [Outcome.played, :mistimed, :too_little_memory, :too_little_time].all(
-      outcome => tally[outcome] >= 100
-    )
-  })
-}
-
-// Unlike the eight above, this tries new cases for as long as `stet test --for` runs.
-test "any seed's case agrees with the model" (
-  kind: Kind,
-  seed: u32,
-  has_holds: Bool,
-  has_frames: Bool,
-) with scenarios {
-  with_machine(() => { _ = model.compare(kind, seed, has_holds, has_frames) })
 }
 
 test "a hold's row comes before its steps' rows, and after those written earlier" with scenarios {

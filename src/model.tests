@@ -4,7 +4,7 @@
 // frame. The model's own times are in those.
 import json
 import server/scenarios { CommandResult, run_command, write_file }
-import ./cases { Act, Case, Kind, Look, Node, Slack, short }
+import ./cases { Act, Case, Extras, Kind, Look, Node, Slack, short }
 import ./export { Document, Figure }
 import ./frames { Hz, Ms }
 import ./model_text { Totals, counted }
@@ -420,8 +420,8 @@ fn compared(time: Int, frame_count: Int, refresh: Int) -> Compared<Ms> {
 }
 
 // Call this inside a scenario.
-pub fn compare(kind: Kind, seed: Int, has_holds: Bool, has_frames: Bool) -> Outcome {
-  case = cases.draw(kind, seed, has_holds, has_frames)
+pub fn compare(kind: Kind, extras: Extras, seed: Int) -> Outcome {
+  case = cases.draw(kind, extras, seed)
   refresh = case.refresh
   var all = List<Timed>()
   end = unroll(case.steps, 0, refresh, edit all)
