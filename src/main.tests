@@ -4,7 +4,6 @@ import server/scenarios {
   CommandResult, check_all_or_nothing, read_file, run_command, start_command, write_file,
 }
 import ./export { Document }
-import ./model_text
 
 // Runs a scene on a machine that has the command, and no files.
 pub fn with_machine(scene: fn()) { scenarios.run(main, autostart: false, scene) }
@@ -14,27 +13,29 @@ const shapes = "shape a circle 1 red shape b circle 2 red shape c circle 3 red "
 
 // Runs a scene on a machine where t.vt has the canvas and those shapes on line 1, and the steps
 // from line 2. On the default canvas, a picture takes 40,000 bytes.
-fn with_steps(steps: Str, canvas: Str = "100x100", scene: fn()) {
+pub fn with_steps(steps: Str, canvas: Str = "100x100", scene: fn()) {
   source = "canvas {canvas} {shapes}\n{steps}"
   scenarios.run(main, autostart: false, files: [("t.vt", source)], scene)
 }
 
-fn refused(exit_code: u8, lines: [Str]) -> CommandResult {
+pub fn refused(exit_code: u8, lines: [Str]) -> CommandResult {
   CommandResult { exit_code, stderr: lines.join("\n") + "\n" }
 }
 
 // Compiles t.vt, which has to succeed, and reads its JSON.
-fn document_at(refresh: Str) -> Document {
+pub fn document_at(refresh: Str) -> Document {
   answer = run_command("t.vt --refresh {refresh} --memory 24MB --json")
   expect answer.stderr == "" and answer.exit_code == 0
   json.decode<Document>(answer.stdout)
 }
 
 // Writes how many frames each timing row has.
-fn row_frames(document: Document) -> Text { document.timing.map(row => "{row.frames}").join(" ") }
+pub fn row_frames(document: Document) -> Text {
+  document.timing.map(row => "{row.frames}").join(" ")
+}
 
 // Writes what plays as its picture, or else its verb, and its number of frames.
-fn played(document: Document) -> Text {
+pub fn played(document: Document) -> Text {
   document.playback
     .filter_map(step => {
       count = try step.frames
@@ -93,7 +94,7 @@ test "the list has the timing, the pictures and the order of play" with scenario
   })
 }
 
-test "the same list as JSON" with scenarios {
+test "the JSON has the timing, the pictures and the order of play" with scenarios {
   expected = [
     `{"refresh_hz":60.000,"width":20,"height":5,"background":"#0a0b0c","frames":9,`,
     `"picture_bytes":400,"slots":1,"timing":[`,
@@ -183,7 +184,7 @@ test "a shape takes no memory while it's off the canvas" with scenarios {
 
 const example: [u8] = embed "../examples/motion.vt"
 
-test "the example compiles for the usual screens, and not at 40 Hz" with scenarios {
+test "motion.vt compiles for the usual screens, and not at 40 Hz" with scenarios {
   with_machine(() => {
     write_file("motion.vt", example)
     refresh = each("50", "59.94", "60", "75", "120", "144")
@@ -194,7 +195,7 @@ test "the example compiles for the usual screens, and not at 40 Hz" with scenari
 
 const fixation_example: [u8] = embed "../examples/fixation.vt"
 
-test "the example of a hold needs 60 MB, and 232 MB with a long show" with scenarios {
+test "fixation.vt needs 60 MB, and 232 MB with a long show for its hold" with scenarios {
   with_machine(() => {
     write_file("held.vt", fixation_example)
     expect run_command("held.vt --refresh {each("59.94", "60")} --memory 60MB").exit_code == 0
@@ -206,7 +207,7 @@ test "the example of a hold needs 60 MB, and 232 MB with a long show" with scena
 
 const masking_example: [u8] = embed "../examples/masking.vt"
 
-test "the example in frames compiles for the usual screens, with either rounding" with scenarios {
+test "masking.vt compiles for the usual screens, with either rounding" with scenarios {
   with_machine(() => {
     write_file("masking.vt", concat([each("", "rounding steady "), masking_example]))
     refresh = each("50", "59.94", "60", "75", "120", "144")
@@ -274,28 +275,6 @@ test "a drift that never moves is counted, and told beside its step's other miss
       "t.vt:3:1: show dot: 25 ms would last 20 ms (1 frame), which isn't within 5% (at 120 ms)",
       "t.vt:3:1: show dot: it ends before its flicker of 10 Hz turns it off, which takes more than 3 frames (at 120 ms)",
       "t.vt:3:1: show dot: it's on for only one frame, so its drift never moves (at 120 ms)",
-    ])
-  })
-}
-
-test "a refusal for timing ends by saying if steady rounding would have no miss" with scenarios {
-  flashes = "repeat 1000 \{ show dot for 100ms pause 500ms }"
-  miss = "show dot: 100 ms would last 83.417 ms (5 frames), which isn't within 5% (8 times, first at 75000 ms)"
-  with_steps(flashes, canvas: "800x600", () => {
-    hint = `with "rounding steady", no timing would miss`
-    expect run_command("t.vt --refresh 59.94 --memory 24MB")
-      == refused(1, ["t.vt:2:15: {miss}", "t.vt: {hint}"])
-
-    // It's only about timing, so it's given even where the memory would then be too small.
-    header = "canvas 800x600 shape dot circle 20 white rounding nearest"
-    write_file("other.vt", "{header}\n{flashes}")
-    expect run_command("other.vt --refresh 59.94 --memory 0")
-      == refused(1, ["other.vt:2:15: {miss}", "other.vt: {hint}"])
-
-    write_file("other.vt", "{header}\n{flashes}\npause 1ms")
-    expect run_command("other.vt --refresh 59.94 --memory 24MB") == refused(1, [
-      "other.vt:2:15: {miss}",
-      "other.vt:3:1: pause: 1 ms gets no frames, as a frame lasts 16.683 ms (at 600000 ms)",
     ])
   })
 }
@@ -373,178 +352,6 @@ test "a reader that goes away ends the tool with 141" with scenarios {
   })
 }
 
-test "a hold's row comes before its steps' rows, and after those written earlier" with scenarios {
-  with_steps(`together { pause 50ms hold a { hold b { show c for 50ms } } }`, () => {
-    listed = model_text.squeezed(run_command("t.vt --refresh 60 --memory 1MB").stdout)
-    expect listed[9..13] == ["pause", "hold a", "hold b", "show c"].map(
-      event => "2 {event} 0 3 0.000 0.000 50.000 50.000 -"
-    )
-  })
-}
-
-test "a picture loads while a held cross stays up" with scenarios {
-  steps = """
-    hold fix \{
-      show dot at -30,0 for 50ms
-      pause 100ms
-      show dot at 30,0 for 50ms
-    }
-    """
-  expected = """
-    screen    60 Hz, 16.667 ms a frame
-    canvas    100x100 on #000000
-    length    12 frames: requested 200.000 ms, actual 200.000 ms
-    pictures  3, each taking 40,000 bytes and one frame to load
-    memory    80,000 of 80,000 bytes, in 2 slots
-
-    TIMING (ms)
-                    first          requested   actual  requested    actual
-    line  event     frame  frames      start    start   duration  duration  error
-       2  hold fix      0      12      0.000    0.000    200.000   200.000      -
-       3  show dot      0       3      0.000    0.000     50.000    50.000      -
-       4  pause         3       6     50.000   50.000    100.000   100.000      -
-       5  show dot      9       3    150.000  150.000     50.000    50.000      -
-
-    PICTURES (back to front)
-    picture  shapes
-          0  circle 20x20 #ffffff at -30,0; cross 10x10 #ffffff at 0,0
-          1  cross 10x10 #ffffff at 0,0
-          2  circle 20x20 #ffffff at 30,0; cross 10x10 #ffffff at 0,0
-
-    PLAYBACK
-    frame  frames  do
-                   load picture 0 into slot 0
-                   load picture 1 into slot 1
-        0       3  show picture 0 from slot 0
-        3       6  pause on picture 1 from slot 1
-                   load picture 2 into slot 0
-        9       3  show picture 2 from slot 0
-
-    """
-  with_steps(steps, () => {
-    expect run_command("t.vt --refresh 60 --memory 80000") == CommandResult { stdout: expected }
-  })
-}
-
-test "the JSON marks a hold's row, and gives a pause's picture and slot" with scenarios {
-  steps = """
-    hold fix at 0,20 \{
-      show dot for 100ms flicker 10Hz
-      pause 100ms
-    }
-    pause 50ms
-    """
-  expected = [
-    `{"refresh_hz":60.000,"width":100,"height":100,"background":"#000000","frames":15,`,
-    `"picture_bytes":40000,"slots":2,"timing":[{"line":2,"shape":"fix","held":true,`,
-    `"first_frame":0,"frames":12,"start_ms":{"requested":0.000,"actual":0.000},`,
-    `"duration_ms":{"requested":200.000,"actual":200.000}},{"line":3,"shape":"dot",`,
-    `"first_frame":0,"frames":6,"start_ms":{"requested":0.000,"actual":0.000},`,
-    `"duration_ms":{"requested":100.000,"actual":100.000},`,
-    `"flicker":{"rate_hz":{"requested":10.000,"actual":10.000},"frames_on":3,"frames_off":3}},`,
-    `{"line":4,"first_frame":6,"frames":6,"start_ms":{"requested":100.000,"actual":100.000},`,
-    `"duration_ms":{"requested":100.000,"actual":100.000}},{"line":6,"first_frame":12,`,
-    `"frames":3,"start_ms":{"requested":200.000,"actual":200.000},`,
-    `"duration_ms":{"requested":50.000,"actual":50.000}}],"pictures":[[{"form":"circle",`,
-    `"width":20,"height":20,"color":"#ffffff","x":0,"y":0},{"form":"cross","width":10,`,
-    `"height":10,"color":"#ffffff","x":0,"y":20}],[{"form":"cross","width":10,"height":10,`,
-    `"color":"#ffffff","x":0,"y":20}]],"playback":[{"do":"load","picture":0,"slot":0},`,
-    `{"do":"load","picture":1,"slot":1},{"do":"show","first_frame":0,"frames":3,"picture":0,`,
-    `"slot":0},{"do":"show","first_frame":3,"frames":3,"picture":1,"slot":1},{"do":"pause",`,
-    `"first_frame":6,"frames":6,"picture":1,"slot":1},{"do":"pause","first_frame":12,`,
-    `"frames":3}]}`,
-  ]
-  with_steps(steps, () => {
-    expect run_command("t.vt --refresh 60 --memory 80000 --json")
-      == CommandResult { stdout: expected.join("") + "\n" }
-  })
-}
-
-test "drifts under a held cross take just one picture more than they do alone" with scenarios {
-  steps = """
-    shape fix cross 24 white
-    hold fix \{
-      repeat 20 \{
-        pause 1000ms
-        show dot at -200,-100 for 500ms drift to 200,-100
-        pause 1000ms
-        show dot at 200,100 for 500ms drift to -200,100
-        pause 1000ms
-        show dot at -100,200 for 500ms drift to -100,-200
-        pause 1000ms
-        show dot at 100,-200 for 500ms drift to 100,200
-      }
-    }
-    """
-  with_machine(() => {
-    write_file("t.vt", "canvas 800x600\nshape dot circle 40 white\n{steps}")
-    expect run_command("t.vt --refresh 60 --memory 59520000 -o list.txt") == CommandResult {}
-    expect run_command("t.vt --refresh 60 --memory 59519999").exit_code == 1
-  })
-}
-
-test "steady rounding works under a held cross" with scenarios {
-  source = """
-    canvas 800x600
-    rounding steady
-    shape fix cross 24 white
-    shape dot circle 40 white
-    hold fix \{ repeat 200 \{ pause 500ms show dot at 100,0 for 100ms pause 930ms } }
-    """
-  with_machine(() => {
-    write_file("t.vt", source)
-    expect run_command("t.vt --refresh 59.94 --memory 24MB -o list.txt") == CommandResult {}
-  })
-}
-
-test "where no show begins, a refusal points to a hold that begins, or else one that ends"
-    with scenarios {
-  text = "too little memory: from here (frame 6) to the next pause, the test shows 2 pictures in 80,000 bytes, and the screen has 40,000"
-  (steps, place) = each(
-    ("hold fix \{ pause 100ms }\nhold dot \{ pause 100ms }", "3:1"),
-    ("hold fix \{ pause 100ms }\nhold dot \{ hold fix \{ pause 100ms } }", "3:1"),
-    ("hold fix \{ pause 100ms }\nhold dot \{ show dot for 100ms }", "3:12"),
-    ("hold fix \{\nhold dot \{ pause 100ms } pause 100ms }", "3:1"),
-  )
-  with_steps(steps, () => {
-    expect run_command("t.vt --refresh 60 --memory 40000") == refused(1, ["t.vt:{place}: {text}"])
-  })
-}
-
-test "a load can't be split where a held shape appears" with scenarios {
-  steps = """
-    show dot at -30,0 for 50ms
-    pause 50ms
-    hold fix \{
-      pause 50ms
-      show dot for 50ms
-    }
-    """
-  with_steps(steps, () => {
-    expect run_command("t.vt --refresh 60 --memory 80000 --load-time 80") == refused(1, [
-      "t.vt:6:3: too little time to load: the pauses before here (frame 9) leave 1 picture unloaded, so they have to be longer, or the memory larger",
-    ])
-  })
-}
-
-test "a load may go on from one hold to the next, if the picture stays the same" with scenarios {
-  steps = """
-    hold fix \{ show dot at -30,0 for 50ms pause 50ms }
-    hold fix \{ pause 50ms show dot for 50ms }
-    """
-  with_steps(steps, () => {
-    expect run_command("t.vt --refresh 60 --memory 80000 --load-time 80 -o list.txt")
-      == CommandResult {}
-  })
-}
-
-test "a hold that is off the canvas is a mistake in the test" with scenarios {
-  with_steps(`hold fix at 55,0 { pause 100ms }`, () => {
-    expect run_command("t.vt --refresh 60 --memory 80000")
-      == refused(2, ["t.vt:2:1: this hold is wholly off the canvas, which is 100x100"])
-  })
-}
-
 const masked_flash = """
   hold fix \{
     pause 500ms
@@ -593,7 +400,7 @@ test "a step in frames is listed in milliseconds" with scenarios {
   })
 }
 
-test "the same frames are shorter on a faster screen" with scenarios {
+test "a step in frames is shorter on a faster screen" with scenarios {
   expected = [
     `{"refresh_hz":125.000,"width":100,"height":100,"background":"#000000","frames":78,`,
     `"picture_bytes":40000,"slots":3,"timing":[{"line":2,"shape":"fix","held":true,`,
@@ -688,16 +495,6 @@ test "a step in frames that misses is told in milliseconds" with scenarios {
   })
 }
 
-test "a pause in frames keeps them after a steady trial that ends late" with scenarios {
-  steps = """
-    rounding steady duration tolerance 100%
-    pause 125ms show dot for 25ms
-    pause 2 frames
-    show mask for 100ms
-    """
-  with_steps(steps, () => { expect row_frames(document_at("60")) == "8 2 2 6" })
-}
-
 test "part of a frame, a tolerance on frames and over a day of them are mistakes" with scenarios {
   (steps, message) = each(
     (
@@ -725,7 +522,8 @@ test "a flicker that has had its flashes stays off in a last cycle that's cut sh
   })
 }
 
-test "a last cycle that's cut short still flashes if that was asked for" with scenarios {
+test "a flicker's last cycle that's cut short still flashes if that flash was asked for"
+    with scenarios {
   steps = """
     show dot for 220ms flicker 10Hz
     pause 500ms
@@ -739,7 +537,7 @@ test "a last cycle that's cut short still flashes if that was asked for" with sc
   })
 }
 
-test "a long flicker still gains or loses whole cycles" with scenarios {
+test "a long flicker gains or loses whole cycles" with scenarios {
   (rate, refresh, flashes) = each((10, "144", 102), (7, "60", 67))
   with_steps("show dot for 10000ms flicker {rate}Hz", () => {
     expect document_at(refresh).playback.count(step => step.verb is :show) == flashes
@@ -755,124 +553,6 @@ test "a drift isn't seen to move in a last cycle that stays off" with scenarios 
   with_steps(steps, () => {
     expect run_command("t.vt --refresh 60 --memory 1MB") == refused(1, [
       "t.vt:3:1: show dot: it's on for only one frame, so its drift never moves (at 20 ms)",
-    ])
-  })
-}
-
-test "a steady masking test with a gap in frames compiles, and its long pauses vary"
-    with scenarios {
-  trial = "pause 1000ms show dot for 50ms pause 2 frames show mask for 500ms"
-  with_steps("rounding steady duration tolerance 20ms repeat 5 \{ {trial} }", () => {
-    expect row_frames(document_at("144"))
-      == [144, 144, 144, 145, 144].map(pause => "{pause} 7 2 72").join(" ")
-  })
-}
-
-test "pauses in frames may begin a steady trial" with scenarios {
-  steps = """
-    rounding steady
-    pause 100ms
-    repeat 5 \{ pause 1004ms hold fix \{ pause 30 frames } pause 1 frame show dot for 1 frame }
-    """
-  with_steps(steps, () => {
-    expect row_frames(document_at("59.94"))
-      == "6 " + [60, 60, 61, 60, 60].map(pause => "{pause} 30 30 1 1").join(" ")
-  })
-}
-
-test "steady tests with pauses in frames compile for the usual screens" with scenarios {
-  steps = each(
-    "duration tolerance 20ms "
-      + `repeat 100 { pause 1000ms show dot for 50ms pause 2 frames show mask for 500ms }`,
-    `repeat 20 { pause 1000ms pause 1 frame show dot for 1 frame }`,
-    `repeat 20 { pause 1000ms hold fix { pause 30 frames } show dot for 1 frame }`,
-    `repeat 20 { together { pause 120 frames sequence { pause 500ms show dot for 1 frame } } `
-      + "pause 1000ms }",
-  )
-  with_steps("rounding steady {steps}", () => {
-    for refresh in ["59.94", "60", "75", "144"] { _ = document_at(refresh) }
-  })
-}
-
-test "steady rounding is suggested for a test with a pause in frames" with scenarios {
-  steps =
-    `repeat 20 { pause 1000ms show mask for 100ms within 3% pause 2 frames show dot for 1 frame }`
-  with_steps(steps, () => {
-    expect run_command("t.vt --refresh 144 --memory 1MB").stderr
-      .ends_with("t.vt: with \"rounding steady\", no timing would miss\n")
-    write_file("t.vt", "rounding steady " + (read_file("t.vt") else panic("it was just read")))
-    expect row_frames(document_at("144")).count(" 14 2 1") == 20
-  })
-}
-
-test "shows that only pauses in frames part are one trial, so they may vary" with scenarios {
-  steps =
-    `rounding steady duration tolerance 10ms repeat 100 { show dot for 110ms pause 30 frames }`
-  with_steps(steps, () => {
-    expect row_frames(document_at("60")) == "7 30 6 30 7 30 6 30 7 30 ".repeat(20).trim()
-  })
-}
-
-test "a hold that ends just before a steady trial doesn't hide its flash" with scenarios {
-  steps = """
-    rounding steady
-    pause 525ms show fix for 525ms
-    together \{ sequence \{ pause 1001ms show dot for 1 frame } hold mask \{ pause 1000ms } }
-    """
-  with_steps(steps, () => {
-    document = document_at("60")
-    expect row_frames(document) == "32 32 59 59 59 1"
-    expect played(document) == "pause:32 0:32 1:59 2:1"
-    expect document.pictures[2].map(figure => figure.form.name) == ["circle"]
-  })
-}
-
-test "a pause doesn't outlast its hold just before a steady trial" with scenarios {
-  steps = """
-    rounding steady duration tolerance 30ms
-    pause 110ms show dot for 100ms
-    hold fix \{ together \{ pause 1010ms pause 1009ms } }
-    show dot for 100ms
-    """
-  with_steps(steps, () => {
-    document = document_at("60")
-    expect row_frames(document) == "7 6 60 60 60 6"
-    expect played(document) == "pause:7 0:6 1:60 0:6"
-  })
-}
-
-test "short pauses in a row don't part a steady trial" with scenarios {
-  steps = """
-    rounding steady duration tolerance 10ms
-    repeat 4 \{
-      show dot for 50ms pause 20ms hold fix \{ pause 25ms } show mask for 50ms pause 1010ms
-    }
-    """
-  with_steps(steps, () => {
-    expect row_frames(document_at("60"))
-      == [60, 61, 60, 60].map(pause => "3 1 2 2 3 {pause}").join(" ")
-  })
-}
-
-test "a short pause that begins a steady trial gets the same frames each time" with scenarios {
-  steps = `repeat 4 { hold fix { pause 25ms } show dot for 50ms pause 1005ms }`
-  with_steps("rounding steady duration tolerance 25ms {steps}", () => {
-    expect row_frames(document_at("60")) == [60, 60, 59, 60].map(pause => "2 2 3 {pause}").join(" ")
-  })
-}
-
-test "a pause of just under two frames doesn't take up the difference" with scenarios {
-  steps = `repeat 20 { pause 1000ms hold fix { pause 33.333ms } show dot for 50ms }`
-  with_steps("rounding steady {steps}", () => {
-    expect row_frames(document_at("59.94")).count(" 2 2 3") == 20
-  })
-}
-
-test "a long pause after such a trial is refused if it misses its tolerance" with scenarios {
-  steps = `repeat 4 { hold fix { pause 20ms } show dot for 50ms pause 100ms }`
-  with_steps("rounding steady duration tolerance 10ms\n{steps}", () => {
-    expect run_command("t.vt --refresh 60 --memory 1MB") == refused(1, [
-      "t.vt:3:54: pause: 100 ms would last 116.667 ms (7 frames), which isn't within 10 ms (at 410 ms)",
     ])
   })
 }
