@@ -80,10 +80,13 @@ test "--out saves the list, and a refusal leaves the file alone" with scenarios 
 test "--out never overwrites the test, and exits with 3 if it can't be written" with scenarios {
   with_steps("show a for 50ms", () => {
     source = read_file("t.vt") else panic("with_steps wrote it")
-    expect run_command("t.vt --refresh 60 --memory 1MB -o ./t.vt")
+    expect run_command("t.vt --refresh 60 --memory 1MB -o {each("t.vt", "./t.vt")}")
       == refused(2, ["vtframes: --out would overwrite the test"])
     expect read_file("t.vt") == source
-    expect run_command("t.vt --refresh 60 --memory 1MB -o missing/list").exit_code == 3
+
+    unwritten = run_command("t.vt --refresh 60 --memory 1MB -o missing/list.txt")
+    expect unwritten.exit_code == 3 and unwritten.stdout == ""
+    expect unwritten.stderr.starts_with("vtframes: the list wasn't written: ")
   })
 }
 

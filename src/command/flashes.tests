@@ -1,6 +1,6 @@
 // How many flashes a flicker gets.
-import server/scenarios { run_command }
-import ../main { document_at, played, refused, row_frames, with_steps }
+import server/scenarios { CommandResult, run_command, write_file }
+import ../main { document_at, played, refused, row_frames, with_machine, with_steps }
 
 test "a flicker that has had its flashes stays off in a last cycle that's cut short"
     with scenarios {
@@ -44,5 +44,36 @@ test "a drift isn't seen to move in a last cycle that stays off" with scenarios 
     expect run_command("t.vt --refresh 60 --memory 1MB") == refused(1, [
       "t.vt:3:1: show dot: it's on for only one frame, so its drift never moves (at 20 ms)",
     ])
+  })
+}
+
+test "a flicker's last cycle that's cut short stays off, even if it loses only an off frame"
+    with scenarios {
+  source = """
+    canvas 10x10
+    shape a circle 2 red
+    shape b cross 4 white
+    shape c triangle 6 blue
+    shape d rectangle 8x2 yellow
+    show a for 17 frames flicker 17.6Hz within 3Hz
+    """
+  expected = [
+    `{"refresh_hz":60.000,"width":10,"height":10,"background":"#000000","frames":17,`,
+    `"picture_bytes":400,"slots":1,"timing":[{"line":6,"shape":"a","first_frame":0,"frames":17,`,
+    `"start_ms":{"requested":0.000,"actual":0.000},"duration_ms":{"requested":283.333,`,
+    `"actual":283.333},"flicker":{"rate_hz":{"requested":17.600,"actual":20.000},"frames_on":2,`,
+    `"frames_off":1}}],"pictures":[[{"form":"circle","width":2,"height":2,"color":"#ff0000",`,
+    `"x":0,"y":0}]],"playback":[{"do":"load","picture":0,"slot":0},{"do":"show","first_frame":0,`,
+    `"frames":2,"picture":0,"slot":0},{"do":"blank","first_frame":2,"frames":1},{"do":"show",`,
+    `"first_frame":3,"frames":2,"picture":0,"slot":0},{"do":"blank","first_frame":5,"frames":1},`,
+    `{"do":"show","first_frame":6,"frames":2,"picture":0,"slot":0},{"do":"blank","first_frame":8,`,
+    `"frames":1},{"do":"show","first_frame":9,"frames":2,"picture":0,"slot":0},{"do":"blank",`,
+    `"first_frame":11,"frames":1},{"do":"show","first_frame":12,"frames":2,"picture":0,"slot":0},`,
+    `{"do":"blank","first_frame":14,"frames":3}]}`,
+  ]
+  with_machine(() => {
+    write_file("t.vt", source)
+    expect run_command("t.vt --refresh 60 --memory 400 --json")
+      == CommandResult { stdout: expected.join("") + "\n" }
   })
 }

@@ -160,3 +160,59 @@ test "a hold that is off the canvas is a mistake in the test" with scenarios {
       == refused(2, ["t.vt:2:1: this hold is wholly off the canvas, which is 100x100"])
   })
 }
+
+test "nested holds stay up while a show flickers off, and end one by one" with scenarios {
+  source = """
+    canvas 10x10
+    shape a circle 2 red
+    shape b cross 4 white
+    shape c triangle 6 blue
+    shape d rectangle 8x2 yellow
+    hold a \{
+      hold b at 1,-1 \{
+        show c for 10 frames flicker 12Hz
+        pause 50ms
+      }
+      pause 50ms
+    }
+    """
+  expected = """
+    screen    60 Hz, 16.667 ms a frame
+    canvas    10x10 on #000000
+    length    16 frames: requested 266.667 ms, actual 266.667 ms
+    pictures  3, each taking 400 bytes and one frame to load
+    memory    1,200 of 1,000,000 bytes, in 3 slots
+
+    TIMING (ms)
+                  first          requested   actual  requested    actual         requested  actual  frames
+    line  event   frame  frames      start    start   duration  duration  error         Hz      Hz  on+off
+       6  hold a      0      16      0.000    0.000    266.667   266.667      -
+       7  hold b      0      13      0.000    0.000    216.667   216.667      -
+       8  show c      0      10      0.000    0.000    166.667   166.667      -     12.000  12.000     3+2
+       9  pause      10       3    166.667  166.667     50.000    50.000      -
+      11  pause      13       3    216.667  216.667     50.000    50.000      -
+
+    PICTURES (back to front)
+    picture  shapes
+          0  triangle 6x6 #0000ff at 0,0; cross 4x4 #ffffff at 1,-1; circle 2x2 #ff0000 at 0,0
+          1  cross 4x4 #ffffff at 1,-1; circle 2x2 #ff0000 at 0,0
+          2  circle 2x2 #ff0000 at 0,0
+
+    PLAYBACK
+    frame  frames  do
+                   load picture 0 into slot 0
+                   load picture 1 into slot 1
+                   load picture 2 into slot 2
+        0       3  show picture 0 from slot 0
+        3       2  show picture 1 from slot 1
+        5       3  show picture 0 from slot 0
+        8       2  show picture 1 from slot 1
+       10       3  pause on picture 1 from slot 1
+       13       3  pause on picture 2 from slot 2
+
+    """
+  with_machine(() => {
+    write_file("t.vt", source)
+    expect run_command("t.vt --refresh 60 --memory 1MB") == CommandResult { stdout: expected }
+  })
+}

@@ -65,3 +65,32 @@ test "the JSON has the timing, the pictures and the order of play" with scenario
       == CommandResult { stdout: expected.join("") + "\n" }
   })
 }
+
+test "shapes that look the same are one picture, and keep their own rows" with scenarios {
+  source = [
+    "// Twins make one picture.",
+    "canvas 10",
+    "background #0A0b0c",
+    "shape a circle 2 red",
+    "shape twin circle 2x2 #ff0000 // the same look",
+    "show a for 30ms within 10ms",
+    "show twin for 30ms within 10ms",
+  ]
+    .map(line => "{line}\r\n")
+    .join("")
+  expected = [
+    `{"refresh_hz":50.000,"width":10,"height":10,"background":"#0a0b0c","frames":3,`,
+    `"picture_bytes":400,"slots":1,"timing":[{"line":6,"shape":"a","first_frame":0,"frames":2,`,
+    `"start_ms":{"requested":0.000,"actual":0.000},"duration_ms":{"requested":30.000,`,
+    `"actual":40.000}},{"line":7,"shape":"twin","first_frame":2,"frames":1,`,
+    `"start_ms":{"requested":30.000,"actual":40.000},"duration_ms":{"requested":30.000,`,
+    `"actual":20.000}}],"pictures":[[{"form":"circle","width":2,"height":2,"color":"#ff0000",`,
+    `"x":0,"y":0}]],"playback":[{"do":"load","picture":0,"slot":0},{"do":"show","first_frame":0,`,
+    `"frames":3,"picture":0,"slot":0}]}`,
+  ]
+  with_machine(() => {
+    write_file("t.vt", source)
+    expect run_command("t.vt --refresh 50 --memory 400 --json")
+      == CommandResult { stdout: expected.join("") + "\n" }
+  })
+}

@@ -1,6 +1,6 @@
 // What fits in the memory, and what there's time to load.
 import server/scenarios { CommandResult, read_file, run_command, write_file }
-import ../main { refused, sample, with_steps }
+import ../main { refused, sample, with_machine, with_steps }
 
 test "a screen with too little memory or too slow a load is refused" with scenarios {
   with_steps(sample, canvas: "10x10", () => {
@@ -64,5 +64,64 @@ test "a shape takes no memory while it's off the canvas" with scenarios {
     write_file("t.vt", "{header}\nshow dot at -120,0 for 100ms drift to 60,0")
     expect run_command("t.vt --refresh 60 --memory 120000 --json")
       == CommandResult { stdout: expected.join("") + "\n" }
+  })
+}
+
+test "a long pause loads for a later one that's too short" with scenarios {
+  source = """
+    canvas 10x10
+    shape a circle 2 red
+    shape b cross 4 white
+    shape c triangle 6 blue
+    shape d rectangle 8x2 yellow
+    show a for 40ms
+    show b for 40ms
+    pause 100ms
+    show c for 40ms
+    pause 40ms
+    show d for 40ms
+    """
+  expected = """
+    screen    50 Hz, 20 ms a frame
+    canvas    10x10 on #000000
+    length    15 frames: requested 300.000 ms, actual 300.000 ms
+    pictures  4, each taking 400 bytes and 50 ms to load
+    memory    800 of 1,024 bytes, in 2 slots
+
+    TIMING (ms)
+                  first          requested   actual  requested    actual
+    line  event   frame  frames      start    start   duration  duration  error
+       6  show a      0       2      0.000    0.000     40.000    40.000      -
+       7  show b      2       2     40.000   40.000     40.000    40.000      -
+       8  pause       4       5     80.000   80.000    100.000   100.000      -
+       9  show c      9       2    180.000  180.000     40.000    40.000      -
+      10  pause      11       2    220.000  220.000     40.000    40.000      -
+      11  show d     13       2    260.000  260.000     40.000    40.000      -
+
+    PICTURES (back to front)
+    picture  shapes
+          0  circle 2x2 #ff0000 at 0,0
+          1  cross 4x4 #ffffff at 0,0
+          2  triangle 6x6 #0000ff at 0,0
+          3  rectangle 8x2 #ffff00 at 0,0
+
+    PLAYBACK
+    frame  frames  do
+                   load picture 0 into slot 0
+                   load picture 1 into slot 1
+        0       2  show picture 0 from slot 0
+        2       2  show picture 1 from slot 1
+        4       5  pause
+                   load picture 2 into slot 1
+                   load picture 3 into slot 0
+        9       2  show picture 2 from slot 1
+       11       2  pause
+       13       2  show picture 3 from slot 0
+
+    """
+  with_machine(() => {
+    write_file("t.vt", source)
+    expect run_command("t.vt --refresh 50 --memory 1KiB --load-time 50")
+      == CommandResult { stdout: expected }
   })
 }

@@ -65,3 +65,12 @@ test "a drift that never moves is counted, and told beside its step's other miss
     ])
   })
 }
+
+test "two flickers that miss in different ways are each told" with scenarios {
+  with_steps("show a for 500ms flicker 25Hz within 0.5Hz\nshow b for 50ms flicker 10Hz", () => {
+    expect run_command("t.vt --refresh 60 --memory 1MB") == refused(1, [
+      "t.vt:2:1: show a: flicker of 25 Hz would be 30 Hz (2 frames a cycle), which isn't within 0.5 Hz (at 0 ms)",
+      "t.vt:3:1: show b: it ends before its flicker of 10 Hz turns it off, which takes more than 3 frames (at 500 ms)",
+    ])
+  })
+}

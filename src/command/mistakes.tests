@@ -48,3 +48,10 @@ test "a count of repeats is told to be at least 1 if it's less, or isn't whole" 
       == refused(2, ["t.vt:2:8: expected how many times to repeat, which is at least 1"])
   })
 }
+
+test "one event over ten million is a mistake in the test" with scenarios {
+  with_steps(`repeat 10000001 { pause 1ms }`, () => {
+    expect run_command("t.vt --refresh 60 --memory 1MB")
+      == refused(2, ["t.vt: it has over 10,000,000 events, counting every repeat"])
+  })
+}
