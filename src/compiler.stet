@@ -156,8 +156,9 @@ fn place_of(shortage: Shortage, timed: Schedule) -> Place {
     :memory(first, _) | :time(first, _) => first
   }
 
-  holds = timed.runs.filter(run => run.event.action.is_hold())
-  first_place(timed.runs.filter(run => run.span.first == frame and run.event.action.is_show()))
+  shows = timed.runs.filter(run => run.span.first == frame and run.event.action.kind is :show(_, _))
+  holds = timed.runs.filter(run => run.event.action.kind is :hold(_, _))
+  first_place(shows)
     else first_place(holds.filter(run => run.span.first == frame))
     else first_place(holds.filter(run => run.span.end == frame))
     else panic("a pause ends only where a show begins, or a hold begins or ends")

@@ -35,11 +35,10 @@ pub fn Grid.new(events: [Event], refresh: Rate, rounding: Rounding) -> Grid {
 // A trial is made of shows, pauses in frames, and pauses that are too short to part two trials. A
 // held shape is no part of one.
 fn is_in_trial(event: Event) -> Bool {
-  match event.action.duration {
-    :time(_, _) =>
-      event.action.is_show() or event.length() < frames_between_trials * ticks_per_frame
-    :frames(_) => true
-    :block => false
+  match event.action.kind {
+    :show(_, _) | :pause(:frames(_)) => true
+    :pause(:time(_, _)) => event.length() < frames_between_trials * ticks_per_frame
+    :hold(_, _) => false
   }
 }
 

@@ -117,7 +117,7 @@ fn Parser.step(edit self) -> Step {
     "show" => :act(Frozen.of(@show(at)))
     "pause" => {
       duration = @duration()
-      :act(Frozen.of(Action { place: @place(at), duration, show: none }))
+      :act(Frozen.of(Action { place: @place(at), kind: :pause(duration) }))
     }
     "sequence" => :sequence(@block())
     "together" => :together(@block())
@@ -126,8 +126,8 @@ fn Parser.step(edit self) -> Step {
       :repeat(count, :sequence(@block()))
     }
     "hold" => {
-      hold = @hold(at)
-      :hold(Frozen.of(hold), :sequence(@block()))
+      (hold, place) = (@hold(at), @place(at))
+      :act(Frozen.of(Action { place, kind: :hold(hold, :sequence(@block())) }))
     }
     other if is_setting(other) => {
       fail @input.error_at(at, "settings and shapes have to come before the first step")
@@ -185,7 +185,7 @@ fn Parser.show(edit self, start: Size) -> Action {
     fail @input.error_at(start, "this show is wholly off the canvas, which is {@canvas.text()}")
   }
 
-  Action { place: @place(start), duration, show }
+  Action { place: @place(start), kind: :show(show, duration) }
 }
 
 // Reads what's between the word `hold`, which is at the offset `start`, and its block.
@@ -206,7 +206,7 @@ fn Parser.hold(edit self, start: Size) -> Hold {
     fail @input.error_at(start, "this hold is wholly off the canvas, which is {@canvas.text()}")
   }
 
-  Hold { place: @place(start), name, shape, at }
+  Hold { name, shape, at }
 }
 
 fn Parser.named_shape(edit self) -> (Text, Shape) {

@@ -8,21 +8,30 @@ fn first_action(text: Str) -> Action {
   action
 }
 
+fn Action.duration(self) -> AskedDuration? {
+  if @kind is :show(_, duration) | :pause(duration) { duration } else { none }
+}
+
+fn Action.goal(self) -> Point? {
+  if @kind is :show(show, _) { show.to } else { none }
+}
+
 fn duration_text(duration: AskedDuration) -> Text {
   match duration {
     :time(length, _) => frames.brief(length)
     :frames(count) => "{count}f"
-    :block => "its block"
   }
 }
 
 fn outline(step: Step) -> Text {
   match step {
-    :act(action) => "{action.title()} {duration_text(action.duration)}"
+    :act(action) => match action.kind {
+      :show(_, duration) | :pause(duration) => "{action.title()} {duration_text(duration)}"
+      :hold(hold, block) => "{hold.name}@{hold.at.x},{hold.at.y}{outline(block)}"
+    }
     :sequence(parts) => "({parts.map(outline).join(", ")})"
     :together(parts) => "({parts.map(outline).join(" | ")})"
     :repeat(count, body) => "{count}x{outline(body)}"
-    :hold(hold, body) => "{hold.name}@{hold.at.x},{hold.at.y}{outline(body)}"
   }
 }
 
@@ -65,12 +74,12 @@ test "a show's parts come in any order" {
   }
 
   expect action
-    == Action { place: Place { line: 2, column: 1 }, duration: :time(30, :absolute(2)), show }
+    == Action { place: Place { line: 2, column: 1 }, kind: :show(show, :time(30, :absolute(2))) }
 }
 
 test "a shape that doesn't drift stays where it's put" {
-  expect first_action("show dot at 4,3 for 1ms").show?.to == Point { x: 4, y: 3 }
-  expect first_action("show dot for 1ms").show?.to == Point { x: 0, y: 0 }
+  expect first_action("show dot at 4,3 for 1ms").goal() == Point { x: 4, y: 3 }
+  expect first_action("show dot for 1ms").goal() == Point { x: 0, y: 0 }
 }
 
 // The dot touches the canvas from outside at 5 to either side, and at 4 above or below.
@@ -92,12 +101,12 @@ test "half a pixel on the canvas is enough" {
 test "a tolerance is the step's own, or else the test's, or else 5%" {
   settings = "duration tolerance 3ms flicker tolerance 1Hz "
   flash = "show dot for 1ms flicker 2Hz"
-  expect first_action(flash).duration == :time(1, :percent(5))
-  expect first_action(flash).show?.flicker?.tolerance == :percent(5)
-  expect first_action(settings + flash).duration == :time(1, :absolute(3))
-  expect first_action(settings + flash).show?.flicker?.tolerance == :absolute(1)
-  expect first_action(settings + "pause 1ms").duration == :time(1, :absolute(3))
-  expect first_action(settings + "pause 1ms within 9%").duration == :time(1, :percent(9))
+  expect first_action(flash).duration() == :time(1, :percent(5))
+  expect first_action(flash).flicker()?.tolerance == :percent(5)
+  expect first_action(settings + flash).duration() == :time(1, :absolute(3))
+  expect first_action(settings + flash).flicker()?.tolerance == :absolute(1)
+  expect first_action(settings + "pause 1ms").duration() == :time(1, :absolute(3))
+  expect first_action(settings + "pause 1ms within 9%").duration() == :time(1, :percent(9))
 }
 
 test "a mistake is reported where it is" {
@@ -177,7 +186,7 @@ test "a duration in frames takes no tolerance, though its flicker may" {
   expect mistake(prelude + "pause 3 frames within {margin}") == "2:16: {text}"
   expect mistake(prelude + "show dot for 1 frame within {margin}") == "2:22: {text}"
   flash = first_action("show dot for 4 frames flicker 30Hz within 1%")
-  expect flash.duration == :frames(4) and flash.show?.flicker?.tolerance == :percent(1)
+  expect flash.duration() == :frames(4) and flash.flicker()?.tolerance == :percent(1)
 }
 
 test "a tolerance can't be in frames" {

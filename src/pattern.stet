@@ -28,24 +28,23 @@ pub data Place { line: Int, column: Int }
 pub type AskedDuration =
   | time(Length, Tolerance)
   | frames(Count)  // It gets just that many.
-  | block          // A hold just lasts as long as its block.
-
-// One `show`, `pause` or `hold`. No two that are written in a test have the same place.
-pub data Action {
-  place: Place,
-  duration: AskedDuration,
-  show: Show?,  // none for a pause
-}
 
 // The shape that a `hold` keeps up.
-pub data Hold { place: Place, name: Text, shape: Shape, at: Point }
+pub data Hold { name: Text, shape: Shape, at: Point }
+
+pub type ActionKind =
+  | show(Show, AskedDuration)
+  | pause(AskedDuration)
+  | hold(Hold, block: Step)  // It lasts as long as its block.
+
+// One `show`, `pause` or `hold`. No two that are written in a test have the same place.
+pub data Action { place: Place, kind: ActionKind }
 
 pub type Step =
   | act(Frozen<Action>)
   | sequence(List<Step>)
   | together(List<Step>)
   | repeat(Count, Step)
-  | hold(Frozen<Hold>, Step)
 
 pub type Rounding =
   | nearest  // Every time goes to its nearest frame.
@@ -53,17 +52,21 @@ pub type Rounding =
 
 pub data Pattern { canvas: Extent, background: Color, rounding: Rounding, steps: Step }
 
-pub fn Action.is_hold(self) -> Bool { @duration is :block }
+// Returns none for a pause or a hold.
+pub fn Action.flicker(self) -> Flicker? {
+  // Other claims call this too, so they wouldn't notice a slip here.
+  claim if @kind is :show(show, _) { result == show.flicker } else { result is none }
 
-pub fn Action.is_show(self) -> Bool { @show is not none and not @is_hold() }
-
-pub fn Action.title(self) -> Text {
-  if @show is some(show) { "show {show.name}" } else { "pause" }
+  :show(show, _) = @kind else return none
+  show.flicker
 }
 
-pub fn Hold.action(self) -> Action {
-  show = Show { name: @name, shape: @shape, from: @at, to: @at, flicker: none }
-  Action { place: @place, duration: :block, show }
+pub fn Action.title(self) -> Text {
+  match @kind {
+    :show(show, _) => "show {show.name}"
+    :pause(_) => "pause"
+    :hold(hold, _) => "hold {hold.name}"
+  }
 }
 
 // Whether the shape's box and the canvas share any area. It counts in half pixels.

@@ -5,7 +5,6 @@ import ./flicker { Cycles }
 import ./frames { Frame, Span }
 import ./pattern { Coordinate, Extent, Hold, Point, Shape, Show, overlaps }
 import ./schedule { Run, Schedule }
-import ./timeline
 
 pub data Layer { shape: Shape, at: Point }
 
@@ -33,7 +32,9 @@ pub data Cue { span: Span, view: View }
 pub data Reel { pictures: List<Picture>, cues: List<Cue> }
 
 // One run of a show or a hold. Those with a higher `depth` come later, and are drawn in front.
-type Sprite { depth: Size, show: read Show, is_held: Bool, span: Span, cycles: Cycles? }
+type Sprite { depth: Size, subject: Subject, span: Span, cycles: Cycles? }
+
+type Subject = shown(read Show) | held(read Hold)
 
 // Whether the cues play the schedule: they cover its frames, and each frame shows what's due in it.
 pub spec fn plays(cues: [Cue], pictures: [Picture], schedule: Schedule, canvas: Extent) -> Bool {
@@ -76,21 +77,37 @@ pub spec fn are_on_canvas(pictures: [Picture], canvas: Extent) -> Bool {
   every picture in pictures, layer in picture.layers { overlaps(layer.shape, layer.at, canvas) }
 }
 
+spec fn shape_of(run: Run) -> Shape? {
+  match run.event.action.kind {
+    :show(show, _) => show.shape
+    :pause(_) => none
+    :hold(hold, _) => hold.shape
+  }
+}
+
 spec fn is_in_play(run: Run, frame: Int) -> Bool {
-  run.event.action.show is not none and run.span.first <= frame < run.span.end
+  shape_of(run) is not none and run.span.first <= frame < run.span.end
 }
 
 spec fn has_show_in_play(runs: [Run], frame: Int) -> Bool {
-  runs.any(run => is_in_play(run, frame) and not run.event.action.is_hold())
+  runs.any(run => is_in_play(run, frame) and run.event.action.kind is :show(_, _))
 }
 
 // The runs are in the order that they're written, with a hold just after its steps. So later ones
 // are in front.
 spec fn layers_due(runs: [Run], frame: Int) -> [Layer] {
-  runs.filter_map(run => layer_due(try run.event.action.show, run.span, run.cycles, frame))
+  runs.filter_map(run => layer_due(run, frame))
 }
 
-spec fn layer_due(show: Show, span: Span, cycles: Cycles?, frame: Int) -> Layer? {
+spec fn layer_due(run: Run, frame: Int) -> Layer? {
+  match run.event.action.kind {
+    :show(show, _) => shown_layer(show, run.span, run.cycles, frame)
+    :pause(_) => none
+    :hold(hold, _) => held_layer(hold, run.span, frame)
+  }
+}
+
+spec fn shown_layer(show: Show, span: Span, cycles: Cycles?, frame: Int) -> Layer? {
   (age, size) = (frame - span.first, span.end - span.first)
   if age < 0 or age >= size { return none }
   if cycles is some(Cycles { period, most_flashes }) {
@@ -102,6 +119,10 @@ spec fn layer_due(show: Show, span: Span, cycles: Cycles?, frame: Int) -> Layer?
   Layer { shape: show.shape, at: Point { x, y } }
 }
 
+spec fn held_layer(hold: Hold, span: Span, frame: Int) -> Layer? {
+  if span.first <= frame < span.end { Layer { shape: hold.shape, at: hold.at } } else { none }
+}
+
 spec fn is_seen(shape: Shape, frame: Int, cues: [Cue], pictures: [Picture]) -> Bool {
   any cue in cues {
     cue.span.first <= frame < cue.span.end
@@ -111,8 +132,8 @@ spec fn is_seen(shape: Shape, frame: Int, cues: [Cue], pictures: [Picture]) -> B
   }
 }
 
-// While it's on the canvas, a stimulus never drops a frame, and one that flickers is at least seen
-// when it begins.
+// While it's on the canvas, a shown or held shape never drops a frame, and one that flickers is at
+// least seen when it begins.
 pub proof fn no_frame_is_dropped(
   cues: [Cue],
   pictures: [Picture],
@@ -123,17 +144,16 @@ pub proof fn no_frame_is_dropped(
 ) {
   require plays(cues, pictures, schedule, canvas), schedule.runs.has(run)
   require run.span.first <= frame < run.span.end, run.cycles is none or frame == run.span.first
-  claim if run.event.action.show is some(show) {
-    layer_due(show, run.span, run.cycles, frame) is some(layer)
-      and if overlaps(show.shape, layer.at, canvas) { is_seen(show.shape, frame, cues, pictures) }
+  claim if shape_of(run) is some(shape) {
+    layer_due(run, frame) is some(layer)
+      and if overlaps(shape, layer.at, canvas) { is_seen(shape, frame, cues, pictures) }
   }
 
   frame_is_covered(cues, schedule.frame_count(), frame)
-  if run.event.action.show is some(show)
-      and layer_due(show, run.span, run.cycles, frame) is some(layer) {
+  if layer_due(run, frame) is some(layer) {
     due = layers_due(schedule.runs, frame)
     prove due.has(layer)
-    prove if overlaps(show.shape, layer.at, canvas) { on_canvas(due, canvas).has(layer) }
+    prove if overlaps(layer.shape, layer.at, canvas) { on_canvas(due, canvas).has(layer) }
   }
 }
 
@@ -141,7 +161,7 @@ pub proof fn no_frame_is_dropped(
 // gives a flash that wasn't asked for.
 pub proof fn cut_cycle_adds_no_flash(schedule: Schedule, run: Run, frame: Int) {
   require schedule.runs.has(run), run.span.first <= frame < run.span.end
-  claim if run.event.action.show is some(show) and show.flicker is some(asked) {
+  claim if run.event.action.kind is :show(show, _) and show.flicker is some(asked) {
     period = flicker.period_of(asked.rate, schedule.refresh)
     age = frame - run.span.first
     earlier = age / period
@@ -150,7 +170,7 @@ pub proof fn cut_cycle_adds_no_flash(schedule: Schedule, run: Run, frame: Int) {
     // The earlier cycles are fewer than the requested duration times the requested rate.
     is_asked_for = earlier * 1_000_000_000 * schedule.refresh.units
       < (run.event.end - run.event.start) * asked.rate.units
-    (layer_due(show, run.span, run.cycles, frame) is not none)
+    (layer_due(run, frame) is not none)
       == (2 * (age % period) < period and (is_whole or is_asked_for))
   }
 }
@@ -166,7 +186,8 @@ pub proof fn held_shape_stays_up(
   frame: Int,
 ) {
   require plays(cues, pictures, schedule, canvas), schedule.runs.has(run)
-  require timeline.keeps_up(run.event.action, hold), overlaps(hold.shape, hold.at, canvas)
+  require run.event.action.kind is :hold(own, _) and own == hold
+  require overlaps(hold.shape, hold.at, canvas)
   require run.span.first <= frame < run.span.end
 
   spec held = Layer { shape: hold.shape, at: hold.at }
@@ -192,7 +213,7 @@ pub proof fn nothing_strays(
 ) {
   require plays(cues, pictures, schedule, canvas), is_seen(shape, frame, cues, pictures)
   claim any run in schedule.runs {
-    run.event.action.show?.shape == shape and run.span.first <= frame < run.span.end
+    shape_of(run) == shape and run.span.first <= frame < run.span.end
   }
 
   prove any layer in layers_due(schedule.runs, frame) { layer.shape == shape }
@@ -263,10 +284,13 @@ fn sprites_of(schedule: Schedule) -> List<Sprite> {
       sprite.depth < depth and is_sprite_of(sprite, schedule.runs)
     }
 
-    if run.event.action.show is some(show) {
-      is_held = run.event.action.is_hold()
-      sprites.push(Sprite { depth, show, is_held, span: run.span, cycles: run.cycles })
+    subject: Subject = match run.event.action.kind {
+      :show(show, _) => :shown(show)
+      :pause(_) => continue
+      :hold(hold, _) => :held(hold)
     }
+
+    sprites.push(Sprite { depth, subject, span: run.span, cycles: run.cycles })
   }
 
   sprites.sort_by_int(sprite => sprite.span.first)
@@ -282,11 +306,11 @@ fn view_of(in_play: [Sprite], frame: Frame, canvas: Extent, edit ids: Map<Pictur
   claim is_view_of(
     result,
     ids.keys(),
-    in_play.any(sprite => not sprite.is_held),
+    in_play.any(sprite => sprite.subject is :shown(_)),
     on_canvas(layers_of(in_play, frame), canvas),
   )
 
-  is_pause = in_play.all(sprite => sprite.is_held)
+  is_pause = not in_play.any(sprite => sprite.subject is :shown(_))
   var layers = in_play.filter_map(sprite => sprite.layer_at(frame))
   prove identical(layers, layers_of(in_play, frame)) by { drawn_layers_are_due(in_play, frame) }
   layers.retain(layer => not layer.shape.stays_off(layer.at, layer.at, canvas))
@@ -314,11 +338,16 @@ fn Sprite.layer_at(self, frame: Frame) -> Layer? {
   claim result == @due(frame)
   claim never panics
 
-  age = frame - @span.first
-  if @cycles is some(cycles) and not cycles.is_on(age) { return none }
-  x = drifted(@show.from.x, @show.to.x, age, @span.size())
-  y = drifted(@show.from.y, @show.to.y, age, @span.size())
-  Layer { shape: @show.shape, at: Point { x, y } }
+  match @subject {
+    :shown(show) => {
+      age = frame - @span.first
+      if @cycles is some(cycles) and not cycles.is_on(age) { return none }
+      x = drifted(show.from.x, show.to.x, age, @span.size())
+      y = drifted(show.from.y, show.to.y, age, @span.size())
+      Layer { shape: show.shape, at: Point { x, y } }
+    }
+    :held(hold) => Layer { shape: hold.shape, at: hold.at }
+  }
 }
 
 // A drift would arrive on the frame after its last, so one that begins there carries on smoothly.
@@ -339,7 +368,8 @@ fn Sprite.next_change(self, frame: Frame) -> Frame {
   claim frame < result <= @span.end
   claim every later in frame..result { @due(later) == @due(frame) }
 
-  if @show.from != @show.to { return frame + 1 }
+  :shown(show) = @subject else return @span.end
+  if show.from != show.to { return frame + 1 }
   cycles = @cycles else return @span.end
   min(frame + cycles.frames_to_switch(frame - @span.first), @span.end)
 }

@@ -114,11 +114,12 @@ fn Group.describe(self, refresh: Rate) -> Text {
 }
 
 fn Group.asked_flicker(self) -> Flicker {
-  @first.action.show?.flicker else panic("only an action that flickers has a fault in its flicker")
+  @first.action.flicker() else panic("only an action that flickers has a fault in its flicker")
 }
 
 fn wrong_duration(action: Action, count: Frame, refresh: Rate) -> Text {
-  :time(_, allowed) = action.duration else panic("only a duration in milliseconds can miss")
+  :show(_, :time(_, allowed)) | :pause(:time(_, allowed)) =
+    action.kind else panic("only a duration in milliseconds can miss")
   "would last {ms(count * ticks_per_frame, refresh)} ({count.with_noun("frame", "frames")}), "
     + "which isn't within {margin(allowed, "ms")}"
 }

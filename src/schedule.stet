@@ -42,7 +42,7 @@ pub type Schedule { pub readonly refresh: Rate, pub readonly runs: List<Run> }
 
   // A flicker has the cycle whose rate is nearest.
   claim every run in @runs {
-    if run.event.action.show?.flicker is some(asked) {
+    if run.event.action.flicker() is some(asked) {
       run.cycles?.period == flicker.period_of(asked.rate, @refresh)
     }
   }
@@ -58,7 +58,7 @@ pub type Schedule { pub readonly refresh: Rate, pub readonly runs: List<Run> }
   }
 
 pub spec fn has_its_frames(run: Run) -> Bool {
-  if run.event.action.duration is :frames(count) {
+  if run.event.action.kind is :show(_, :frames(count)) | :pause(:frames(count)) {
     run.span.end - run.span.first == count
   } else {
     true
@@ -78,7 +78,9 @@ spec fn keeps_whole_frames(run: Run, grid: Grid) -> Bool {
   run.span.end - run.span.first == length / 1_000_000_000
 }
 
-spec fn drifts(run: Run) -> Bool { run.event.action.show is some(show) and show.from != show.to }
+spec fn drifts(run: Run) -> Bool {
+  run.event.action.kind is :show(show, _) and show.from != show.to
+}
 
 // Whether the run hasn't flickered off, this many frames after its first.
 spec fn is_on(run: Run, age: Int) -> Bool {
@@ -103,7 +105,7 @@ spec fn is_well_rounded(run: Run, refresh: Rate) -> Bool {
 }
 
 spec fn has_its_cycles(run: Run, refresh: Rate) -> Bool {
-  asked = run.event.action.show?.flicker else return run.cycles is none
+  asked = run.event.action.flicker() else return run.cycles is none
   run.cycles == flicker.cycles_of(asked.rate, run.event.length(), run.span.size(), refresh)
 }
 
@@ -112,17 +114,18 @@ spec fn is_honored(run: Run, refresh: Rate) -> Bool {
 }
 
 spec fn has_good_duration(run: Run, refresh: Rate) -> Bool {
+  // A hold is never a miss.
+  :show(_, duration) | :pause(duration) = run.event.action.kind else return true
   size = run.span.end - run.span.first
-  match run.event.action.duration {
+  match duration {
     :time(length, allowed) =>
       size >= 1 and tolerance.is_within(allowed, length.units, size * 1_000_000_000, refresh.units)
     :frames(count) => size == count
-    :block => true  // A hold is never a miss.
   }
 }
 
 spec fn has_good_rate(run: Run, refresh: Rate) -> Bool {
-  asked = run.event.action.show?.flicker else return run.cycles is none
+  asked = run.event.action.flicker() else return run.cycles is none
   period = run.cycles?.period else return false
   tolerance.is_within(asked.tolerance, asked.rate.units, refresh.units, period)
     and run.span.end - run.span.first > (period + 1) / 2
@@ -146,7 +149,7 @@ spec fn duration_misses(run: Run, refresh: Rate) -> [Miss] {
 
 spec fn flicker_misses(run: Run, refresh: Rate) -> [Miss] {
   if has_good_rate(run, refresh) { return [] }
-  asked = run.event.action.show?.flicker else return []
+  asked = run.event.action.flicker() else return []
   period = run.cycles?.period else return []
   is_rate_good = tolerance.is_within(asked.tolerance, asked.rate.units, refresh.units, period)
   [Miss { run, fault: if is_rate_good { :never_off(period) } else { :rate(period) } }]
@@ -240,9 +243,8 @@ fn run_of(event: Event, grid: Grid) -> Run {
   }
 
   span = Span { first, end }
-  cycles = event.action.show?.flicker.map(
-    asked => flicker.cycles_of(asked.rate, event.length(), span.size(), grid.refresh)
-  )
+  cycles = event.action.flicker()
+    .map(asked => flicker.cycles_of(asked.rate, event.length(), span.size(), grid.refresh))
   Run { event, span, cycles }
 }
 
@@ -277,11 +279,11 @@ fn duration_fault(run: Run, refresh: Rate) -> Fault? {
   claim (result is none) == has_good_duration(run, refresh)
   claim if result is some(fault) { duration_misses(run, refresh) == [Miss { run, fault }] }
 
+  :show(_, duration) | :pause(duration) = run.event.action.kind else return none
   size = run.span.size()
-  is_allowed = match run.event.action.duration {
+  is_allowed = match duration {
     :time(length, allowed) => allowed.allows_duration(length, size, refresh)
     :frames(count) => size == count
-    :block => return none
   }
 
   if size == 0 { return :no_frames }
@@ -290,11 +292,11 @@ fn duration_fault(run: Run, refresh: Rate) -> Fault? {
 }
 
 fn flicker_fault(run: Run, refresh: Rate) -> Fault? {
-  require (run.cycles is none) == (run.event.action.show?.flicker is none)
+  require (run.cycles is none) == (run.event.action.flicker() is none)
   claim (result is none) == has_good_rate(run, refresh)
   claim if result is some(fault) { flicker_misses(run, refresh) == [Miss { run, fault }] }
 
-  asked = try run.event.action.show?.flicker
+  asked = try run.event.action.flicker()
   period = try run.cycles?.period
   if not asked.tolerance.allows_rate(asked.rate, period, refresh) { return :rate(period) }
   if run.span.size() <= flicker.frames_on(period) { return :never_off(period) }
@@ -305,7 +307,7 @@ fn drift_fault(run: Run) -> Fault? {
   claim (result is none) == not is_still_drift(run)
   claim if result is some(fault) { drift_misses(run) == [Miss { run, fault }] }
 
-  show = try run.event.action.show
+  :show(show, _) = run.event.action.kind else return none
   if show.from == show.to or run.span.size() == 0 { return none }
 
   // Only the fastest flicker is off in its second frame. It's on again in its third, or never.

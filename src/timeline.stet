@@ -1,6 +1,6 @@
 // Unrolls a test's steps into events with exact times on one screen. Nothing is rounded here.
 import ./frames { Length, Rate, Time }
-import ./pattern { Action, AskedDuration, Hold, Step }
+import ./pattern { Action, AskedDuration, Step }
 
 // One run of an action.
 pub data Event { action: Frozen<Action>, start: Time, end: Time } where start <= end
@@ -22,11 +22,13 @@ pub spec fn exact_length(step: Step, refresh: Rate) -> Int {
   claim result >= 0
 
   match step {
-    :act(action) => exact_ticks(action.duration, refresh)
+    :act(action) => match action.kind {
+      :show(_, duration) | :pause(duration) => exact_ticks(duration, refresh)
+      :hold(_, block) => exact_length(block, refresh)
+    }
     :sequence(parts) => parts.sum(part => exact_length(part, refresh))
     :together(parts) => longest(parts, refresh)
     :repeat(count, body) => count * exact_length(body, refresh)
-    :hold(_, body) => exact_length(body, refresh)
   }
 }
 
@@ -34,7 +36,6 @@ spec fn exact_ticks(duration: AskedDuration, refresh: Rate) -> Int {
   match duration {
     :time(length, _) => length.units * refresh.units
     :frames(count) => count * 1_000_000_000
-    :block => 0
   }
 }
 
@@ -50,22 +51,22 @@ pub spec fn exact_count(step: Step) -> Int {
   claim result >= 0
 
   match step {
-    :act(_) => 1
+    :act(action) => if action.kind is :hold(_, block) { exact_count(block) + 1 } else { 1 }
     :sequence(parts) | :together(parts) => parts.sum(part => exact_count(part))
     :repeat(count, body) => count * exact_count(body)
-    :hold(_, body) => exact_count(body) + 1
   }
 }
 
 // Whether a step that begins at `start` calls for the event. All the parts of a `together` begin
 // when it does.
 pub spec fn is_due(step: Step, start: Int, refresh: Rate, event: Event) -> Bool {
-  claim if result and event.action.duration is :frames(count) {
+  claim if result and event.action.kind is :show(_, :frames(count)) | :pause(:frames(count)) {
     event.end == event.start + count * 1_000_000_000
   }
 
   match step {
-    :act(own) => own == event.action and event.spans(start, exact_length(step, refresh))
+    :act(own) => (own == event.action and event.spans(start, exact_length(step, refresh)))
+      or (own.kind is :hold(_, block) and is_due(block, start, refresh, event))
     :sequence(parts) => any i in 0..parts.size {
       is_due(parts[i], start + parts[..i].sum(done => exact_length(done, refresh)), refresh, event)
     }
@@ -73,23 +74,11 @@ pub spec fn is_due(step: Step, start: Int, refresh: Rate, event: Event) -> Bool 
     :repeat(count, body) => any run in 0..count {
       is_due(body, start + run * exact_length(body, refresh), refresh, event)
     }
-    :hold(hold, body) => is_due(body, start, refresh, event)
-      or (keeps_up(event.action, hold) and event.spans(start, exact_length(body, refresh)))
   }
 }
 
 spec fn Event.spans(self, start: Int, length: Int) -> Bool {
   @start == start and @end == start + length
-}
-
-// Whether the action is the hold's, with its shape still and unflickering.
-pub spec fn keeps_up(action: Action, hold: Hold) -> Bool {
-  action.is_hold()
-    and action.place == hold.place
-    and action.show is some(show)
-    and (show.name, show.shape) == (hold.name, hold.shape)
-    and (show.from, show.to) == (hold.at, hold.at)
-    and show.flicker is none
 }
 
 // Whether there's an event for everything that the step calls for.
@@ -126,7 +115,10 @@ fn length_of(step: Step, refresh: Rate) -> Time {
   claim if succeeds { result == exact_length(step, refresh) }
 
   match step {
-    :act(action) => within_a_day(ticks_of(action.duration, refresh), refresh)
+    :act(action) => match action.kind {
+      :show(_, duration) | :pause(duration) => within_a_day(ticks_of(duration, refresh), refresh)
+      :hold(_, block) => length_of(block, refresh)
+    }
     :sequence(parts) => {
       var total: Time = 0
       for part in parts {
@@ -148,7 +140,6 @@ fn length_of(step: Step, refresh: Rate) -> Time {
       most
     }
     :repeat(count, body) => within_a_day(i128(count) * length_of(body, refresh), refresh)
-    :hold(_, body) => length_of(body, refresh)
   }
 }
 
@@ -156,7 +147,6 @@ fn ticks_of(duration: AskedDuration, refresh: Rate) -> i128 {
   match duration {
     :time(length, _) => frames.ticks_in(length, refresh)
     :frames(count) => i128(count) * frames.ticks_per_frame
-    :block => panic("only a hold lasts as long as its block")
   }
 }
 
@@ -170,7 +160,10 @@ fn count_of(step: Step) -> EventCount {
   claim if succeeds { result == exact_count(step) }
 
   match step {
-    :act(_) => 1
+    :act(action) => match action.kind {
+      :show(_, _) | :pause(_) => 1
+      :hold(_, block) => EventCount.of(count_of(block) + 1) else fail TooManyEvents {}
+    }
     :sequence(parts) | :together(parts) => {
       var total: EventCount = 0
       for part in parts {
@@ -183,7 +176,6 @@ fn count_of(step: Step) -> EventCount {
       total = count.checked_mul(count_of(body)) else fail TooManyEvents {}
       EventCount.of(total) else fail TooManyEvents {}
     }
-    :hold(_, body) => EventCount.of(count_of(body) + 1) else fail TooManyEvents {}
   }
 }
 
@@ -200,7 +192,11 @@ fn add_events(step: Step, start: Time, refresh: Rate, edit events: List<Event>) 
   var end = start
   match step {
     :act(action) => {
-      end = Time(start + ticks_of(action.duration, refresh))
+      end = match action.kind {
+        :show(_, duration) | :pause(duration) => Time(start + ticks_of(duration, refresh))
+        :hold(_, block) => add_events(block, start, refresh, edit events)
+      }
+
       events.push(Event { action, start, end })
     }
     :sequence(parts) => for at, part in parts {
@@ -234,10 +230,6 @@ fn add_events(step: Step, start: Time, refresh: Rate, edit events: List<Event>) 
       }
 
       end = add_events(body, end, refresh, edit events)
-    }
-    :hold(hold, body) => {
-      end = add_events(body, start, refresh, edit events)
-      events.push(Event { action: Frozen.of(hold.action()), start, end })
     }
   }
 

@@ -1,23 +1,19 @@
-import ./pattern { Color, Extent, Place, Point, Shape }
+import ./pattern { Color, Extent, Hold, Place, Point, Shape }
 
 fn pause(line: Int, length: Length) -> Step {
   place = Place { line, column: 1 }
-  :act(Frozen.of(Action { place, duration: :time(length, :percent(5)), show: none }))
+  :act(Frozen.of(Action { place, kind: :pause(:time(length, :percent(5))) }))
 }
 
 fn pause_in_frames(count: Int) -> Step {
-  :act(Frozen.of(Action {
-    place: Place { line: 1, column: 1 },
-    duration: :frames(count),
-    show: none,
-  }))
+  :act(Frozen.of(Action { place: Place { line: 1, column: 1 }, kind: :pause(:frames(count)) }))
 }
 
 fn hold(line: Int, body: Step) -> Step {
   color = Color { red: 0, green: 0, blue: 0 }
   shape = Shape { form: :cross, extent: Extent { width: 1, height: 1 }, color }
-  place = Place { line, column: 1 }
-  :hold(Frozen.of(Hold { place, name: "fix", shape, at: Point { x: 0, y: 0 } }), body)
+  fix = Hold { name: "fix", shape, at: Point { x: 0, y: 0 } }
+  :act(Frozen.of(Action { place: Place { line, column: 1 }, kind: :hold(fix, body) }))
 }
 
 fn ms(time: Time) -> Text { frames.brief(frames.ms_of(time, 60)) }

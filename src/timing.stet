@@ -1,6 +1,7 @@
 // What was asked for beside what will play, for each event.
 import ./flicker
 import ./frames { Frame, Hz, Ms, Rate }
+import ./pattern { ActionKind }
 import ./schedule { Run, Schedule }
 
 pub data Row {
@@ -20,10 +21,8 @@ pub data FlickerTiming { rate_hz: Compared<Hz>, frames_on: Int, frames_off: Int 
 
 // Whether the row has what was asked of the run, and the frames that it gets.
 spec fn reports(row: Row, run: Run, refresh: Rate) -> Bool {
-  action = run.event.action
-  row.line == action.place.line
-    and row.shape == action.show?.name
-    and row.held == (if action.is_hold() { some(true) } else { none })
+  row.line == run.event.action.place.line
+    and reports_kind(row, run.event.action.kind)
     and row.first_frame == run.span.first
     and row.first_frame + row.frames == run.span.end
     and frames.is_ms_of(row.start_ms.requested, run.event.start, refresh)
@@ -33,8 +32,16 @@ spec fn reports(row: Row, run: Run, refresh: Rate) -> Bool {
     and reports_flicker(row.flicker, run, refresh)
 }
 
+spec fn reports_kind(row: Row, kind: ActionKind) -> Bool {
+  match kind {
+    :show(show, _) => row.shape == show.name and row.held is none
+    :pause(_) => row.shape is none and row.held is none
+    :hold(hold, _) => row.shape == hold.name and row.held == true
+  }
+}
+
 spec fn reports_flicker(told: FlickerTiming?, run: Run, refresh: Rate) -> Bool {
-  asked = run.event.action.show?.flicker else return told is none
+  asked = run.event.action.flicker() else return told is none
   period = run.cycles?.period else return false
   told is some(cycle)
     and cycle.rate_hz.requested == asked.rate
@@ -74,8 +81,12 @@ fn row_of(run: Run, refresh: Rate) -> Row {
   action = run.event.action
   Row {
     line: action.place.line,
-    shape: action.show?.name,
-    held: if action.is_hold() { true } else { none },
+    shape: match action.kind {
+      :show(show, _) => show.name
+      :pause(_) => none
+      :hold(hold, _) => hold.name
+    },
+    held: if action.kind is :hold(_, _) { true } else { none },
     first_frame: run.span.first,
     frames: run.span.size(),
     start_ms: Compared<Ms> {
@@ -91,7 +102,7 @@ fn row_of(run: Run, refresh: Rate) -> Row {
 }
 
 fn flicker_of(run: Run, refresh: Rate) -> FlickerTiming? {
-  asked = try run.event.action.show?.flicker
+  asked = try run.event.action.flicker()
   period = try run.cycles?.period
   frames_on = flicker.frames_on(period)
   rate_hz = Compared<Hz> { requested: asked.rate, actual: flicker.rate_of(period, refresh) }

@@ -3,8 +3,12 @@ part of reel
 
 spec fn is_sprite_of(sprite: Sprite, runs: [Run]) -> Bool {
   run = runs.get(sprite.depth) else return false
-  run.event.action.show == sprite.show
-    and run.event.action.is_hold() == sprite.is_held
+  is_same_subject = match sprite.subject {
+    :shown(show) => run.event.action.kind is :show(own, _) and own == show
+    :held(hold) => run.event.action.kind is :hold(own, _) and own == hold
+  }
+
+  is_same_subject
     and run.span == sprite.span
     and run.cycles == sprite.cycles
     and sprite.span.first < sprite.span.end
@@ -14,7 +18,7 @@ spec fn is_sprite_of(sprite: Sprite, runs: [Run]) -> Bool {
 spec fn are_sprites_of(sprites: [Sprite], runs: [Run]) -> Bool {
   (every sprite in sprites { is_sprite_of(sprite, runs) })
     and (every depth, run in runs {
-      run.event.action.show is none or any sprite in sprites { sprite.depth == depth }
+      run.event.action.kind is :pause(_) or any sprite in sprites { sprite.depth == depth }
     })
     and every i in 0..sprites.size, j in 0..i { sprites[i].depth != sprites[j].depth }
 }
@@ -38,7 +42,12 @@ spec fn is_numbered(ids: Map<Picture, Size>) -> Bool {
   every picture, id in ids { id < ids.size and ids.keys()[id] == picture }
 }
 
-spec fn Sprite.due(self, frame: Int) -> Layer? { layer_due(@show, @span, @cycles, frame) }
+spec fn Sprite.due(self, frame: Int) -> Layer? {
+  match @subject {
+    :shown(show) => shown_layer(show, @span, @cycles, frame)
+    :held(hold) => held_layer(hold, @span, frame)
+  }
+}
 
 spec fn layers_of(sprites: [Sprite], frame: Int) -> [Layer] {
   sprites.filter_map(sprite => sprite.due(frame))
@@ -124,7 +133,7 @@ proof fn cue_is_right(
   require is_view_of(
     cue.view,
     pictures,
-    in_play.any(sprite => not sprite.is_held),
+    in_play.any(sprite => sprite.subject is :shown(_)),
     on_canvas(layers_of(in_play, cue.span.first), canvas),
   )
   claim is_right(cue, pictures, runs, canvas)
