@@ -42,6 +42,9 @@ fn is_in_trial(event: Event) -> Bool {
   }
 }
 
+// An event's times alone, which are quicker to copy and sort than the event is.
+type Interval { start: Time, end: Time }
+
 // Returns the starts in order.
 fn trial_starts(events: [Event]) -> List<Time> {
   claim result.is_sorted()
@@ -49,13 +52,19 @@ fn trial_starts(events: [Event]) -> List<Time> {
     if is_in_trial(event) { is_unbroken(event, result) }
   }
 
-  var steps = events.filter(event => is_in_trial(event))
+  var steps = events.filter_map(event => {
+    if is_in_trial(event) { Interval { start: event.start, end: event.end } } else { none }
+  })
+
   steps.sort_by_int(step => step.start)
   var starts = List<Time>(), busy_until: Time = 0
   for at, step in steps {
     invariant starts.is_sorted() and starts.is_empty() == (at == 0)
     invariant every start in starts, i in at..steps.size { start <= steps[i].start }
-    invariant every done in steps[..at] { done.end <= busy_until and is_unbroken(done, starts) }
+    invariant every done in steps[..at] { done.end <= busy_until }
+    invariant every done in steps[..at], start in starts {
+      start <= done.start or start >= done.end + frames_between_trials * ticks_per_frame
+    }
 
     gap = step.start - busy_until
     if starts.is_empty() or gap >= frames_between_trials * ticks_per_frame {

@@ -69,9 +69,8 @@ fn groups_of(misses: [Miss]) -> List<Group> {
     invariant every done in misses[..at] { groups.has((done.run.event.action.place, done.fault)) }
     invariant groups.values().sum(group => group.count) == at
 
-    event = miss.run.event
-    first = Group { first: event, fault: miss.fault }
-    edit group = groups.get_or_insert((event.action.place, miss.fault), first)
+    (first, fault) = (miss.run.event, miss.fault)
+    edit group = groups.get_or_insert_by((first.action.place, fault), () => Group { first, fault })
     group.count += 1
   }
 
