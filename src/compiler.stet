@@ -1,10 +1,12 @@
 // Takes a test through every stage, from its steps to its playback list.
 import ./grid { Grid }
+import ./judge { Miss }
 import ./pattern { Color, Extent, Pattern, Place, overlaps }
 import ./planner { Shortage }
 import ./playlist { PictureBytes, Playlist, Screen }
 import ./reel { Picture }
-import ./schedule { Miss, Run, Schedule }
+import ./rounding { Run, is_on_nearest_frames }
+import ./schedule { Schedule }
 import ./timeline { TooLong, TooManyEvents }
 
 const bytes_per_pixel = 4
@@ -48,7 +50,7 @@ pub fn compile(pattern: Pattern, screen: Screen) -> Compiled {
   }
 
   claim if succeeds and pattern.rounding is :nearest {
-    every run in result.schedule.runs { schedule.is_on_nearest_frames(run) }
+    every run in result.schedule.runs { is_on_nearest_frames(run) }
   }
 
   // The list has every frame of the schedule once, in order, and each shows what's due in it.
@@ -85,11 +87,11 @@ pub fn compile(pattern: Pattern, screen: Screen) -> Compiled {
 
   // Timing is refused exactly when something misses, and the refusal has all of the misses.
   claim if timeline.events_of(pattern.steps, screen.refresh) returns all
-      and Grid.new(all, screen.refresh, pattern.rounding) returns rounding {
+      and Grid.new(all, screen.refresh, pattern.rounding) returns chosen {
     if fails Mistimed(refusal) {
-      refusal.misses == schedule.misses_on(rounding, all) and not refusal.misses.is_empty()
+      refusal.misses == schedule.misses_on(chosen, all) and not refusal.misses.is_empty()
     } else {
-      schedule.misses_on(rounding, all).is_empty()
+      schedule.misses_on(chosen, all).is_empty()
     }
   }
 
@@ -105,8 +107,8 @@ pub fn compile(pattern: Pattern, screen: Screen) -> Compiled {
   claim if fails Mistimed(refusal) {
     every miss in refusal.misses {
       timeline.is_due(pattern.steps, 0, screen.refresh, miss.run.event)
-        and schedule.is_true_miss(miss.run, screen.refresh)
-        and if pattern.rounding is :nearest { schedule.is_on_nearest_frames(miss.run) }
+        and judge.is_true_miss(miss.run, screen.refresh)
+        and if pattern.rounding is :nearest { is_on_nearest_frames(miss.run) }
     }
   }
 

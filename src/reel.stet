@@ -4,7 +4,8 @@ part proofs/reel
 import ./flicker { Cycles }
 import ./frames { Frame, Span }
 import ./pattern { Coordinate, Extent, Hold, Point, Shape, Show, overlaps }
-import ./schedule { Run, Schedule }
+import ./rounding { Run }
+import ./schedule { Schedule }
 
 pub data Layer { shape: Shape, at: Point }
 

@@ -2,9 +2,9 @@
 import ./compiler { Mistimed, NotLoadable }
 import ./flicker { Period }
 import ./frames { Frame, Rate, brief, ticks_per_frame }
+import ./judge { Fault, Miss }
 import ./pattern { Action, Flicker, Place }
 import ./playlist { Screen }
-import ./schedule { Fault, Miss }
 import ./timeline { Event }
 import ./tolerance { Tolerance }
 

@@ -1,3 +1,4 @@
+import ./judge { Fault }
 import ./samples { schedule_of }
 
 fn spans(steps: Str, refresh: Rate = 60) -> List<(Int, Int)> {

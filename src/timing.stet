@@ -2,7 +2,8 @@
 import ./flicker
 import ./frames { Frame, Hz, Ms, Rate }
 import ./pattern { ActionKind }
-import ./schedule { Run, Schedule }
+import ./rounding { Run }
+import ./schedule { Schedule }
 
 pub data Row {
   line: Int,
