@@ -1,4 +1,6 @@
 // Gives one event its frames, and its flicker's cycles. Whether they'll do is up to the judge.
+part proofs/rounding
+
 import ./flicker { Cycles }
 import ./frames { Rate, Span }
 import ./grid { Grid, is_unbroken, whole_frames_stay_whole }
@@ -15,17 +17,8 @@ pub fn run_of(event: Event, grid: Grid) -> Run {
   claim if grid.trial_starts.is_empty() { is_on_nearest_frames(result) }
   claim keeps_whole_frames(result, grid)
 
-  (first, end) = (grid.frame_of(event.start), grid.frame_of(event.end))
-
-  // This is why a step in frames gets that many: no trial begins during it, or soon after.
-  prove if (event.end - event.start) % 1_000_000_000 == 0
-      and is_unbroken(event, grid.trial_starts) {
-    end - first == (event.end - event.start) / 1_000_000_000
-  } by {
-    whole_frames_stay_whole(grid, event, (event.end - event.start) / 1_000_000_000)
-  }
-
-  span = Span { first, end }
+  proof whole_frames_are_kept(event, grid)
+  span = Span { first: grid.frame_of(event.start), end: grid.frame_of(event.end) }
   cycles = event.action.flicker()
     .map(asked => flicker.cycles_of(asked.rate, event.length(), span.size(), grid.refresh))
   Run { event, span, cycles }
@@ -40,12 +33,6 @@ pub spec fn is_well_rounded(run: Run, refresh: Rate) -> Bool {
 pub spec fn is_on_nearest_frames(run: Run) -> Bool {
   frames.is_nearest(run.span.first, run.event.start)
     and frames.is_nearest(run.span.end, run.event.end)
-}
-
-pub spec fn keeps_whole_frames(run: Run, grid: Grid) -> Bool {
-  length = run.event.end - run.event.start
-  if length % 1_000_000_000 != 0 or not is_unbroken(run.event, grid.trial_starts) { return true }
-  run.span.end - run.span.first == length / 1_000_000_000
 }
 
 pub spec fn has_its_cycles(run: Run, refresh: Rate) -> Bool {

@@ -1,4 +1,6 @@
 // Gives every event its frames on one screen, or says what that screen can't honor.
+part proofs/schedule
+
 import ./flicker
 import ./frames { Frame, Rate, Time }
 import ./grid { Grid, order_is_kept }
@@ -41,9 +43,7 @@ pub type Schedule { pub readonly refresh: Rate, pub readonly runs: List<Run> }
 
   // It takes two frames to see something move.
   claim every run in @runs {
-    if drifts(run) {
-      any later in 0..run.span.size(), age in 0..later { is_on(run, age) and is_on(run, later) }
-    }
+    if drifts(run) { is_on_twice(run) }
   }
 
 // Fails with every miss, and not just the first.
@@ -80,12 +80,8 @@ pub fn Schedule.new(events: [Event], grid: Grid) -> Schedule {
   if not misses.is_empty() { fail NotHonored { misses } }
   if runs.any(run => run.span.size() == 0) { panic("a hold has frames if all of its steps do") }
 
-  // A drift is on in its first frame, and isn't still, so it's on in a later one too.
-  prove every run in runs { is_on(run, 0) and not is_still_drift(run) }
-  prove every a in runs, b in runs { are_in_order(a, b) } by {
-    runs_are_in_order(a.event, b.event, grid)
-  }
-
+  proof runs_are_in_order(runs, grid)
+  proof drifts_are_seen_twice(runs, grid)
   Schedule { refresh: grid.refresh, runs }
 }
 
@@ -119,18 +115,13 @@ pub spec fn has_its_frames(run: Run) -> Bool {
   }
 }
 
+spec fn is_on_twice(run: Run) -> Bool {
+  any later in 0..run.span.size(), age in 0..later { is_on(run, age) and is_on(run, later) }
+}
+
 spec fn are_in_order(a: Run, b: Run) -> Bool {
   (if a.event.start <= b.event.start { a.span.first <= b.span.first })
     and (if a.event.start <= b.event.end { a.span.first <= b.span.end })
     and (if a.event.end <= b.event.start { a.span.end <= b.span.first })
     and (if a.event.end <= b.event.end { a.span.end <= b.span.end })
-}
-
-proof fn runs_are_in_order(a: Event, b: Event, grid: Grid) {
-  claim are_in_order(run_of(a, grid), run_of(b, grid))
-
-  if a.start <= b.start { order_is_kept(grid, a.start, b.start) }
-  if a.start <= b.end { order_is_kept(grid, a.start, b.end) }
-  if a.end <= b.start { order_is_kept(grid, a.end, b.start) }
-  if a.end <= b.end { order_is_kept(grid, a.end, b.end) }
 }
