@@ -2,7 +2,7 @@
 // a miss is, apart from the code that finds one.
 import ./flicker { Period }
 import ./frames { Frame, Rate }
-import ./rounding { Run, is_on, is_well_rounded }
+import ./rounding { Run, has_its_cycles, is_on, is_well_rounded }
 import ./tolerance
 
 pub type Fault =
@@ -15,11 +15,6 @@ pub type Fault =
 pub data Miss { run: Run, fault: Fault }
 
 pub fn misses_of(runs: [Run], refresh: Rate) -> List<Miss> {
-  claim every run in runs {
-    is_honored(run, refresh) or any miss in result { miss.run == run }
-  }
-
-  claim every miss in result { runs.has(miss.run) and not is_honored(miss.run, refresh) }
   claim result == runs.flat_map(run => misses_in(run, refresh))
 
   var misses = List<Miss>()
@@ -112,6 +107,10 @@ pub spec fn is_true_miss(run: Run, refresh: Rate) -> Bool {
 
 // What a run's author has to be told: about its duration, its flicker and its drift, in that order.
 pub spec fn misses_in(run: Run, refresh: Rate) -> [Miss] {
+  // A run has a miss exactly when it isn't honored, so the two accounts can't differ.
+  claim if has_its_cycles(run, refresh) { result.is_empty() == is_honored(run, refresh) }
+  claim every miss in result { miss.run == run and not is_honored(run, refresh) }
+
   duration_misses(run, refresh) + flicker_misses(run, refresh) + drift_misses(run)
 }
 

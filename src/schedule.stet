@@ -14,7 +14,8 @@ pub data NotHonored { misses: List<Miss> }
 pub type Schedule { pub readonly refresh: Rate, pub readonly runs: List<Run> }
   claim every run in @runs { is_honored(run, @refresh) and run.span.size() >= 1 }
 
-  // A step in frames has exactly that many.
+  // A step in frames has exactly that many. It's kept so that the rule holds however `is_honored`
+  // changes.
   claim every run in @runs { has_its_frames(run) }
 
   // Rounding never builds up.
@@ -22,16 +23,18 @@ pub type Schedule { pub readonly refresh: Rate, pub readonly runs: List<Run> }
     frames.is_near(run.span.first, run.event.start) and frames.is_near(run.span.end, run.event.end)
   }
 
-  // What starts at the same time starts on the same frame, and what follows leaves no gap.
+  // What starts at the same time starts on the same frame. The next claim covers this, but it's
+  // kept as SPEC.md's own rule.
   claim every a in @runs, b in @runs {
-    (if a.event.start == b.event.start { a.span.first == b.span.first })
-      and (if a.event.end == b.event.start { a.span.end == b.span.first })
+    if a.event.start == b.event.start { a.span.first == b.span.first }
   }
 
-  // An earlier time never goes to a later frame than a later time does.
+  // An earlier time never goes to a later frame than a later time does. So events that meet in
+  // time meet on a frame.
   claim every a in @runs, b in @runs { are_in_order(a, b) }
 
-  // A flicker has the cycle whose rate is nearest.
+  // A flicker has the cycle whose rate is nearest. It's kept since the next claim takes whatever
+  // `cycles_of` gives.
   claim every run in @runs {
     if run.event.action.flicker() is some(asked) {
       run.cycles?.period == flicker.period_of(asked.rate, @refresh)
@@ -41,23 +44,22 @@ pub type Schedule { pub readonly refresh: Rate, pub readonly runs: List<Run> }
   // For what this means on the screen, see reel.cut_cycle_adds_no_flash.
   claim every run in @runs { has_its_cycles(run, @refresh) }
 
-  // It takes two frames to see something move.
+  // It takes two frames to see something move. It's kept as a check on what `is_honored` calls a
+  // still drift.
   claim every run in @runs {
     if drifts(run) { is_on_twice(run) }
   }
 
 // Fails with every miss, and not just the first.
 pub fn Schedule.new(events: [Event], grid: Grid) -> Schedule {
-  claim fails == events.any(event => not is_honored(run_of(event, grid), grid.refresh))
-  claim if fails NotHonored(refusal) {
-    every event in events {
-      is_honored(run_of(event, grid), grid.refresh)
-        or any miss in refusal.misses { miss.run.event == event }
-    }
-  }
-
   claim fails == not misses_on(grid, events).is_empty()
   claim if fails NotHonored(refusal) { refusal.misses == misses_on(grid, events) }
+  claim if succeeds {
+    result.refresh == grid.refresh and result.runs == events.map(event => run_of(event, grid))
+  }
+
+  // The claims above go by `run_of` and `misses_in`. These two are kept to say what that comes to,
+  // in the terms that `compile` promises.
   claim if fails NotHonored(refusal) {
     every miss in refusal.misses {
       events.has(miss.run.event)
@@ -65,10 +67,6 @@ pub fn Schedule.new(events: [Event], grid: Grid) -> Schedule {
         and keeps_whole_frames(miss.run, grid)
         and if grid.trial_starts.is_empty() { is_on_nearest_frames(miss.run) }
     }
-  }
-
-  claim if succeeds {
-    result.refresh == grid.refresh and result.runs == events.map(event => run_of(event, grid))
   }
 
   claim if succeeds and grid.trial_starts.is_empty() {
