@@ -288,8 +288,8 @@ fn can_play(stretches: [Stretch], capacity: Int, extra: Int = 0) -> Bool {
   var choices: Set<List<Int>> = Set.of([List<Int>()])
   for at, stretch in reverse stretches {
     ids = stretch.pictures.map(picture => pictures.find(picture) else panic("they're all listed"))
-    held = choices.map(later => Set.of(later + ids).keys().sorted())
-    choices = Set.of(held.filter(choice => choice.size <= capacity))
+    loaded = choices.map(later => Set.of(later + ids).keys().sorted())
+    choices = Set.of(loaded.filter(choice => choice.size <= capacity))
     for _ in 0..min(capacity, stretch.loads + if at == stretches.size - 1 { extra } else { 0 }) {
       choices = Set.of(choices.keys().flat_map(with_one_loaded))
     }

@@ -76,7 +76,7 @@ pub fn plan(reel: Reel, screen: Screen, picture_bytes: PictureBytes) -> Playlist
   for at, cue in reel.cues {
     // If any plan could play the cues, what has been loaded so far still can.
     invariant planner.current == pauses_in(reel.cues[..at]) and planner.is_on_course(0)
-    invariant planner.holds_stretch(reel.cues[..at])
+    invariant planner.has_stretch_loaded(reel.cues[..at])
 
     stretch = stretches[planner.current]
     spec before = planner

@@ -114,15 +114,15 @@ type Trial { needed: Pictures, blanks: u8, pause: PauseFrames, kept_up: PictureI
 
 // Tries everything that the memory could hold in each stretch.
 fn is_possible(trials: [Trial], capacity: Capacity, speed: Speed) -> Bool {
-  fitting = List.filled_by(32, bits => u8(bits)).filter(held => held.count_ones() <= capacity)
+  fitting = List.filled_by(32, bits => u8(bits)).filter(loaded => loaded.count_ones() <= capacity)
   var possible = copy fitting
   for trial in trials {
     loads = speed.loads[trial.pause]
     on_screen: u8 = if trial.kept_up is some(picture) { u8(1) << picture } else { 0 }
-    ready = possible.filter(held => ((trial.needed | on_screen) & ~held) == 0)
+    ready = possible.filter(loaded => ((trial.needed | on_screen) & ~loaded) == 0)
     if ready.is_empty() { return false }
     possible = fitting.filter(next => {
-      (on_screen & ~next) == 0 and ready.any(held => (next & ~held).count_ones() <= loads)
+      (on_screen & ~next) == 0 and ready.any(loaded => (next & ~loaded).count_ones() <= loads)
     })
   }
 
@@ -160,7 +160,7 @@ test "a test is refused only if no plan could play it" (
 }
 
 // Generated lists mostly have a stretch that's too large, which hides the planner's choices.
-test "the same holds where every stretch fits, and time is short" {
+test "a plan is found if one exists, where every stretch fits and time is short" {
   var rng = random.new(1)
   speed = each(Speed.all)
   longest_pause = speed.loads.count(loads => loads <= 2) - 1  // It has time for two loads at most.
@@ -176,7 +176,7 @@ test "the same holds where every stretch fits, and time is short" {
   }
 }
 
-test "the same holds where pauses keep pictures up" {
+test "a plan is found if one exists, where pauses keep pictures up" {
   var rng = random.new(2)
   speed = each(Speed.all)
   for _ in 0..3000 {

@@ -240,12 +240,12 @@ pub fn reel_of(schedule: Schedule, canvas: Extent) -> Reel {
     invariant covers(cues, frame) and every cue in cues { is_right(cue, ids.keys(), runs, canvas) }
 
     invariant every i in entered..sprites.size { sprites[i].span.first >= frame }
-    invariant holds_entered(in_play, sprites, entered, frame)
+    invariant tracks_entered(in_play, sprites, entered, frame)
 
     in_play.retain(sprite => sprite.span.end > frame)
     while sprites.get(entered) is some(sprite) and sprite.span.first == frame {
       invariant every i in 0..entered { sprites[i].span.first <= frame }
-      invariant holds_entered(in_play, sprites, entered, frame)
+      invariant tracks_entered(in_play, sprites, entered, frame)
       invariant every other in in_play { other.span.end > frame }
 
       in_play.insert(in_play.partition_point(other => other.depth < sprite.depth), sprite)

@@ -62,7 +62,7 @@ test "steady rounding gives every flash its six frames at 59.94 Hz" {
   expect steady[1998].0 == 35_928  // That's 599.4 s, at 59.94 Hz.
 }
 
-test "steady rounding holds a pause to its tolerance too" {
+test "steady rounding refuses a pause that misses its tolerance" {
   expect faults("rounding steady repeat 2 \{ show a for 25ms within 10ms pause 100ms }") == []
   expect faults("rounding steady repeat 3 \{ show a for 25ms within 10ms pause 100ms }")
     == [:duration(5)]

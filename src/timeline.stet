@@ -10,7 +10,7 @@ pub fn Event.length(self) -> Time { @end - @start }
 // The test would last more than 24 hours.
 pub data TooLong {}
 
-// The test would have over ten million events. They're all held in memory, with a row for each.
+// The test would have over ten million events. They're all in memory, with a row for each.
 pub data TooManyEvents {}
 
 const day: Length = 86_400_000

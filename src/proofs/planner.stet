@@ -59,7 +59,7 @@ proof fn needs_are_counted(after: [Need], cues: [Cue], stretch: Int, never_neede
     needed_pictures_are_shown(cues, stretch, stretch, need.picture)
   }
 
-  lacking_and_held_fit(after, [], shown, never_needed)
+  lacking_and_loaded_fit(after, [], shown, never_needed)
   pictures = after.map(need => need.picture)
   prove every picture in shown { pictures.has(picture) } by {
     needed_pictures_are_shown(cues, stretch, stretch, picture)
@@ -162,7 +162,7 @@ spec fn Planner.need_of(self, picture: Size) -> Int {
   next_need(@cues, @current, picture) else @never_needed
 }
 
-// Whether the two heaps hold what the comments on Planner say.
+// Whether the two heaps have what the comments on Planner say.
 spec fn Planner.knows_needs(self) -> Bool {
   (missing, replaceable) = (@missing.items(), @replaceable.items())
   @current < @never_needed
@@ -187,7 +187,7 @@ spec fn Planner.needs_screen(self) -> Bool {
 }
 
 // Whether every picture that the current stretch has shown so far is still loaded.
-spec fn Planner.holds_stretch(self, played: [Cue]) -> Bool {
+spec fn Planner.has_stretch_loaded(self, played: [Cue]) -> Bool {
   every picture: Size {
     if next_need(played, @current, picture) is not none { @list.is_loaded(picture) }
   }
@@ -268,28 +268,28 @@ proof fn pause_keeps_course(before: Planner, after: Planner, at: Size, needs: [N
   }
 }
 
-proof fn lacking_and_held_fit(missing: [Need], held: [Size], shown: [Size], last: Int) {
-  require held.all_distinct(picture => picture), every picture in held { shown.has(picture) }
+proof fn lacking_and_loaded_fit(missing: [Need], loaded: [Size], shown: [Size], last: Int) {
+  require loaded.all_distinct(picture => picture), every picture in loaded { shown.has(picture) }
   require every need in missing {
     missing.count_of(need) == 1
-      and not held.has(need.picture)
+      and not loaded.has(need.picture)
       and (need.stretch > last or shown.has(need.picture))
   }
 
   require every a in missing, b in missing { a.picture != b.picture or a == b }
-  claim missing.count(need => need.stretch <= last) + held.size <= shown.size
+  claim missing.count(need => need.stretch <= last) + loaded.size <= shown.size
   decreases missing.size
 
   if missing.last() is some(need) {
     rest = missing[..missing.size - 1]
-    lacking_and_held_fit(
+    lacking_and_loaded_fit(
       rest,
-      if need.stretch <= last { held + [need.picture] } else { held },
+      if need.stretch <= last { loaded + [need.picture] } else { loaded },
       shown,
       last,
     )
   } else {
-    pigeonhole(held, picture => picture, shown)
+    pigeonhole(loaded, picture => picture, shown)
   }
 }
 
@@ -316,7 +316,7 @@ proof fn nothing_to_gain(planner: Planner, wanted: Need, last: Int) {
   // The missing pictures are shown in those stretches too, besides all those that are loaded.
   prove every need in missing { need.stretch > last or shown.has(need.picture) }
 
-  lacking_and_held_fit(missing, planner.list.slots, shown, last)
+  lacking_and_loaded_fit(missing, planner.list.slots, shown, last)
 }
 
 // So it's safe to stop once no load would bring a sooner picture in.

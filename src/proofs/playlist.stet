@@ -3,7 +3,7 @@
 part of playlist
 
 // Returns a slot that holds the picture, among the first `count`, or else -1.
-spec fn slot_holding(entries: [Entry], picture: Size, count: Int) -> Int {
+spec fn slot_with(entries: [Entry], picture: Size, count: Int) -> Int {
   claim result == -1 or (0 <= result < count and last_loaded(entries, result) == picture)
   claim every slot in 0..count {
     if last_loaded(entries, slot) == picture { result >= 0 }
@@ -15,7 +15,7 @@ spec fn slot_holding(entries: [Entry], picture: Size, count: Int) -> Int {
   if last_loaded(entries, count - 1) == picture {
     count - 1
   } else {
-    slot_holding(entries, picture, count - 1)
+    slot_with(entries, picture, count - 1)
   }
 }
 
@@ -68,16 +68,16 @@ proof fn shown_picture_stays(
   }
 }
 
-spec fn is_held(entries: [Entry], picture: Size, capacity: Int) -> Bool {
+spec fn is_in_memory(entries: [Entry], picture: Size, capacity: Int) -> Bool {
   any slot in 0..capacity { last_loaded(entries, slot) == picture }
 }
 
-proof fn held_pictures_fit(entries: [Entry], pictures: [Size], capacity: Int) {
+proof fn pictures_in_memory_fit(entries: [Entry], pictures: [Size], capacity: Int) {
   require capacity >= 0, pictures.all_distinct(picture => picture)
-  require every picture in pictures { is_held(entries, picture, capacity) }
+  require every picture in pictures { is_in_memory(entries, picture, capacity) }
   claim pictures.size <= capacity
 
-  pigeonhole_in_range(pictures, picture => slot_holding(entries, picture, capacity), 0, capacity)
+  pigeonhole_in_range(pictures, picture => slot_with(entries, picture, capacity), 0, capacity)
 }
 
 // How many more loads the current pause has time for.
@@ -118,7 +118,7 @@ proof fn each_takes_a_load(
   require pictures.all_distinct(picture => picture)
   require every picture in pictures {
     pictures_in(cues, first, last).has(picture)
-      or (pauses_in(cues) <= last and is_held(entries, picture, capacity))
+      or (pauses_in(cues) <= last and is_in_memory(entries, picture, capacity))
   }
 
   claim pictures.size
@@ -128,13 +128,13 @@ proof fn each_takes_a_load(
   decreases entries.size
 
   if pauses_in(cues) <= first {
-    prove every picture in pictures { is_held(entries, picture, capacity) } by {
+    prove every picture in pictures { is_in_memory(entries, picture, capacity) } by {
       if pictures_in(cues, first, last).has(picture) {
         shown_picture_stays(entries, screen, picture_bytes, picture, first, last)
       }
     }
 
-    held_pictures_fit(entries, pictures, capacity)
+    pictures_in_memory_fit(entries, pictures, capacity)
     return
   }
 

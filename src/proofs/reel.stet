@@ -28,7 +28,7 @@ spec fn is_back_to_front(sprites: [Sprite]) -> Bool {
 }
 
 // Whether `in_play` has only sprites that have entered, and all of those that haven't ended.
-spec fn holds_entered(in_play: [Sprite], sprites: [Sprite], entered: Int, frame: Int) -> Bool {
+spec fn tracks_entered(in_play: [Sprite], sprites: [Sprite], entered: Int, frame: Int) -> Bool {
   0 <= entered <= sprites.size
     and is_back_to_front(in_play)
     and (every sprite in in_play {
@@ -123,7 +123,7 @@ proof fn cue_is_right(
   runs: [Run],
   canvas: Extent,
 ) {
-  require are_sprites_of(sprites, runs), holds_entered(in_play, sprites, entered, cue.span.first)
+  require are_sprites_of(sprites, runs), tracks_entered(in_play, sprites, entered, cue.span.first)
   require every i in entered..sprites.size { sprites[i].span.first >= cue.span.end }
   require every sprite in in_play {
     sprite.span.first <= cue.span.first < sprite.span.end
