@@ -7,16 +7,14 @@ pub type Slack = amount(Int) | percent(Int)
 
 pub data Look { name: Text, form: Text, width: Int, height: Int, color: Text }
 
-// `look` is none for a pause, and `rate` is 0 for a steady shape. A hold's `length` is left to the
-// model. It counts frames if the step is in frames.
+// The duration that a show or a pause is written with.
+pub type Asked = micros(Int, Slack) | frames(Int)
+
+// `look` is none for a pause, and `rate` is 0 unless the shape flickers.
 pub data Act {
   line: Int,
   column: Int,
   look: Look?,
-  is_held: Bool = false,
-  is_in_frames: Bool = false,
-  length: Int,
-  slack: Slack,
   from: (Int, Int) = (0, 0),
   to: (Int, Int) = (0, 0),
   rate: Int = 0,
@@ -24,7 +22,7 @@ pub data Act {
 }
 
 pub type Node =
-  | act(Act)
+  | act(Act, Asked)
   | sequence(List<Node>)
   | together(List<Node>)
   | repeat(Int, Node)
@@ -148,8 +146,6 @@ pub fn Act.title(self) -> Text {
   if @look is some(look) { "show {look.name}" } else { "pause" }
 }
 
-pub fn Act.is_show(self) -> Bool { @look is not none and not @is_held }
-
 // Steps often share a line. How the words are laid out never changes what they mean.
 fn Author.write(edit self, text: Str) {
   @source.add(text + [" ", " ", "\t", "  "][@rng.below(4)])
@@ -204,7 +200,7 @@ fn Author.step(edit self, depth: Int) -> Node {
   }
 
   match if depth == 0 { 0 } else { @rng.below(5) } {
-    0 | 1 => :act(@act(is_pause: @one_in(if @extras.has_holds { 2 } else { 4 })))
+    0 | 1 => @act(is_pause: @one_in(if @extras.has_holds { 2 } else { 4 }))
     2 => :sequence(@block("sequence", @rng.between(2, 3), depth))
     3 => :together(@block("together", @rng.between(2, 3), depth))
     else => {
@@ -221,8 +217,8 @@ fn Author.trial(edit self) -> Node {
   }
 
   shows = if @extras.has_holds { @rng.between(0, 2) } else { @rng.between(1, 3) }
-  var parts = List.filled_by(shows, _ => Node.act(@act(is_pause: false)))
-  parts.push(:act(@act(is_pause: true)))
+  var parts = List.filled_by(shows, _ => @act(is_pause: false))
+  parts.push(@act(is_pause: true))
   :sequence(parts)
 }
 
@@ -237,8 +233,7 @@ fn Author.open_hold(edit self) -> Act {
   }
 
   @write("\{")
-  (slack, rate_slack) = (@slack, @rate_slack)
-  Act { line, column, look, is_held: true, length: 0, slack, from: at, to: at, rate_slack }
+  Act { line, column, look, from: at, to: at, rate_slack: @rate_slack }
 }
 
 fn Author.close_hold(edit self, hold: Act, parts: List<Node>) -> Node {
@@ -253,23 +248,12 @@ fn Author.block(edit self, heading: Str, count: Int, depth: Int) -> List<Node> {
   parts
 }
 
-const frame_units: List<Text> = ["frame", "frames", " frame", " frames"]
-
-fn Author.act(edit self, is_pause: Bool) -> Act {
+fn Author.act(edit self, is_pause: Bool) -> Node {
   (line, column) = (@line, @source.size - @line_start + 1)
   look = if is_pause { none } else { @rng.choice(@looks) }
-  is_in_frames = @extras.has_frames and @one_in(2)
-  length = if is_in_frames {
-    @rng.between(1, if @one_in(2) { 3 } else { 12 })
-  } else {
-    @number(if @kind is :trials { 40 } else { 5 }, 204)
-  }
-
-  @write(if look is some(shown) { "show {shown.name} for" } else { "pause" })
-  @write(if is_in_frames { "{length}{frame_units[@rng.below(4)]}" } else { "{short(length)}ms" })
-  slack: Slack = if is_in_frames { :amount(0) } else { @own_slack(44, "ms") else @slack }
-  var act = Act { line, column, look, is_in_frames, length, slack, rate_slack: @rate_slack }
-  if look is none { return act }
+  asked = @duration(if look is some(shown) { "show {shown.name} for" } else { "pause" })
+  var act = Act { line, column, look, rate_slack: @rate_slack }
+  if look is none { return :act(act, asked) }
   if @one_in(2) {
     act.from = if @kind is :edges { @far_point() } else { (@rng.below(2), -@rng.below(2)) }
     @write("at {act.from.0},{act.from.1}")
@@ -287,7 +271,24 @@ fn Author.act(edit self, is_pause: Bool) -> Act {
     act.rate_slack = @own_slack(10, "Hz") else @rate_slack
   }
 
-  act
+  :act(act, asked)
+}
+
+const frame_units: List<Text> = ["frame", "frames", " frame", " frames"]
+
+// Draws a duration, and writes it after the words that lead up to it.
+fn Author.duration(edit self, lead: Str) -> Asked {
+  if @extras.has_frames and @one_in(2) {
+    count = @rng.between(1, if @one_in(2) { 3 } else { 12 })
+    @write(lead)
+    @write("{count}{frame_units[@rng.below(4)]}")
+    return :frames(count)
+  }
+
+  micros = @number(if @kind is :trials { 40 } else { 5 }, 204)
+  @write(lead)
+  @write("{short(micros)}ms")
+  :micros(micros, @own_slack(44, "ms") else @slack)
 }
 
 fn Author.far_point(edit self) -> (Int, Int) { (@rng.between(-10, 10), @rng.between(-10, 10)) }

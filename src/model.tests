@@ -4,7 +4,7 @@
 // frame. The model's own times are in those.
 import json
 import server/scenarios { CommandResult, run_command, write_file }
-import ./cases { Act, Case, Extras, Kind, Look, Node, Slack, short }
+import ./cases { Act, Asked, Case, Extras, Kind, Look, Node, Slack, short }
 import ./export { Document, Figure }
 import ./frames { Hz, Ms }
 import ./model_text { Totals, counted }
@@ -14,6 +14,7 @@ import ./timing { Compared, FlickerTiming, Row }
 // A hold is listed before its steps, and `inner` counts them.
 type Timed {
   act: Act,
+  asked: Asked?,  // none for a hold
   start: Int,
   length: Int,
   inner: Int = 0,
@@ -22,6 +23,10 @@ type Timed {
   period: Int = 0,
   flashes_asked: Int = 0,
 }
+
+fn Timed.is_hold(self) -> Bool { @asked is none }
+
+fn Timed.is_show(self) -> Bool { @act.look is not none and not @is_hold() }
 
 // What's on the screen in one frame.
 type Seen { is_pause: Bool, figures: List<Figure> }
@@ -40,10 +45,14 @@ const billion = 1_000_000_000
 fn unroll(node: Node, start: Int, refresh: Int, edit all: List<Timed>) -> Int {
   var end = start
   match node {
-    :act(act) => {
-      length = act.length * if act.is_in_frames { billion } else { refresh }
+    :act(act, asked) => {
+      length = match asked {
+        :micros(micros, _) => micros * refresh
+        :frames(count) => count * billion
+      }
+
       end += length
-      all.push(Timed { act, start, length })
+      all.push(Timed { act, asked, start, length })
     }
     :sequence(parts) => for part in parts { end = unroll(part, end, refresh, edit all) }
     :together(parts) => for part in parts { end = max(end, unroll(part, start, refresh, edit all)) }
@@ -51,7 +60,7 @@ fn unroll(node: Node, start: Int, refresh: Int, edit all: List<Timed>) -> Int {
     :hold(act, body) => {
       var inner = List<Timed>()
       end = unroll(body, start, refresh, edit inner)
-      all.push(Timed { act, start, length: end - start, inner: inner.size })
+      all.push(Timed { act, asked: none, start, length: end - start, inner: inner.size })
       all.append(inner)
     }
   }
@@ -75,9 +84,10 @@ fn is_off_canvas(act: Act, case: Case) -> Bool {
 // A trial is made of shows, pauses in frames, and pauses of under two frames. It begins with one
 // that comes at least two frames after the end of every earlier one.
 fn trial_starts(all: [Timed]) -> List<Int> {
-  steps = all.filter(timed => not timed.act.is_held)
-  parts =
-    steps.filter(step => step.act.is_show() or step.act.is_in_frames or step.length < 2 * billion)
+  steps = all.filter(timed => not timed.is_hold())
+  parts = steps.filter(
+    step => step.is_show() or step.asked is some(:frames(_)) or step.length < 2 * billion
+  )
   parts.map(part => part.start).filter(start => {
     parts.all(other => other.start >= start or start - other.start - other.length >= 2 * billion)
   })
@@ -123,7 +133,9 @@ fn expect_shapes_held(all: [Timed], seen: [Seen], case: Case) {
 
 // Whatever the rounding, a step in frames gets that many, even in a test that's refused.
 fn expect_frames_kept(all: [Timed]) {
-  expect all.all(timed => not timed.act.is_in_frames or timed.end - timed.first == timed.act.length)
+  for timed in all {
+    if timed.asked is some(:frames(count)) { expect timed.end - timed.first == count }
+  }
 }
 
 fn nearest(numerator: Int, denominator: Int) -> Int {
@@ -170,15 +182,14 @@ fn Timed.duration_problem(self, refresh: Int) -> Text? {
     return "{asked} gets no frames, as a frame lasts {short(nearest(billion, refresh))} ms"
   }
 
-  is_missed = if @act.is_in_frames {
-    size != @act.length
-  } else {
-    is_too_far(size * billion, refresh, @act.length, @act.slack)
+  (is_missed, slack) = match try @asked {
+    :micros(micros, own) => (is_too_far(size * billion, refresh, micros, own), own)
+    :frames(count) => (size != count, Slack.amount(0))
   }
 
   if not is_missed { return none }
   "{asked} would last {short(nearest(size * billion, refresh))} ms ({counted(size, "frame")}), "
-    + "which isn't within {@act.slack.text("ms")}"
+    + "which isn't within {slack.text("ms")}"
 }
 
 fn Timed.flicker_problem(self, refresh: Int) -> Text? {
@@ -209,7 +220,7 @@ fn Timed.drift_problem(self) -> Text? {
 }
 
 fn Timed.problems(self, refresh: Int) -> List<Text> {
-  if @act.is_held { return [] }
+  if @is_hold() { return [] }
   problems = [@duration_problem(refresh), @flicker_problem(refresh), @drift_problem()]
   problems.filter_map(problem => problem)
 }
@@ -240,7 +251,7 @@ fn expected_in(frame: Int, drawn: [Timed], case: Case) -> Seen {
   in_play = drawn.filter(timed => timed.act.look is not none and timed.first <= frame < timed.end)
   lit = in_play.filter(timed => not timed.is_off(frame))
   Seen {
-    is_pause: not in_play.any(timed => timed.act.is_show()),
+    is_pause: not in_play.any(timed => timed.is_show()),
     figures: lit.filter_map(timed => timed.figure_in(frame, case)),
   }
 }
@@ -305,9 +316,9 @@ fn with_one_loaded(choice: List<Int>) -> List<List<Int>> {
 }
 
 fn Stretch.message(self, all: [Timed], text: Str) -> Text {
-  opener = all.first_where(timed => timed.act.is_show() and timed.first == @first)
-    else all.first_where(timed => timed.act.is_held and timed.first == @first)
-    else all.first_where(timed => timed.act.is_held and timed.end == @first)
+  opener = all.first_where(timed => timed.is_show() and timed.first == @first)
+    else all.first_where(timed => timed.is_hold() and timed.first == @first)
+    else all.first_where(timed => timed.is_hold() and timed.end == @first)
     else panic("something happens where a stretch begins")
   "t.vt:{opener.act.line}:{opener.act.column}: {text}\n"
 }
@@ -403,7 +414,7 @@ fn Timed.row(self, refresh: Int) -> Row {
   Row {
     line: @act.line,
     shape: @act.look?.name,
-    held: if @act.is_held { true } else { none },
+    held: if @is_hold() { true } else { none },
     first_frame: @first,
     frames: @end - @first,
     start_ms: compared(@start, @first, refresh),
@@ -429,10 +440,10 @@ pub fn compare(kind: Kind, extras: Extras, seed: Int) -> Outcome {
   frame_count = all.map(timed => timed.end).max() else 0
   write_file("t.vt", case.source)
   answer = run_command("t.vt {case.options()} --json")
-  if all.first_where(timed => is_off_canvas(timed.act, case))?.act is some(act) {
-    verb = if act.is_held { "hold" } else { "show" }
+  if all.first_where(timed => is_off_canvas(timed.act, case)) is some(off) {
+    verb = if off.is_hold() { "hold" } else { "show" }
     text = "this {verb} is wholly off the canvas, which is {case.width}x{case.height}"
-    stderr = "t.vt:{act.line}:{act.column}: {text}\n"
+    stderr = "t.vt:{off.act.line}:{off.act.column}: {text}\n"
     expect answer == CommandResult { exit_code: 2, stderr }
     return :off_canvas
   }
