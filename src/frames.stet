@@ -17,6 +17,10 @@ pub data Span { first: Frame, end: Frame } where first <= end
 
 // A length's units are microseconds, and a rate's are millihertz, so their product counts
 // billionths of a frame. We call those ticks.
+//
+// Claims and spec functions write this number out, as they do the two frames between trials and the
+// limits on a test. That's on purpose: if they used the code's constants, a slip in one would
+// change the code and its check alike.
 pub const ticks_per_frame = 1_000_000_000
 
 // A time since the test began, in ticks, which are exact for both milliseconds and frames. The

@@ -14,16 +14,18 @@ const frames_between_trials = 2
 pub type Grid { pub readonly refresh: Rate, pub readonly trial_starts: List<Time> }
   claim @trial_starts.is_sorted()
 
-// Whether no trial begins after the event does, until two frames after its end.
-pub spec fn is_unbroken(event: Event, starts: [Time]) -> Bool {
-  every start in starts { start <= event.start or start >= event.end + 2_000_000_000 }
+// Whether no trial begins after the event does, until two frames after its end. A nearer one could
+// pull the event's end back to its own first frame.
+pub spec fn is_clear_of_next_trial(event: Event, starts: [Time]) -> Bool {
+  two_frames = 2 * 1_000_000_000
+  every start in starts { start <= event.start or start >= event.end + two_frames }
 }
 
 pub fn Grid.new(events: [Event], refresh: Rate, rounding: Rounding) -> Grid {
   claim result.refresh == refresh
   claim if rounding is :nearest { result.trial_starts.is_empty() }
   claim every event in events {
-    if is_in_trial(event) { is_unbroken(event, result.trial_starts) }
+    if is_in_trial(event) { is_clear_of_next_trial(event, result.trial_starts) }
   }
 
   match rounding {
@@ -49,7 +51,7 @@ type Interval { start: Time, end: Time }
 fn trial_starts(events: [Event]) -> List<Time> {
   claim result.is_sorted()
   claim every event in events {
-    if is_in_trial(event) { is_unbroken(event, result) }
+    if is_in_trial(event) { is_clear_of_next_trial(event, result) }
   }
 
   var steps = events.filter_map(event => {
@@ -92,7 +94,8 @@ pub fn Grid.frame_of(self, time: Time) -> Frame {
 
 // Both ends of such an event are rounded from one anchor, so whole frames stay whole.
 pub proof fn whole_frames_stay_whole(grid: Grid, event: Event, count: Int) {
-  require is_unbroken(event, grid.trial_starts), event.end == event.start + count * 1_000_000_000
+  require is_clear_of_next_trial(event, grid.trial_starts),
+    event.end == event.start + count * 1_000_000_000
   claim grid.frame_of(event.end) == grid.frame_of(event.start) + count
 }
 

@@ -3,7 +3,7 @@ part proofs/rounding
 
 import ./flicker { Cycles }
 import ./frames { Rate, Span }
-import ./grid { Grid, is_unbroken, whole_frames_stay_whole }
+import ./grid { Grid, is_clear_of_next_trial, whole_frames_stay_whole }
 import ./timeline { Event }
 
 // An event with its frames. `cycles` is none unless it flickers.
