@@ -65,10 +65,7 @@ fn read_header(edit input: Scanner) -> Header {
   var header = Header {}, given = Set<Text>()
   loop {
     at = words.next_offset(edit input)
-    var ahead = input
-    keyword = words.word(edit ahead)
-    if not is_setting(keyword) { return header }
-    input = ahead
+    keyword = words.word_if(edit input, is_setting) else return header
     if keyword != "shape" and not given.add(keyword) {
       fail input.error_at(at, "this is set twice")
     }
@@ -156,10 +153,8 @@ fn Parser.show(edit self, start: Size) -> Action {
   var flicker: Flicker? = none, given = Set<Text>()
   loop {
     at = words.next_offset(edit @input)
-    var ahead = @input
-    keyword = words.word(edit ahead)
-    if keyword is not "for" | "at" | "drift" | "flicker" { break }
-    @input = ahead
+    keyword =
+      words.word_if(edit @input, word => word is "for" | "at" | "drift" | "flicker") else break
     if not given.add(keyword) {
       fail @input.error_at(at, "this show already has `{keyword}`")
     }
@@ -193,9 +188,8 @@ fn Parser.hold(edit self, start: Size) -> Hold {
   (name, shape) = @named_shape()
   at = if words.eat(edit @input, "at") { words.point(edit @input) } else { center }
   next_at = words.next_offset(edit @input)
-  var ahead = copy @input
-  keyword = words.word(edit ahead)
-  if keyword is "for" | "within" | "drift" | "flicker" {
+  extra = words.word_if(edit @input, word => word is "for" | "within" | "drift" | "flicker")
+  if extra is some(keyword) {
     fail @input.error_at(
       next_at,
       "a hold takes no `{keyword}`, as it keeps a shape still for its whole block",

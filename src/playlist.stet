@@ -178,7 +178,7 @@ pub proof fn playable_lists_keep_up(entries: [Entry], screen: Screen, picture_by
 }
 
 fn Screen.load_ticks(self) -> Int {
-  if @load_time is some(time) { time.units * @refresh.units } else { ticks_per_frame }
+  if @load_time is some(time) { frames.ticks_in(time, @refresh) } else { ticks_per_frame }
 }
 
 pub fn Playlist.new(screen: Screen, picture_bytes: PictureBytes) -> Playlist {

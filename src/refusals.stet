@@ -98,7 +98,7 @@ fn Group.message(self, refresh: Rate) -> Message {
 }
 
 fn Group.describe(self, refresh: Rate) -> Text {
-  asked = ms(@first.end - @first.start, refresh)
+  asked = ms(@first.length(), refresh)
   problem = match @fault {
     :no_frames => "{asked} gets no frames, as a frame lasts {ms(ticks_per_frame, refresh)}"
     :duration(count) => "{asked} {wrong_duration(@first.action, count, refresh)}"

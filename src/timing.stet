@@ -95,7 +95,7 @@ fn row_of(run: Run, refresh: Rate) -> Row {
       actual: frames.duration_of(run.span.first, refresh),
     },
     duration_ms: Compared<Ms> {
-      requested: frames.ms_of(run.event.end - run.event.start, refresh),
+      requested: frames.ms_of(run.event.length(), refresh),
       actual: frames.duration_of(run.span.size(), refresh),
     },
     flicker: flicker_of(run, refresh),

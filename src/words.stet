@@ -33,6 +33,15 @@ pub fn expect_keyword(edit input: Scanner, keyword: Str) {
 // Reads a word, or nothing if none comes next.
 pub fn word(edit input: Scanner) -> Text { input.eat_word(word_bytes) }
 
+// Reads the next word if it's wanted, and otherwise leaves it to be read.
+pub fn word_if(edit input: Scanner, is_wanted: fn(Str) -> Bool) -> Text? {
+  var ahead = input
+  found = word(edit ahead)
+  if not is_wanted(found) { return none }
+  input = ahead
+  found
+}
+
 pub fn name(edit input: Scanner) -> Text {
   found = word(edit input)
   if found.is_empty() {
