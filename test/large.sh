@@ -2,6 +2,7 @@
 # Runs tests at the limits through the built program: 24 hours of trials, a great many misses, and
 # the most events that there can be.
 set -eu
+. "$(dirname "$0")/helpers.sh"
 
 cat > day.vt <<'END'
 canvas 800x600
@@ -34,46 +35,42 @@ tail -n 1 list | grep -qE '^ *5178786 +30 +pause on picture [0-9]+ from slot [0-
 
 # However many steps miss, each is told. At 50 Hz, each of these pauses is 10 ms out.
 { echo 'canvas 1'; seq 100000 | sed 's/.*/pause 30ms/'; } > misses.vt
-code=0
-"$PROGRAM" misses.vt --refresh 50 --memory 0 > list 2> told || code=$?
-test "$code" = 1
-test ! -s list
+expect_exit 1 "$PROGRAM" misses.vt --refresh 50 --memory 0
+test ! -s out
 seq 2 100001 > lines
-cut -d: -f2 told | cmp - lines
+cut -d: -f2 err | cmp - lines
 
-echo 'canvas 1 repeat 10000000 { pause 1ms }' > most.vt
-"$PROGRAM" most.vt --refresh 1000 --memory 0 --json | tail -c 300 > list
+# Ten million events compile, whether they're all pauses or half of them are holds.
+echo 'canvas 1 repeat 10000000 { pause 1ms }' > pauses.vt
+"$PROGRAM" pauses.vt --refresh 1000 --memory 0 --json | tail -c 300 > list
 grep -qF '"first_frame":9999999,"frames":1,' list
 grep -qF '{"do":"pause","first_frame":0,"frames":10000000}]}' list
 
-echo 'canvas 1 shape a cross 1 red repeat 5000000 { hold a { pause 1ms } }' > most.vt
-"$PROGRAM" most.vt --refresh 1000 --memory 4 --json | tail -c 600 > list
+echo 'canvas 1 shape a cross 1 red repeat 5000000 { hold a { pause 1ms } }' > holds.vt
+"$PROGRAM" holds.vt --refresh 1000 --memory 4 --json | tail -c 600 > list
 grep -qF '"shape":"a","held":true,"first_frame":4999999,"frames":1,' list
 grep -qF '{"do":"pause","first_frame":0,"frames":5000000,"picture":0,"slot":0}]}' list
 
 # Millions of steady trials that begin with a pause in frames still end where they should.
 echo 'canvas 1 shape a cross 1 red rounding steady duration tolerance 1ms
-  repeat 3333333 { pause 4.3ms pause 1 frame show a for 4.2ms } pause 1ms' > most.vt
-"$PROGRAM" most.vt --refresh 1000 --memory 4 --json | tail -c 200 > list
+  repeat 3333333 { pause 4.3ms pause 1 frame show a for 4.2ms } pause 1ms' > steady.vt
+"$PROGRAM" steady.vt --refresh 1000 --memory 4 --json | tail -c 200 > list
 grep -qF '{"do":"show","first_frame":31666659,"frames":4,"picture":0,"slot":0}' list
 
 # A frame at 144 Hz isn't a whole number of microseconds, and a day of them still adds up exactly.
-echo 'canvas 1 repeat 9999999 { pause 1 frame } pause 2441601 frames' > most.vt
-"$PROGRAM" most.vt --refresh 144 --memory 0 --json | tail -c 500 > list
+echo 'canvas 1 repeat 9999999 { pause 1 frame } pause 2441601 frames' > frames.vt
+"$PROGRAM" frames.vt --refresh 144 --memory 0 --json | tail -c 500 > list
 grep -qF '"first_frame":9999998,"frames":1,"start_ms":{"requested":69444430.556,"actual":69444430.556}' list
 grep -qF '{"do":"pause","first_frame":0,"frames":12441600}]}' list
 
-echo 'pause 0.001ms' >> most.vt
-code=0
-"$PROGRAM" most.vt --refresh 144 --memory 0 > list 2> told || code=$?
-test "$code" = 2
-test "$(cat told)" = 'most.vt: it lasts over 24 hours'
+# One microsecond more is too long.
+{ cat frames.vt; echo 'pause 0.001ms'; } > too_long.vt
+expect_exit 2 "$PROGRAM" too_long.vt --refresh 144 --memory 0
+test "$(cat err)" = 'too_long.vt: it lasts over 24 hours'
 
 # A mistyped count of very short steps fits in 24 hours. The short time limit is there to stop a
 # compiler that unrolls them before it takes all of the machine's memory.
 echo 'canvas 1 repeat 1000000000 { pause 0.05ms }' > typo.vt
-code=0
-timeout 5 "$PROGRAM" typo.vt --refresh 60 --memory 0 > list 2> told || code=$?
-test "$code" = 2
-test ! -s list
-test "$(cat told)" = 'typo.vt: it has over 10,000,000 events, counting every repeat'
+expect_exit 2 timeout 5 "$PROGRAM" typo.vt --refresh 60 --memory 0
+test ! -s out
+test "$(cat err)" = 'typo.vt: it has over 10,000,000 events, counting every repeat'
