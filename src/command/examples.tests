@@ -1,6 +1,22 @@
-// The tests in examples/ do what README.md says of them.
+// The tests in examples/ compile, and do what README.md says of them.
 import server/scenarios { run_command, write_file }
 import ../main { with_machine }
+
+const readme: [u8] = embed "../../README.md"
+const flash_example: [u8] = embed "../../examples/flash.vt"
+
+fn is_quoted_in_readme(text: [u8]) -> Bool { readme.contains(concat(["```\n", text, "```\n"])) }
+
+test "README.md has flash.vt, its list and its refusal just as they are" with scenarios {
+  with_machine(() => {
+    write_file("examples/flash.vt", flash_example)
+    listed = run_command("examples/flash.vt --refresh 60 --memory 2MB")
+    refusal = run_command("examples/flash.vt --refresh 30 --memory 2MB")
+    expect is_quoted_in_readme(flash_example)
+    expect listed.exit_code == 0 and is_quoted_in_readme(listed.stdout)
+    expect refusal.exit_code == 1 and is_quoted_in_readme(refusal.stderr)
+  })
+}
 
 const motion_example: [u8] = embed "../../examples/motion.vt"
 
