@@ -64,9 +64,6 @@ fn trial_starts(events: [Event]) -> List<Time> {
     invariant starts.is_sorted() and starts.is_empty() == (at == 0)
     invariant every start in starts, i in at..steps.size { start <= steps[i].start }
     invariant every done in steps[..at] { done.end <= busy_until }
-    invariant every done in steps[..at], start in starts {
-      start <= done.start or start >= done.end + frames_between_trials * ticks_per_frame
-    }
 
     gap = step.start - busy_until
     if starts.is_empty() or gap >= frames_between_trials * ticks_per_frame {

@@ -17,6 +17,7 @@ proof fn whole_frames_are_kept(event: Event, grid: Grid) {
   claim if length % 1_000_000_000 == 0 and is_clear_of_next_trial(event, grid.trial_starts) {
     grid.frame_of(event.end) - grid.frame_of(event.start) == length / 1_000_000_000
   } by {
+    // Both of its ends are rounded from the same anchor.
     whole_frames_stay_whole(grid, event, length / 1_000_000_000)
   }
 }
